@@ -1,21 +1,60 @@
-// The administrator's routes, which manage accounts.
+// The administrator adds accounts, gives them roles and hands out their tokens.
+import error
 import json { Json }
-import sql { Row }
-import server/db { Tx }
+import server/auth
+import server/db { Page, Tx }
 import server/http { Created, Staff }
+import server/owned
 import server/row
 import server/verbs { Verbs }
-import ./access
+import ./access { Account, Person, Role }
 import ./rules/words { Name }
 
-pub fn add_routes(edit router: http.Router<Text>) { router.change("POST /accounts", add_account) }
+pub fn add_routes(edit router: http.Router<Text>) {
+  router.change("POST /accounts", add_account)
+  router.read("GET /accounts", list_accounts)
+  router.change("PUT /accounts/:id/roles", set_roles)
 
-data NewAccount is Json { name: Name }
-data Added is Json, Row { id: Int }
+  // A token is never stored, so a retry can't be sent the same one. It gets a new one.
+  router.change("POST /accounts/:id/token", replace_token, key: :ignored)
+  router.query("GET /people", list_people)
+}
 
-fn add_account(admin: Staff<Text>, edit tx: Tx, new: NewAccount) -> Created<Added> {
-  Created(row.required(tx.execute_one<Added>("""
-    insert into {access.accounts_for_admin(admin)} (name) values ({new.name})
-    returning *
+// An account with no roles can do nothing. It's kept because reports may name it.
+type Roles = Set<Role>
+  where it.size == 1 or not it.has(:processor), "can't give a processor another role"
+
+data NewAccount is Json { name: Name, roles: Roles }
+
+fn add_account(admin: Staff<Text>, edit tx: Tx, new: NewAccount) -> Created<Account> {
+  Created(row.required(tx.execute_one<Account>("""
+    insert into {access.accounts_for_admin(admin)} (name, roles)
+    values ({new.name}, {new.roles}::text[]) returning *
     """)))
+}
+
+fn list_accounts(admin: Staff<Text>, paging: owned.Wanted<100>) -> Page<Account> {
+  db.page<Account>(access.accounts_for_admin(admin), "id", paging.page())
+}
+
+data NewRoles is Json { roles: Roles }
+
+fn set_roles(admin: Staff<Text>, edit tx: Tx, id: Int, new: NewRoles) -> Account {
+  error.found(tx.execute_one<Account>("""
+    update {access.accounts_for_admin(admin)} set roles = {new.roles}::text[]
+    where id = {id} returning *
+    """))
+}
+
+// The account's last token stops working.
+fn replace_token(admin: Staff<Text>, edit tx: Tx, id: Int) -> http.Response {
+  token = auth.new_token()
+  tx.must_change(
+    "update {access.accounts_for_admin(admin)} set token_hash = {token.hash} where id = {id}"
+  )
+  http.json_with_token(201, "token", token)
+}
+
+fn list_people(person: Person, edit tx: Tx, paging: owned.Wanted<100>) -> Page<Account> {
+  tx.page<Account>(access.visible_accounts(person), "id", paging.page())
 }

@@ -13,7 +13,13 @@ pub Migrations is db.Schema {
     idempotency_sql.create_table,
     db.step(
       "create_account",
-      "create table account (id bigserial primary key, name text not null)",
+      """
+        create table account (
+          id bigserial primary key,
+          name text not null,
+          roles text[] not null,
+          token_hash bytea unique)
+        """,
     ),
   ]
 }

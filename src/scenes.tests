@@ -1,9 +1,11 @@
 // Helpers for the tests that run the real server beside an empty database, on a simulated network
 // and clock.
+import json
 import keys { FakeKeys }
 import server/db { Schema }
 import server/scenarios { TestClient, as_user }
 import server/test_db
+import ./access { Role }
 import ./database
 import ./main
 
@@ -16,8 +18,15 @@ pub fn fake_keys() -> FakeKeys {
 
 pub fn with_server(scene: fn()) { test_db.run(main.main, database.Migrations.steps, scene) }
 
-pub fn with_token(name: Str, token: Str) -> TestClient {
+fn with_token(name: Str, token: Str) -> TestClient {
   as_user(name).with_header("authorization", "Bearer {token}")
 }
 
 pub fn admin() -> TestClient { with_token("admin", admin_token) }
+
+// Accounts are numbered from 1, in the order that they're added.
+pub fn hire(name: Str, roles: List<Role>) -> TestClient {
+  body = json.object().put("name", name).put("roles", roles).finish()
+  id = admin().post("/accounts", body).int_at("id")
+  with_token(name, admin().post("/accounts/{id}/token", "").text_at("token"))
+}
