@@ -52,6 +52,16 @@ pub Person is verbs.Caller<Text> {
   }
 }
 
+pub check Engineer { pub readonly person: Person }
+
+pub Engineer is verbs.Caller<Text> {
+  checks = ["person", "engineer"]
+
+  fn admit(take by: SignedIn<Text>, _given: (), edit tx: Tx) -> Engineer {
+    Engineer { person: admit_any_of([:engineer], by, edit tx) }
+  }
+}
+
 fn admit_any_of(allowed: [Role], by: SignedIn<Text>, edit tx: Tx) -> Person {
   if by.role == admin_rank {
     fail error.forbidden("The administrator only manages accounts.")
@@ -89,3 +99,25 @@ pub fn visible_accounts(person: Person) -> sql.Rows<Account> {
 }
 
 fn Person.is_employee(self) -> Bool { not @roles.has(:processor) }
+
+// ## Parts
+
+pub type Parts {}
+
+Parts is tables.Shared {
+  name = "part"
+  fixed = ["number", "name"]
+}
+
+pub Parts is row_ids.Table {
+  Key = Int
+  fn column() -> row_ids.Column { Parts.whole().ids_in("id") }
+}
+
+pub data Part is Json, Row { id: Id<Parts>, number: Text, name: Text }
+
+pub fn parts_for_engineer(_: Engineer) -> sql.Writable<Parts, sql.Everyone> { Parts.rows() }
+
+pub fn visible_parts(person: Person) -> sql.Rows<Parts> {
+  Parts.rows().where("{person.is_employee()}").read_only()
+}

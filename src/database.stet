@@ -21,5 +21,12 @@ pub Migrations is db.Schema {
           token_hash bytea unique)
         """,
     ),
+    db.step(
+      "create_part",
+      """
+        create table part (id bigserial primary key, number text not null, name text not null);
+        create unique index part_by_number on part (lower(number))
+        """,
+    ),
   ]
 }
