@@ -52,10 +52,21 @@ pub Person is verbs.Caller<Text> {
   }
 }
 
+// Anyone but an outside processor.
+pub check Employee { pub readonly person: Person }
+
+pub Employee is verbs.Caller<Text> {
+  checks = ["person", "employee"]
+
+  fn admit(take by: SignedIn<Text>, _given: (), edit tx: Tx) -> Employee {
+    Employee { person: admit_any_of([:engineer, :inspector, :writer], by, edit tx) }
+  }
+}
+
 pub check Engineer { pub readonly person: Person }
 
 pub Engineer is verbs.Caller<Text> {
-  checks = ["person", "engineer"]
+  checks = ["person", "employee", "engineer"]
 
   fn admit(take by: SignedIn<Text>, _given: (), edit tx: Tx) -> Engineer {
     Engineer { person: admit_any_of([:engineer], by, edit tx) }
@@ -114,10 +125,73 @@ pub Parts is row_ids.Table {
   fn column() -> row_ids.Column { Parts.whole().ids_in("id") }
 }
 
-pub data Part is Json, Row { id: Id<Parts>, number: Text, name: Text }
+// Revisions are numbered from 1, so `latest_revision` is 0 until there is one.
+pub data Part is Json, Row { id: Id<Parts>, number: Text, name: Text, latest_revision: Int }
 
 pub fn parts_for_engineer(_: Engineer) -> sql.Writable<Parts, sql.Everyone> { Parts.rows() }
 
 pub fn visible_parts(person: Person) -> sql.Rows<Parts> {
   Parts.rows().where("{person.is_employee()}").read_only()
+}
+
+// A part that the caller may see. Its records are read through this.
+pub check VisiblePart { pub readonly id: Int, pub readonly latest_revision: Int }
+
+pub fn find_part(edit tx: Tx, person: Person, id: Int) -> VisiblePart {
+  part = error.found(tx.find<Part>(visible_parts(person), id))
+  VisiblePart { id, latest_revision: part.latest_revision }
+}
+
+pub fn VisiblePart.check_has(self, revision: Int) {
+  if not (1 <= revision <= @latest_revision) { fail error.not_found("There's no such revision.") }
+}
+
+// A part's records can only be written through this, so its revisions, results and signatures take
+// turns, across all copies of the server.
+pub check LockedPart { pub readonly part: VisiblePart }
+
+pub fn lock_part(edit tx: Tx, person: Person, id: Int) -> LockedPart {
+  _ = error.found(tx.find_for_update<Part>(Parts.rows(), id))
+
+  // This is a second statement, so that it sees what the lock's last holder saved.
+  LockedPart { part: find_part(edit tx, person, id) }
+}
+
+pub fn LockedPart.row(self) -> sql.Writable<Parts, sql.Everyone> {
+  Parts.rows().where("id = {@part.id}")
+}
+
+// ## Plans
+
+pub type Revisions {}
+Revisions is tables.Shared { name = "revision" }
+
+pub fn VisiblePart.revisions(self) -> sql.Rows<Revisions> {
+  Revisions.rows().where("part_id = {@id}").read_only()
+}
+
+pub fn LockedPart.revisions(self) -> sql.Writable<Revisions, sql.Everyone> {
+  Revisions.rows().restrict_to("part_id = {@part.id}")
+}
+
+pub type Operations {}
+Operations is tables.Shared { name = "operation" }
+
+pub fn VisiblePart.operations(self) -> sql.Rows<Operations> {
+  Operations.rows().where("part_id = {@id}").read_only()
+}
+
+pub fn LockedPart.operations(self) -> sql.Writable<Operations, sql.Everyone> {
+  Operations.rows().restrict_to("part_id = {@part.id}")
+}
+
+pub type Requirements {}
+Requirements is tables.Shared { name = "requirement" }
+
+pub fn VisiblePart.requirements(self) -> sql.Rows<Requirements> {
+  Requirements.rows().where("part_id = {@id}").read_only()
+}
+
+pub fn LockedPart.requirements(self) -> sql.Writable<Requirements, sql.Everyone> {
+  Requirements.rows().restrict_to("part_id = {@part.id}")
 }

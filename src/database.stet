@@ -28,5 +28,42 @@ pub Migrations is db.Schema {
         create unique index part_by_number on part (lower(number))
         """,
     ),
+    db.step(
+      "create_revision",
+      """
+        alter table part add latest_revision bigint not null default 0;
+        create table revision (
+          part_id bigint not null references part,
+          revision bigint not null,
+          drawing text not null,
+          reason text not null,
+          created_by bigint not null references account,
+          created_at timestamptz not null default now(),
+          primary key (part_id, revision));
+        create table operation (
+          part_id bigint not null,
+          revision bigint not null,
+          position bigint not null,
+          code text not null,
+          process text not null,
+          tool text not null,
+          factory text not null,
+          processor_id bigint references account,
+          primary key (part_id, revision, code),
+          foreign key (part_id, revision) references revision);
+        create table requirement (
+          part_id bigint not null,
+          revision bigint not null,
+          position bigint not null,
+          number text not null,
+          description text not null,
+          operation_code text not null,
+          criterion jsonb not null,
+          changed_in bigint not null check (changed_in between 1 and revision),
+          changes text[] not null,
+          primary key (part_id, revision, number),
+          foreign key (part_id, revision, operation_code) references operation)
+        """,
+    ),
   ]
 }

@@ -3,7 +3,7 @@
 import json
 import keys { FakeKeys }
 import server/db { Schema }
-import server/scenarios { TestClient, as_user }
+import server/scenarios { Reply, TestClient, as_user }
 import server/test_db
 import ./access { Role }
 import ./database
@@ -29,4 +29,39 @@ pub fn hire(name: Str, roles: List<Role>) -> TestClient {
   body = json.object().put("name", name).put("roles", roles).finish()
   id = admin().post("/accounts", body).int_at("id")
   with_token(name, admin().post("/accounts/{id}/token", "").text_at("token"))
+}
+
+// Lines 1 and 2 are milled in the shop, and line 3 is anodized by the plater, whose account is 4.
+pub const bracket_plan: Str = embed "bracket-plan.json"
+
+pub data Shop {
+  engineer: TestClient,
+  inspector: TestClient,
+  writer: TestClient,
+  plater: TestClient,
+}
+
+// Starts with one person in each role, and part 1 at revision 1, which has `bracket_plan`.
+pub fn with_shop(scene: fn(Shop)) {
+  with_server(() => {
+    shop = Shop {
+      engineer: hire("Eve", [:engineer]),
+      inspector: hire("Ivy", [:inspector]),
+      writer: hire("Walt", [:writer]),
+      plater: hire("Plater", [:processor]),
+    }
+
+    expect shop.engineer.post("/parts", `{"number":"BR-1","name":"Bracket"}`).status() == 201
+    expect revise(shop.engineer, 1, bracket_plan).status() == 201
+    scene(shop)
+  })
+}
+
+pub fn revise(client: TestClient, revision: Int, plan: Str, part: Int = 1) -> Reply {
+  client.post(
+    "/parts/{part}/revisions",
+    """
+      \{"revision":{revision},"drawing":"BR-1 issue {revision}","reason":"ECO {revision}","plan":{plan}}
+      """,
+  )
 }

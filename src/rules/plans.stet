@@ -1,11 +1,12 @@
 // What a revision of a part requires, how it's made, and which earlier results still count for it.
 import json { Json }
+import sql { Row }
 import ./criteria { Criterion }
 import ./words { Code, Name, Prose }
 
 pub const max_requirements = 5000
 
-pub data Operation {
+pub data Operation is Json, Row {
   code: Code,
   process: Name,
   tool: Name,
@@ -22,6 +23,7 @@ pub data Plan { operations: Operations, requirements: Requirements }
 pub Plan is Json
 
 pub type Change = added | description | criterion | operation | process | tool | factory | processor
+pub Change is Row
 
 // A requirement in one revision, with the operation behind it.
 pub data Line {

@@ -1,0 +1,169 @@
+// A part's revisions. Each is a whole plan, and never changes, so a new drawing, tool or factory
+// takes a new revision.
+import error
+import json { Json }
+import sql { Row }
+import server/db { Page, Tx }
+import server/http { Created }
+import server/owned
+import server/verbs { Verbs }
+import ./access { Employee, Engineer, LockedPart, VisiblePart }
+import ./rules/criteria { Criterion }
+import ./rules/plans { Change, Flaw, Line, Lines, Operation, Plan, Requirement }
+import ./rules/words { Code, Name, Prose }
+
+pub fn add_routes(edit router: http.Router<Text>) {
+  router.with(http.Options { max_body: 4 << 20, cpu: 2s }, group => {
+    group.change("POST /parts/:id/revisions", add_revision)
+  })
+
+  router.query("GET /parts/:id/revisions", list_revisions)
+  router.query("GET /parts/:id/revisions/:revision/plan", show_plan)
+}
+
+data NewRevision is Json { revision: Int, drawing: Name, reason: Prose, plan: Plan }
+data Added is Json { revision: Int }
+
+fn add_revision(engineer: Engineer, edit tx: Tx, id: Int, new: NewRevision) -> Created<Added> {
+  locked = access.lock_part(edit tx, engineer.person, id)
+
+  // An engineer who hasn't seen the latest revision would undo its changes without knowing it.
+  latest = locked.part.latest_revision
+  if new.revision != latest + 1 {
+    fail error.conflict("The part's next revision is {latest + 1}.", code: "not_next_revision")
+  }
+
+  check_processors(edit tx, engineer, new.plan.operations)
+  previous = load_lines(edit tx, locked.part, latest)
+  lines = plans.revise(previous, new.plan, new.revision) catch flaw { fail flaw_error(flaw) }
+  save(edit tx, locked, new, lines, engineer.person.id)
+  Created(Added { revision: new.revision })
+}
+
+fn check_processors(edit tx: Tx, engineer: Engineer, operations: [Operation]) {
+  accounts = access.visible_accounts(engineer.person)
+  known = tx.all<Int>("select id from {accounts} where 'processor' = any(roles)")
+  for at, operation in operations {
+    if operation.processor_id is some(id) and not known.has(id) {
+      fail invalid("plan.operations[{at}].processor_id", "That isn't an outside processor.")
+    }
+  }
+}
+
+fn flaw_error(flaw: Flaw) -> error.Error {
+  match flaw {
+    :repeated_code(at) => invalid("plan.operations[{at}].code", "Two operations have that code.")
+    :repeated_number(at) =>
+      invalid("plan.requirements[{at}].number", "Two requirements have that number.")
+    :unknown_operation(at) =>
+      invalid("plan.requirements[{at}].operation", "The plan has no such operation.")
+  }
+}
+
+fn invalid(field: Str, take reason: error.Sentence) -> error.Error {
+  error.with_field(error.bad_request(reason, code: "invalid_plan"), field)
+}
+
+data Revision is Json, Row {
+  revision: Int,
+  drawing: Text,
+  reason: Text,
+  created_by: Int,
+  created_at: Moment,
+}
+
+fn list_revisions(
+  employee: Employee,
+  edit tx: Tx,
+  id: Int,
+  paging: owned.Wanted<100>,
+) -> Page<Revision> {
+  part = access.find_part(edit tx, employee.person, id)
+  tx.page<Revision>(part.revisions(), "revision", paging.page())
+}
+
+// This is in the form that `add_revision` takes, so an engineer can edit it and send it back.
+fn show_plan(employee: Employee, edit tx: Tx, id: Int, revision: Int) -> Plan {
+  part = access.find_part(edit tx, employee.person, id)
+  part.check_has(revision)
+  Plan {
+    operations: tx.all<Operation>(
+      "select * from {part.operations()} where revision = {revision} order by position"
+    ),
+    requirements: load_lines(edit tx, part, revision).map((_, line) => line.requirement),
+  }
+}
+
+// ## Rows
+
+data OperationRow is Row { part_id: Int, revision: Int, position: Int, operation: Operation }
+
+data RequirementRow is Row {
+  part_id: Int,
+  revision: Int,
+  position: Int,
+  number: Code,
+  description: Prose,
+  operation_code: Code,
+  criterion: json.AsText<Criterion>,
+  changed_in: Int,
+  changes: List<Change>,
+}
+
+fn save(edit tx: Tx, locked: LockedPart, new: NewRevision, lines: Lines, author: Int) {
+  (part_id, revision) = (locked.part.id, new.revision)
+  tx.execute("""
+    insert into {locked.revisions()} (part_id, revision, drawing, reason, created_by)
+    values ({part_id}, {revision}, {new.drawing}, {new.reason}, {author})
+    """)
+  tx.must_change("update {locked.row()} set latest_revision = {revision} where id = {part_id}")
+
+  var operations = List<OperationRow>()
+  for position, operation in new.plan.operations {
+    operations.push(OperationRow { part_id, revision, position, operation })
+  }
+
+  var requirements = List<RequirementRow>()
+  for _, line in lines {
+    requirements.push(RequirementRow {
+      part_id,
+      revision,
+      position: requirements.size,
+      number: line.requirement.number,
+      description: line.requirement.description,
+      operation_code: line.requirement.operation,
+      criterion: json.AsText(line.requirement.criterion),
+      changed_in: line.changed_in,
+      changes: line.changes,
+    })
+  }
+
+  _ = tx.insert_all(locked.operations(), operations)
+  _ = tx.insert_all(locked.requirements(), requirements)
+}
+
+// Returns the revision's lines that the caller may see.
+pub fn load_lines(edit tx: Tx, part: VisiblePart, revision: Int) -> Lines {
+  operations = tx.all<Operation>("select * from {part.operations()} where revision = {revision}")
+  by_code = Map.of(operations, operation => (operation.code, operation))
+  rows = tx.all<RequirementRow>(
+    "select * from {part.requirements()} where revision = {revision} order by position"
+  )
+
+  var lines = Lines()
+  for row in take rows {
+    lines[row.number] = Line {
+      operation: by_code.get(row.operation_code) else panic("a foreign key ensures the operation"),
+      requirement: Requirement {
+        number: row.number,
+        description: row.description,
+        operation: row.operation_code,
+        criterion: row.criterion.value,
+      },
+      changed_in: row.changed_in,
+      changes: row.changes,
+    }
+  }
+
+  lines
+}

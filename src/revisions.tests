@@ -1,0 +1,62 @@
+import keys
+import tasks
+import server/scenarios
+import ./scenes { bracket_plan, revise, with_shop }
+
+with scenarios
+with Keys, keys.KeyChecks = scenes.fake_keys()
+
+test "each revision's plan reads back as it was sent" {
+  with_shop(shop => {
+    retooled = bracket_plan.replace("T-1", "T-2")
+    expect revise(shop.engineer, 2, retooled).status() == 201
+    for (revision, sent) in [(1, bracket_plan), (2, retooled)] {
+      stored = shop.inspector.get("/parts/1/revisions/{revision}/plan").body
+      expect json.decode<Plan>(stored) == json.decode<Plan>(sent)
+    }
+
+    expect shop.writer.get("/parts/1").int_at("latest_revision") == 2
+    expect shop.writer.get("/parts/1/revisions").int_at("items.size") == 2
+    for missing in [0, 3] {
+      expect shop.writer.get("/parts/1/revisions/{missing}/plan").status() == 404
+    }
+  })
+}
+
+test "only engineers revise, and processors don't see whole plans" {
+  with_shop(shop => {
+    for client in [shop.inspector, shop.writer, shop.plater] {
+      expect revise(client, 2, bracket_plan).status() == 403
+    }
+
+    expect shop.plater.get("/parts/1/revisions").status() == 403
+    expect shop.plater.get("/parts/1/revisions/1/plan").status() == 403
+  })
+}
+
+test "a flawed plan is refused, with the field that's wrong" {
+  with_shop(shop => {
+    for (right, wrong, field) in [
+      (`"code":"20"`, `"code":"10"`, "plan.operations[1].code"),
+      (`"number":"2"`, `"number":"1"`, "plan.requirements[1].number"),
+      (`"operation":"20"`, `"operation":"30"`, "plan.requirements[2].operation"),
+      (`"processor_id":4`, `"processor_id":1`, "plan.operations[1].processor_id"),
+      ("25.4", "25.4000000001", "plan.requirements[0].criterion.nominal"),
+    ] {
+      reply = revise(shop.engineer, 2, bracket_plan.replace(right, wrong))
+      expect reply.status() == 400 and reply.text_at("field") == field
+    }
+
+    expect revise(shop.engineer, 2, `{"operations":[],"requirements":[]}`).status() == 400
+    expect shop.engineer.get("/parts/1").int_at("latest_revision") == 1
+  })
+}
+
+test "when two engineers revise at once, one is told to look again" {
+  with_shop(shop => {
+    engineers = [shop.engineer, scenes.hire("Ed", [:engineer])]
+    statuses = tasks.map_index(2, i => revise(engineers[i], 2, bracket_plan).status())
+    expect statuses.sorted() == [201, 409]
+    expect revise(shop.engineer, 4, bracket_plan).text_at("code") == "not_next_revision"
+  })
+}
