@@ -6,8 +6,9 @@ import sql { Row }
 import server/db { Page, Tx }
 import server/http { Created }
 import server/owned
+import server/row_ids { Id }
 import server/verbs { Verbs }
-import ./access { Employee, Engineer, LockedPart, VisiblePart }
+import ./access { Employee, Engineer, LockedPart, Parts, VisiblePart }
 import ./rules/criteria { Criterion }
 import ./rules/plans { Change, Flaw, Line, Lines, Operation, Plan, Requirement }
 import ./rules/words { Code, Name, Prose }
@@ -19,12 +20,12 @@ pub fn add_routes(edit router: http.Router<Text>) {
 
   router.query("GET /parts/:id/revisions", list_revisions)
   router.query("GET /parts/:id/revisions/:revision/plan", show_plan)
+  router.query("GET /parts/:id/revisions/:revision/changes", show_changes)
 }
 
 data NewRevision is Json { revision: Int, drawing: Name, reason: Prose, plan: Plan }
-data Added is Json { revision: Int }
 
-fn add_revision(engineer: Engineer, edit tx: Tx, id: Int, new: NewRevision) -> Created<Added> {
+fn add_revision(engineer: Engineer, edit tx: Tx, id: Int, new: NewRevision) -> Created<Impact> {
   locked = access.lock_part(edit tx, engineer.person, id)
 
   // An engineer who hasn't seen the latest revision would undo its changes without knowing it.
@@ -37,7 +38,7 @@ fn add_revision(engineer: Engineer, edit tx: Tx, id: Int, new: NewRevision) -> C
   previous = load_lines(edit tx, locked.part, latest)
   lines = plans.revise(previous, new.plan, new.revision) catch flaw { fail flaw_error(flaw) }
   save(edit tx, locked, new, lines, engineer.person.id)
-  Created(Added { revision: new.revision })
+  Created(impact(id, new.revision, previous, lines))
 }
 
 fn check_processors(edit tx: Tx, engineer: Engineer, operations: [Operation]) {
@@ -92,6 +93,41 @@ fn show_plan(employee: Employee, edit tx: Tx, id: Int, revision: Int) -> Plan {
     ),
     requirements: load_lines(edit tx, part, revision).map((_, line) => line.requirement),
   }
+}
+
+// ## What a revision forces the supplier to check again
+
+data Recheck { requirement: Text, changes: List<Change> }
+
+data Impact is Json {
+  part_id: Id<Parts>,
+  revision: Int,
+  recheck: List<Recheck> = [],
+  unchanged: List<Text> = [],
+  removed: List<Text>,
+}
+
+Impact is row_ids.Searchable { skip recheck }
+
+fn impact(part_id: Int, revision: Int, previous: Lines, lines: Lines) -> Impact {
+  removed = previous.keys().filter(number => not lines.has(number))
+  var found = Impact { part_id: Id(part_id), revision, removed }
+  for number, line in lines {
+    if line.accepts_results_from(revision - 1) {
+      found.unchanged.push(number)
+    } else {
+      found.recheck.push(Recheck { requirement: number, changes: line.changes })
+    }
+  }
+
+  found
+}
+
+fn show_changes(employee: Employee, edit tx: Tx, id: Int, revision: Int) -> Impact {
+  part = access.find_part(edit tx, employee.person, id)
+  part.check_has(revision)
+  previous = load_lines(edit tx, part, revision - 1)
+  impact(id, revision, previous, load_lines(edit tx, part, revision))
 }
 
 // ## Rows

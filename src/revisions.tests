@@ -60,3 +60,23 @@ test "when two engineers revise at once, one is told to look again" {
     expect revise(shop.engineer, 4, bracket_plan).text_at("code") == "not_next_revision"
   })
 }
+
+test "a revision says what has to be checked again, and why" {
+  with_shop(shop => {
+    plan = bracket_plan.replace("T-1", "T-2").replace("25.4", "25.5").replace(`:"2"`, `:"2A"`)
+    reply = revise(shop.engineer, 2, plan)
+    expect reply.json_at("recheck.0") == `{"requirement":"1","changes":["criterion","tool"]}`
+    expect reply.json_at("recheck.1") == `{"requirement":"2A","changes":["added"]}`
+    expect reply.int_at("recheck.size") == 2
+    expect reply.json_at("unchanged") == `["3"]` and reply.json_at("removed") == `["2"]`
+    expect shop.writer.get("/parts/1/revisions/2/changes").body == reply.body
+    expect shop.writer.get("/parts/1/revisions/1/changes").int_at("recheck.size") == 3
+  })
+}
+
+test "a new issue of the drawing, with a number spelled differently, reopens nothing" {
+  with_shop(shop => {
+    reply = revise(shop.engineer, 2, bracket_plan.replace("25.4", `"25.400"`))
+    expect reply.json_at("unchanged") == `["1","2","3"]`
+  })
+}
