@@ -73,6 +73,17 @@ pub Engineer is verbs.Caller<Text> {
   }
 }
 
+// An inspector or an outside processor.
+pub check Measurer { pub readonly person: Person }
+
+pub Measurer is verbs.Caller<Text> {
+  checks = ["person", "measurer"]
+
+  fn admit(take by: SignedIn<Text>, _given: (), edit tx: Tx) -> Measurer {
+    Measurer { person: admit_any_of([:inspector, :processor], by, edit tx) }
+  }
+}
+
 fn admit_any_of(allowed: [Role], by: SignedIn<Text>, edit tx: Tx) -> Person {
   if by.role == admin_rank {
     fail error.forbidden("The administrator only manages accounts.")
@@ -194,4 +205,33 @@ pub fn VisiblePart.requirements(self) -> sql.Rows<Requirements> {
 
 pub fn LockedPart.requirements(self) -> sql.Writable<Requirements, sql.Everyone> {
   Requirements.rows().restrict_to("part_id = {@part.id}")
+}
+
+// ## Results
+
+pub type Submissions {}
+Submissions is tables.Shared { name = "submission" }
+
+pub Submissions is row_ids.Table {
+  Key = Int
+  fn column() -> row_ids.Column { Submissions.whole().ids_in("id") }
+}
+
+pub fn VisiblePart.submissions(self) -> sql.Rows<Submissions> {
+  Submissions.rows().where("part_id = {@id}").read_only()
+}
+
+pub fn LockedPart.submissions(self) -> sql.Writable<Submissions, sql.Everyone> {
+  Submissions.rows().restrict_to("part_id = {@part.id}")
+}
+
+pub type Results {}
+Results is tables.Shared { name = "result" }
+
+pub fn VisiblePart.results(self) -> sql.Rows<Results> {
+  Results.rows().where("part_id = {@id}").read_only()
+}
+
+pub fn LockedPart.results(self) -> sql.Writable<Results, sql.Everyone> {
+  Results.rows().restrict_to("part_id = {@part.id}")
 }

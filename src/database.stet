@@ -65,5 +65,33 @@ pub Migrations is db.Schema {
           foreign key (part_id, revision, operation_code) references operation)
         """,
     ),
+    db.step(
+      "create_submission",
+      """
+        create table submission (
+          id bigserial primary key,
+          part_id bigint not null,
+          revision bigint not null,
+          serial text not null,
+          reference text not null,
+          measured_by bigint not null references account,
+          submitted_at timestamptz not null default now(),
+          unique (part_id, id, revision),
+          foreign key (part_id, revision) references revision);
+        create table result (
+          part_id bigint not null,
+          revision bigint not null,
+          submission_id bigint not null,
+          position bigint not null,
+          requirement text not null,
+          reading jsonb not null,
+          gauge text,
+          primary key (part_id, requirement, submission_id),
+          foreign key (part_id, submission_id, revision)
+            references submission (part_id, id, revision),
+          foreign key (part_id, revision, requirement) references requirement);
+        create index result_by_submission on result (submission_id)
+        """,
+    ),
   ]
 }

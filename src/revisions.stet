@@ -13,10 +13,11 @@ import ./rules/criteria { Criterion }
 import ./rules/plans { Change, Flaw, Line, Lines, Operation, Plan, Requirement }
 import ./rules/words { Code, Name, Prose }
 
+// For a request that may have something for each of a drawing's requirements.
+pub const whole_drawing = http.Options { max_body: 4 << 20, cpu: 2s }
+
 pub fn add_routes(edit router: http.Router<Text>) {
-  router.with(http.Options { max_body: 4 << 20, cpu: 2s }, group => {
-    group.change("POST /parts/:id/revisions", add_revision)
-  })
+  router.with(whole_drawing, group => { group.change("POST /parts/:id/revisions", add_revision) })
 
   router.query("GET /parts/:id/revisions", list_revisions)
   router.query("GET /parts/:id/revisions/:revision/plan", show_plan)

@@ -65,3 +65,26 @@ pub fn revise(client: TestClient, revision: Int, plan: Str, part: Int = 1) -> Re
       """,
   )
 }
+
+// These are results for the bracket's three lines.
+pub fn bore(mm: Str) -> Text { measured("1", mm, "mm") }
+pub fn burrs(kind: Str) -> Text { `{"requirement":"2","reading":{"kind":"` + kind + `"}}` }
+pub fn coating(um: Str) -> Text { measured("3", um, "um") }
+
+fn measured(requirement: Str, value: Str, unit: Str) -> Text {
+  reading = json.object().put("kind", "measured").put("values", [value]).put("unit", unit)
+  json.object()
+    .put("requirement", requirement)
+    .object("reading", reading)
+    .put("gauge", "G-7")
+    .finish()
+}
+
+pub fn send(client: TestClient, revision: Int, results: [Text], part: Int = 1) -> Reply {
+  client.post(
+    "/parts/{part}/revisions/{revision}/submissions",
+    """
+      \{"serial":"SN-{revision}","reference":"IR-88","results":[{results.join(",")}]}
+      """,
+  )
+}

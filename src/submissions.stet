@@ -1,0 +1,158 @@
+// Partial inspection reports. Each has one person's results for some of a revision's requirements,
+// and never changes, so a mistake is corrected by a later one.
+import error
+import json { Json }
+import sql { Row }
+import server/db { Page, Tx }
+import server/http { Created }
+import server/owned
+import server/row
+import server/row_ids { Id }
+import server/verbs { Verbs }
+import ./access { LockedPart, Measurer, Person, Submissions, VisiblePart }
+import ./revisions
+import ./rules/criteria { Reading }
+import ./rules/plans { Lines }
+import ./rules/words { Code, Name }
+
+pub fn add_routes(edit router: http.Router<Text>) {
+  router.with(revisions.whole_drawing, group => {
+    group.change("POST /parts/:id/revisions/:revision/submissions", submit)
+  })
+
+  router.query("GET /parts/:id/submissions", list_submissions)
+  router.query("GET /parts/:id/submissions/:submission_id", show_submission)
+}
+
+data Result { requirement: Code, reading: Reading, gauge: Name? }
+type Results = List<Result> where 1 <= it.size <= plans.max_requirements
+
+// `serial` is the sample's, and `reference` is the number of the submitter's own report.
+data NewSubmission is Json { serial: Code, reference: Name, results: Results }
+data Receipt is Json { id: Id<Submissions>, nonconforming: List<Text> }
+
+fn submit(
+  measurer: Measurer,
+  edit tx: Tx,
+  id: Int,
+  revision: Int,
+  new: NewSubmission,
+) -> Created<Receipt> {
+  locked = access.lock_part(edit tx, measurer.person, id)
+  locked.part.check_has(revision)
+  nonconforming = judge(new.results, revisions.load_lines(edit tx, locked.part, revision))
+  check_not_overtaken(edit tx, locked.part, revision, new.results)
+  Created(Receipt { id: save(edit tx, locked, revision, new, measurer.person.id), nonconforming })
+}
+
+// Returns the requirements that the results fail, and refuses a result that can't be judged.
+fn judge(results: [Result], lines: Lines) -> List<Text> {
+  var seen = Set<Text>(), nonconforming = List<Text>()
+  for at, each in results {
+    line = lines.get(each.requirement)
+      else fail invalid(at, "requirement", "This revision has no such requirement for you.")
+    if not seen.add(each.requirement) {
+      fail invalid(at, "requirement", "Two results are for that requirement.")
+    }
+
+    criterion = line.requirement.criterion
+    if not criterion.can_judge(each.reading) {
+      fail invalid(at, "reading", "The reading's kind or unit doesn't suit the requirement.")
+    }
+
+    if not criterion.is_met_by(each.reading) { nonconforming.push(each.requirement) }
+  }
+
+  nonconforming
+}
+
+fn invalid(at: Int, field: Str, take reason: error.Sentence) -> error.Error {
+  error.with_field(error.bad_request(reason, code: "invalid_result"), "results[{at}].{field}")
+}
+
+// A result may arrive after the part has been revised, but not after its requirement has one for a
+// later revision. So a line's latest result is both the last to arrive and for the newest revision.
+fn check_not_overtaken(edit tx: Tx, part: VisiblePart, revision: Int, results: [Result]) {
+  if revision == part.latest_revision { return }
+  overtaken = Set.of(
+    tx.all<Text>("select distinct requirement from {part.results()} where revision > {revision}")
+  )
+  at = results.find_where(each => overtaken.has(each.requirement)) else return
+  refusal = error.conflict("That requirement has a result for a later revision.", code: "overtaken")
+  fail error.with_field(refusal, "results[{at}].requirement")
+}
+
+data ResultRow is Row {
+  part_id: Int,
+  revision: Int,
+  submission_id: Int,
+  position: Int,
+  requirement: Code,
+  reading: json.AsText<Reading>,
+  gauge: Name?,
+}
+
+fn save(
+  edit tx: Tx,
+  locked: LockedPart,
+  revision: Int,
+  new: NewSubmission,
+  measured_by: Int,
+) -> Id<Submissions> {
+  part_id = locked.part.id
+  submission_id = row.required(tx.execute_one<Int>("""
+    insert into {locked.submissions()} (part_id, revision, serial, reference, measured_by)
+    values ({part_id}, {revision}, {new.serial}, {new.reference}, {measured_by}) returning id
+    """))
+
+  var rows = List<ResultRow>()
+  for position, each in new.results {
+    Result { requirement, reading, gauge } = each
+    rows.push(ResultRow {
+      part_id,
+      revision,
+      submission_id,
+      position,
+      requirement,
+      reading: json.AsText(reading),
+      gauge,
+    })
+  }
+
+  _ = tx.insert_all(locked.results(), rows)
+  Id(submission_id)
+}
+
+data Submission is Json, Row {
+  id: Int,
+  revision: Int,
+  serial: Text,
+  reference: Text,
+  measured_by: Int,
+  submitted_at: Moment,
+}
+
+fn list_submissions(
+  person: Person,
+  edit tx: Tx,
+  id: Int,
+  paging: owned.Wanted<100>,
+) -> Page<Submission> {
+  part = access.find_part(edit tx, person, id)
+  tx.page<Submission>(part.submissions(), "id", paging.page())
+}
+
+data SubmissionDetail is Json { submission: Submission, results: List<Result> }
+
+fn show_submission(person: Person, edit tx: Tx, id: Int, submission_id: Int) -> SubmissionDetail {
+  part = access.find_part(edit tx, person, id)
+  submission = error.found(tx.find<Submission>(part.submissions(), submission_id))
+  rows = tx.all<ResultRow>(
+    "select * from {part.results()} where submission_id = {submission.id} order by position"
+  )
+  results = rows.map(each => {
+    Result { requirement: each.requirement, reading: each.reading.value, gauge: each.gauge }
+  })
+
+  SubmissionDetail { submission, results }
+}

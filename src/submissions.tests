@@ -1,0 +1,58 @@
+import keys
+import server/scenarios
+import ./scenes { bore, bracket_plan, burrs, coating, revise, send, with_shop }
+
+with scenarios
+with Keys, keys.KeyChecks = scenes.fake_keys()
+
+test "a submission is kept, failures and all" {
+  with_shop(shop => {
+    receipt = send(shop.inspector, 1, [burrs("passed"), bore("25.450000001")])
+    expect receipt.status() == 201 and receipt.json_at("nonconforming") == `["1"]`
+
+    kept = shop.writer.get("/parts/1/submissions/{receipt.int_at("id")}")
+    expect kept.int_at("submission.measured_by") == 2
+    expect kept.text_at("results.1.reading.values.0") == "25.450000001"
+    for client in [shop.engineer, shop.writer] {
+      expect send(client, 1, [burrs("passed")]).status() == 403
+    }
+  })
+}
+
+test "one result that can't be judged refuses the whole submission" {
+  with_shop(shop => {
+    for (wrong, field) in [
+      (burrs("failed").replace("2", "9"), "results[1].requirement"),
+      (burrs("failed"), "results[1].requirement"),
+      (burrs("passed").replace("2", "1"), "results[1].reading"),
+      (bore("25.4").replace("mm", "deg"), "results[1].reading"),
+    ] {
+      reply = send(shop.inspector, 1, [burrs("passed"), wrong])
+      expect reply.status() == 400 and reply.text_at("field") == field
+    }
+
+    expect send(shop.inspector, 1, []).status() == 400
+    expect send(shop.inspector, 2, [burrs("passed")]).status() == 404
+    expect shop.writer.get("/parts/1/submissions").int_at("items.size") == 0
+  })
+}
+
+test "a late result is taken, unless its requirement has one for a later revision" {
+  with_shop(shop => {
+    _ = revise(shop.engineer, 2, bracket_plan)
+    expect send(shop.inspector, 2, [burrs("failed")]).status() == 201
+    expect send(shop.inspector, 1, [coating("20")]).status() == 201
+
+    late = send(shop.inspector, 1, [bore("25.4"), burrs("passed")])
+    expect late.text_at("code") == "overtaken" and late.text_at("field") == "results[1].requirement"
+  })
+}
+
+test "a retry doesn't submit twice, even if a reply is lost" {
+  with_shop(shop => {
+    ivy = shop.inspector.with_header("idempotency-key", "k")
+    _ = simulate(only: [:lost_reply], () => send(ivy, 1, [bore("25.4")]))
+    expect send(ivy, 1, [bore("25.4")]).status() == 201
+    expect shop.writer.get("/parts/1/submissions").int_at("items.size") == 1
+  })
+}
