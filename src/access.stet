@@ -235,3 +235,8 @@ pub fn VisiblePart.results(self) -> sql.Rows<Results> {
 pub fn LockedPart.results(self) -> sql.Writable<Results, sql.Everyone> {
   Results.rows().restrict_to("part_id = {@part.id}")
 }
+
+// These are for naming whoever measured a part, or signed for it.
+pub fn VisiblePart.people(self) -> sql.Rows<Account> {
+  Accounts.whole().any_owner_read<Account>("true")
+}

@@ -11,6 +11,7 @@ import server/http
 import ./access
 import ./accounts
 import ./database
+import ./reports
 import ./submissions
 import ./revisions
 import ./parts
@@ -20,6 +21,7 @@ fn add_routes(edit router: http.Router<Text>) {
   parts.add_routes(edit router)
   revisions.add_routes(edit router)
   submissions.add_routes(edit router)
+  reports.add_routes(edit router)
   router.health("/healthz", () => true)
 }
 

@@ -66,7 +66,7 @@ fn invalid(field: Str, take reason: error.Sentence) -> error.Error {
   error.with_field(error.bad_request(reason, code: "invalid_plan"), field)
 }
 
-data Revision is Json, Row {
+pub data Revision is Json, Row {
   revision: Int,
   drawing: Text,
   reason: Text,

@@ -88,3 +88,17 @@ pub fn send(client: TestClient, revision: Int, results: [Text], part: Int = 1) -
       """,
   )
 }
+
+pub fn all_good() -> List<Text> { [bore("25.4"), burrs("passed"), coating("20")] }
+
+// Returns a text such as "1 outdated, 3 unmeasured".
+pub fn open_lines(client: TestClient, revision: Int) -> Text {
+  reply = client.get("/parts/1/revisions/{revision}/open")
+  var lines = List<Text>()
+  for at in 0..reply.int_at("open.size") {
+    number = reply.text_at("open.{at}.requirement.number")
+    lines.push("{number} {reply.text_at("open.{at}.status")}")
+  }
+
+  lines.join(", ")
+}

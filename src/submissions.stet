@@ -123,7 +123,7 @@ fn save(
   Id(submission_id)
 }
 
-data Submission is Json, Row {
+pub data Submission is Json, Row {
   id: Int,
   revision: Int,
   serial: Text,

@@ -1,0 +1,69 @@
+import keys
+import server/scenarios
+import ./scenes {
+  all_good, bore, bracket_plan, burrs, coating, open_lines, revise, send, with_shop,
+}
+
+with scenarios
+with Keys, keys.KeyChecks = scenes.fake_keys()
+
+test "lines close as results come in, and the report cites each" {
+  with_shop(shop => {
+    expect open_lines(shop.writer, 1) == "1 unmeasured, 2 unmeasured, 3 unmeasured"
+    _ = send(shop.inspector, 1, [bore("1.0005").replace("mm", "in"), burrs("passed")])
+    expect open_lines(shop.writer, 1) == "3 unmeasured"
+    expect shop.writer.get("/parts/1/revisions/1/report").int_at("open_lines") == 1
+    second = send(scenes.hire("Ian", [:inspector]), 1, [coating("20")]).int_at("id")
+    expect open_lines(shop.writer, 1) == ""
+
+    report = shop.writer.get("/parts/1/revisions/1/report")
+    expect report.text_at("part.number") == "BR-1" and report.int_at("open_lines") == 0
+    expect report.json_at("lines.0.evidence.reading")
+      == `{"kind":"measured","values":["1.0005"],"unit":"in"}`
+    expect report.text_at("lines.0.evidence.gauge") == "G-7"
+    expect report.text_at("lines.0.evidence.measured_by_name") == "Ivy"
+    expect report.text_at("lines.2.evidence.measured_by_name") == "Ian"
+    expect report.int_at("lines.2.evidence.submission_id") == second
+    expect shop.writer.get("/parts/1/revisions/2/open").status() == 404
+  })
+}
+
+test "a failure reopens a line that had passed, until it's measured again" {
+  with_shop(shop => {
+    _ = send(shop.inspector, 1, all_good())
+    _ = send(shop.inspector, 1, [bore("25.46")])
+    expect open_lines(shop.writer, 1) == "1 nonconforming"
+
+    _ = revise(shop.engineer, 2, bracket_plan)
+    expect open_lines(shop.writer, 2) == "1 nonconforming"
+    _ = send(shop.inspector, 2, [bore("25.45")])
+    expect open_lines(shop.writer, 2) == "" and open_lines(shop.writer, 1) == "1 nonconforming"
+  })
+}
+
+test "a new tool reopens its operation's lines, and the rest carry forward" {
+  with_shop(shop => {
+    _ = send(shop.inspector, 1, all_good())
+    _ = revise(shop.engineer, 2, bracket_plan.replace("T-1", "T-2"))
+    expect open_lines(shop.writer, 2) == "1 outdated, 2 outdated"
+    expect shop.writer.get("/parts/1/revisions/2/open").json_at("open.0.changes") == `["tool"]`
+
+    // A sample from the old tool doesn't help, however late it's measured.
+    expect send(shop.inspector, 1, [burrs("passed")]).status() == 201
+    _ = send(shop.inspector, 2, [bore("25.4")])
+    report = shop.writer.get("/parts/1/revisions/2/report")
+    lines = json.decode<Report>(report.body).lines
+    expect lines.map(line => line.evidence?.serial else "none") == ["SN-2", "none", "SN-1"]
+    expect lines.map(line => line.is_carried_forward) == [false, false, true]
+  })
+}
+
+test "one part's results don't cover another's lines" {
+  with_shop(shop => {
+    _ = shop.engineer.post("/parts", `{"number":"BR-2","name":"Bracket"}`)
+    _ = revise(shop.engineer, 1, bracket_plan, part: 2)
+    id = send(shop.inspector, 1, all_good(), part: 2).int_at("id")
+    expect open_lines(shop.writer, 1) == "1 unmeasured, 2 unmeasured, 3 unmeasured"
+    expect shop.writer.get("/parts/1/submissions/{id}").status() == 404
+  })
+}
