@@ -141,16 +141,26 @@ pub data Part is Json, Row { id: Id<Parts>, number: Text, name: Text, latest_rev
 
 pub fn parts_for_engineer(_: Engineer) -> sql.Writable<Parts, sql.Everyone> { Parts.rows() }
 
+// A processor sees a part only while its latest revision gives them an operation.
 pub fn visible_parts(person: Person) -> sql.Rows<Parts> {
-  Parts.rows().where("{person.is_employee()}").read_only()
+  if person.is_employee() { return Parts.rows().read_only() }
+  Parts.rows().read_only().where("""
+    (id, latest_revision) in (
+      select part_id, revision from {Operations.rows()} where processor_id = {person.id})
+    """)
 }
 
 // A part that the caller may see. Its records are read through this.
-pub check VisiblePart { pub readonly id: Int, pub readonly latest_revision: Int }
+pub check VisiblePart {
+  pub readonly id: Int,
+  pub readonly latest_revision: Int,
+  processor_id: Int?,  // the caller's, if they're an outside processor
+}
 
 pub fn find_part(edit tx: Tx, person: Person, id: Int) -> VisiblePart {
   part = error.found(tx.find<Part>(visible_parts(person), id))
-  VisiblePart { id, latest_revision: part.latest_revision }
+  processor_id = if person.is_employee() { none } else { some(person.id) }
+  VisiblePart { id, latest_revision: part.latest_revision, processor_id }
 }
 
 pub fn VisiblePart.check_has(self, revision: Int) {
@@ -189,7 +199,9 @@ pub type Operations {}
 Operations is tables.Shared { name = "operation" }
 
 pub fn VisiblePart.operations(self) -> sql.Rows<Operations> {
-  Operations.rows().where("part_id = {@id}").read_only()
+  rows = Operations.rows().where("part_id = {@id}").read_only()
+  processor_id = @processor_id else return rows
+  rows.where("processor_id = {processor_id}")
 }
 
 pub fn LockedPart.operations(self) -> sql.Writable<Operations, sql.Everyone> {
@@ -200,7 +212,9 @@ pub type Requirements {}
 Requirements is tables.Shared { name = "requirement" }
 
 pub fn VisiblePart.requirements(self) -> sql.Rows<Requirements> {
-  Requirements.rows().where("part_id = {@id}").read_only()
+  rows = Requirements.rows().where("part_id = {@id}").read_only()
+  if @processor_id is none { return rows }
+  rows.where("(revision, operation_code) in (select revision, code from {@operations()})")
 }
 
 pub fn LockedPart.requirements(self) -> sql.Writable<Requirements, sql.Everyone> {
@@ -218,6 +232,14 @@ pub Submissions is row_ids.Table {
 }
 
 pub fn VisiblePart.submissions(self) -> sql.Rows<Submissions> {
+  rows = Submissions.rows().where("part_id = {@id}").read_only()
+  processor_id = @processor_id else return rows
+  rows.where("measured_by = {processor_id}")
+}
+
+// A line's status depends on everyone's submissions and results. So a processor gets these too, and
+// their contents mustn't be sent to one.
+pub fn VisiblePart.everyones_submissions(self) -> sql.Rows<Submissions> {
   Submissions.rows().where("part_id = {@id}").read_only()
 }
 
@@ -228,7 +250,7 @@ pub fn LockedPart.submissions(self) -> sql.Writable<Submissions, sql.Everyone> {
 pub type Results {}
 Results is tables.Shared { name = "result" }
 
-pub fn VisiblePart.results(self) -> sql.Rows<Results> {
+pub fn VisiblePart.everyones_results(self) -> sql.Rows<Results> {
   Results.rows().where("part_id = {@id}").read_only()
 }
 

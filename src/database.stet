@@ -93,5 +93,11 @@ pub Migrations is db.Schema {
         create index result_by_submission on result (submission_id)
         """,
     ),
+    db.step(
+      "index_processors",
+      """
+        create index operation_by_processor on operation (processor_id, part_id, revision)
+        """,
+    ),
   ]
 }

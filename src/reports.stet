@@ -97,10 +97,10 @@ pub fn load_entries(edit tx: Tx, part: VisiblePart, revision: Int) -> List<Entry
       account.name as measured_by_name
     from {part.requirements()}
     cross join lateral (
-      select * from {part.results()}
+      select * from {part.everyones_results()}
       where result.requirement = requirement.number and result.revision <= {revision}
       order by result.submission_id desc limit 1) latest
-    join {part.submissions()} on submission.id = latest.submission_id
+    join {part.everyones_submissions()} on submission.id = latest.submission_id
     join {part.people()} on account.id = submission.measured_by
     where requirement.revision = {revision}
     """)

@@ -75,7 +75,9 @@ fn invalid(at: Int, field: Str, take reason: error.Sentence) -> error.Error {
 fn check_not_overtaken(edit tx: Tx, part: VisiblePart, revision: Int, results: [Result]) {
   if revision == part.latest_revision { return }
   overtaken = Set.of(
-    tx.all<Text>("select distinct requirement from {part.results()} where revision > {revision}")
+    tx.all<Text>(
+      "select distinct requirement from {part.everyones_results()} where revision > {revision}"
+    )
   )
   at = results.find_where(each => overtaken.has(each.requirement)) else return
   refusal = error.conflict("That requirement has a result for a later revision.", code: "overtaken")
@@ -148,7 +150,7 @@ fn show_submission(person: Person, edit tx: Tx, id: Int, submission_id: Int) -> 
   part = access.find_part(edit tx, person, id)
   submission = error.found(tx.find<Submission>(part.submissions(), submission_id))
   rows = tx.all<ResultRow>(
-    "select * from {part.results()} where submission_id = {submission.id} order by position"
+    "select * from {part.everyones_results()} where submission_id = {submission.id} order by position"
   )
   results = rows.map(each => {
     Result { requirement: each.requirement, reading: each.reading.value, gauge: each.gauge }

@@ -1,0 +1,86 @@
+import server/access_test { Customer }
+import server/scenarios
+import ./scenes {
+  bore, bracket_plan, burrs, coating, hire, open_lines, revise, send, with_server, with_shop,
+}
+
+with scenarios
+with Keys, keys.KeyChecks = scenes.fake_keys()
+
+test "a processor sees and reports on only their own lines" {
+  with_shop(shop => {
+    expect open_lines(shop.plater, 1) == "3 unmeasured"
+
+    // Someone else's line is refused just as one that doesn't exist is.
+    refused = send(shop.plater, 1, [bore("25.4")])
+    expect refused.status() == 400
+    expect refused.body == send(shop.plater, 1, [bore("25.4").replace(`"1"`, `"9"`)]).body
+
+    expect send(shop.plater, 1, [coating("20")]).status() == 201
+    expect open_lines(shop.plater, 1) == ""
+    expect open_lines(shop.writer, 1) == "1 unmeasured, 2 unmeasured"
+    expect shop.plater.get("/parts/1/revisions/1/report").status() == 403
+    expect shop.plater.get("/parts/1/revisions/1/changes").status() == 403
+  })
+}
+
+test "a processor learns that an inspector failed their line, but can't read the submission" {
+  with_shop(shop => {
+    own = send(shop.plater, 1, [coating("20")]).int_at("id")
+    other = send(shop.inspector, 1, [bore("25.4"), coating("17")]).int_at("id")
+    expect open_lines(shop.plater, 1) == "3 nonconforming"
+    expect shop.plater.get("/parts/1/submissions").int_at("items.size") == 1
+    expect shop.plater.get("/parts/1/submissions/{own}").status() == 200
+    expect shop.plater.get("/parts/1/submissions/{other}").status() == 404
+  })
+}
+
+test "a processor who loses the work loses the part" {
+  with_shop(shop => {
+    rival = hire("Rival", [:processor])
+    expect rival.get("/parts").int_at("items.size") == 0
+    _ = send(shop.plater, 1, [coating("20")])
+    _ = revise(shop.engineer, 2, bracket_plan.replace(`"processor_id":4`, `"processor_id":5`))
+    expect open_lines(rival, 2) == "3 outdated" and open_lines(rival, 1) == ""
+    expect shop.plater.get("/parts/1/revisions/1/open").status() == 404
+    expect send(shop.plater, 1, [coating("20")]).status() == 404
+  })
+}
+
+// Each processor works on a part of their own.
+fn set_up_processor(name: Str) -> Customer {
+  processor = hire(name, [:processor])
+  employee = hire("Employee", [:engineer, :inspector, :writer])
+  account = processor.get("/people").int_at("items.0.id")
+  plan = bracket_plan
+    .replace(`"processor_id":4`, `"processor_id":` + "{account}")
+    .replace("Coating", name)
+    .replace(`burrs","operation":"10"`, `burrs","operation":"20"`)
+  body = json.object().put("number", name).put("name", name).finish()
+  part = employee.post("/parts", body).int_at("id")
+  _ = revise(employee, 1, plan, part)
+  for result in [coating("17"), burrs("passed"), burrs("failed")] {
+    expect send(processor, 1, [result], part).status() == 201
+  }
+
+  _ = processor.get("/parts/{part}/revisions/1/open")
+  Customer {
+    people: [processor],
+    staff: [employee],
+    staff_only: [
+      "POST /parts",
+      "/parts/:id/revisions",
+      "/parts/:id/revisions/:revision/plan",
+      "/parts/:id/revisions/:revision/changes",
+      "/parts/:id/revisions/:revision/report",
+    ],
+  }
+}
+
+// This finds each route by itself, including any that's added later.
+test "each route keeps processors apart" {
+  set_time_limit(5m)
+
+  // Only the administrator can call these, as accounts.tests shows.
+  access_test.run(with_server, set_up_processor, [:untested("/accounts/*")])
+}
