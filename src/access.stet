@@ -73,6 +73,17 @@ pub Engineer is verbs.Caller<Text> {
   }
 }
 
+// A certification writer.
+pub check Writer { pub readonly person: Person }
+
+pub Writer is verbs.Caller<Text> {
+  checks = ["person", "employee", "writer"]
+
+  fn admit(take by: SignedIn<Text>, _given: (), edit tx: Tx) -> Writer {
+    Writer { person: admit_any_of([:writer], by, edit tx) }
+  }
+}
+
 // An inspector or an outside processor.
 pub check Measurer { pub readonly person: Person }
 
@@ -261,4 +272,25 @@ pub fn LockedPart.results(self) -> sql.Writable<Results, sql.Everyone> {
 // These are for naming whoever measured a part, or signed for it.
 pub fn VisiblePart.people(self) -> sql.Rows<Account> {
   Accounts.whole().any_owner_read<Account>("true")
+}
+
+// ## Signatures
+
+pub type Signatures {}
+Signatures is tables.Shared { name = "signature" }
+
+pub fn VisiblePart.signatures(self) -> sql.Rows<Signatures> {
+  Signatures.rows().where("part_id = {@id}").read_only()
+}
+
+pub fn LockedPart.signatures(self) -> sql.Writable<Signatures, sql.Everyone> {
+  Signatures.rows().restrict_to("part_id = {@part.id}")
+}
+
+// A signature closes its revision, and the earlier ones too, since their results carry into it.
+pub fn LockedPart.check_unsigned(self, edit tx: Tx, revision: Int) {
+  signed = tx.one<Int>("select revision from {@part.signatures()} order by revision desc limit 1")
+  if signed is some(last) and last >= revision {
+    fail error.conflict("The report for revision {last} has been signed.", code: "signed")
+  }
 }

@@ -73,6 +73,7 @@ fn set_up_processor(name: Str) -> Customer {
       "/parts/:id/revisions/:revision/plan",
       "/parts/:id/revisions/:revision/changes",
       "/parts/:id/revisions/:revision/report",
+      "/parts/:id/revisions/:revision/signature",
     ],
   }
 }

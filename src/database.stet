@@ -99,5 +99,17 @@ pub Migrations is db.Schema {
         create index operation_by_processor on operation (processor_id, part_id, revision)
         """,
     ),
+    db.step(
+      "create_signature",
+      """
+        create table signature (
+          part_id bigint not null,
+          revision bigint not null,
+          signed_by bigint not null references account,
+          signed_at timestamptz not null default now(),
+          primary key (part_id, revision),
+          foreign key (part_id, revision) references revision)
+        """,
+    ),
   ]
 }

@@ -11,6 +11,7 @@ import server/http
 import ./access
 import ./accounts
 import ./database
+import ./signatures
 import ./reports
 import ./submissions
 import ./revisions
@@ -22,6 +23,7 @@ fn add_routes(edit router: http.Router<Text>) {
   revisions.add_routes(edit router)
   submissions.add_routes(edit router)
   reports.add_routes(edit router)
+  signatures.add_routes(edit router)
   router.health("/healthz", () => true)
 }
 

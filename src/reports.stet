@@ -5,7 +5,7 @@ import server/db { Tx }
 import server/http
 import server/row
 import server/verbs { Verbs }
-import ./access { Employee, Part, Person, VisiblePart }
+import ./access { Employee, Person, VisiblePart }
 import ./revisions { Revision }
 import ./rules/coverage { Entry, Evidence, Status }
 import ./rules/criteria { Reading }
@@ -48,16 +48,34 @@ data ReportLine {
   evidence: Evidence?,
 }
 
-data Report is Json { part: Part, revision: Revision, open_lines: Int, lines: List<ReportLine> }
+pub data Signature is Json, Row { signed_by: Int, signed_at: Moment }
+data NamedSignature is Json, Row { signed_by: Int, signed_by_name: Text, signed_at: Moment }
+
+// This leaves out the part's latest revision, which may change after the report is signed.
+data ReportedPart is Json, Row { id: Int, number: Text, name: Text }
+
+// It's a draft until it has a signature.
+data Report is Json {
+  part: ReportedPart,
+  revision: Revision,
+  signature: NamedSignature?,
+  open_lines: Int,
+  lines: List<ReportLine>,
+}
 
 fn show_report(employee: Employee, edit tx: Tx, id: Int, revision: Int) -> Report {
   part = access.find_part(edit tx, employee.person, id)
   lines = load_entries(edit tx, part, revision).map(entry => report_line(entry, revision))
   Report {
-    part: row.required(tx.find<Part>(access.visible_parts(employee.person), id)),
+    part: row.required(tx.find<ReportedPart>(access.visible_parts(employee.person), id)),
     revision: row.required(
       tx.one<Revision>("select * from {part.revisions()} where revision = {revision}")
     ),
+    signature: tx.one<NamedSignature>("""
+      select signature.*, account.name as signed_by_name
+      from {part.signatures()} join {part.people()} on account.id = signature.signed_by
+      where signature.revision = {revision}
+      """),
     open_lines: lines.count(line => line.status is not :covered),
     lines,
   }

@@ -16,7 +16,7 @@ test "lines close as results come in, and the report cites each" {
     second = send(scenes.hire("Ian", [:inspector]), 1, [coating("20")]).int_at("id")
     expect open_lines(shop.writer, 1) == ""
 
-    report = shop.writer.get("/parts/1/revisions/1/report")
+    report = scenes.report(shop.writer, 1)
     expect report.text_at("part.number") == "BR-1" and report.int_at("open_lines") == 0
     expect report.json_at("lines.0.evidence.reading")
       == `{"kind":"measured","values":["1.0005"],"unit":"in"}`
@@ -51,7 +51,7 @@ test "a new tool reopens its operation's lines, and the rest carry forward" {
     // A sample from the old tool doesn't help, however late it's measured.
     expect send(shop.inspector, 1, [burrs("passed")]).status() == 201
     _ = send(shop.inspector, 2, [bore("25.4")])
-    report = shop.writer.get("/parts/1/revisions/2/report")
+    report = scenes.report(shop.writer, 2)
     lines = json.decode<Report>(report.body).lines
     expect lines.map(line => line.evidence?.serial else "none") == ["SN-2", "none", "SN-1"]
     expect lines.map(line => line.is_carried_forward) == [false, false, true]

@@ -102,3 +102,11 @@ pub fn open_lines(client: TestClient, revision: Int) -> Text {
 
   lines.join(", ")
 }
+
+pub fn report(client: TestClient, revision: Int) -> Reply {
+  client.get("/parts/1/revisions/{revision}/report")
+}
+
+pub fn sign_as(client: TestClient, revision: Int) -> Reply {
+  client.post("/parts/1/revisions/{revision}/signature", "")
+}

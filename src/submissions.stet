@@ -40,6 +40,7 @@ fn submit(
 ) -> Created<Receipt> {
   locked = access.lock_part(edit tx, measurer.person, id)
   locked.part.check_has(revision)
+  locked.check_unsigned(edit tx, revision)
   nonconforming = judge(new.results, revisions.load_lines(edit tx, locked.part, revision))
   check_not_overtaken(edit tx, locked.part, revision, new.results)
   Created(Receipt { id: save(edit tx, locked, revision, new, measurer.person.id), nonconforming })

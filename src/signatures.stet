@@ -1,0 +1,49 @@
+// Signing makes a revision's report final.
+import error
+import server/db { Tx }
+import server/http { Created }
+import server/row
+import server/verbs { Verbs }
+import ./access { LockedPart, Writer }
+import ./reports { Signature }
+import ./rules/coverage { Approval, Refusal }
+
+pub fn add_routes(edit router: http.Router<Text>) {
+  router.change("POST /parts/:id/revisions/:revision/signature", sign)
+}
+
+fn sign(writer: Writer, edit tx: Tx, id: Int, revision: Int) -> Created<Signature> {
+  // The caller signs in their own name, for all that was loaded for this revision.
+  claim before save(_, _, signed, approval) {
+    approval.signer == writer.person.id
+      and any reports.load_entries(_, _, loaded) returned entries {
+        loaded == signed and approval.entries == entries
+      }
+  }
+
+  locked = access.lock_part(edit tx, writer.person, id)
+  locked.part.check_has(revision)
+  if revision < locked.part.latest_revision {
+    fail error.conflict("The part has a later revision.", code: "superseded")
+  }
+
+  locked.check_unsigned(edit tx, revision)
+  entries = reports.load_entries(edit tx, locked.part, revision)
+  approval = coverage.approve(entries, writer.person.id) catch refusal { fail explain(refusal) }
+  Created(save(edit tx, locked, revision, approval))
+}
+
+fn explain(refusal: Refusal) -> error.Error {
+  match refusal {
+    :uncovered => error.conflict("Some requirements are still open.", code: "uncovered")
+    :own_measurement =>
+      error.forbidden("The report cites a measurement of yours.", code: "own_measurement")
+  }
+}
+
+fn save(edit tx: Tx, locked: LockedPart, revision: Int, approval: Approval) -> Signature {
+  row.required(tx.execute_one<Signature>("""
+    insert into {locked.signatures()} (part_id, revision, signed_by)
+    values ({locked.part.id}, {revision}, {approval.signer}) returning *
+    """))
+}

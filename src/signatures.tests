@@ -1,0 +1,94 @@
+import keys
+import tasks
+import server/scenarios { kill, start }
+import ./scenes {
+  all_good, bore, bracket_plan, burrs, coating, hire, report, revise, send, sign_as, with_shop,
+}
+
+with scenarios
+with Keys, keys.KeyChecks = scenes.fake_keys()
+
+test "a writer signs once every line is covered" {
+  with_shop(shop => {
+    _ = send(shop.inspector, 1, [bore("25.4"), burrs("passed")])
+    expect sign_as(shop.writer, 1).text_at("code") == "uncovered"
+    _ = send(shop.plater, 1, [coating("25.000000001")])
+    expect sign_as(shop.writer, 1).text_at("code") == "uncovered"
+    _ = send(shop.plater, 1, [coating("25")])
+    for client in [shop.engineer, shop.inspector, shop.plater] {
+      expect sign_as(client, 1).text_at("code") == "wrong_role"
+    }
+
+    expect not report(shop.writer, 1).contains("signature")
+    expect sign_as(shop.writer, 1).status() == 201
+    expect report(shop.writer, 1).text_at("signature.signed_by_name") == "Walt"
+    expect sign_as(shop.writer, 1).text_at("code") == "signed"
+  })
+}
+
+test "nobody signs for their own measurement, even one that's carried forward" {
+  with_shop(shop => {
+    both = hire("Bo", [:inspector, :writer])
+    _ = send(shop.inspector, 1, all_good())
+    _ = send(both, 1, [burrs("passed")])
+    expect sign_as(both, 1).text_at("code") == "own_measurement"
+
+    _ = revise(shop.engineer, 2, bracket_plan)
+    expect scenes.admin().put("/accounts/5/roles", `{"roles":["writer"]}`).status() == 200
+    expect sign_as(both, 2).text_at("code") == "own_measurement"
+
+    _ = send(shop.inspector, 2, [burrs("passed")])
+    expect sign_as(both, 2).status() == 201
+  })
+}
+
+test "a revision stops the last report from being signed, and its own until it's rechecked" {
+  with_shop(shop => {
+    _ = send(shop.inspector, 1, all_good())
+    _ = revise(shop.engineer, 2, bracket_plan.replace("Tulsa", "Dallas"))
+    expect sign_as(shop.writer, 1).text_at("code") == "superseded"
+    expect sign_as(shop.writer, 2).text_at("code") == "uncovered"
+    expect sign_as(shop.writer, 3).status() == 404
+    _ = send(shop.plater, 2, [coating("20")])
+    expect sign_as(shop.writer, 2).status() == 201
+  })
+}
+
+test "a signed report stays the same through late results, a revision and a crash" {
+  with_shop(shop => {
+    _ = send(shop.inspector, 1, all_good())
+    _ = revise(shop.engineer, 2, bracket_plan)
+    expect sign_as(shop.writer, 2).status() == 201
+    signed = report(shop.writer, 2).body
+    for revision in [1, 2] {
+      expect send(shop.inspector, revision, [burrs("failed")]).text_at("code") == "signed"
+    }
+
+    _ = revise(shop.engineer, 3, bracket_plan.replace("Tulsa", "Dallas"))
+    expect send(shop.inspector, 3, [burrs("failed")]).status() == 201
+    kill()
+    start([])
+    expect report(shop.writer, 2).body == signed
+    expect not report(shop.writer, 3).contains("signature")
+  })
+}
+
+test "when a failure races two signatures, exactly one of the three is saved" {
+  with_shop(shop => {
+    writers = [shop.writer, hire("Wendy", [:writer])]
+    _ = send(shop.inspector, 1, all_good())
+    statuses = simulate(only: [], () => tasks.map_index(3, i => {
+      reply = if i < 2 {
+        sign_as(writers[i], 1)
+      } else {
+        send(shop.inspector, 1, [burrs("failed")])
+      }
+
+      reply.status()
+    }))
+
+    expect statuses.sorted() == [201, 409, 409]
+    final = report(shop.writer, 1)
+    expect final.contains("signature") == (final.int_at("open_lines") == 0)
+  })
+}
