@@ -1,5 +1,6 @@
 // The tables, and the rules that the database itself keeps.
 import server/db
+import server/db_rules
 import server/idempotency_sql
 
 pub type Migrations {}
@@ -109,6 +110,28 @@ pub Migrations is db.Schema {
           signed_at timestamptz not null default now(),
           primary key (part_id, revision),
           foreign key (part_id, revision) references revision)
+        """,
+    ),
+
+    // A report is worked out from these tables, so their rows are never changed or deleted.
+    db_rules.on_update("revision_is_final", "revision", "false"),
+    db_rules.on_delete("revision_is_kept", "revision", "false"),
+    db_rules.on_update("operation_is_final", "operation", "false"),
+    db_rules.on_delete("operation_is_kept", "operation", "false"),
+    db_rules.on_update("requirement_is_final", "requirement", "false"),
+    db_rules.on_delete("requirement_is_kept", "requirement", "false"),
+    db_rules.on_update("submission_is_final", "submission", "false"),
+    db_rules.on_delete("submission_is_kept", "submission", "false"),
+    db_rules.on_update("result_is_final", "result", "false"),
+    db_rules.on_delete("result_is_kept", "result", "false"),
+    db_rules.on_update("signature_is_final", "signature", "false"),
+    db_rules.on_delete("signature_is_kept", "signature", "false"),
+    db_rules.on_insert(
+      "nothing_submitted_after_signing",
+      "submission",
+      """
+        not exists (
+          select 1 from signature where part_id = new.part_id and revision >= new.revision)
         """,
     ),
   ]
