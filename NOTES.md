@@ -7,6 +7,7 @@ SPEC.md leaves these open. Each is followed by what the service does today.
 - **Does a looser tolerance, or a reworded description, count as a change?** Yes. Any difference does, even if the old measurement would still fit.
 - **Does a change to one operation affect those that follow it?** No. Each requirement names the one operation that produces it, and only that one is compared.
 - **May a pass replace a failure?** Yes, as after rework, even on another sample. The latest result decides, and the earlier ones stay on record. There's no way to waive a failure.
+- **How does the service know that a plan has all of the drawing's requirements?** It doesn't. It trusts the engineer's list, and allows gaps in the numbers. It doesn't know how many places a feature has, either.
 - **Who took a measurement?** Whoever submitted it. So each person has to have one account, and enter their own results.
 - **May someone sign if all of their measurements have since been replaced?** Yes. Only the results that the report cites are its measurements, including those carried forward.
 
@@ -18,3 +19,17 @@ SPEC.md leaves these open. Each is followed by what the service does today.
 5. An earlier pass never hides a later failure.
 6. A signed report never changes, and nor does the evidence behind it.
 7. An outside processor sees and reports on only the work that was given to them.
+
+## Other rules
+- Limits are inclusive. A dimension's `plus` and `minus` can't be negative, so a fit that lies wholly on one side of its nominal is entered as `limits`.
+- A number with more than nine decimal places, or beyond about nine billion, is refused. 25.4 and 25.400 are the same number, but the same limits in another unit or form are a change.
+- Requirements are matched between revisions by their numbers, as spelled. A renumbered one is new.
+- Part numbers are unique, ignoring case. A part can't be renamed or deleted.
+- A new revision has to have the next number, so that nobody undoes a change that they haven't seen.
+- A submission is saved whole or not at all. A result that fails its requirement is saved, and one that can't be judged is refused.
+- A result may be submitted for an earlier revision, and carries forward like any other. It's refused if its requirement already has one for a later revision.
+- Only the latest revision can be signed, and only once. The signature covers the evidence as it stands at that moment.
+- A signature closes its revision and the earlier ones to new results. Recording something that's found later takes a new revision, whose plan may be the same.
+- A processor can reach a part only while its latest revision gives them an operation. Inspectors may report on any line, including a processor's.
+- The administrator can only manage accounts. They can issue anyone's token, so they have to be trusted.
+- A plan has 1 to 5,000 requirements and up to 500 operations, and a reading has up to 200 values. A plan or a submission may take 4 MiB. Numbers, codes, units and serials have up to 64 characters, descriptions and reasons 2,000, and other texts 200.
