@@ -183,7 +183,8 @@ pub fn VisiblePart.check_has(self, revision: Int) {
 pub check LockedPart { pub readonly part: VisiblePart }
 
 pub fn lock_part(edit tx: Tx, person: Person, id: Int) -> LockedPart {
-  _ = error.found(tx.find_for_update<Part>(Parts.rows(), id))
+  visible = Parts.rows().where("id in (select id from {visible_parts(person)})")
+  _ = error.found(tx.find_for_update<Part>(visible, id))
 
   // This is a second statement, so that it sees what the lock's last holder saved.
   LockedPart { part: find_part(edit tx, person, id) }
