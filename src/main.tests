@@ -1,130 +1,433 @@
 // Compares the whole server with a model, which is written from the rules and shares no code with
-// it. The model keeps one sheet of results, and rubs a result out when its line changes.
-import server/scenarios { TestClient }
-import ./scenes { Shop, bracket_plan, open_lines, report, revise, send, sign_as, with_shop }
+// it. The model keeps every drawing and every result, and searches all of them for each answer.
+import json
+import server/scenarios { Reply, TestClient }
+import ./scenes { Shop, hire, open_lines, report, revise, send, sign_as, with_shop }
 
 with scenarios
 with Keys, KeyChecks = scenes.fake_keys()
 
-type Feature = bore | burrs | coating
+// ## Drawings
 
-// Both may measure, and both may sign.
-type Worker = ann | bo
-
-// A revision makes one of these edits, or undoes it if it's been made.
-table Edit  | before: Str   | after: Str       | affects: [Feature] {
-  reissue   | "Mill"        | "Mill"           | []
-  tolerance | `"plus":0.05` | `"plus":0.06`    | [:bore]
-  wording   | "No burrs"    | "No sharp edges" | [:burrs]
-  tool      | "T-1"         | "T-2"            | [:bore, :burrs]
-  factory   | "Tulsa"       | "Dallas"         | [:coating]
+table Feature | number: Str | description: Str {
+  bore        | "1"         | "Bore diameter"
+  burrs       | "2"         | "No burrs"
+  coating     | "3"         | "Coating thickness"
+  color       | "4"         | "Color matches"
 }
 
-type Action =
-  | change(Edit)
-  | measure(by: Worker, feature: Feature, passes: Bool, is_late: Bool)
-  | sign(Worker)
+table Stage | code: Str {
+  milling   | "10"
+  anodizing | "20"
+  painting  | "30"
+}
 
-type Actions = List<Action> where it.size <= 14
+// Ann and Bo may measure any line, and may sign. The other two are outside processors.
+table Worker | account: Int | is_outside: Bool {
+  ann        | 5            | false
+  bo         | 6            | false
+  plater     | 4            | true
+  painter    | 7            | true
+}
 
-data Mark { by: Worker, passes: Bool }
-data SheetLine { mark: Mark?, measured_in: Int = 1, was_just_changed: Bool = false }
+data Callout { stage: Stage, is_loosened: Bool = false, is_reworded: Bool = false }
+data Setup { process: Text, tool: Text, factory: Text, processor: Worker? }
+
+// `features` are those on the drawing. A dropped one keeps its callout, in case it's restored.
+data Drawing { features: List<Feature>, callouts: List<Callout>, setups: List<Setup> }
+
+// This is `scenes.bracket_plan`, with an operation that nothing names yet.
+fn first_drawing() -> Drawing {
+  Drawing {
+    features: [:bore, :burrs, :coating],
+    callouts: [Stage.milling, :milling, :anodizing, :painting].map(stage => Callout { stage }),
+    setups: [
+      Setup { process: "Mill", tool: "T-1", factory: "Wichita", processor: none },
+      Setup { process: "Anodize", tool: "Tank 3", factory: "Tulsa", processor: :plater },
+      Setup { process: "Paint", tool: "Booth 1", factory: "Enid", processor: none },
+    ],
+  }
+}
+
+// Most of these undo themselves if they're made twice.
+type Edit =
+  | reorder
+  | add_or_drop(Feature)
+  | move(Feature, Stage)
+  | loosen(Feature)
+  | reword(Feature)
+  | reprocess(Stage)
+  | retool(Stage)
+  | relocate(Stage)
+  | assign(Stage, Worker)  // An employee stands for the supplier's own shop.
+
+fn Drawing.apply(edit self, made: Edit) {
+  match made {
+    :reorder => @features.reverse()
+    :add_or_drop(feature) => if not @features.has(feature) {
+      @features.push(feature)
+    } else if @features.size > 1 {
+      @features.retain(each => each != feature)
+    }
+    :move(feature, stage) => @callouts[Int(feature)].stage = stage
+    :loosen(feature) => if feature is :bore | :coating {
+      flip(edit @callouts[Int(feature)].is_loosened)
+    }
+    :reword(feature) => flip(edit @callouts[Int(feature)].is_reworded)
+    :reprocess(stage) => respell(edit @setups[Int(stage)].process)
+    :retool(stage) => respell(edit @setups[Int(stage)].tool)
+    :relocate(stage) => respell(edit @setups[Int(stage)].factory)
+    :assign(stage, worker) => @setups[Int(stage)].processor = if worker.is_outside {
+      some(worker)
+    } else {
+      none
+    }
+  }
+}
+
+fn flip(edit flag: Bool) { flag = not flag }
+fn respell(edit name: Text) { name = name.strip_suffix(" B") else "{name} B" }
+
+// The requirement and the operation behind it, if the drawing has it.
+fn Drawing.work(self, feature: Feature) -> (Callout, Setup)? {
+  if not @features.has(feature) { return none }
+  callout = @callouts[Int(feature)]
+  (callout, @setups[Int(callout.stage)])
+}
+
+fn Drawing.features_for(self, worker: Worker) -> List<Feature> {
+  @features.filter(feature => not worker.is_outside or @work(feature)?.1.processor == worker)
+}
+
+fn Drawing.plan(self) -> Text {
+  operations = Stage.all.map(stage => {
+    setup = @setups[Int(stage)]
+    json.object()
+      .put("code", stage.code)
+      .put("process", setup.process)
+      .put("tool", setup.tool)
+      .put("factory", setup.factory)
+      .put("processor_id", setup.processor?.account)
+      .finish()
+  })
+
+  requirements = @features.map(feature => {
+    callout = @callouts[Int(feature)]
+    json.object()
+      .put("number", feature.number)
+      .put("description", feature.description + if callout.is_reworded { " (all)" } else { "" })
+      .put("operation", callout.stage.code)
+      .object("criterion", criterion(feature, callout.is_loosened))
+      .finish()
+  })
+
+  "\{\"operations\":[{operations.join(",")}],\"requirements\":[{requirements.join(",")}]}"
+}
+
+fn criterion(feature: Feature, is_loosened: Bool) -> json.Writer {
+  match feature {
+    :bore => json.object()
+      .put("kind", "dimension")
+      .put("nominal", "25.4")
+      .put("plus", if is_loosened { "0.06" } else { "0.05" })
+      .put("minus", "0.05")
+      .put("unit", "mm")
+    :coating => json.object()
+      .put("kind", "limits")
+      .put("min", if is_loosened { 17 } else { 18 })
+      .put("max", 25)
+      .put("unit", "um")
+    :burrs | :color => json.object().put("kind", "attribute")
+  }
+}
+
+// Loosening a tolerance doesn't move the limit that these are on, or just beyond.
+fn result(feature: Feature, passes: Bool) -> Text {
+  kind = if passes { "passed" } else { "failed" }
+  match feature {
+    :bore => scenes.bore(if passes { "25.35" } else { "25.349999999" })
+    :burrs => scenes.burrs(kind)
+    :coating => scenes.coating(if passes { "25" } else { "25.000000001" })
+    :color => scenes.burrs(kind).replace(`"2"`, `"4"`)
+  }
+}
+
+fn numbers(features: [Feature]) -> Text { json.encode(features.map(feature => feature.number)) }
+
+// ## The model
+
+data Mark { submission: Int, revision: Int, feature: Feature, by: Worker, passes: Bool }
 
 data Model {
-  revision: Int = 1,
-  plan: Text,
-  sheet: List<SheetLine>,
+  shop: Shop,
+  workers: List<TestClient>,
+  drawings: List<Drawing>,
+  marks: List<Mark> = [],          // in the order that they were saved
   signed: List<(Int, Text)> = [],  // each signed revision, and its report at the time
 }
 
+fn Model.latest(self) -> Int { @drawings.size }
+fn Model.drawing(self, revision: Int) -> Drawing { @drawings[revision - 1] }
 fn Model.is_closed(self, revision: Int) -> Bool { @signed.any(each => each.0 >= revision) }
 
-fn Model.change(edit self, shop: Shop, made: Edit) {
-  @plan = if @plan.contains(made.before) {
-    @plan.replace(made.before, made.after)
-  } else {
-    @plan.replace(made.after, made.before)
-  }
-
-  @revision += 1
-  for feature in Feature.all {
-    edit line = @sheet[Int(feature)]
-    line.was_just_changed = made.affects.has(feature)
-    if line.was_just_changed { line.mark = none }
-  }
-
-  expect revise(shop.engineer, @revision, @plan).status() == 201
+fn Model.can_reach_part(self, worker: Worker) -> Bool {
+  not worker.is_outside or @drawing(@latest()).setups.any(setup => setup.processor == worker)
 }
 
-// A late result is for a sample that was made to the revision before this one.
-fn Model.measure(edit self, client: TestClient, feature: Feature, mark: Mark, is_late: Bool) {
-  revision = if is_late { @revision - 1 } else { @revision }
-  reply = send(client, revision, [
-    match feature {
-      :bore => scenes.bore(if mark.passes { "25.35" } else { "25.349" })
-      :burrs => scenes.burrs(if mark.passes { "passed" } else { "failed" })
-      :coating => scenes.coating(if mark.passes { "25" } else { "25.1" })
-    },
-  ])
+fn Model.is_unchanged(self, feature: Feature, from: Int, to: Int) -> Bool {
+  every revision in from..=to {
+    @drawing(revision).work(feature) == @drawing(to).work(feature)
+  }
+}
 
-  if revision == 0 {
-    expect reply.status() == 404
+// The last result to arrive, of those that count for this line.
+fn Model.cited(self, feature: Feature, revision: Int) -> Mark? {
+  @marks.last_where(mark => {
+    mark.feature == feature
+      and mark.revision <= revision
+      and @is_unchanged(feature, mark.revision, revision)
+  })
+}
+
+fn Model.status(self, feature: Feature, revision: Int) -> Str {
+  if @cited(feature, revision) is some(mark) {
+    if mark.passes { "covered" } else { "nonconforming" }
+  } else if @marks.any(mark => mark.feature == feature and mark.revision <= revision) {
+    "outdated"
+  } else {
+    "unmeasured"
+  }
+}
+
+fn Model.open(self, worker: Worker, revision: Int) -> List<Feature> {
+  @drawing(revision).features_for(worker).filter(each => @status(each, revision) != "covered")
+}
+
+// ## Actions, which are taken in both
+
+// How many revisions before the latest one an action is for.
+type Lag = Int where 0 <= it <= 3
+type Edits = List<Edit> where it.size <= 2
+
+type Action =
+  | change(Edits)
+  | measure(by: Worker, lag: Lag, feature: Feature, passes: Bool)
+  | pass_open_lines(by: Worker, lag: Lag)
+  | sign(Worker)
+  | sign_superseded
+
+fn Model.act(edit self, action: Action) {
+  match action {
+    :change(edits) => @change(edits)
+    :measure(by, lag, feature, passes) => @measure(by, max(@latest() - lag, 1), [feature], passes)
+    :pass_open_lines(by, lag) => {
+      revision = max(@latest() - lag, 1)
+      open = @open(by, revision)
+      if not open.is_empty() { @measure(by, revision, open, true) }
+    }
+    :sign(worker) => @sign(worker)
+    :sign_superseded => expect outcome(sign_as(@shop.writer, @latest() - 1))
+      == if @latest() == 1 { "404" } else { "superseded" }
+  }
+}
+
+fn outcome(reply: Reply) -> Text {
+  if reply.status() is 201 | 404 { "{reply.status()}" } else { reply.text_at("code") }
+}
+
+fn Model.change(edit self, edits: [Edit]) {
+  before = @drawing(@latest())
+  var after = copy before
+  for made in edits { after.apply(made) }
+  @drawings.push(after)
+
+  reply = revise(@shop.engineer, @latest(), after.plan())
+  unchanged = after.features.filter(feature => before.work(feature) == after.work(feature))
+  recheck = after.features.filter(feature => not unchanged.has(feature))
+  expect reply.json_at("unchanged") == numbers(unchanged)
+  expect reply.json_at("removed") == numbers(before.features.filter(f => not after.features.has(f)))
+  expect reply.int_at("recheck.size") == recheck.size
+  for at, feature in recheck {
+    expect reply.text_at("recheck.{at}.requirement") == feature.number
+  }
+
+  expect @shop.writer.get("/parts/1/revisions/{@latest()}/changes").body == reply.body
+}
+
+fn Model.measure(edit self, by: Worker, revision: Int, features: [Feature], passes: Bool) {
+  reply = send(@workers[Int(by)], revision, features.map(feature => result(feature, passes)))
+  expected = if not @can_reach_part(by) {
+    "404"
   } else if @is_closed(revision) {
-    expect reply.text_at("code") == "signed"
-  } else if @sheet[Int(feature)].measured_in > revision {
-    expect reply.text_at("code") == "overtaken"
+    "signed"
+  } else if not features.all(feature => @drawing(revision).features_for(by).has(feature)) {
+    "invalid_result"
+  } else if @marks.any(mark => features.has(mark.feature) and mark.revision > revision) {
+    "overtaken"
   } else {
-    expect reply.status() == 201
-    edit line = @sheet[Int(feature)]
-    line.measured_in = revision
-    if not (is_late and line.was_just_changed) { line.mark = mark }
+    "201"
+  }
+
+  expect outcome(reply) == expected
+  if reply.status() != 201 { return }
+  expect reply.json_at("nonconforming") == if passes { "[]" } else { numbers(features) }
+  submission = reply.int_at("id")
+  for feature in features {
+    @marks.push(Mark { submission, revision, feature, by, passes })
   }
 }
 
-fn Model.sign(edit self, client: TestClient, worker: Worker) {
-  reply = sign_as(client, @revision)
-  if @is_closed(@revision) {
-    expect reply.text_at("code") == "signed"
-  } else if not @sheet.all(line => line.mark?.passes == true) {
-    expect reply.text_at("code") == "uncovered"
-  } else if @sheet.any(line => line.mark?.by == worker) {
-    expect reply.text_at("code") == "own_measurement"
+fn Model.sign(edit self, worker: Worker) {
+  (client, revision) = (@workers[Int(worker)], @latest())
+  reply = sign_as(client, revision)
+  expected = if worker.is_outside {
+    "wrong_role"
+  } else if @is_closed(revision) {
+    "signed"
+  } else if not @open(worker, revision).is_empty() {
+    "uncovered"
+  } else if @drawing(revision).features.any(feature => @cited(feature, revision)?.by == worker) {
+    "own_measurement"
   } else {
-    expect reply.status() == 201
-    @signed.push((@revision, report(client, @revision).body))
+    "201"
+  }
+
+  expect outcome(reply) == expected
+  if reply.status() != 201 { return }
+  expect reply.int_at("signed_by") == worker.account
+  @signed.push((revision, report(client, revision).body))
+}
+
+// ## What everyone is shown
+
+fn Model.check_report(self, revision: Int) {
+  shown = report(@shop.writer, revision)
+  features = @drawing(revision).features
+  expect shown.int_at("lines.size") == features.size
+  expect shown.int_at("open_lines") == @open(:ann, revision).size
+  for at, feature in features {
+    expect shown.text_at("lines.{at}.requirement.number") == feature.number
+    expect shown.text_at("lines.{at}.status") == @status(feature, revision)
+    cited = @cited(feature, revision)
+    is_carried = cited is some(mark) and mark.revision < revision
+    expect shown.json_at("lines.{at}.is_carried_forward") == "{is_carried}"
+    expect shown.json_at("lines.{at}").contains("evidence") == (cited is not none)
+    mark = cited else continue
+    expect shown.int_at("lines.{at}.evidence.submission_id") == mark.submission
+    expect shown.int_at("lines.{at}.evidence.revision") == mark.revision
+    expect shown.int_at("lines.{at}.evidence.measured_by") == mark.by.account
+  }
+
+  signed = @signed.first_where(each => each.0 == revision)
+  expect if signed is some((_, body)) {
+    shown.body == body
+  } else {
+    not shown.contains("signature")
   }
 }
 
-fn Model.open_lines(self) -> Text {
-  var open = List<Text>()
-  for at, line in @sheet {
-    if line.mark is none { open.push("{at + 1} outdated") }
-    if line.mark?.passes == false { open.push("{at + 1} nonconforming") }
+fn Model.check_open(self, worker: Worker, revision: Int) {
+  client = @workers[Int(worker)]
+  if @can_reach_part(worker) {
+    open = @open(worker, revision).map(each => "{each.number} {@status(each, revision)}")
+    expect open_lines(client, revision) == open.join(", ")
+  } else {
+    expect client.get("/parts/1/revisions/{revision}/open").status() == 404
   }
-
-  open.join(", ")
 }
 
-test "the server agrees with a sheet of results" (actions: Actions) {
-  set_time_limit(5m)
+fn Model.check_submissions(self, worker: Worker) {
+  if not @can_reach_part(worker) { return }
+  var ids =
+    @marks.filter(mark => not worker.is_outside or mark.by == worker).map(mark => mark.submission)
+  ids.dedup()
+  listed = @workers[Int(worker)].get("/parts/1/submissions")
+  expect listed.int_at("items.size") == ids.size
+  for at, id in ids { expect listed.int_at("items.{at}.id") == id }
+}
+
+fn compare(actions: [Action]) {
   with_shop(shop => {
-    workers = Worker.all.map(worker => scenes.hire(worker.name, [:inspector, :writer]))
-
-    // It starts with every line covered, so that a few actions can reach a signature.
-    _ = send(workers[Int(Worker.ann)], 1, scenes.all_good())
-    sheet = Feature.all.map(_ => SheetLine { mark: Mark { by: :ann, passes: true } })
-    var model = Model { plan: bracket_plan, sheet }
+    (ann, bo) = (hire("Ann", [:inspector, :writer]), hire("Bo", [:inspector, :writer]))
+    workers: List<TestClient> = [ann, bo, shop.plater, hire("Painter", [:processor])]
+    var model = Model { shop, workers, drawings: [first_drawing()] }
     for action in actions {
-      match action {
-        :change(made) => model.change(shop, made)
-        :measure(by, feature, passes, is_late) =>
-          model.measure(workers[Int(by)], feature, Mark { by, passes }, is_late)
-        :sign(worker) => model.sign(workers[Int(worker)], worker)
-      }
-
-      expect open_lines(shop.writer, model.revision) == model.open_lines()
+      model.act(action)
+      model.check_report(model.latest())
+      model.check_open(:ann, model.latest())
     }
 
-    for (revision, body) in model.signed { expect report(shop.writer, revision).body == body }
+    for revision in 1..=model.latest() {
+      model.check_report(revision)
+      for worker in [Worker.ann, :plater, :painter] { model.check_open(worker, revision) }
+    }
+
+    for worker in Worker.all { model.check_submissions(worker) }
   })
+}
+
+// ## Histories
+
+type Actions = List<Action> where it.size <= 14
+
+test "the server agrees with the model" (actions: Actions) {
+  set_time_limit(5m)
+
+  // It starts with every line covered, so that a few actions can reach a signature.
+  compare([Action.pass_open_lines(:ann, 0)] + actions)
+}
+
+test "a requirement is added, dropped, restored and moved" {
+  compare([
+    :pass_open_lines(:ann, 0),
+    :change([:add_or_drop(:color), :add_or_drop(:burrs)]),
+    :sign(:bo),
+    :measure(:bo, 0, :burrs, true),
+    :measure(:bo, 0, :color, true),
+    :change([:add_or_drop(:burrs), :reorder]),
+    :measure(:ann, 2, :burrs, true),
+    :sign(:ann),
+    :pass_open_lines(:ann, 0),
+    :sign(:bo),
+    :change([:add_or_drop(:color), :move(:bore, :anodizing)]),
+    :pass_open_lines(:plater, 0),
+    :sign_superseded,
+    :sign(:bo),
+    :measure(:ann, 3, :coating, false),
+  ])
+}
+
+test "results arrive several revisions late" {
+  compare([
+    :change([]),
+    :change([:retool(:milling)]),
+    :change([:retool(:milling), :loosen(:bore)]),
+    :pass_open_lines(:ann, 3),
+    :measure(:plater, 2, :coating, false),
+    :measure(:plater, 3, :coating, true),
+    :measure(:bo, 1, :bore, true),
+    :measure(:bo, 2, :bore, false),
+    :pass_open_lines(:ann, 0),
+    :measure(:ann, 1, :coating, false),
+    :sign(:bo),
+  ])
+}
+
+test "work passes from one processor to another" {
+  compare([
+    :change([:add_or_drop(:color), :assign(:painting, :painter)]),
+    :measure(:painter, 0, :coating, true),
+    :measure(:painter, 1, :coating, true),
+    :pass_open_lines(:painter, 0),
+    :pass_open_lines(:plater, 1),
+    :change([:move(:coating, :painting)]),
+    :measure(:plater, 0, :coating, true),
+    :measure(:plater, 1, :coating, false),
+    :pass_open_lines(:painter, 0),
+    :measure(:plater, 1, :coating, true),
+    :sign(:painter),
+    :change([:assign(:anodizing, :ann), :relocate(:painting)]),
+    :measure(:plater, 3, :coating, true),
+    :change([:assign(:milling, :plater)]),
+  ])
 }
