@@ -44,10 +44,12 @@ pub type Flaw = repeated_code(Int) | repeated_number(Int) | unknown_operation(In
 
 // Returns the lines of the revision that follows `previous`, which is empty for a part's first.
 pub fn revise(previous: Lines, plan: Plan, revision: Int) -> Lines {
+  claim succeeds == is_sound(plan)
   claim if succeeds { follows(previous, result, revision) }
 
-  // Each requirement has one line, which has the operation that it names.
+  // Each requirement has one line, in the plan's order, which has the operation that it names.
   claim if succeeds { result.size == plan.requirements.size }
+  claim if succeeds { result.keys() == plan.requirements.map(each => each.number) }
   claim if succeeds {
     every requirement in plan.requirements { has_line(result, requirement, plan.operations) }
   }
@@ -59,6 +61,8 @@ pub fn revise(previous: Lines, plan: Plan, revision: Int) -> Lines {
 
   var lines = Lines()
   for at, requirement in plan.requirements {
+    invariant lines.keys() == plan.requirements[..at].map(each => each.number)
+
     if lines.has(requirement.number) { fail Flaw.repeated_number(at) }
     operation = plan.operations.first_where(each => each.code == requirement.operation)
       else fail Flaw.unknown_operation(at)
@@ -109,6 +113,20 @@ spec fn is_same_work(first: Line, second: Line) -> Bool {
   first.requirement == second.requirement and first.operation == second.operation
 }
 
+// No code or number is used twice, and each requirement names one of the operations.
+spec fn is_sound(plan: Plan) -> Bool {
+  (operations, requirements) = (plan.operations, plan.requirements)
+  (every j in 0..operations.size {
+    every i in 0..j { operations[i].code != operations[j].code }
+  })
+    and (every j in 0..requirements.size {
+      every i in 0..j { requirements[i].number != requirements[j].number }
+    })
+    and every requirement in requirements {
+      any operation in operations { operation.code == requirement.operation }
+    }
+}
+
 spec fn has_line(lines: Lines, requirement: Requirement, operations: [Operation]) -> Bool {
   lines.get(requirement.number) is some(line)
     and line.requirement == requirement
@@ -130,6 +148,13 @@ spec fn follows(previous: Lines, lines: Lines, revision: Int) -> Bool {
   }
 }
 
+// A part's lines in each of its revisions, starting with revision 0, which has none.
+spec fn is_history(history: [Lines]) -> Bool {
+  history.size > 0
+    and history[0].is_empty()
+    and every n in 1..history.size { follows(history[n - 1], history[n], n) }
+}
+
 // However long a part's history is, a line only accepts a result if its requirement and operation
 // were exactly the same when that was measured, and in every revision since.
 pub proof fn only_unchanged_work_carries_forward(
@@ -148,4 +173,33 @@ pub proof fn only_unchanged_work_carries_forward(
   if between < current {
     only_unchanged_work_carries_forward(history, number, measured_in, between, current - 1)
   }
+}
+
+// A result goes on counting for as long as its requirement and operation stay the same.
+pub proof fn unchanged_work_carries_forward(
+  history: [Lines],
+  number: Text,
+  line: Line,
+  measured_in: Int,
+  current: Int,
+) {
+  require is_history(history), 0 <= measured_in <= current < history.size
+  require every n in measured_in..=current {
+    history[n].get(number) is some(each) and is_same_work(each, line)
+  }
+
+  claim history[current].get(number) is some(now) and now.accepts_results_from(measured_in)
+
+  if measured_in < current {
+    unchanged_work_carries_forward(history, number, line, measured_in, current - 1)
+  } else {
+    no_change_is_in_the_future(history, number, current)
+  }
+}
+
+proof fn no_change_is_in_the_future(history: [Lines], number: Text, revision: Int) {
+  require is_history(history), 0 <= revision < history.size
+  claim if history[revision].get(number) is some(line) { line.changed_in <= revision }
+
+  if revision > 0 { no_change_is_in_the_future(history, number, revision - 1) }
 }
