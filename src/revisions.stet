@@ -111,6 +111,26 @@ data Impact is Json {
 Impact is row_ids.Searchable { skip recheck }
 
 fn impact(part_id: Int, revision: Int, previous: Lines, lines: Lines) -> Impact {
+  claim every number: Text {
+    result.removed.has(number) == (previous.has(number) and not lines.has(number))
+  }
+
+  // Each line is listed once, and it's unchanged just if the last revision's results count for it.
+  claim result.recheck.size + result.unchanged.size == lines.size
+  claim every number, line in lines {
+    result.unchanged.has(number) == (line.changed_in < revision)
+      and result.recheck.has(Recheck { requirement: number, changes: line.changes })
+        == (line.changed_in >= revision)
+  }
+
+  // Nobody is told to skip work that has changed, or to repeat work that hasn't.
+  claim if plans.follows(previous, lines, revision)
+      and every _, line in previous { line.changed_in < revision } {
+    every number: Text {
+      result.unchanged.has(number) == plans.is_kept(previous, lines, number)
+    }
+  }
+
   removed = previous.keys().filter(number => not lines.has(number))
   var found = Impact { part_id: Id(part_id), revision, removed }
   for number, line in lines {

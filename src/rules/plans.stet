@@ -142,10 +142,17 @@ spec fn last_change(previous: Lines, number: Text, line: Line, revision: Int) ->
   }
 }
 
-spec fn follows(previous: Lines, lines: Lines, revision: Int) -> Bool {
+pub spec fn follows(previous: Lines, lines: Lines, revision: Int) -> Bool {
   every number, line in lines {
     line.changed_in == last_change(previous, number, line, revision)
   }
+}
+
+// Both revisions have this requirement, and neither it nor its operation differs.
+pub spec fn is_kept(previous: Lines, lines: Lines, number: Text) -> Bool {
+  previous.get(number) is some(before)
+    and lines.get(number) is some(line)
+    and is_same_work(before, line)
 }
 
 // A part's lines in each of its revisions, starting with revision 0, which has none.
