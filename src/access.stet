@@ -53,34 +53,34 @@ pub Person is verbs.Caller<Text> {
 }
 
 // Anyone but an outside processor.
-pub check Employee { pub readonly person: Person }
+pub check Employee { pub readonly person: Person } where person.is_employee()
 
 pub Employee is verbs.Caller<Text> {
   checks = ["person", "employee"]
 
   fn admit(take by: SignedIn<Text>, _given: (), edit tx: Tx) -> Employee {
-    Employee { person: admit_any_of([:engineer, :inspector, :writer], by, edit tx) }
+    Employee { person: admit_employee([:engineer, :inspector, :writer], by, edit tx) }
   }
 }
 
-pub check Engineer { pub readonly person: Person }
+pub check Engineer { pub readonly person: Person } where person.is_employee()
 
 pub Engineer is verbs.Caller<Text> {
   checks = ["person", "employee", "engineer"]
 
   fn admit(take by: SignedIn<Text>, _given: (), edit tx: Tx) -> Engineer {
-    Engineer { person: admit_any_of([:engineer], by, edit tx) }
+    Engineer { person: admit_employee([:engineer], by, edit tx) }
   }
 }
 
 // A certification writer.
-pub check Writer { pub readonly person: Person }
+pub check Writer { pub readonly person: Person } where person.is_employee()
 
 pub Writer is verbs.Caller<Text> {
   checks = ["person", "employee", "writer"]
 
   fn admit(take by: SignedIn<Text>, _given: (), edit tx: Tx) -> Writer {
-    Writer { person: admit_any_of([:writer], by, edit tx) }
+    Writer { person: admit_employee([:writer], by, edit tx) }
   }
 }
 
@@ -95,17 +95,26 @@ pub Measurer is verbs.Caller<Text> {
   }
 }
 
+// A processor is shown only some of a part's lines, so one who had been given another role by
+// mistake could sign for just those.
+fn admit_employee(allowed: [Role], by: SignedIn<Text>, edit tx: Tx) -> Person {
+  person = admit_any_of(allowed, by, edit tx)
+  if not person.is_employee() { fail wrong_role() }
+  person
+}
+
 fn admit_any_of(allowed: [Role], by: SignedIn<Text>, edit tx: Tx) -> Person {
   if by.role == admin_rank {
     fail error.forbidden("The administrator only manages accounts.")
   }
 
   account = row.required(tx.one<Account>("select * from {Accounts.readable(by.owner())}"))
-  if not account.roles.any(role => allowed.has(role)) {
-    fail error.forbidden("Your roles don't allow that.", code: "wrong_role")
-  }
-
+  if not account.roles.any(role => allowed.has(role)) { fail wrong_role() }
   Person { id: account.id.value, roles: account.roles }
+}
+
+fn wrong_role() -> error.Error {
+  error.forbidden("Your roles don't allow that.", code: "wrong_role")
 }
 
 // ## Accounts
@@ -131,7 +140,7 @@ pub fn visible_accounts(person: Person) -> sql.Rows<Account> {
   Accounts.whole().any_owner_read<Account>("{person.is_employee()} or id = {person.id}")
 }
 
-fn Person.is_employee(self) -> Bool { not @roles.has(:processor) }
+pub fn Person.is_employee(self) -> Bool { not @roles.has(:processor) }
 
 // ## Parts
 
@@ -168,7 +177,16 @@ pub check VisiblePart {
   processor_id: Int?,  // the caller's, if they're an outside processor
 }
 
+// Whether the caller sees all of its lines and results, and not just a processor's share.
+pub fn VisiblePart.is_whole(self) -> Bool { @processor_id is none }
+
 pub fn find_part(edit tx: Tx, person: Person, id: Int) -> VisiblePart {
+  claim if succeeds {
+    result.id == id and result.is_whole() == person.is_employee()
+  }
+
+  claim if succeeds and result.processor_id is some(processor) { processor == person.id }
+
   part = error.found(tx.find<Part>(visible_parts(person), id))
   processor_id = if person.is_employee() { none } else { some(person.id) }
   VisiblePart { id, latest_revision: part.latest_revision, processor_id }
@@ -225,7 +243,7 @@ Requirements is tables.Shared { name = "requirement" }
 
 pub fn VisiblePart.requirements(self) -> sql.Rows<Requirements> {
   rows = Requirements.rows().where("part_id = {@id}").read_only()
-  if @processor_id is none { return rows }
+  if @is_whole() { return rows }
   rows.where("(revision, operation_code) in (select revision, code from {@operations()})")
 }
 

@@ -47,6 +47,18 @@ test "a processor who loses the work loses the part" {
   })
 }
 
+test "a processor who has somehow been given other roles still can't act as an employee" {
+  with_shop(shop => {
+    _ = send(shop.inspector, 1, [coating("20")])
+    expect scenes.refusal_of(
+      "update account set roles = array['processor', 'engineer', 'writer'] where id = 4"
+    ) == "none"
+    expect scenes.sign_as(shop.plater, 1).status() == 403
+    expect scenes.report(shop.plater, 1).status() == 403
+    expect revise(shop.plater, 2, bracket_plan).status() == 403
+  })
+}
+
 // Each processor works on a part of their own.
 fn set_up_processor(name: Str) -> Customer {
   processor = hire(name, [:processor])

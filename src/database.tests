@@ -1,20 +1,9 @@
 import keys
-import sql
 import server/scenarios
-import server/test_db
-import ./scenes { all_good, report, send, sign_as, with_shop }
+import ./scenes { all_good, refusal_of, report, send, sign_as, with_shop }
 
 with scenarios
 with Keys, keys.KeyChecks = scenes.fake_keys()
-
-// Sends a statement straight to the database, as another program might, and returns its refusal.
-fn refusal_of(statement: Sql) -> Text {
-  with db.Pool = db.new_pool(), db.Db = test_db.of_scene() {
-    db.transaction(tx => tx.execute(db.unchecked(statement))) catch e { return "{e.detail()}" }
-  }
-
-  "none"
-}
 
 test "the database itself refuses to alter what a signed report rests on" {
   with_shop(shop => {

@@ -2,6 +2,7 @@
 // and clock.
 import json
 import keys { FakeKeys }
+import sql
 import server/db { Schema }
 import server/scenarios { Reply, TestClient, as_user }
 import server/test_db
@@ -109,4 +110,13 @@ pub fn report(client: TestClient, revision: Int) -> Reply {
 
 pub fn sign_as(client: TestClient, revision: Int) -> Reply {
   client.post("/parts/1/revisions/{revision}/signature", "")
+}
+
+// Sends a statement straight to the database, as another program might, and returns its refusal.
+pub fn refusal_of(statement: Sql) -> Text {
+  with db.Pool = db.new_pool(), db.Db = test_db.of_scene() {
+    db.transaction(tx => tx.execute(db.unchecked(statement))) catch e { return "{e.detail()}" }
+  }
+
+  "none"
 }
