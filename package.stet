@@ -9,3 +9,8 @@ limits src/main.stet
   only src/access may use server/tables
   only src/signatures may use src/access.LockedPart.signatures
   nobody may use db.unchecked
+
+  // One file reads the rows that a processor's statuses depend on, and that they may not be shown.
+  only src/evidence may use src/access.VisiblePart.everyones_results
+  only src/evidence may use src/access.VisiblePart.everyones_submissions
+  only src/evidence may use src/access.VisiblePart.people

@@ -218,6 +218,8 @@ pub type Revisions {}
 Revisions is tables.Shared { name = "revision" }
 
 pub fn VisiblePart.revisions(self) -> sql.Rows<Revisions> {
+  proved require @is_whole()
+
   Revisions.rows().where("part_id = {@id}").read_only()
 }
 
@@ -267,8 +269,8 @@ pub fn VisiblePart.submissions(self) -> sql.Rows<Submissions> {
   rows.where("measured_by = {processor_id}")
 }
 
-// A line's status depends on everyone's submissions and results. So a processor gets these too, and
-// their contents mustn't be sent to one.
+// A line's status depends on everyone's submissions and results, so a processor gets these too.
+// Only src/evidence may use them.
 pub fn VisiblePart.everyones_submissions(self) -> sql.Rows<Submissions> {
   Submissions.rows().where("part_id = {@id}").read_only()
 }
@@ -280,6 +282,12 @@ pub fn LockedPart.submissions(self) -> sql.Writable<Submissions, sql.Everyone> {
 pub type Results {}
 Results is tables.Shared { name = "result" }
 
+pub fn VisiblePart.results(self) -> sql.Rows<Results> {
+  rows = @everyones_results()
+  if @is_whole() { return rows }
+  rows.where("submission_id in (select id from {@submissions()})")
+}
+
 pub fn VisiblePart.everyones_results(self) -> sql.Rows<Results> {
   Results.rows().where("part_id = {@id}").read_only()
 }
@@ -288,7 +296,7 @@ pub fn LockedPart.results(self) -> sql.Writable<Results, sql.Everyone> {
   Results.rows().restrict_to("part_id = {@part.id}")
 }
 
-// These are for naming whoever measured a part, or signed for it.
+// These are for naming whoever measured a part.
 pub fn VisiblePart.people(self) -> sql.Rows<Account> {
   Accounts.whole().any_owner_read<Account>("true")
 }
@@ -299,6 +307,8 @@ pub type Signatures {}
 Signatures is tables.Shared { name = "signature" }
 
 pub fn VisiblePart.signatures(self) -> sql.Rows<Signatures> {
+  proved require @is_whole()
+
   Signatures.rows().where("part_id = {@id}").read_only()
 }
 
@@ -308,7 +318,10 @@ pub fn LockedPart.signatures(self) -> sql.Writable<Signatures, sql.Everyone> {
 
 // A signature closes its revision, and the earlier ones too, since their results carry into it.
 pub fn LockedPart.check_unsigned(self, edit tx: Tx, revision: Int) {
-  signed = tx.one<Int>("select revision from {@part.signatures()} order by revision desc limit 1")
+  signed = tx.one<Int>("""
+    select revision from {Signatures.rows()} where part_id = {@part.id}
+    order by revision desc limit 1
+    """)
   if signed is some(last) and last >= revision {
     fail error.conflict("The report for revision {last} has been signed.", code: "signed")
   }

@@ -5,39 +5,22 @@ import server/db { Tx }
 import server/http
 import server/row
 import server/verbs { Verbs }
-import ./access { Employee, Person, VisiblePart }
+import ./access { Employee, Person }
+import ./evidence
 import ./revisions { Revision }
-import ./rules/coverage { Entry, Evidence, Status }
-import ./rules/criteria { Reading }
-import ./rules/plans { Change, Operation, Requirement }
-import ./submissions { Submission }
+import ./rules/coverage { Entry, Evidence, OpenLine, Status }
+import ./rules/plans { Operation, Requirement }
 
 pub fn add_routes(edit router: http.Router<Text>) {
   router.query("GET /parts/:id/revisions/:revision/open", list_open)
   router.query("GET /parts/:id/revisions/:revision/report", show_report)
 }
 
-// This leaves out the evidence, since an outside processor may see it.
-data OpenLine {
-  status: Status,
-  requirement: Requirement,
-  operation: Operation,
-  changed_in: Int,
-  changes: List<Change>,
-}
-
 data OpenLines is Json { open: List<OpenLine> }
 
 fn list_open(person: Person, edit tx: Tx, id: Int, revision: Int) -> OpenLines {
-  var open = List<OpenLine>()
-  for entry in load_entries(edit tx, access.find_part(edit tx, person, id), revision) {
-    status = entry.status()
-    if status is :covered { continue }
-    plans.Line { requirement, operation, changed_in, changes } = entry.line
-    open.push(OpenLine { status, requirement, operation, changed_in, changes })
-  }
-
-  OpenLines { open }
+  part = access.find_part(edit tx, person, id)
+  OpenLines { open: evidence.load_open_lines(edit tx, part, revision) }
 }
 
 data ReportLine {
@@ -65,7 +48,7 @@ data Report is Json {
 
 fn show_report(employee: Employee, edit tx: Tx, id: Int, revision: Int) -> Report {
   part = access.find_part(edit tx, employee.person, id)
-  lines = load_entries(edit tx, part, revision).map(entry => report_line(entry, revision))
+  lines = evidence.load_entries(edit tx, part, revision).map(entry => report_line(entry, revision))
   Report {
     part: row.required(tx.find<ReportedPart>(access.visible_parts(employee.person), id)),
     revision: row.required(
@@ -73,7 +56,8 @@ fn show_report(employee: Employee, edit tx: Tx, id: Int, revision: Int) -> Repor
     ),
     signature: tx.one<NamedSignature>("""
       select signature.*, account.name as signed_by_name
-      from {part.signatures()} join {part.people()} on account.id = signature.signed_by
+      from {part.signatures()}
+      join {access.visible_accounts(employee.person)} on account.id = signature.signed_by
       where signature.revision = {revision}
       """),
     open_lines: lines.count(line => line.status is not :covered),
@@ -87,57 +71,12 @@ fn report_line(entry: Entry, revision: Int) -> ReportLine {
   claim if result.status is :covered { result.evidence is some(cited) and entry.latest == cited }
 
   status = entry.status()
-  evidence = if status is :outdated { none } else { entry.latest }
+  shown = if status is :outdated { none } else { entry.latest }
   ReportLine {
     status,
     requirement: entry.line.requirement,
     operation: entry.line.operation,
-    is_carried_forward: evidence is some(found) and found.revision < revision,
-    evidence,
-  }
-}
-
-data EvidenceRow is Row {
-  requirement: Text,
-  reading: json.AsText<Reading>,
-  gauge: Text?,
-  submission: Submission,
-  measured_by_name: Text,
-}
-
-// Returns each of the revision's lines that the caller may see, with its latest result.
-pub fn load_entries(edit tx: Tx, part: VisiblePart, revision: Int) -> List<Entry> {
-  part.check_has(revision)
-
-  // A submission gets its id under the part's lock, so the highest is the last to be saved.
-  rows = tx.all<EvidenceRow>("""
-    select latest.requirement, latest.reading, latest.gauge, submission.*,
-      account.name as measured_by_name
-    from {part.requirements()}
-    cross join lateral (
-      select * from {part.everyones_results()}
-      where result.requirement = requirement.number and result.revision <= {revision}
-      order by result.submission_id desc limit 1) latest
-    join {part.everyones_submissions()} on submission.id = latest.submission_id
-    join {part.people()} on account.id = submission.measured_by
-    where requirement.revision = {revision}
-    """)
-
-  latest = Map.of(rows, each => (each.requirement, each.evidence()))
-  revisions.load_lines(edit tx, part, revision)
-    .map((number, line) => Entry { line, latest: latest.get(number) })
-}
-
-fn EvidenceRow.evidence(self) -> Evidence {
-  Evidence {
-    submission_id: @submission.id,
-    revision: @submission.revision,
-    serial: @submission.serial,
-    reference: @submission.reference,
-    measured_by: @submission.measured_by,
-    measured_by_name: @measured_by_name,
-    submitted_at: @submission.submitted_at,
-    reading: @reading.value,
-    gauge: @gauge,
+    is_carried_forward: shown is some(found) and found.revision < revision,
+    evidence: shown,
   }
 }

@@ -5,6 +5,7 @@ import server/http { Created }
 import server/row
 import server/verbs { Verbs }
 import ./access { LockedPart, Writer }
+import ./evidence
 import ./reports { Signature }
 import ./rules/coverage { Approval, Refusal }
 
@@ -16,7 +17,7 @@ fn sign(writer: Writer, edit tx: Tx, id: Int, revision: Int) -> Created<Signatur
   // The caller signs in their own name, for all that was loaded for this revision.
   claim before save(_, _, signed, approval) {
     approval.signer == writer.person.id
-      and any reports.load_entries(_, _, loaded) returned entries {
+      and any evidence.load_entries(_, _, loaded) returned entries {
         loaded == signed and approval.entries == entries
       }
   }
@@ -28,7 +29,7 @@ fn sign(writer: Writer, edit tx: Tx, id: Int, revision: Int) -> Created<Signatur
   }
 
   locked.check_unsigned(edit tx, revision)
-  entries = reports.load_entries(edit tx, locked.part, revision)
+  entries = evidence.load_entries(edit tx, locked.part, revision)
   approval = coverage.approve(entries, writer.person.id) catch refusal { fail explain(refusal) }
   Created(save(edit tx, locked, revision, approval))
 }

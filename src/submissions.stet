@@ -10,6 +10,7 @@ import server/row
 import server/row_ids { Id }
 import server/verbs { Verbs }
 import ./access { LockedPart, Measurer, Person, Submissions, VisiblePart }
+import ./evidence
 import ./revisions
 import ./rules/criteria { Reading }
 import ./rules/plans { Lines }
@@ -75,11 +76,7 @@ fn invalid(at: Int, field: Str, take reason: error.Sentence) -> error.Error {
 // later revision. So a line's latest result is both the last to arrive and for the newest revision.
 fn check_not_overtaken(edit tx: Tx, part: VisiblePart, revision: Int, results: [Result]) {
   if revision == part.latest_revision { return }
-  overtaken = Set.of(
-    tx.all<Text>(
-      "select distinct requirement from {part.everyones_results()} where revision > {revision}"
-    )
-  )
+  overtaken = evidence.load_overtaken(edit tx, part, revision)
   at = results.find_where(each => overtaken.has(each.requirement)) else return
   refusal = error.conflict("That requirement has a result for a later revision.", code: "overtaken")
   fail error.with_field(refusal, "results[{at}].requirement")
@@ -151,7 +148,7 @@ fn show_submission(person: Person, edit tx: Tx, id: Int, submission_id: Int) -> 
   part = access.find_part(edit tx, person, id)
   submission = error.found(tx.find<Submission>(part.submissions(), submission_id))
   rows = tx.all<ResultRow>(
-    "select * from {part.everyones_results()} where submission_id = {submission.id} order by position"
+    "select * from {part.results()} where submission_id = {submission.id} order by position"
   )
   results = rows.map(each => {
     Result { requirement: each.requirement, reading: each.reading.value, gauge: each.gauge }

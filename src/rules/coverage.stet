@@ -1,6 +1,6 @@
 // Which of a report's lines are covered, and who may sign it.
 import ./criteria { Reading, conforms }
-import ./plans { Line }
+import ./plans { Change, Line, Operation, Requirement }
 
 // One requirement's result, and the submission that it came in.
 pub data Evidence {
@@ -26,6 +26,22 @@ pub fn Entry.status(self) -> Status {
   evidence = @latest else return :unmeasured
   if not @line.accepts_results_from(evidence.revision) { return :outdated }
   if @line.requirement.criterion.is_met_by(evidence.reading) { :covered } else { :nonconforming }
+}
+
+// This leaves out the evidence, since an outside processor may see it.
+pub data OpenLine {
+  status: Status,
+  requirement: Requirement,
+  operation: Operation,
+  changed_in: Int,
+  changes: List<Change>,
+}
+
+pub fn open_lines(entries: [Entry]) -> List<OpenLine> {
+  entries.filter(entry => entry.status() is not :covered).map(entry => {
+    Line { requirement, operation, changed_in, changes } = entry.line
+    OpenLine { status: entry.status(), requirement, operation, changed_in, changes }
+  })
 }
 
 // Permission for one person to sign for these entries. A signature is only saved from one of these.

@@ -1,5 +1,3 @@
-import ./plans { Operation, Requirement }
-
 const inspector = 1
 const writer = 2
 

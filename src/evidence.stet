@@ -1,0 +1,76 @@
+// The only module that reads everyone's results for a processor (see package.stet). A line's status
+// depends on them, but what they say mustn't reach one. So each pub function here either needs an
+// employee's view of the part, or returns nothing that anyone submitted.
+import json
+import sql { Row }
+import server/db { Tx }
+import ./access { VisiblePart }
+import ./revisions
+import ./rules/coverage { Entry, Evidence, OpenLine }
+import ./rules/criteria { Reading }
+import ./submissions { Submission }
+
+// Returns all of the revision's lines, each with its latest result.
+pub fn load_entries(edit tx: Tx, part: VisiblePart, revision: Int) -> List<Entry> {
+  proved require part.is_whole()
+
+  load_visible_entries(edit tx, part, revision)
+}
+
+// Returns the revision's open lines that the caller may see.
+pub fn load_open_lines(edit tx: Tx, part: VisiblePart, revision: Int) -> List<OpenLine> {
+  coverage.open_lines(load_visible_entries(edit tx, part, revision))
+}
+
+// Returns the requirements that have a result for a later revision than this.
+pub fn load_overtaken(edit tx: Tx, part: VisiblePart, revision: Int) -> Set<Text> {
+  Set.of(
+    tx.all<Text>(
+      "select distinct requirement from {part.everyones_results()} where revision > {revision}"
+    )
+  )
+}
+
+data EvidenceRow is Row {
+  requirement: Text,
+  reading: json.AsText<Reading>,
+  gauge: Text?,
+  submission: Submission,
+  measured_by_name: Text,
+}
+
+fn load_visible_entries(edit tx: Tx, part: VisiblePart, revision: Int) -> List<Entry> {
+  part.check_has(revision)
+
+  // A submission gets its id under the part's lock, so the highest is the last to be saved.
+  rows = tx.all<EvidenceRow>("""
+    select latest.requirement, latest.reading, latest.gauge, submission.*,
+      account.name as measured_by_name
+    from {part.requirements()}
+    cross join lateral (
+      select * from {part.everyones_results()}
+      where result.requirement = requirement.number and result.revision <= {revision}
+      order by result.submission_id desc limit 1) latest
+    join {part.everyones_submissions()} on submission.id = latest.submission_id
+    join {part.people()} on account.id = submission.measured_by
+    where requirement.revision = {revision}
+    """)
+
+  latest = Map.of(rows, each => (each.requirement, each.evidence()))
+  revisions.load_lines(edit tx, part, revision)
+    .map((number, line) => Entry { line, latest: latest.get(number) })
+}
+
+fn EvidenceRow.evidence(self) -> Evidence {
+  Evidence {
+    submission_id: @submission.id,
+    revision: @submission.revision,
+    serial: @submission.serial,
+    reference: @submission.reference,
+    measured_by: @submission.measured_by,
+    measured_by_name: @measured_by_name,
+    submitted_at: @submission.submitted_at,
+    reading: @reading.value,
+    gauge: @gauge,
+  }
+}
