@@ -43,7 +43,7 @@ pub fn sign_in(request: http.SignInRequest, admin_token: keys.Key) -> auth.SignI
 }
 
 // Someone who has an account, and at least one role.
-pub check Person { pub readonly id: Int, roles: List<Role> }
+pub check Person { pub readonly id: Int, pub readonly is_employee: Bool }
 
 pub Person is verbs.Caller<Text> {
   checks = ["person"]
@@ -53,7 +53,7 @@ pub Person is verbs.Caller<Text> {
 }
 
 // Anyone but an outside processor.
-pub check Employee { pub readonly person: Person } where person.is_employee()
+pub check Employee { pub readonly person: Person } where person.is_employee
 
 pub Employee is verbs.Caller<Text> {
   checks = ["person", "employee"]
@@ -63,7 +63,7 @@ pub Employee is verbs.Caller<Text> {
   }
 }
 
-pub check Engineer { pub readonly person: Person } where person.is_employee()
+pub check Engineer { pub readonly person: Person } where person.is_employee
 
 pub Engineer is verbs.Caller<Text> {
   checks = ["person", "employee", "engineer"]
@@ -74,7 +74,7 @@ pub Engineer is verbs.Caller<Text> {
 }
 
 // A certification writer.
-pub check Writer { pub readonly person: Person } where person.is_employee()
+pub check Writer { pub readonly person: Person } where person.is_employee
 
 pub Writer is verbs.Caller<Text> {
   checks = ["person", "employee", "writer"]
@@ -99,7 +99,7 @@ pub Measurer is verbs.Caller<Text> {
 // mistake could sign for just those.
 fn admit_employee(allowed: [Role], by: SignedIn<Text>, edit tx: Tx) -> Person {
   person = admit_any_of(allowed, by, edit tx)
-  if not person.is_employee() { fail wrong_role() }
+  if not person.is_employee { fail wrong_role() }
   person
 }
 
@@ -110,7 +110,7 @@ fn admit_any_of(allowed: [Role], by: SignedIn<Text>, edit tx: Tx) -> Person {
 
   account = row.required(tx.one<Account>("select * from {Accounts.readable(by.owner())}"))
   if not account.roles.any(role => allowed.has(role)) { fail wrong_role() }
-  Person { id: account.id.value, roles: account.roles }
+  Person { id: account.id.value, is_employee: not account.roles.has(:processor) }
 }
 
 fn wrong_role() -> error.Error {
@@ -137,10 +137,8 @@ pub fn accounts_for_admin(admin: Staff<Text>) -> sql.Writable<Accounts, sql.Ever
 
 // Employees see everyone, since plans and reports name them. A processor sees only their own.
 pub fn visible_accounts(person: Person) -> sql.Rows<Account> {
-  Accounts.whole().any_owner_read<Account>("{person.is_employee()} or id = {person.id}")
+  Accounts.whole().any_owner_read<Account>("{person.is_employee} or id = {person.id}")
 }
-
-pub fn Person.is_employee(self) -> Bool { not @roles.has(:processor) }
 
 // ## Parts
 
@@ -163,7 +161,7 @@ pub fn parts_for_engineer(_: Engineer) -> sql.Writable<Parts, sql.Everyone> { Pa
 
 // A processor sees a part only while its latest revision gives them an operation.
 pub fn visible_parts(person: Person) -> sql.Rows<Parts> {
-  if person.is_employee() { return Parts.rows().read_only() }
+  if person.is_employee { return Parts.rows().read_only() }
   Parts.rows().read_only().where("""
     (id, latest_revision) in (
       select part_id, revision from {Operations.rows()} where processor_id = {person.id})
@@ -181,14 +179,12 @@ pub check VisiblePart {
 pub fn VisiblePart.is_whole(self) -> Bool { @processor_id is none }
 
 pub fn find_part(edit tx: Tx, person: Person, id: Int) -> VisiblePart {
-  claim if succeeds {
-    result.id == id and result.is_whole() == person.is_employee()
-  }
+  claim if succeeds { result.id == id and result.is_whole() == person.is_employee }
 
   claim if succeeds and result.processor_id is some(processor) { processor == person.id }
 
   part = error.found(tx.find<Part>(visible_parts(person), id))
-  processor_id = if person.is_employee() { none } else { some(person.id) }
+  processor_id = if person.is_employee { none } else { some(person.id) }
   VisiblePart { id, latest_revision: part.latest_revision, processor_id }
 }
 
