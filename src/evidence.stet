@@ -19,6 +19,12 @@ pub fn load_entries(edit tx: Tx, part: VisiblePart, revision: Int) -> List<Entry
 
 // Returns the revision's open lines that the caller may see.
 pub fn load_open_lines(edit tx: Tx, part: VisiblePart, revision: Int) -> List<OpenLine> {
+  claim if succeeds {
+    any load_visible_entries(_, seen, loaded) returned entries {
+      seen == part and loaded == revision and result == coverage.open_lines(entries)
+    }
+  }
+
   coverage.open_lines(load_visible_entries(edit tx, part, revision))
 }
 

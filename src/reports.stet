@@ -19,6 +19,12 @@ pub fn add_routes(edit router: http.Router<Text>) {
 data OpenLines is Json { open: List<OpenLine> }
 
 fn list_open(person: Person, edit tx: Tx, id: Int, revision: Int) -> OpenLines {
+  claim if succeeds {
+    any evidence.load_open_lines(_, part, loaded) returned open {
+      access.find_part(_, person, id) returned part and loaded == revision and result.open == open
+    }
+  }
+
   part = access.find_part(edit tx, person, id)
   OpenLines { open: evidence.load_open_lines(edit tx, part, revision) }
 }
@@ -47,6 +53,15 @@ data Report is Json {
 }
 
 fn show_report(employee: Employee, edit tx: Tx, id: Int, revision: Int) -> Report {
+  claim if succeeds {
+    any evidence.load_entries(_, part, loaded) returned entries {
+      part.id == id
+        and loaded == revision
+        and result.lines == entries.map(entry => report_line(entry, revision))
+        and result.open_lines == entries.count(entry => not coverage.is_covered(entry))
+    }
+  }
+
   part = access.find_part(edit tx, employee.person, id)
   lines = evidence.load_entries(edit tx, part, revision).map(entry => report_line(entry, revision))
   Report {
@@ -66,6 +81,9 @@ fn show_report(employee: Employee, edit tx: Tx, id: Int, revision: Int) -> Repor
 }
 
 fn report_line(entry: Entry, revision: Int) -> ReportLine {
+  claim result.requirement == entry.line.requirement and result.operation == entry.line.operation
+  claim (result.status is :covered) == coverage.is_covered(entry)
+
   // A result from before the line's last change is never shown as its evidence.
   claim if result.evidence is some(cited) { cited.revision >= entry.line.changed_in }
   claim if result.status is :covered { result.evidence is some(cited) and entry.latest == cited }

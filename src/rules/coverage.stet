@@ -22,6 +22,8 @@ pub type Status = covered | unmeasured | outdated | nonconforming
 
 pub fn Entry.status(self) -> Status {
   claim (result is :covered) == is_covered(self)
+  claim (result is :unmeasured) == (@latest is none)
+  claim (result is :outdated) == (@latest is some(found) and found.revision < @line.changed_in)
 
   evidence = @latest else return :unmeasured
   if not @line.accepts_results_from(evidence.revision) { return :outdated }
@@ -38,10 +40,18 @@ pub data OpenLine {
 }
 
 pub fn open_lines(entries: [Entry]) -> List<OpenLine> {
-  entries.filter(entry => entry.status() is not :covered).map(entry => {
-    Line { requirement, operation, changed_in, changes } = entry.line
-    OpenLine { status: entry.status(), requirement, operation, changed_in, changes }
-  })
+  claim result.map(open => (open.requirement, open.status))
+    == entries
+      .filter(entry => not is_covered(entry))
+      .map(entry => (entry.line.requirement, entry.status()))
+
+  entries.filter_map(entry => open_line(entry.line, entry.status()))
+}
+
+fn open_line(line: Line, status: Status) -> OpenLine? {
+  if status is :covered { return none }
+  Line { requirement, operation, changed_in, changes } = line
+  OpenLine { status, requirement, operation, changed_in, changes }
 }
 
 // Permission for one person to sign for these entries. A signature is only saved from one of these.
@@ -54,6 +64,10 @@ pub type Refusal = uncovered | own_measurement
 
 pub fn approve(take entries: List<Entry>, signer: Int) -> Approval {
   claim if succeeds { result.signer == signer and result.entries == old entries }
+
+  // It's the open lines that stop a signature, so nobody is refused without being shown why.
+  claim (fails Refusal.uncovered)
+    == ((old entries).is_empty() or not open_lines(old entries).is_empty())
 
   // A complete report is never held up if its signer measured none of it.
   claim if fails {
@@ -69,7 +83,7 @@ pub fn approve(take entries: List<Entry>, signer: Int) -> Approval {
   Approval { signer, entries }
 }
 
-spec fn is_covered(entry: Entry) -> Bool {
+pub spec fn is_covered(entry: Entry) -> Bool {
   entry.latest is some(evidence)
     and evidence.revision >= entry.line.changed_in
     and conforms(evidence.reading, entry.line.requirement.criterion)
@@ -77,4 +91,18 @@ spec fn is_covered(entry: Entry) -> Bool {
 
 spec fn was_measured_by(entry: Entry, person: Int) -> Bool {
   entry.latest is some(evidence) and evidence.measured_by == person
+}
+
+// The open lines give away nothing about anyone's results but each line's status.
+pub proof fn open_lines_show_only_statuses(first: [Entry], second: [Entry]) {
+  require first.size == second.size
+  require every at in 0..first.size {
+    first[at].line == second[at].line and first[at].status() == second[at].status()
+  }
+
+  claim open_lines(first) == open_lines(second)
+
+  if first.size > 0 {
+    open_lines_show_only_statuses(first[..first.size - 1], second[..first.size - 1])
+  }
 }
