@@ -193,15 +193,18 @@ pub fn VisiblePart.check_has(self, revision: Int) {
 }
 
 // A part's records can only be written through this, so its revisions, results and signatures take
-// turns, across all copies of the server.
-pub check LockedPart { pub readonly part: VisiblePart }
+// turns, across all copies of the server. They can only be written in the name of its holder.
+pub check LockedPart { pub readonly part: VisiblePart, pub readonly holder: Int }
 
 pub fn lock_part(edit tx: Tx, person: Person, id: Int) -> LockedPart {
+  claim if succeeds { result.holder == person.id and result.part.id == id }
+  claim if succeeds { result.part.is_whole() == person.is_employee }
+
   visible = Parts.rows().where("id in (select id from {visible_parts(person)})")
   _ = error.found(tx.find_for_update<Part>(visible, id))
 
   // This is a second statement, so that it sees what the lock's last holder saved.
-  LockedPart { part: find_part(edit tx, person, id) }
+  LockedPart { part: find_part(edit tx, person, id), holder: person.id }
 }
 
 pub fn LockedPart.row(self) -> sql.Writable<Parts, sql.Everyone> {
@@ -220,7 +223,7 @@ pub fn VisiblePart.revisions(self) -> sql.Rows<Revisions> {
 }
 
 pub fn LockedPart.revisions(self) -> sql.Writable<Revisions, sql.Everyone> {
-  Revisions.rows().restrict_to("part_id = {@part.id}")
+  Revisions.rows().restrict_to("part_id = {@part.id} and created_by = {@holder}")
 }
 
 pub type Operations {}
@@ -272,7 +275,7 @@ pub fn VisiblePart.everyones_submissions(self) -> sql.Rows<Submissions> {
 }
 
 pub fn LockedPart.submissions(self) -> sql.Writable<Submissions, sql.Everyone> {
-  Submissions.rows().restrict_to("part_id = {@part.id}")
+  Submissions.rows().restrict_to("part_id = {@part.id} and measured_by = {@holder}")
 }
 
 pub type Results {}
@@ -309,7 +312,7 @@ pub fn VisiblePart.signatures(self) -> sql.Rows<Signatures> {
 }
 
 pub fn LockedPart.signatures(self) -> sql.Writable<Signatures, sql.Everyone> {
-  Signatures.rows().restrict_to("part_id = {@part.id}")
+  Signatures.rows().restrict_to("part_id = {@part.id} and signed_by = {@holder}")
 }
 
 // A signature closes its revision, and the earlier ones too, since their results carry into it.

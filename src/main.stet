@@ -17,6 +17,13 @@ import ./submissions
 import ./revisions
 import ./parts
 
+// A route that's added later can't get round the claims on these.
+claim never uses revisions.save except [revisions.add_revision]
+claim never uses access.LockedPart.row except [revisions.save]
+claim never uses access.LockedPart.revisions except [revisions.save]
+claim never uses access.LockedPart.operations except [revisions.save]
+claim never uses access.LockedPart.requirements except [revisions.save]
+
 fn add_routes(edit router: http.Router<Text>) {
   accounts.add_routes(edit router)
   parts.add_routes(edit router)

@@ -27,6 +27,30 @@ pub fn add_routes(edit router: http.Router<Text>) {
 data NewRevision is Json { revision: Int, drawing: Name, reason: Prose, plan: Plan }
 
 fn add_revision(engineer: Engineer, edit tx: Tx, id: Int, new: NewRevision) -> Created<Impact> {
+  // What's saved is the part's next revision, and its lines follow the latest one's, as they were
+  // loaded under the lock. That's what the lemmas in rules/plans assume of each revision.
+  claim before save(_, locked, saved, lines) {
+    access.lock_part(_, engineer.person, id) returned locked
+      and saved == new
+      and new.revision == locked.part.latest_revision + 1
+      and locked.part.is_whole()
+      and any load_lines(_, part, loaded) returned previous {
+        part == locked.part
+          and loaded == new.revision - 1
+          and plans.follows(previous, lines, new.revision)
+          and plans.is_made_from(lines, new.plan)
+      }
+  }
+
+  // The reply is about the revision that was saved.
+  claim if succeeds {
+    any save(_, _, _, lines) returned _ {
+      any load_lines(_, _, _) returned previous {
+        result.value == impact(id, new.revision, previous, lines)
+      }
+    }
+  }
+
   locked = access.lock_part(edit tx, engineer.person, id)
 
   // An engineer who hasn't seen the latest revision would undo its changes without knowing it.
@@ -38,7 +62,7 @@ fn add_revision(engineer: Engineer, edit tx: Tx, id: Int, new: NewRevision) -> C
   check_processors(edit tx, engineer, new.plan.operations)
   previous = load_lines(edit tx, locked.part, latest)
   lines = plans.revise(previous, new.plan, new.revision) catch flaw { fail flaw_error(flaw) }
-  save(edit tx, locked, new, lines, engineer.person.id)
+  save(edit tx, locked, new, lines)
   Created(impact(id, new.revision, previous, lines))
 }
 
@@ -145,6 +169,17 @@ fn impact(part_id: Int, revision: Int, previous: Lines, lines: Lines) -> Impact 
 }
 
 fn show_changes(employee: Employee, edit tx: Tx, id: Int, revision: Int) -> Impact {
+  claim if succeeds {
+    any load_lines(_, part, loaded) returned lines {
+      any load_lines(_, same, before) returned previous {
+        part.id == id
+          and same == part
+          and (before, loaded) == (revision - 1, revision)
+          and result == impact(id, revision, previous, lines)
+      }
+    }
+  }
+
   part = access.find_part(edit tx, employee.person, id)
   part.check_has(revision)
   previous = load_lines(edit tx, part, revision - 1)
@@ -167,11 +202,11 @@ data RequirementRow is Row {
   changes: List<Change>,
 }
 
-fn save(edit tx: Tx, locked: LockedPart, new: NewRevision, lines: Lines, author: Int) {
+fn save(edit tx: Tx, locked: LockedPart, new: NewRevision, lines: Lines) {
   (part_id, revision) = (locked.part.id, new.revision)
   tx.execute("""
     insert into {locked.revisions()} (part_id, revision, drawing, reason, created_by)
-    values ({part_id}, {revision}, {new.drawing}, {new.reason}, {author})
+    values ({part_id}, {revision}, {new.drawing}, {new.reason}, {locked.holder})
     """)
   tx.must_change("update {locked.row()} set latest_revision = {revision} where id = {part_id}")
 

@@ -46,13 +46,7 @@ pub type Flaw = repeated_code(Int) | repeated_number(Int) | unknown_operation(In
 pub fn revise(previous: Lines, plan: Plan, revision: Int) -> Lines {
   claim succeeds == is_sound(plan)
   claim if succeeds { follows(previous, result, revision) }
-
-  // Each requirement has one line, in the plan's order, which has the operation that it names.
-  claim if succeeds { result.size == plan.requirements.size }
-  claim if succeeds { result.keys() == plan.requirements.map(each => each.number) }
-  claim if succeeds {
-    every requirement in plan.requirements { has_line(result, requirement, plan.operations) }
-  }
+  claim if succeeds { is_made_from(result, plan) }
 
   var codes = Set<Text>()
   for at, operation in plan.operations {
@@ -125,6 +119,13 @@ spec fn is_sound(plan: Plan) -> Bool {
     and every requirement in requirements {
       any operation in operations { operation.code == requirement.operation }
     }
+}
+
+// Each requirement has one line, in the plan's order, which has the operation that it names.
+pub spec fn is_made_from(lines: Lines, plan: Plan) -> Bool {
+  lines.size == plan.requirements.size
+    and lines.keys() == plan.requirements.map(each => each.number)
+    and every requirement in plan.requirements { has_line(lines, requirement, plan.operations) }
 }
 
 spec fn has_line(lines: Lines, requirement: Requirement, operations: [Operation]) -> Bool {
