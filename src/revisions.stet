@@ -27,8 +27,8 @@ pub fn add_routes(edit router: http.Router<Text>) {
 data NewRevision is Json { revision: Int, drawing: Name, reason: Prose, plan: Plan }
 
 fn add_revision(engineer: Engineer, edit tx: Tx, id: Int, new: NewRevision) -> Created<Impact> {
-  // What's saved is the part's next revision, and its lines follow the latest one's, as they were
-  // loaded under the lock. That's what the lemmas in rules/plans assume of each revision.
+  // What's saved is the part's next revision, and its lines follow the latest one's. That's what
+  // the lemmas in rules/plans assume of each revision.
   claim before save(_, locked, saved, lines) {
     access.lock_part(_, engineer.person, id) returned locked
       and saved == new
@@ -215,12 +215,23 @@ fn save(edit tx: Tx, locked: LockedPart, new: NewRevision, lines: Lines) {
     operations.push(OperationRow { part_id, revision, position, operation })
   }
 
-  var requirements = List<RequirementRow>()
+  _ = tx.insert_all(locked.operations(), operations)
+  _ = tx.insert_all(locked.requirements(), to_rows(part_id, revision, lines))
+}
+
+fn to_rows(part_id: Int, revision: Int, lines: Lines) -> List<RequirementRow> {
+  claim result.size == lines.size
+  claim every at, row in result {
+    (row.part_id, row.revision, row.position) == (part_id, revision, at)
+      and stores(row, lines.values()[at])
+  }
+
+  var rows = List<RequirementRow>()
   for _, line in lines {
-    requirements.push(RequirementRow {
+    rows.push(RequirementRow {
       part_id,
       revision,
-      position: requirements.size,
+      position: rows.size,
       number: line.requirement.number,
       description: line.requirement.description,
       operation_code: line.requirement.operation,
@@ -230,18 +241,30 @@ fn save(edit tx: Tx, locked: LockedPart, new: NewRevision, lines: Lines) {
     })
   }
 
-  _ = tx.insert_all(locked.operations(), operations)
-  _ = tx.insert_all(locked.requirements(), requirements)
+  rows
 }
 
 // Returns the revision's lines that the caller may see.
 pub fn load_lines(edit tx: Tx, part: VisiblePart, revision: Int) -> Lines {
   operations = tx.all<Operation>("select * from {part.operations()} where revision = {revision}")
-  by_code = Map.of(operations, operation => (operation.code, operation))
   rows = tx.all<RequirementRow>(
     "select * from {part.requirements()} where revision = {revision} order by position"
   )
 
+  to_lines(operations, rows)
+}
+
+fn to_lines(operations: [Operation], take rows: List<RequirementRow>) -> Lines {
+  // No row is left out, and each line is what a row stores, with the operation that it names.
+  claim every row in old rows { result.has(row.number) }
+  claim every number, line in result {
+    line.requirement.number == number
+      and line.operation.code == line.requirement.operation
+      and operations.has(line.operation)
+      and any row in old rows { stores(row, line) }
+  }
+
+  by_code = Map.of(operations, operation => (operation.code, operation))
   var lines = Lines()
   for row in take rows {
     lines[row.number] = Line {
@@ -258,4 +281,12 @@ pub fn load_lines(edit tx: Tx, part: VisiblePart, revision: Int) -> Lines {
   }
 
   lines
+}
+
+spec fn stores(row: RequirementRow, line: Line) -> Bool {
+  // A new field won't compile until it's listed here.
+  Line { requirement, operation: _, changed_in, changes } = line
+  Requirement { number, description, operation, criterion } = requirement
+  (row.number, row.description, row.operation_code) == (number, description, operation)
+    and (row.criterion.value, row.changed_in, row.changes) == (criterion, changed_in, changes)
 }
