@@ -13,6 +13,11 @@ import ./submissions { Submission }
 // Returns all of the revision's lines, each with its latest result.
 pub fn load_entries(edit tx: Tx, part: VisiblePart, revision: Int) -> List<Entry> {
   proved require part.is_whole()
+  claim if succeeds {
+    any revisions.load_lines(_, seen, loaded) returned lines {
+      seen == part and loaded == revision and result.map(entry => entry.line) == lines.values()
+    }
+  }
 
   load_visible_entries(edit tx, part, revision)
 }
@@ -37,6 +42,20 @@ pub fn load_overtaken(edit tx: Tx, part: VisiblePart, revision: Int) -> Set<Text
   )
 }
 
+fn load_visible_entries(edit tx: Tx, part: VisiblePart, revision: Int) -> List<Entry> {
+  claim if succeeds {
+    any revisions.load_lines(_, _, _) returned lines {
+      any load_latest(_, seen, loaded) returned latest {
+        seen == part and loaded == revision and result == coverage.pair_up(lines, latest)
+      }
+    }
+  }
+
+  part.check_has(revision)
+  latest = load_latest(edit tx, part, revision)
+  coverage.pair_up(revisions.load_lines(edit tx, part, revision), latest)
+}
+
 data EvidenceRow is Row {
   requirement: Text,
   reading: json.AsText<Reading>,
@@ -45,9 +64,8 @@ data EvidenceRow is Row {
   measured_by_name: Text,
 }
 
-fn load_visible_entries(edit tx: Tx, part: VisiblePart, revision: Int) -> List<Entry> {
-  part.check_has(revision)
-
+// Returns each requirement's last result to arrive, of those for this revision and earlier ones.
+fn load_latest(edit tx: Tx, part: VisiblePart, revision: Int) -> Map<Text, Evidence> {
   // A submission gets its id under the part's lock, so the highest is the last to be saved.
   rows = tx.all<EvidenceRow>("""
     select latest.requirement, latest.reading, latest.gauge, submission.*,
@@ -62,9 +80,7 @@ fn load_visible_entries(edit tx: Tx, part: VisiblePart, revision: Int) -> List<E
     where requirement.revision = {revision}
     """)
 
-  latest = Map.of(rows, each => (each.requirement, each.evidence()))
-  revisions.load_lines(edit tx, part, revision)
-    .map((number, line) => Entry { line, latest: latest.get(number) })
+  Map.of(rows, each => (each.requirement, each.evidence()))
 }
 
 fn EvidenceRow.evidence(self) -> Evidence {

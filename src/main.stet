@@ -23,6 +23,8 @@ claim never uses access.LockedPart.row except [revisions.save]
 claim never uses access.LockedPart.revisions except [revisions.save]
 claim never uses access.LockedPart.operations except [revisions.save]
 claim never uses access.LockedPart.requirements except [revisions.save]
+claim never uses signatures.save except [signatures.sign]
+claim never uses access.LockedPart.signatures except [signatures.save]
 
 fn add_routes(edit router: http.Router<Text>) {
   accounts.add_routes(edit router)

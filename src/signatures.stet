@@ -14,13 +14,18 @@ pub fn add_routes(edit router: http.Router<Text>) {
 }
 
 fn sign(writer: Writer, edit tx: Tx, id: Int, revision: Int) -> Created<Signature> {
-  // The caller signs in their own name, for all that was loaded for this revision.
-  claim before save(_, _, signed, approval) {
-    approval.signer == writer.person.id
-      and any evidence.load_entries(_, _, loaded) returned entries {
-        loaded == signed and approval.entries == entries
+  // The caller signs in their own name, for all that was loaded for this part's latest revision.
+  claim before save(_, locked, signed, approval) {
+    access.lock_part(_, writer.person, id) returned locked
+      and signed == revision == locked.part.latest_revision
+      and approval.signer == writer.person.id
+      and any evidence.load_entries(_, part, loaded) returned entries {
+        part == locked.part and loaded == signed and approval.entries == entries
       }
   }
+
+  // No result can be saved between the loading and the signature.
+  claim before evidence.load_entries(_, _, _) { access.lock_part(_, _, id) returned _ }
 
   locked = access.lock_part(edit tx, writer.person, id)
   locked.part.check_has(revision)

@@ -1,6 +1,6 @@
 // Which of a report's lines are covered, and who may sign it.
 import ./criteria { Reading, conforms }
-import ./plans { Change, Line, Operation, Requirement }
+import ./plans { Change, Line, Lines, Operation, Requirement }
 
 // One requirement's result, and the submission that it came in.
 pub data Evidence {
@@ -17,6 +17,14 @@ pub data Evidence {
 
 // `latest` is the line's latest result, of those for its revision and the earlier ones.
 pub data Entry { line: Line, latest: Evidence? }
+
+// `latest` has results by their requirements' numbers.
+pub fn pair_up(lines: Lines, latest: Map<Text, Evidence>) -> List<Entry> {
+  claim result.map(entry => entry.line) == lines.values()
+  claim result.map(entry => entry.latest) == lines.keys().map(number => latest.get(number))
+
+  lines.map((number, line) => Entry { line, latest: latest.get(number) })
+}
 
 pub type Status = covered | unmeasured | outdated | nonconforming
 
