@@ -23,6 +23,9 @@ claim never uses access.LockedPart.row except [revisions.save]
 claim never uses access.LockedPart.revisions except [revisions.save]
 claim never uses access.LockedPart.operations except [revisions.save]
 claim never uses access.LockedPart.requirements except [revisions.save]
+claim never uses submissions.save except [submissions.submit]
+claim never uses access.LockedPart.submissions except [submissions.save]
+claim never uses access.LockedPart.results except [submissions.save]
 claim never uses signatures.save except [signatures.sign]
 claim never uses access.LockedPart.signatures except [signatures.save]
 

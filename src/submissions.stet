@@ -12,7 +12,7 @@ import server/verbs { Verbs }
 import ./access { LockedPart, Measurer, Person, Submissions, VisiblePart }
 import ./evidence
 import ./revisions
-import ./rules/criteria { Reading }
+import ./rules/criteria { Reading, conforms }
 import ./rules/plans { Lines }
 import ./rules/words { Code, Name }
 
@@ -39,18 +39,39 @@ fn submit(
   revision: Int,
   new: NewSubmission,
 ) -> Created<Receipt> {
+  // What was sent is saved in the caller's name, and only for a revision that's still open.
+  claim before save(_, locked, saved_for, saved) {
+    access.lock_part(_, measurer.person, id) returned locked
+      and locked.holder == measurer.person.id
+      and saved_for == revision
+      and saved == new
+      and LockedPart.check_unsigned(locked, _, revision) returned _
+  }
+
+  // Each result is for a line that was loaded for the caller.
+  claim before save(_, locked, _, _) {
+    any revisions.load_lines(_, part, loaded) returned lines {
+      part == locked.part and loaded == revision and can_judge_all(new.results, lines)
+    }
+  }
+
   locked = access.lock_part(edit tx, measurer.person, id)
   locked.part.check_has(revision)
   locked.check_unsigned(edit tx, revision)
   nonconforming = judge(new.results, revisions.load_lines(edit tx, locked.part, revision))
   check_not_overtaken(edit tx, locked.part, revision, new.results)
-  Created(Receipt { id: save(edit tx, locked, revision, new, measurer.person.id), nonconforming })
+  Created(Receipt { id: save(edit tx, locked, revision, new), nonconforming })
 }
 
 // Returns the requirements that the results fail, and refuses a result that can't be judged.
 fn judge(results: [Result], lines: Lines) -> List<Text> {
+  claim succeeds == can_judge_all(results, lines)
+  claim if succeeds { result == failures(results, lines) }
+
   var seen = Set<Text>(), nonconforming = List<Text>()
   for at, each in results {
+    invariant nonconforming == failures(results[..at], lines)
+
     line = lines.get(each.requirement)
       else fail invalid(at, "requirement", "This revision has no such requirement for you.")
     if not seen.add(each.requirement) {
@@ -66,6 +87,22 @@ fn judge(results: [Result], lines: Lines) -> List<Text> {
   }
 
   nonconforming
+}
+
+spec fn can_judge_all(results: [Result], lines: Lines) -> Bool {
+  every at, each in results {
+    lines.get(each.requirement) is some(line)
+      and line.requirement.criterion.can_judge(each.reading)
+      and every earlier in 0..at { results[earlier].requirement != each.requirement }
+  }
+}
+
+spec fn failures(results: [Result], lines: Lines) -> [Code] {
+  results.filter(each => not meets_its_line(each, lines)).map(each => each.requirement)
+}
+
+spec fn meets_its_line(each: Result, lines: Lines) -> Bool {
+  lines.get(each.requirement) is some(line) and conforms(each.reading, line.requirement.criterion)
 }
 
 fn invalid(at: Int, field: Str, take reason: error.Sentence) -> error.Error {
@@ -92,21 +129,25 @@ data ResultRow is Row {
   gauge: Name?,
 }
 
-fn save(
-  edit tx: Tx,
-  locked: LockedPart,
-  revision: Int,
-  new: NewSubmission,
-  measured_by: Int,
-) -> Id<Submissions> {
+fn save(edit tx: Tx, locked: LockedPart, revision: Int, new: NewSubmission) -> Id<Submissions> {
   part_id = locked.part.id
   submission_id = row.required(tx.execute_one<Int>("""
     insert into {locked.submissions()} (part_id, revision, serial, reference, measured_by)
-    values ({part_id}, {revision}, {new.serial}, {new.reference}, {measured_by}) returning id
+    values ({part_id}, {revision}, {new.serial}, {new.reference}, {locked.holder}) returning id
     """))
 
+  _ = tx.insert_all(locked.results(), to_rows(part_id, revision, submission_id, new.results))
+  Id(submission_id)
+}
+
+fn to_rows(part_id: Int, revision: Int, submission_id: Int, results: [Result]) -> List<ResultRow> {
+  claim result.map(each => each.result()) == results
+  claim every each in result {
+    (each.part_id, each.revision, each.submission_id) == (part_id, revision, submission_id)
+  }
+
   var rows = List<ResultRow>()
-  for position, each in new.results {
+  for position, each in results {
     Result { requirement, reading, gauge } = each
     rows.push(ResultRow {
       part_id,
@@ -119,8 +160,11 @@ fn save(
     })
   }
 
-  _ = tx.insert_all(locked.results(), rows)
-  Id(submission_id)
+  rows
+}
+
+fn ResultRow.result(self) -> Result {
+  Result { requirement: @requirement, reading: @reading.value, gauge: @gauge }
 }
 
 pub data Submission is Json, Row {
@@ -150,9 +194,5 @@ fn show_submission(person: Person, edit tx: Tx, id: Int, submission_id: Int) -> 
   rows = tx.all<ResultRow>(
     "select * from {part.results()} where submission_id = {submission.id} order by position"
   )
-  results = rows.map(each => {
-    Result { requirement: each.requirement, reading: each.reading.value, gauge: each.gauge }
-  })
-
-  SubmissionDetail { submission, results }
+  SubmissionDetail { submission, results: rows.map(each => each.result()) }
 }
