@@ -4,10 +4,12 @@
 import json
 import sql { Row }
 import server/db { Tx }
-import ./access { VisiblePart }
+import ./access { LockedPart, VisiblePart }
 import ./revisions
+import ./rules/arrivals { is_overtaken }
 import ./rules/coverage { Entry, Evidence, OpenLine }
 import ./rules/criteria { Reading }
+import ./rules/words { Code }
 import ./submissions { Submission }
 
 // Returns all of the revision's lines, each with its latest result.
@@ -33,13 +35,31 @@ pub fn load_open_lines(edit tx: Tx, part: VisiblePart, revision: Int) -> List<Op
   coverage.open_lines(load_visible_entries(edit tx, part, revision))
 }
 
-// Returns the requirements that have a result for a later revision than this.
-pub fn load_overtaken(edit tx: Tx, part: VisiblePart, revision: Int) -> Set<Text> {
-  Set.of(
-    tx.all<Text>(
-      "select distinct requirement from {part.everyones_results()} where revision > {revision}"
-    )
-  )
+// Returns the position of one of these requirements that has a result for a later revision.
+pub fn find_overtaken(edit tx: Tx, locked: LockedPart, revision: Int, numbers: [Code]) -> Int? {
+  claim if succeeds and revision == locked.part.latest_revision { result is none }
+  claim if succeeds and revision != locked.part.latest_revision {
+    any load_newest(_, part) returned newest {
+      part == locked.part
+        and (result is none)
+          == every number in numbers { not is_overtaken(revision, newest.get(number)) }
+    }
+  }
+
+  if revision == locked.part.latest_revision { return none }
+  newest = load_newest(edit tx, locked.part)
+  numbers.find_where(number => is_overtaken(revision, newest.get(number)))
+}
+
+data NewestRow is Row { requirement: Text, revision: Int }
+
+// Returns the newest revision that each requirement has a result for.
+fn load_newest(edit tx: Tx, part: VisiblePart) -> Map<Text, Int> {
+  rows = tx.all<NewestRow>("""
+    select requirement, max(revision) as revision from {part.everyones_results()}
+    group by requirement
+    """)
+  Map.of(rows, each => (each.requirement, each.revision))
 }
 
 fn load_visible_entries(edit tx: Tx, part: VisiblePart, revision: Int) -> List<Entry> {

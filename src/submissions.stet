@@ -9,7 +9,7 @@ import server/owned
 import server/row
 import server/row_ids { Id }
 import server/verbs { Verbs }
-import ./access { LockedPart, Measurer, Person, Submissions, VisiblePart }
+import ./access { LockedPart, Measurer, Person, Submissions }
 import ./evidence
 import ./revisions
 import ./rules/criteria { Reading, conforms }
@@ -55,11 +55,24 @@ fn submit(
     }
   }
 
+  // None of them is overtaken.
+  claim before save(_, locked, _, _) {
+    evidence.find_overtaken(
+      _,
+      locked,
+      revision,
+      new.results.map(each => each.requirement),
+    ) returned none
+  }
+
+  // A processor can't ask that about anyone else's lines.
+  claim before evidence.find_overtaken(_, _, _, _) { judge(new.results, _) returned _ }
+
   locked = access.lock_part(edit tx, measurer.person, id)
   locked.part.check_has(revision)
   locked.check_unsigned(edit tx, revision)
   nonconforming = judge(new.results, revisions.load_lines(edit tx, locked.part, revision))
-  check_not_overtaken(edit tx, locked.part, revision, new.results)
+  check_not_overtaken(edit tx, locked, revision, new.results)
   Created(Receipt { id: save(edit tx, locked, revision, new), nonconforming })
 }
 
@@ -111,10 +124,9 @@ fn invalid(at: Int, field: Str, take reason: error.Sentence) -> error.Error {
 
 // A result may arrive after the part has been revised, but not after its requirement has one for a
 // later revision. So a line's latest result is both the last to arrive and for the newest revision.
-fn check_not_overtaken(edit tx: Tx, part: VisiblePart, revision: Int, results: [Result]) {
-  if revision == part.latest_revision { return }
-  overtaken = evidence.load_overtaken(edit tx, part, revision)
-  at = results.find_where(each => overtaken.has(each.requirement)) else return
+fn check_not_overtaken(edit tx: Tx, locked: LockedPart, revision: Int, results: [Result]) {
+  numbers = results.map(each => each.requirement)
+  at = evidence.find_overtaken(edit tx, locked, revision, numbers) else return
   refusal = error.conflict("That requirement has a result for a later revision.", code: "overtaken")
   fail error.with_field(refusal, "results[{at}].requirement")
 }

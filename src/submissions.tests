@@ -1,4 +1,5 @@
 import keys
+import tasks
 import server/scenarios
 import ./scenes { bore, bracket_plan, burrs, coating, revise, send, with_shop }
 
@@ -54,5 +55,28 @@ test "a retry doesn't submit twice, even if a reply is lost" {
     _ = simulate(only: [:lost_reply], () => send(ivy, 1, [bore("25.4")]))
     expect send(ivy, 1, [bore("25.4")]).status() == 201
     expect shop.writer.get("/parts/1/submissions").int_at("items.size") == 1
+  })
+}
+
+test "a late pass that races a later revision's failure never hides it" {
+  with_shop(shop => {
+    _ = revise(shop.engineer, 2, bracket_plan)
+    replies = simulate(only: [], () => tasks.map_index(2, i => {
+      if i == 0 {
+        send(shop.inspector, 2, [coating("17")])
+      } else {
+        send(shop.plater, 1, [coating("20")])
+      }
+    }))
+
+    (failure, pass) = (replies[0], replies[1])
+    expect failure.status() == 201
+    expect if pass.status() == 201 {
+      pass.int_at("id") < failure.int_at("id")
+    } else {
+      pass.text_at("code") == "overtaken"
+    }
+
+    expect scenes.open_lines(shop.plater, 2) == "3 nonconforming"
   })
 }
