@@ -134,5 +134,45 @@ pub Migrations is db.Schema {
           select 1 from signature where part_id = new.part_id and revision >= new.revision)
         """,
     ),
+
+    // Nor is a row added to a submission or a revision afterward. `now()` is when the transaction
+    // began, so these only pass in the one that saved it.
+    db_rules.on_insert(
+      "result_comes_with_submission",
+      "result",
+      "exists (select 1 from submission where id = new.submission_id and submitted_at = now())",
+    ),
+    db_rules.on_insert(
+      "operation_comes_with_revision",
+      "operation",
+      """
+        exists (
+          select 1 from revision
+          where part_id = new.part_id and revision = new.revision and created_at = now())
+        """,
+    ),
+    db_rules.on_insert(
+      "requirement_comes_with_revision",
+      "requirement",
+      """
+        exists (
+          select 1 from revision
+          where part_id = new.part_id and revision = new.revision and created_at = now())
+        """,
+    ),
+
+    // A report also names the part, and whoever measured it and signed for it.
+    db_rules.on_update(
+      "part_keeps_its_name",
+      "part",
+      "new.id = old.id and new.number = old.number and new.name = old.name",
+    ),
+    db_rules.on_delete("part_is_kept", "part", "false"),
+    db_rules.on_update(
+      "account_keeps_its_name",
+      "account",
+      "new.id = old.id and new.name = old.name",
+    ),
+    db_rules.on_delete("account_is_kept", "account", "false"),
   ]
 }
