@@ -12,8 +12,10 @@ import ./rules/coverage { Entry, Evidence, OpenLine, Status }
 import ./rules/plans { Operation, Requirement }
 
 pub fn add_routes(edit router: http.Router<Text>) {
-  router.query("GET /parts/:id/revisions/:revision/open", list_open)
-  router.query("GET /parts/:id/revisions/:revision/report", show_report)
+  router.with(revisions.reads_whole_drawing, group => {
+    group.query("GET /parts/:id/revisions/:revision/open", list_open)
+    group.query("GET /parts/:id/revisions/:revision/report", show_report)
+  })
 }
 
 data OpenLines is Json { open: List<OpenLine> }

@@ -16,12 +16,17 @@ import ./rules/words { Code, Name, Prose }
 // For a request that may have something for each of a drawing's requirements.
 pub const whole_drawing = http.Options { max_body: 4 << 20, cpu: 2s }
 
+// For one that loads them all. Their longest readings take about as long as the default limit.
+pub const reads_whole_drawing = http.Options { cpu: 2s }
+
 pub fn add_routes(edit router: http.Router<Text>) {
   router.with(whole_drawing, group => { group.change("POST /parts/:id/revisions", add_revision) })
 
   router.query("GET /parts/:id/revisions", list_revisions)
-  router.query("GET /parts/:id/revisions/:revision/plan", show_plan)
-  router.query("GET /parts/:id/revisions/:revision/changes", show_changes)
+  router.with(reads_whole_drawing, group => {
+    group.query("GET /parts/:id/revisions/:revision/plan", show_plan)
+    group.query("GET /parts/:id/revisions/:revision/changes", show_changes)
+  })
 }
 
 data NewRevision is Json { revision: Int, drawing: Name, reason: Prose, plan: Plan }

@@ -7,10 +7,13 @@ import server/verbs { Verbs }
 import ./access { LockedPart, Writer }
 import ./evidence
 import ./reports { Signature }
+import ./revisions
 import ./rules/coverage { Approval, Refusal }
 
 pub fn add_routes(edit router: http.Router<Text>) {
-  router.change("POST /parts/:id/revisions/:revision/signature", sign)
+  router.with(revisions.reads_whole_drawing, group => {
+    group.change("POST /parts/:id/revisions/:revision/signature", sign)
+  })
 }
 
 fn sign(writer: Writer, edit tx: Tx, id: Int, revision: Int) -> Created<Signature> {

@@ -22,7 +22,9 @@ pub fn add_routes(edit router: http.Router<Text>) {
   })
 
   router.query("GET /parts/:id/submissions", list_submissions)
-  router.query("GET /parts/:id/submissions/:submission_id", show_submission)
+  router.with(revisions.reads_whole_drawing, group => {
+    group.query("GET /parts/:id/submissions/:submission_id", show_submission)
+  })
 }
 
 data Result { requirement: Code, reading: Reading, gauge: Name? }
