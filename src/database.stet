@@ -174,5 +174,77 @@ pub Migrations is db.Schema {
       "new.id = old.id and new.name = old.name",
     ),
     db_rules.on_delete("account_is_kept", "account", "false"),
+
+    // The proofs stop at the statements that load and save rows. These check the same rules on the
+    // rows themselves, all but whether a reading conforms.
+    db_rules.always(
+      "revisions_are_consecutive",
+      "part",
+      """
+        (select count(*) = part.latest_revision and coalesce(max(revision), 0) = count(*)
+          from revision where part_id = part.id)
+        """,
+    ),
+    db_rules.on_insert(
+      "carried_requirement_is_unchanged",
+      "revision",
+      """
+        not exists (
+          select number, description, operation_code, criterion, changed_in from requirement
+          where part_id = new.part_id and revision = new.revision and changed_in < new.revision
+          except
+          select number, description, operation_code, criterion, changed_in from requirement
+          where part_id = new.part_id and revision = new.revision - 1)
+        """,
+    ),
+    db_rules.on_insert(
+      "carried_operation_is_unchanged",
+      "revision",
+      """
+        not exists (
+          select operation_code from requirement
+          where part_id = new.part_id and revision = new.revision and changed_in < new.revision
+          except
+          select code from operation
+          where part_id = new.part_id and revision in (new.revision - 1, new.revision)
+          group by code, process, tool, factory, processor_id having count(*) = 2)
+        """,
+    ),
+
+    // A rule on each result would lock a row of the library's for each, and large submissions for
+    // different parts could then conflict. The first test spares most of them the second.
+    db_rules.on_insert(
+      "submission_is_the_latest",
+      "submission",
+      """
+        not exists (
+          select 1 from submission
+          where part_id = new.part_id and (revision > new.revision or id > new.id))
+        or not exists (
+          select requirement from result where part_id = new.part_id and submission_id = new.id
+          intersect
+          select requirement from result
+          where part_id = new.part_id and (revision > new.revision or submission_id > new.id))
+        """,
+    ),
+    db_rules.on_insert(
+      "signed_revision_is_the_latest",
+      "signature",
+      "not exists (select 1 from revision where part_id = new.part_id and revision > new.revision)",
+    ),
+    db_rules.on_insert(
+      "signed_lines_have_others_results",
+      "signature",
+      """
+        not exists (
+          select 1 from requirement line
+          where line.part_id = new.part_id and line.revision = new.revision and (
+            select result.revision >= line.changed_in and submission.measured_by <> new.signed_by
+            from result join submission on submission.id = result.submission_id
+            where result.part_id = new.part_id and submission.part_id = new.part_id
+              and result.requirement = line.number
+            order by result.submission_id desc limit 1) is not true)
+        """,
+    ),
   ]
 }

@@ -1,6 +1,9 @@
 import keys
 import server/scenarios
-import ./scenes { all_good, bore, burrs, coating, refusal_of, report, send, sign_as, with_shop }
+import ./scenes {
+  all_good, bore, bracket_plan, burrs, coating, refusal_of, report, revise, send, sign_as,
+  with_shop,
+}
 
 with scenarios
 with Keys, keys.KeyChecks = scenes.fake_keys()
@@ -77,5 +80,88 @@ test "the names on a signed report can't be changed, even by replacing their row
     }
 
     expect report(shop.engineer, 1).body == signed
+  })
+}
+
+// Saves revision 2 as a copy of the first, all of whose lines carry forward, but for what's given.
+fn refusal_of_revision(
+  tool: Str = "T-1",
+  description: Str = "No burrs",
+  number: Str = "2",
+) -> Text {
+  refusal_of("""
+    with
+      head as (insert into revision values (1, 2, 'B', 'ECO', 1)),
+      part as (update part set latest_revision = 2),
+      operations as (
+        insert into operation
+        select 1, 2, position, code, process, replace(tool, 'T-1', {tool}), factory, processor_id
+        from operation)
+    insert into requirement
+    select 1, 2, position, replace(number, '2', {number}),
+      replace(description, 'No burrs', {description}), operation_code, criterion, changed_in, changes
+    from requirement
+    """)
+}
+
+test "the database refuses to carry forward a line that has changed" {
+  with_shop(_ => {
+    expect refusal_of_revision(tool: "T-2").contains("carried_operation_is_unchanged")
+    expect refusal_of_revision(description: "Smooth").contains("carried_requirement_is_unchanged")
+    expect refusal_of_revision(number: "2A").contains("carried_requirement_is_unchanged")
+    expect refusal_of_revision() == "none"
+  })
+}
+
+test "the database refuses a gap in a part's revisions, or going back to an earlier one" {
+  with_shop(_ => {
+    expect refusal_of("update part set latest_revision = 0").contains("revisions_are_consecutive")
+    expect refusal_of("""
+      with part as (update part set latest_revision = 2)
+      insert into revision values (1, 3, 'C', 'ECO', 1)
+      """)
+      .contains("revisions_are_consecutive")
+  })
+}
+
+// Saves a pass for line 2.
+fn refusal_of_pass(submission_id: Int, revision: Int) -> Text {
+  refusal_of("""
+    with head as (
+      insert into submission values ({submission_id}, 1, {revision}, 'SN-1', 'IR-89', 2))
+    insert into result
+    values (1, {revision}, {submission_id}, 0, '2', jsonb_build_object('kind', 'passed'))
+    """)
+}
+
+test "the database refuses a result that's out of order" {
+  with_shop(shop => {
+    _ = revise(shop.engineer, 2, bracket_plan)
+    failure = send(shop.inspector, 2, [burrs("failed")]).int_at("id")
+    expect refusal_of_pass(failure + 1, revision: 1).contains("submission_is_the_latest")
+    expect refusal_of_pass(failure - 1, revision: 2).contains("submission_is_the_latest")
+    expect refusal_of_pass(failure + 1, revision: 2) == "none"
+  })
+}
+
+fn refusal_of_signature(revision: Int, signer: Int) -> Text {
+  refusal_of("insert into signature values (1, {revision}, {signer})")
+}
+
+test "the database refuses a signature for a line that has no result, or has the signer's" {
+  (inspector, writer, plater) = (2, 3, 4)
+  rule = "signed_lines_have_others_results"
+  with_shop(shop => {
+    _ = send(shop.inspector, 1, [bore("25.4"), burrs("passed")])
+    expect refusal_of_signature(1, writer).contains(rule)
+
+    _ = send(shop.plater, 1, [coating("20")])
+    _ = revise(shop.engineer, 2, bracket_plan.replace("Tulsa", "Dallas"))
+    expect refusal_of_signature(1, writer).contains("signed_revision_is_the_latest")
+    expect refusal_of_signature(2, writer).contains(rule)
+
+    _ = send(shop.plater, 2, [coating("20")])
+    expect refusal_of_signature(2, each(inspector, plater)).contains(rule)
+    expect refusal_of_signature(2, writer) == "none"
   })
 }
