@@ -1,7 +1,9 @@
+import tasks
 import server/access_test { Customer }
-import server/scenarios
+import server/scenarios { TestClient }
+import server/two_worlds
 import ./scenes {
-  bore, bracket_plan, burrs, coating, hire, open_lines, revise, send, with_server, with_shop,
+  Shop, bore, bracket_plan, burrs, coating, hire, open_lines, revise, send, with_server, with_shop,
 }
 
 with scenarios
@@ -58,6 +60,104 @@ test "a processor who has somehow been given other roles still can't act as an e
     expect revise(shop.plater, 2, bracket_plan).status() == 403
   })
 }
+
+// ## Two processors on one revision
+
+// Revision 2 gives lines 1 and 2 to a machinist, and leaves line 3 with the plater.
+fn share_the_work(shop: Shop) -> TestClient {
+  machinist = hire("Machinist", [:processor])
+  plan = bracket_plan.replace(`"Wichita"`, `"Wichita","processor_id":5`)
+  expect revise(shop.engineer, 2, plan).status() == 201
+  machinist
+}
+
+test "two processors on one revision each see and report on only their own lines" {
+  with_shop(shop => {
+    machinist = share_the_work(shop)
+    expect open_lines(machinist, 2) == "1 unmeasured, 2 unmeasured"
+    expect open_lines(shop.plater, 2) == "3 unmeasured"
+    expect send(machinist, 2, [bore("25.4"), coating("20")]).text_at("code") == "invalid_result"
+    expect send(machinist, 1, [bore("25.4")]).text_at("code") == "invalid_result"
+    expect send(shop.plater, 2, [burrs("passed")]).text_at("code") == "invalid_result"
+
+    clients = [machinist, shop.plater]
+    ids = tasks.map_index(
+      2,
+      i => send(clients[i], 2, [[bore("26"), coating("20")][i]]).int_at("id"),
+    )
+    for i, client in clients {
+      listed = client.get("/parts/1/submissions")
+      expect listed.int_at("items.size") == 1 and listed.int_at("items.0.id") == ids[i]
+      expect client.get("/parts/1/submissions/{ids[i]}").int_at("results.size") == 1
+      expect client.get("/parts/1/submissions/{ids[1 - i]}").status() == 404
+    }
+
+    expect open_lines(machinist, 2) == "1 nonconforming, 2 unmeasured"
+    expect open_lines(shop.plater, 2) == ""
+  })
+}
+
+// Each of these plays a scene twice, with one difference. It then has the plater try every route,
+// including any that's added later, and compares the replies byte for byte.
+
+test "a processor can't tell what another one found" {
+  set_time_limit(5m)
+  two_worlds.run(with_server, worlds => {
+    shop = scenes.open_shop()
+    machinist = share_the_work(shop)
+    _ = send(shop.plater, 2, [coating("17")])
+    _ = worlds.secretly_either(
+      owner: machinist,
+      outsiders: [shop.plater],
+      () => send(machinist, 2, [bore("25.4"), burrs("passed")]),
+      () => send(machinist, 2, [bore("26")]),
+    )
+    try_every_line(shop.plater)
+  })
+}
+
+test "a processor can't tell who failed their own line, or by how much" {
+  set_time_limit(5m)
+  two_worlds.run(with_server, worlds => {
+    shop = scenes.open_shop()
+    ian = hire("Ian", [:inspector])
+    _ = send(shop.plater, 1, [coating("20")])
+    _ = worlds.secretly_either(
+      owner: shop.writer,
+      outsiders: [shop.plater],
+      () => send(shop.inspector, 1, [coating("17")]),
+      () => send(ian, 1, [bore("25.4"), coating("31").replace("G-7", "G-8")]),
+    )
+    try_every_line(shop.plater)
+  })
+}
+
+test "a processor can't tell what the rest of the plan says" {
+  set_time_limit(5m)
+  two_worlds.run(with_server, worlds => {
+    shop = scenes.open_shop()
+    _ = share_the_work(shop)
+    other = bracket_plan.replace("T-1", "T-2").replace("25.4", "12.7").replace(`:"2"`, `:"9"`)
+    _ = worlds.secretly_either(
+      owner: shop.engineer,
+      outsiders: [shop.plater],
+      () => revise(shop.engineer, 3, bracket_plan),
+      () => revise(shop.engineer, 3, other),
+    )
+    try_every_line(shop.plater)
+  })
+}
+
+// A refusal could give a secret away too.
+fn try_every_line(client: TestClient) {
+  for revision in 1..=3 {
+    _ = client.get("/parts/1/revisions/{revision}/open")
+    _ = scenes.sign_as(client, revision)
+    for result in scenes.all_good() { _ = send(client, revision, [result]) }
+  }
+}
+
+// ## Processors on different parts
 
 // Each processor works on a part of their own.
 fn set_up_processor(name: Str) -> Customer {

@@ -43,20 +43,20 @@ pub data Shop {
 }
 
 // Starts with one person in each role, and part 1 at revision 1, which has `bracket_plan`.
-pub fn with_shop(scene: fn(Shop)) {
-  with_server(() => {
-    shop = Shop {
-      engineer: hire("Eve", [:engineer]),
-      inspector: hire("Ivy", [:inspector]),
-      writer: hire("Walt", [:writer]),
-      plater: hire("Plater", [:processor]),
-    }
+pub fn open_shop() -> Shop {
+  shop = Shop {
+    engineer: hire("Eve", [:engineer]),
+    inspector: hire("Ivy", [:inspector]),
+    writer: hire("Walt", [:writer]),
+    plater: hire("Plater", [:processor]),
+  }
 
-    expect shop.engineer.post("/parts", `{"number":"BR-1","name":"Bracket"}`).status() == 201
-    expect revise(shop.engineer, 1, bracket_plan).status() == 201
-    scene(shop)
-  })
+  expect shop.engineer.post("/parts", `{"number":"BR-1","name":"Bracket"}`).status() == 201
+  expect revise(shop.engineer, 1, bracket_plan).status() == 201
+  shop
 }
+
+pub fn with_shop(scene: fn(Shop)) { with_server(() => scene(open_shop())) }
 
 pub fn revise(client: TestClient, revision: Int, plan: Str, part: Int = 1) -> Reply {
   client.post(
