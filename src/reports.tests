@@ -67,3 +67,20 @@ test "one part's results don't cover another's lines" {
     expect shop.writer.get("/parts/1/submissions/{id}").status() == 404
   })
 }
+
+test "limits and readings keep all of their digits in the database" {
+  with_shop(shop => {
+    _ = revise(shop.engineer, 2, bracket_plan.replace("25.4", "1234567890.123456789"))
+    for (value, status) in [
+      ("1234567890.173456789", "covered"),
+      ("1234567890.17345679", "nonconforming"),
+      ("1234567890.073456789", "covered"),
+      ("1234567890.073456788", "nonconforming"),
+    ] {
+      _ = send(shop.inspector, 2, [bore(value)])
+      report = scenes.report(shop.writer, 2)
+      expect report.text_at("lines.0.status") == status
+      expect report.text_at("lines.0.evidence.reading.values.0") == value
+    }
+  })
+}

@@ -92,3 +92,23 @@ test "when a failure races two signatures, exactly one of the three is saved" {
     expect final.contains("signature") == (final.int_at("open_lines") == 0)
   })
 }
+
+test "a signature that races a new revision is refused, or is for the latest one" {
+  with_shop(shop => {
+    _ = send(shop.inspector, 1, all_good())
+    retooled = bracket_plan.replace("T-1", "T-2")
+    replies = simulate(only: [], () => tasks.map_index(2, i => {
+      if i == 0 { sign_as(shop.writer, 1) } else { revise(shop.engineer, 2, retooled) }
+    }))
+
+    is_signed = report(shop.writer, 1).contains("signature")
+    expect if is_signed {
+      replies[0].status() == 201
+    } else {
+      replies[0].text_at("code") == "superseded"
+    }
+
+    expect replies[1].status() == 201
+    expect sign_as(shop.writer, 2).text_at("code") == "uncovered"
+  })
+}

@@ -16,3 +16,25 @@ test "an amount that would need rounding is refused" {
 test "an amount reads back as it was written" (amount: Amount) {
   expect Amount.read("{amount}") == amount
 }
+
+type Whole = Int where 0 <= it <= 9_000_000_000
+type Billionths = Int where 0 <= it < 1_000_000_000
+type Digit = Int where 1 <= it <= 9
+
+test "every digit is kept, and a tenth place is never rounded away" (
+  whole: Whole,
+  part: Billionths,
+  tenth: Digit,
+  is_negative: Bool,
+) {
+  (minus, sign) = if is_negative { ("-", -1) } else { ("", 1) }
+  units = whole * 1_000_000_000 + part
+  plain = "{minus}{whole}.{part.zero_pad(9)}"
+  for text in [plain, json.quote(plain), "{minus}{units}e-9"] {
+    expect json.decode<Amount>(text).value.units == sign * units
+  }
+
+  for text in ["{plain}{tenth}", json.quote("{plain}{tenth}"), "{minus}{units}.{tenth}e-9"] {
+    expect json.try_decode<Amount>(text) is none
+  }
+}
