@@ -59,16 +59,19 @@ fn submit(
 
   // None of them is overtaken.
   claim before save(_, locked, _, _) {
-    evidence.find_overtaken(
-      _,
-      locked,
-      revision,
-      new.results.map(each => each.requirement),
-    ) returned none
+    numbers = new.results.map(each => each.requirement)
+    evidence.find_overtaken(_, locked, revision, numbers) returned none
   }
 
   // A processor can't ask that about anyone else's lines.
   claim before evidence.find_overtaken(_, _, _, _) { judge(new.results, _) returned _ }
+
+  // A receipt means that it was saved, and lists the results that fail.
+  claim if succeeds {
+    save(_, _, _, _) returned _ and any revisions.load_lines(_, _, _) returned lines {
+      result.value.nonconforming == failures(new.results, lines)
+    }
+  }
 
   locked = access.lock_part(edit tx, measurer.person, id)
   locked.part.check_has(revision)
