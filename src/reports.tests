@@ -84,3 +84,29 @@ test "limits and readings keep all of their digits in the database" {
     }
   })
 }
+
+const signed_report: Str = embed "signed-report.json"
+
+// A report is worked out each time that it's read, so a change to its form would also change those
+// that have been signed.
+test "a signed report says exactly what it always has" {
+  with_shop(shop => {
+    _ = send(shop.inspector, 1, all_good())
+    _ = revise(shop.engineer, 2, bracket_plan.replace("Tulsa", "Dallas"))
+    _ = send(shop.plater, 2, [coating("21")])
+    expect scenes.sign_as(shop.writer, 2).status() == 201
+
+    report = scenes.report(shop.writer, 2)
+    var body = report.body
+    for time in [
+      "revision.created_at",
+      "signature.signed_at",
+      "lines.0.evidence.submitted_at",
+      "lines.2.evidence.submitted_at",
+    ] {
+      body = body.replace(report.text_at(time), "(time)")
+    }
+
+    expect body == signed_report.lines().map(line => line.trim()).join("")
+  })
+}
