@@ -251,6 +251,12 @@ fn to_rows(part_id: Int, revision: Int, lines: Lines) -> List<RequirementRow> {
 
 // Returns the revision's lines that the caller may see.
 pub fn load_lines(edit tx: Tx, part: VisiblePart, revision: Int) -> Lines {
+  claim if succeeds {
+    any Tx.all<RequirementRow>(_, _) returned found {
+      every row in found { result.has(row.number) }
+    }
+  }
+
   operations = tx.all<Operation>("select * from {part.operations()} where revision = {revision}")
   rows = tx.all<RequirementRow>(
     "select * from {part.requirements()} where revision = {revision} order by position"
