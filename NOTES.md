@@ -10,6 +10,8 @@ SPEC.md leaves these open. Each is followed by what the service does today.
 - **How does the service know that a plan has all of the drawing's requirements?** It doesn't. It trusts the engineer's list, and allows gaps in the numbers. It doesn't know how many places a feature has, either.
 - **Who took a measurement?** Whoever submitted it. So each person has to have one account, and enter their own results.
 - **May someone sign if all of their measurements have since been replaced?** Yes. Only the results that the report cites are its measurements, including those carried forward.
+- **What if a failure turns up for an old sample, after a later revision has a result?** It's refused as `overtaken`, and the later result stands, even if it's a pass. Whoever found it has to submit it for the later revision, or it isn't on record.
+- **What may a processor learn of other people's work?** Not what they found, or who they are. A processor does learn the status of their own lines, whoever measured them, and whether a revision is signed. Gaps in the ids show how many submissions and parts there are. An `overtaken` refusal tells them that a line which was once theirs has been measured since, even if it's now someone else's.
 
 ## Rules that must always hold
 1. A result carries forward only if its requirement and the operation behind it are unchanged.
@@ -24,7 +26,7 @@ SPEC.md leaves these open. Each is followed by what the service does today.
 - Limits are inclusive. A dimension's `plus` and `minus` can't be negative, so a fit that lies wholly on one side of its nominal is entered as `limits`.
 - A number with more than nine decimal places, or beyond about nine billion, is refused. 25.4 and 25.400 are the same number, but the same limits in another unit or form are a change.
 - Requirements are matched between revisions by their numbers, as spelled. A renumbered one is new.
-- Part numbers are unique, ignoring case. A part can't be renamed or deleted.
+- Part numbers are unique, ignoring case. A part can't be renamed or deleted, and nor can an account, since signed reports name them.
 - A new revision has to have the next number, so that nobody undoes a change that they haven't seen.
 - A submission is saved whole or not at all. A result that fails its requirement is saved, and one that can't be judged is refused.
 - A result may be submitted for an earlier revision, and carries forward like any other. It's refused if its requirement already has one for a later revision.
