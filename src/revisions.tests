@@ -80,3 +80,17 @@ test "a new issue of the drawing, with a number spelled differently, reopens not
     expect reply.json_at("unchanged") == `["1","2","3"]`
   })
 }
+
+test "a plan can be sent again after its processor has been shut out" {
+  with_shop(shop => {
+    _ = scenes.send(shop.plater, 1, [scenes.coating("20")])
+    scenes.set_roles(4, [])
+    reply = revise(shop.engineer, 2, bracket_plan.replace("T-1", "T-2"))
+    expect reply.status() == 201 and reply.json_at("unchanged") == `["3"]`
+    expect scenes.open_lines(shop.writer, 2) == "1 unmeasured, 2 unmeasured"
+
+    // They can't be given anything new.
+    refused = revise(shop.engineer, 3, bracket_plan.replace("Tank 3", "Tank 4"))
+    expect refused.text_at("field") == "plan.operations[1].processor_id"
+  })
+}

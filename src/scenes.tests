@@ -32,6 +32,11 @@ pub fn hire(name: Str, roles: List<Role>) -> TestClient {
   with_token(name, admin().post("/accounts/{id}/token", "").text_at("token"))
 }
 
+pub fn set_roles(account: Int, roles: List<Role>) {
+  body = json.object().put("roles", roles).finish()
+  expect admin().put("/accounts/{account}/roles", body).status() == 200
+}
+
 // Lines 1 and 2 are milled in the shop, and line 3 is anodized by the plater, whose account is 4.
 pub const bracket_plan: Str = embed "bracket-plan.json"
 
