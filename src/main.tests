@@ -164,6 +164,7 @@ data Model {
   drawings: List<Drawing>,
   marks: List<Mark> = [],          // in the order that they were saved
   signed: List<(Int, Text)> = [],  // each signed revision, and its report at the time
+  shut_out: List<Worker> = [],     // the processors who have no role at the moment
 }
 
 fn Model.latest(self) -> Int { @drawings.size }
@@ -172,6 +173,13 @@ fn Model.is_closed(self, revision: Int) -> Bool { @signed.any(each => each.0 >= 
 
 fn Model.can_reach_part(self, worker: Worker) -> Bool {
   not worker.is_outside or @drawing(@latest()).setups.any(setup => setup.processor == worker)
+}
+
+// A processor who's been shut out may keep an operation just as it was, but gets no other.
+fn Model.may_follow(self, before: Drawing, after: Drawing) -> Bool {
+  every at, setup in after.setups {
+    setup == before.setups[at] or not @shut_out.any(worker => setup.processor == worker)
+  }
 }
 
 fn Model.is_unchanged(self, feature: Feature, from: Int, to: Int) -> Bool {
@@ -215,6 +223,7 @@ type Action =
   | pass_open_lines(by: Worker, lag: Lag)
   | sign(Worker)
   | sign_superseded
+  | shut_out_or_readmit(Worker)
 
 fn Model.act(edit self, action: Action) {
   match action {
@@ -228,6 +237,17 @@ fn Model.act(edit self, action: Action) {
     :sign(worker) => @sign(worker)
     :sign_superseded => expect outcome(sign_as(@shop.writer, @latest() - 1))
       == if @latest() == 1 { "404" } else { "superseded" }
+    :shut_out_or_readmit(worker) => if worker.is_outside { @shut_out_or_readmit(worker) }
+  }
+}
+
+fn Model.shut_out_or_readmit(edit self, worker: Worker) {
+  if @shut_out.has(worker) {
+    @shut_out.retain(each => each != worker)
+    scenes.set_roles(worker.account, [:processor])
+  } else {
+    @shut_out.push(worker)
+    scenes.set_roles(worker.account, [])
   }
 }
 
@@ -239,9 +259,12 @@ fn Model.change(edit self, edits: [Edit]) {
   before = @drawing(@latest())
   var after = copy before
   for made in edits { after.apply(made) }
+
+  reply = revise(@shop.engineer, @latest() + 1, after.plan())
+  expect outcome(reply) == if @may_follow(before, after) { "201" } else { "invalid_plan" }
+  if reply.status() != 201 { return }
   @drawings.push(after)
 
-  reply = revise(@shop.engineer, @latest(), after.plan())
   unchanged = after.features.filter(feature => before.work(feature) == after.work(feature))
   recheck = after.features.filter(feature => not unchanged.has(feature))
   expect reply.json_at("unchanged") == numbers(unchanged)
@@ -256,7 +279,9 @@ fn Model.change(edit self, edits: [Edit]) {
 
 fn Model.measure(edit self, by: Worker, revision: Int, features: [Feature], passes: Bool) {
   reply = send(@workers[Int(by)], revision, features.map(feature => result(feature, passes)))
-  expected = if not @can_reach_part(by) {
+  expected = if @shut_out.has(by) {
+    "wrong_role"
+  } else if not @can_reach_part(by) {
     "404"
   } else if @is_closed(revision) {
     "signed"
@@ -328,7 +353,9 @@ fn Model.check_report(self, revision: Int) {
 
 fn Model.check_open(self, worker: Worker, revision: Int) {
   client = @workers[Int(worker)]
-  if @can_reach_part(worker) {
+  if @shut_out.has(worker) {
+    expect client.get("/parts/1/revisions/{revision}/open").status() == 403
+  } else if @can_reach_part(worker) {
     open = @open(worker, revision).map(each => "{each.number} {@status(each, revision)}")
     expect open_lines(client, revision) == open.join(", ")
   } else {
@@ -337,7 +364,7 @@ fn Model.check_open(self, worker: Worker, revision: Int) {
 }
 
 fn Model.check_submissions(self, worker: Worker) {
-  if not @can_reach_part(worker) { return }
+  if @shut_out.has(worker) or not @can_reach_part(worker) { return }
   var ids =
     @marks.filter(mark => not worker.is_outside or mark.by == worker).map(mark => mark.submission)
   ids.dedup()
@@ -429,5 +456,23 @@ test "work passes from one processor to another" {
     :change([:assign(:anodizing, :ann), :relocate(:painting)]),
     :measure(:plater, 3, :coating, true),
     :change([:assign(:milling, :plater)]),
+  ])
+}
+
+test "work goes on while processors are shut out" {
+  compare([
+    :pass_open_lines(:plater, 0),
+    :shut_out_or_readmit(:plater),
+    :shut_out_or_readmit(:painter),
+    :change([:retool(:milling)]),
+    :change([:retool(:anodizing)]),
+    :change([:assign(:painting, :plater)]),
+    :change([:assign(:anodizing, :painter)]),
+    :measure(:plater, 0, :coating, false),
+    :pass_open_lines(:ann, 0),
+    :sign(:bo),
+    :shut_out_or_readmit(:plater),
+    :change([:retool(:anodizing)]),
+    :pass_open_lines(:plater, 0),
   ])
 }
