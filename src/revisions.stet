@@ -64,18 +64,26 @@ fn add_revision(engineer: Engineer, edit tx: Tx, id: Int, new: NewRevision) -> C
     fail error.conflict("The part's next revision is {latest + 1}.", code: "not_next_revision")
   }
 
-  check_processors(edit tx, engineer, new.plan.operations)
+  standing = load_operations(edit tx, locked.part, latest)
+  check_processors(edit tx, engineer, standing, new.plan.operations)
   previous = load_lines(edit tx, locked.part, latest)
   lines = plans.revise(previous, new.plan, new.revision) catch flaw { fail flaw_error(flaw) }
   save(edit tx, locked, new, lines)
   Created(impact(id, new.revision, previous, lines))
 }
 
-fn check_processors(edit tx: Tx, engineer: Engineer, operations: [Operation]) {
+// An operation that's as it was in the last revision may still name a processor who has been shut
+// out, since naming anyone else would reopen its lines.
+fn check_processors(
+  edit tx: Tx,
+  engineer: Engineer,
+  standing: [Operation],
+  operations: [Operation],
+) {
   accounts = access.visible_accounts(engineer.person)
   known = tx.all<Int>("select id from {accounts} where 'processor' = any(roles)")
   for at, operation in operations {
-    if operation.processor_id is some(id) and not known.has(id) {
+    if operation.processor_id is some(id) and not known.has(id) and not standing.has(operation) {
       fail invalid("plan.operations[{at}].processor_id", "That isn't an outside processor.")
     }
   }
@@ -118,9 +126,7 @@ fn show_plan(employee: Employee, edit tx: Tx, id: Int, revision: Int) -> Plan {
   part = access.find_part(edit tx, employee.person, id)
   part.check_has(revision)
   Plan {
-    operations: tx.all<Operation>(
-      "select * from {part.operations()} where revision = {revision} order by position"
-    ),
+    operations: load_operations(edit tx, part, revision),
     requirements: load_lines(edit tx, part, revision).map((_, line) => line.requirement),
   }
 }
@@ -249,6 +255,12 @@ fn to_rows(part_id: Int, revision: Int, lines: Lines) -> List<RequirementRow> {
   rows
 }
 
+fn load_operations(edit tx: Tx, part: VisiblePart, revision: Int) -> List<Operation> {
+  tx.all<Operation>(
+    "select * from {part.operations()} where revision = {revision} order by position"
+  )
+}
+
 // Returns the revision's lines that the caller may see.
 pub fn load_lines(edit tx: Tx, part: VisiblePart, revision: Int) -> Lines {
   claim if succeeds {
@@ -257,7 +269,7 @@ pub fn load_lines(edit tx: Tx, part: VisiblePart, revision: Int) -> Lines {
     }
   }
 
-  operations = tx.all<Operation>("select * from {part.operations()} where revision = {revision}")
+  operations = load_operations(edit tx, part, revision)
   rows = tx.all<RequirementRow>(
     "select * from {part.requirements()} where revision = {revision} order by position"
   )
