@@ -3,6 +3,7 @@
 import json
 import keys { FakeKeys }
 import sql
+import tasks
 import server/db { Schema }
 import server/scenarios { Reply, TestClient, as_user }
 import server/test_db
@@ -124,4 +125,27 @@ pub fn refusal_of(statement: Sql) -> Text {
   }
 
   "none"
+}
+
+// Has a write wait for its part's lock, as it would behind large ones, until `meanwhile` is done.
+pub fn hold_up(write: concurrent fn() -> Reply, meanwhile: fn()) -> Reply {
+  tasks.all(
+    () => while_parts_are_locked(() => {
+      _ = tasks.sleep(2s)
+      meanwhile()
+    }),
+    () => {
+      _ = tasks.sleep(1s)
+      write()
+    },
+  ).1
+}
+
+fn while_parts_are_locked(meanwhile: fn()) {
+  with db.Pool = db.new_pool(), db.Db = test_db.of_scene() {
+    db.transaction_no_retry(tx => {
+      _ = tx.all<Int>(db.unchecked("select id from part for no key update"))
+      meanwhile()
+    })
+  }
 }

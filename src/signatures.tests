@@ -112,3 +112,27 @@ test "a signature that races a new revision is refused, or is for the latest one
     expect sign_as(shop.writer, 2).text_at("code") == "uncovered"
   })
 }
+
+test "a writer who's shut out while their signature waits for the part doesn't sign" {
+  with_shop(shop => {
+    _ = send(shop.inspector, 1, all_good())
+    reply = scenes.hold_up(() => sign_as(shop.writer, 1), () => scenes.set_roles(3, []))
+    expect reply.status() == 403
+    expect not report(shop.engineer, 1).contains("signature")
+  })
+}
+
+test "a token that's replaced while its request is arriving doesn't sign" {
+  with_shop(shop => {
+    _ = send(shop.inspector, 1, all_good())
+    (reply, _) = tasks.all(
+      () => shop.writer.with_slow_body(1s).post("/parts/1/revisions/1/signature", `{}`),
+      () => {
+        _ = tasks.sleep(500ms)
+        expect scenes.admin().post("/accounts/3/token", "").status() == 201
+      },
+    )
+    expect reply.status() == 401
+    expect not report(shop.engineer, 1).contains("signature")
+  })
+}
