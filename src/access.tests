@@ -61,6 +61,38 @@ test "a processor who has somehow been given other roles still can't act as an e
   })
 }
 
+// ## An account that changes while its write waits
+
+table Update | status: Int {
+  same_role  | 201
+  no_roles   | 403
+  other_role | 403
+  new_token  | 401
+}
+
+test "a write is saved just if its caller may still make it when its turn comes" {
+  (record, update) = (each(scenes.Record.all), each(Update.all))
+  with_shop(shop => {
+    auditor = hire("Auditor", [:inspector])
+    _ = send(auditor, 1, scenes.all_good())
+    before = (auditor.get("/parts/1").body, scenes.report(auditor, 1).body)
+    reply = scenes.hold_up(() => shop.add(record), () => update_account(record, update))
+    after = (auditor.get("/parts/1").body, scenes.report(auditor, 1).body)
+    expect reply.status() == update.status
+    expect (after != before) == (update.status == 201)
+  })
+}
+
+fn update_account(record: scenes.Record, update: Update) {
+  other: Role = if record.role is :writer { :engineer } else { :writer }
+  match update {
+    :same_role => scenes.set_roles(record.account, [record.role])
+    :no_roles => scenes.set_roles(record.account, [])
+    :other_role => scenes.set_roles(record.account, [other])
+    :new_token => expect scenes.admin().post("/accounts/{record.account}/token", "").status() == 201
+  }
+}
+
 // ## Two processors on one revision
 
 // Revision 2 gives lines 1 and 2 to a machinist, and leaves line 3 with the plater.

@@ -127,6 +127,24 @@ pub fn refusal_of(statement: Sql) -> Text {
   "none"
 }
 
+// Each kind of record that a part has, and who in the shop saves it.
+pub table Record     | account: Int | role: Role {
+  revision           | 1            | :engineer
+  submission         | 2            | :inspector
+  signature          | 3            | :writer
+  outside_submission | 4            | :processor
+}
+
+// Each of these succeeds if revision 1 is the latest, and is covered but unsigned.
+pub fn Shop.add(self, record: Record) -> Reply {
+  match record {
+    :revision => revise(@engineer, 2, bracket_plan)
+    :submission => send(@inspector, 1, [coating("21")])
+    :signature => sign_as(@writer, 1)
+    :outside_submission => send(@plater, 1, [coating("21")])
+  }
+}
+
 // Has a write wait for its part's lock, as it would behind large ones, until `meanwhile` is done.
 pub fn hold_up(write: concurrent fn() -> Reply, meanwhile: fn()) -> Reply {
   tasks.all(
