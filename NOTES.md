@@ -34,5 +34,6 @@ SPEC.md leaves these open. Each is followed by what the service does today.
 - A signature closes its revision and the earlier ones to new results. Recording something that's found later takes a new revision, whose plan may be the same.
 - A processor can reach a part only while its latest revision gives them an operation. Inspectors may report on any line, including a processor's.
 - A new or changed operation can only be given to an account that's a processor now. One that's exactly as it was in the last revision may keep a processor who has since been shut out, and their results still count.
+- A caller's token and roles are checked again when their write gets its turn on the part. One that already has its turn is finished, even if they're shut out in that moment.
 - The administrator can only manage accounts. They can issue anyone's token, so they have to be trusted.
 - A plan has 1 to 5,000 requirements and up to 500 operations, and a reading has up to 200 values. A plan or a submission may take 4 MiB. Numbers, codes, units and serials have up to 64 characters, descriptions and reasons 2,000, and other texts 200.

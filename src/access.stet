@@ -8,7 +8,6 @@ import sql { Row }
 import server/auth
 import server/db { Tx }
 import server/http { SignedIn, Staff }
-import server/row
 import server/row_ids { Id }
 import server/tables
 import server/verbs
@@ -24,30 +23,43 @@ pub data Account is Json, Row { id: Id<Accounts>, name: Text, roles: List<Role> 
 // The library knows the administrator, its `Staff`, by this rank. Every account has a lower one.
 pub const admin_rank = 1
 
+type TokenHash = [u8; 32]
+
+// Who sent a request, and with which token. The administrator's has no hash.
+pub type Login { account: Text, token_hash: TokenHash? }
+
 data TokenOwner is Row { id: Int }
 
 // The administrator has no account, and their token is a setting. Any other is stored as its hash.
-pub fn sign_in(request: http.SignInRequest, admin_token: keys.Key) -> auth.SignIn<Text> {
+pub fn sign_in(request: http.SignInRequest, admin_token: keys.Key) -> auth.SignIn<Login> {
   proof = auth.verify_key("ADMIN_TOKEN", request.bearer(), admin_token) catch e {
     return auth.key_unavailable(e)
   }
 
   if proof is not none {
-    return auth.by_proof_lookup(proof, _ => :found("admin", admin_rank))
+    admin = Login { account: "admin", token_hash: none }
+    return auth.by_proof_lookup_with_id(proof, _ => :found(admin, admin_rank), by => by.account)
   }
 
-  auth.by_hash(request.bearer(), hash => {
-    owner = Accounts.whole().find_by_token<TokenOwner>("token_hash", hash) else return :unknown
-    :found("{owner.id}", 0)
-  })
+  auth.by_hash_with_id(request.bearer(), find_login, by => by.account)
+}
+
+fn find_login(take token_hash: TokenHash) -> auth.LookupResult<Login> {
+  owner = Accounts.whole().find_by_token<TokenOwner>("token_hash", token_hash) else return :unknown
+  :found(Login { account: "{owner.id}", token_hash }, 0)
 }
 
 // Someone who has an account, and at least one role.
-pub check Person { pub readonly id: Int, pub readonly is_employee: Bool }
+pub check Person {
+  pub readonly id: Int,
+  pub readonly is_employee: Bool,
+  token_hash: TokenHash,
+  allowed: List<Role>,  // the roles that their request's route lets in
+}
 
-pub Person is verbs.Caller<Text> {
+pub Person is verbs.Caller<Login> {
   checks = ["person"]
-  fn admit(take by: SignedIn<Text>, _given: (), edit tx: Tx) -> Person {
+  fn admit(take by: SignedIn<Login>, _given: (), edit tx: Tx) -> Person {
     admit_any_of(Role.all, by, edit tx)
   }
 }
@@ -55,20 +67,20 @@ pub Person is verbs.Caller<Text> {
 // Anyone but an outside processor.
 pub check Employee { pub readonly person: Person } where person.is_employee
 
-pub Employee is verbs.Caller<Text> {
+pub Employee is verbs.Caller<Login> {
   checks = ["person", "employee"]
 
-  fn admit(take by: SignedIn<Text>, _given: (), edit tx: Tx) -> Employee {
+  fn admit(take by: SignedIn<Login>, _given: (), edit tx: Tx) -> Employee {
     Employee { person: admit_employee([:engineer, :inspector, :writer], by, edit tx) }
   }
 }
 
 pub check Engineer { pub readonly person: Person } where person.is_employee
 
-pub Engineer is verbs.Caller<Text> {
+pub Engineer is verbs.Caller<Login> {
   checks = ["person", "employee", "engineer"]
 
-  fn admit(take by: SignedIn<Text>, _given: (), edit tx: Tx) -> Engineer {
+  fn admit(take by: SignedIn<Login>, _given: (), edit tx: Tx) -> Engineer {
     Engineer { person: admit_employee([:engineer], by, edit tx) }
   }
 }
@@ -76,10 +88,10 @@ pub Engineer is verbs.Caller<Text> {
 // A certification writer.
 pub check Writer { pub readonly person: Person } where person.is_employee
 
-pub Writer is verbs.Caller<Text> {
+pub Writer is verbs.Caller<Login> {
   checks = ["person", "employee", "writer"]
 
-  fn admit(take by: SignedIn<Text>, _given: (), edit tx: Tx) -> Writer {
+  fn admit(take by: SignedIn<Login>, _given: (), edit tx: Tx) -> Writer {
     Writer { person: admit_employee([:writer], by, edit tx) }
   }
 }
@@ -87,30 +99,40 @@ pub Writer is verbs.Caller<Text> {
 // An inspector or an outside processor.
 pub check Measurer { pub readonly person: Person }
 
-pub Measurer is verbs.Caller<Text> {
+pub Measurer is verbs.Caller<Login> {
   checks = ["person", "measurer"]
 
-  fn admit(take by: SignedIn<Text>, _given: (), edit tx: Tx) -> Measurer {
+  fn admit(take by: SignedIn<Login>, _given: (), edit tx: Tx) -> Measurer {
     Measurer { person: admit_any_of([:inspector, :processor], by, edit tx) }
   }
 }
 
 // A processor is shown only some of a part's lines, so one who had been given another role by
 // mistake could sign for just those.
-fn admit_employee(allowed: [Role], by: SignedIn<Text>, edit tx: Tx) -> Person {
+fn admit_employee(allowed: [Role], by: SignedIn<Login>, edit tx: Tx) -> Person {
   person = admit_any_of(allowed, by, edit tx)
   if not person.is_employee { fail wrong_role() }
   person
 }
 
-fn admit_any_of(allowed: [Role], by: SignedIn<Text>, edit tx: Tx) -> Person {
-  if by.role == admin_rank {
-    fail error.forbidden("The administrator only manages accounts.")
-  }
+fn admit_any_of(allowed: [Role], by: SignedIn<Login>, edit tx: Tx) -> Person {
+  token_hash =
+    by.id.token_hash else fail error.forbidden("The administrator only manages accounts.")
+  identify(edit tx, token_hash, allowed)
+}
 
-  account = row.required(tx.one<Account>("select * from {Accounts.readable(by.owner())}"))
+// Returns whoever has the token now, if they have one of these roles.
+fn identify(edit tx: Tx, token_hash: TokenHash, allowed: [Role]) -> Person {
+  owner = Accounts.whole().any_owner_read<Account>("token_hash = {token_hash}")
+  account = tx.one<Account>("select * from {owner}")
+    else fail error.new(401, "That token has been replaced.", code: "token_replaced")
   if not account.roles.any(role => allowed.has(role)) { fail wrong_role() }
-  Person { id: account.id.value, is_employee: not account.roles.has(:processor) }
+  Person {
+    id: account.id.value,
+    is_employee: not account.roles.has(:processor),
+    token_hash,
+    allowed,
+  }
 }
 
 fn wrong_role() -> error.Error {
@@ -131,7 +153,7 @@ pub Accounts is row_ids.Table {
   fn column() -> row_ids.Column { Accounts.whole().ids_in("id") }
 }
 
-pub fn accounts_for_admin(admin: Staff<Text>) -> sql.Writable<Accounts, sql.Everyone> {
+pub fn accounts_for_admin(admin: Staff<Login>) -> sql.Writable<Accounts, sql.Everyone> {
   Accounts.whole().for_staff(admin)
 }
 
@@ -203,7 +225,12 @@ pub fn lock_part(edit tx: Tx, person: Person, id: Int) -> LockedPart {
   visible = Parts.rows().where("id in (select id from {visible_parts(person)})")
   _ = error.found(tx.find_for_update<Part>(visible, id))
 
-  // This is a second statement, so that it sees what the lock's last holder saved.
+  // The wait for the lock can be long, and the caller may have been shut out during it. Their
+  // account isn't locked, or their own writes could keep the administrator waiting.
+  current = identify(edit tx, person.token_hash, person.allowed)
+  if current.is_employee != person.is_employee { fail wrong_role() }
+
+  // This is another statement, so that it sees what the lock's last holder saved.
   LockedPart { part: find_part(edit tx, person, id), holder: person.id }
 }
 

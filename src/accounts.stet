@@ -7,10 +7,10 @@ import server/http { Created, Staff }
 import server/owned
 import server/row
 import server/verbs { Verbs }
-import ./access { Account, Person, Role }
+import ./access { Account, Login, Person, Role }
 import ./rules/words { Name }
 
-pub fn add_routes(edit router: http.Router<Text>) {
+pub fn add_routes(edit router: http.Router<Login>) {
   router.change("POST /accounts", add_account)
   router.read("GET /accounts", list_accounts)
   router.change("PUT /accounts/:id/roles", set_roles)
@@ -26,20 +26,20 @@ type Roles = Set<Role>
 
 data NewAccount is Json { name: Name, roles: Roles }
 
-fn add_account(admin: Staff<Text>, edit tx: Tx, new: NewAccount) -> Created<Account> {
+fn add_account(admin: Staff<Login>, edit tx: Tx, new: NewAccount) -> Created<Account> {
   Created(row.required(tx.execute_one<Account>("""
     insert into {access.accounts_for_admin(admin)} (name, roles)
     values ({new.name}, {new.roles}::text[]) returning *
     """)))
 }
 
-fn list_accounts(admin: Staff<Text>, paging: owned.Wanted<100>) -> Page<Account> {
+fn list_accounts(admin: Staff<Login>, paging: owned.Wanted<100>) -> Page<Account> {
   db.page<Account>(access.accounts_for_admin(admin), "id", paging.page())
 }
 
 data NewRoles is Json { roles: Roles }
 
-fn set_roles(admin: Staff<Text>, edit tx: Tx, id: Int, new: NewRoles) -> Account {
+fn set_roles(admin: Staff<Login>, edit tx: Tx, id: Int, new: NewRoles) -> Account {
   error.found(tx.execute_one<Account>("""
     update {access.accounts_for_admin(admin)} set roles = {new.roles}::text[]
     where id = {id} returning *
@@ -47,7 +47,7 @@ fn set_roles(admin: Staff<Text>, edit tx: Tx, id: Int, new: NewRoles) -> Account
 }
 
 // The account's last token stops working.
-fn replace_token(admin: Staff<Text>, edit tx: Tx, id: Int) -> http.Response {
+fn replace_token(admin: Staff<Login>, edit tx: Tx, id: Int) -> http.Response {
   token = auth.new_token()
   tx.must_change(
     "update {access.accounts_for_admin(admin)} set token_hash = {token.hash} where id = {id}"

@@ -29,7 +29,7 @@ claim never uses access.LockedPart.results except [submissions.save]
 claim never uses signatures.save except [signatures.sign]
 claim never uses access.LockedPart.signatures except [signatures.save]
 
-fn add_routes(edit router: http.Router<Text>) {
+fn add_routes(edit router: http.Router<access.Login>) {
   accounts.add_routes(edit router)
   parts.add_routes(edit router)
   revisions.add_routes(edit router)

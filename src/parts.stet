@@ -8,7 +8,7 @@ import server/verbs { Verbs }
 import ./access { Engineer, Part, Person }
 import ./rules/words { Code, Name }
 
-pub fn add_routes(edit router: http.Router<Text>) {
+pub fn add_routes(edit router: http.Router<access.Login>) {
   router.change("POST /parts", add_part)
   router.query("GET /parts", list_parts)
   router.query("GET /parts/:id", show_part)

@@ -11,7 +11,7 @@ import ./revisions { Revision }
 import ./rules/coverage { Entry, Evidence, OpenLine, Status }
 import ./rules/plans { Operation, Requirement }
 
-pub fn add_routes(edit router: http.Router<Text>) {
+pub fn add_routes(edit router: http.Router<access.Login>) {
   router.with(revisions.reads_whole_drawing, group => {
     group.query("GET /parts/:id/revisions/:revision/open", list_open)
     group.query("GET /parts/:id/revisions/:revision/report", show_report)

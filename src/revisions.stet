@@ -19,7 +19,7 @@ pub const whole_drawing = http.Options { max_body: 4 << 20, cpu: 2s }
 // For one that loads them all. Their longest readings take about as long as the default limit.
 pub const reads_whole_drawing = http.Options { cpu: 2s }
 
-pub fn add_routes(edit router: http.Router<Text>) {
+pub fn add_routes(edit router: http.Router<access.Login>) {
   router.with(whole_drawing, group => { group.change("POST /parts/:id/revisions", add_revision) })
 
   router.query("GET /parts/:id/revisions", list_revisions)

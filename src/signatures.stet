@@ -10,7 +10,7 @@ import ./reports { Signature }
 import ./revisions
 import ./rules/coverage { Approval, Refusal }
 
-pub fn add_routes(edit router: http.Router<Text>) {
+pub fn add_routes(edit router: http.Router<access.Login>) {
   router.with(revisions.reads_whole_drawing, group => {
     group.change("POST /parts/:id/revisions/:revision/signature", sign)
   })

@@ -16,7 +16,7 @@ import ./rules/criteria { Reading, conforms }
 import ./rules/plans { Lines }
 import ./rules/words { Code, Name }
 
-pub fn add_routes(edit router: http.Router<Text>) {
+pub fn add_routes(edit router: http.Router<access.Login>) {
   router.with(revisions.whole_drawing, group => {
     group.change("POST /parts/:id/revisions/:revision/submissions", submit)
   })
