@@ -1,3 +1,4 @@
+import json
 import keys
 import tasks
 import server/scenarios { kill, start }
@@ -134,5 +135,21 @@ test "a token that's replaced while its request is arriving doesn't sign" {
     )
     expect reply.status() == 401
     expect not report(shop.engineer, 1).contains("signature")
+  })
+}
+
+test "a signature that races its last result is never dated before it" {
+  with_shop(shop => {
+    (signature, _) = simulate(
+      only: [],
+      () => tasks.all(() => sign_as(shop.writer, 1), () => send(shop.inspector, 1, all_good())),
+    )
+
+    if signature.status() == 201 {
+      submitted = report(shop.writer, 1).json_at("lines.0.evidence.submitted_at")
+      expect json.decode<Moment>(submitted) <= json.decode<Moment>(signature.json_at("signed_at"))
+    } else {
+      expect signature.text_at("code") == "uncovered"
+    }
   })
 }
