@@ -1,3 +1,4 @@
+import json
 import keys
 import server/scenarios
 import ./scenes {
@@ -163,5 +164,23 @@ test "the database refuses a signature for a line that has no result, or has the
     _ = send(shop.plater, 2, [coating("20")])
     expect refusal_of_signature(2, each(inspector, plater)).contains(rule)
     expect refusal_of_signature(2, writer) == "none"
+  })
+}
+
+test "each record is dated when it had its turn on the part, and not when it began to wait" {
+  record = each(scenes.Record.all)
+  with_shop(shop => {
+    _ = send(shop.inspector, 1, all_good())
+    var released = Clock.now()
+    expect scenes.hold_up(() => shop.add(record), () => released = Clock.now()).status() == 201
+
+    dated = json.decode<Moment>(match record {
+      :revision => report(shop.writer, 2).json_at("revision.created_at")
+      :submission | :outside_submission =>
+        report(shop.writer, 1).json_at("lines.2.evidence.submitted_at")
+      :signature => report(shop.writer, 1).json_at("signature.signed_at")
+    })
+
+    expect released <= dated <= Clock.now()
   })
 }
