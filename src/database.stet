@@ -246,5 +246,60 @@ pub Migrations is db.Schema {
             order by result.submission_id desc limit 1) is not true)
         """,
     ),
+
+    // A record is dated as it's saved, under its part's lock, so that the dates are in the order
+    // that things happened. `began_at` takes over the job of saying which transaction saved it.
+    db.step(
+      "add_revision_began_at",
+      """
+        alter table revision add began_at timestamptz;
+        alter table revision alter began_at set default now()
+        """,
+    ),
+    db.step(
+      "add_submission_began_at",
+      """
+        alter table submission add began_at timestamptz;
+        alter table submission alter began_at set default now()
+        """,
+    ),
+    db_rules.on_insert(
+      "result_comes_with_submission_2",
+      "result",
+      "exists (select 1 from submission where id = new.submission_id and began_at = now())",
+    ),
+    db_rules.on_insert(
+      "operation_comes_with_revision_2",
+      "operation",
+      """
+        exists (
+          select 1 from revision
+          where part_id = new.part_id and revision = new.revision and began_at = now())
+        """,
+    ),
+    db_rules.on_insert(
+      "requirement_comes_with_revision_2",
+      "requirement",
+      """
+        exists (
+          select 1 from revision
+          where part_id = new.part_id and revision = new.revision and began_at = now())
+        """,
+    ),
+    db_rules.drop("result_comes_with_submission"),
+    db_rules.drop("operation_comes_with_revision"),
+    db_rules.drop("requirement_comes_with_revision"),
+    db.step(
+      "date_revision_when_saved",
+      "alter table revision alter created_at set default clock_timestamp()",
+    ),
+    db.step(
+      "date_submission_when_saved",
+      "alter table submission alter submitted_at set default clock_timestamp()",
+    ),
+    db.step(
+      "date_signature_when_saved",
+      "alter table signature alter signed_at set default clock_timestamp()",
+    ),
   ]
 }
