@@ -2,63 +2,11 @@
 """Takes the largest drawing that the limits allow from its plan to its signature, and then races
 two copies of the built server on one database."""
 import json
-import os
-import secrets
-import subprocess
-import time
-import urllib.error
-import urllib.request
 from concurrent.futures import ThreadPoolExecutor
 
-ADMIN = secrets.token_hex(16)
-PORTS = [int(os.environ["PORT"]), int(os.environ["PORT"]) + 1]
-REQUIREMENTS, OPERATIONS, VALUES, MAX_BODY = 5000, 500, 200, 4 << 20
+from service import PORTS, REQUIREMENTS, call, filled, ok, revision, running, submission
 
-
-def call(token, path, body=None, port=PORTS[0]):
-    data = None if body is None else json.dumps(body, ensure_ascii=False).encode()
-    headers = {"authorization": f"Bearer {token}", "content-type": "application/json"}
-    request = urllib.request.Request(f"http://127.0.0.1:{port}{path}", data, headers)
-    try:
-        with urllib.request.urlopen(request, timeout=60) as reply:
-            return reply.status, reply.read()
-    except urllib.error.HTTPError as refusal:
-        return refusal.code, refusal.read()
-
-
-def ok(token, path, body=None):
-    status, reply = call(token, path, body)
-    assert status in (200, 201), (path, status, reply)
-    return json.loads(reply)
-
-
-def wait_until_up(port):
-    for _ in range(300):
-        try:
-            return call(ADMIN, "/healthz", port=port)
-        except OSError:
-            time.sleep(0.1)
-    raise TimeoutError("the server didn't start")
-
-
-def hire(role):
-    account = ok(ADMIN, "/accounts", {"name": filled(role, 200), "roles": [role]})
-    return ok(ADMIN, f"/accounts/{account['id']}/token", {})["token"]
-
-
-def filled(text, size):
-    """Pads with characters of four bytes, since the limits count characters."""
-    return str(text).ljust(size, "\U0001F529")
-
-
-def revision(number, operations, requirements):
-    plan = {"operations": operations, "requirements": requirements}
-    return {"revision": number, "drawing": "A", "reason": "ECO", "plan": plan}
-
-
-def submission(numbers, reading):
-    results = [{"requirement": n, "reading": reading, "gauge": filled("G", 200)} for n in numbers]
-    return {"serial": filled("SN", 64), "reference": filled("IR", 200), "results": results}
+OPERATIONS, VALUES, MAX_BODY = 500, 200, 4 << 20
 
 
 def largest_drawing(engineer, inspector, writer):
@@ -131,21 +79,7 @@ def race_a_failure_with_a_signature(engineer, inspector, writer, number):
     assert ("signature" in report) == (report["open_lines"] == 0)
 
 
-servers = [
-    subprocess.Popen(
-        [os.environ["PROGRAM"]], env={**os.environ, "ADMIN_TOKEN": ADMIN, "PORT": str(port)}
-    )
-    for port in PORTS
-]
-try:
-    for port in PORTS:
-        wait_until_up(port)
-    people = [hire(role) for role in ("engineer", "inspector", "writer")]
+with running(PORTS) as people:
     largest_drawing(*people)
     for attempt in range(40):
         race_a_failure_with_a_signature(*people, f"PIN-{attempt}")
-finally:
-    for server in servers:
-        server.terminate()
-    for server in servers:
-        server.wait()
