@@ -1,6 +1,7 @@
 #!/usr/bin/env python3
 """Checks that a report takes about as long when its results came one at a time as when they came
-together. Postgres plans a query from its statistics, which are stale for a new part."""
+together. Postgres plans a query from its statistics, so this tries them missing, stale and fresh."""
+import itertools
 import os
 import shutil
 import subprocess
@@ -89,6 +90,6 @@ if not shutil.which("psql"):
     sys.exit()
 
 together = time_to_sign(0, 0, "missing")
-cases = [(20, REQUIREMENTS, "stale")]
+cases = itertools.product([0, 20], [1, REQUIREMENTS], ["missing", "stale", "fresh"])
 ratios = {case: round(time_to_sign(*case) / together, 1) for case in cases}
 assert max(ratios.values()) <= MAX_RATIO, ratios
