@@ -301,5 +301,24 @@ pub Migrations is db.Schema {
       "date_signature_when_saved",
       "alter table signature alter signed_at set default clock_timestamp()",
     ),
+
+    // This is the earlier rule, in the form that `evidence.load_latest` explains.
+    db_rules.on_insert(
+      "signed_lines_have_others_results_2",
+      "signature",
+      """
+        not exists (
+          select 1 from requirement line
+          where line.part_id = new.part_id and line.revision = new.revision and (
+            select result.revision >= line.changed_in and new.signed_by <> (
+              select measured_by from submission
+              where submission.part_id = new.part_id and submission.id = result.submission_id)
+            from result
+            where result.part_id = new.part_id
+              and result.requirement between line.number and line.number
+            order by result.requirement desc, result.submission_id desc limit 1) is not true)
+        """,
+    ),
+    db_rules.drop("signed_lines_have_others_results"),
   ]
 }

@@ -87,16 +87,22 @@ data EvidenceRow is Row {
 // Returns each requirement's last result to arrive, of those for this revision and earlier ones.
 fn load_latest(edit tx: Tx, part: VisiblePart, revision: Int) -> Map<Text, Evidence> {
   // A submission gets its id under the part's lock, so the highest is the last to be saved.
+  //
+  // This has to take a few lookups for each line, whatever Postgres's statistics say. Each `limit`
+  // fixes the order of the joins, and `between` leaves the primary key as the only index that has
+  // the results in order. With `=`, it may go through all of them by their submissions.
   rows = tx.all<EvidenceRow>("""
-    select latest.requirement, latest.reading, latest.gauge, submission.*,
-      account.name as measured_by_name
+    select latest.requirement, latest.reading, latest.gauge, cited.*
     from {part.requirements()}
     cross join lateral (
       select * from {part.everyones_results()}
-      where result.requirement = requirement.number and result.revision <= {revision}
-      order by result.submission_id desc limit 1) latest
-    join {part.everyones_submissions()} on submission.id = latest.submission_id
-    join {part.people()} on account.id = submission.measured_by
+      where result.requirement between requirement.number and requirement.number
+        and result.revision <= {revision}
+      order by result.requirement desc, result.submission_id desc limit 1) latest
+    cross join lateral (
+      select submission.*, account.name as measured_by_name
+      from {part.everyones_submissions()} join {part.people()} on account.id = submission.measured_by
+      where submission.id = latest.submission_id limit 1) cited
     where requirement.revision = {revision}
     """)
 
