@@ -123,6 +123,20 @@ fn admit_any_of(allowed: [Role], by: SignedIn<Login>, edit tx: Tx) -> Person {
 
 // Returns whoever has the token now, if they have one of these roles.
 fn identify(edit tx: Tx, token_hash: TokenHash, allowed: [Role]) -> Person {
+  claim if succeeds {
+    result.token_hash == token_hash and result.allowed == allowed
+  }
+
+  claim every Tx.one<Account>(_, _) returned found {
+    succeeds == (found is some(account) and any role in allowed { account.roles.has(role) })
+  }
+
+  claim if succeeds {
+    any Tx.one<Account>(_, _) returned some(account) {
+      result.id == account.id.value and result.is_employee != account.roles.has(:processor)
+    }
+  }
+
   owner = Accounts.whole().any_owner_read<Account>("token_hash = {token_hash}")
   account = tx.one<Account>("select * from {owner}")
     else fail error.new(401, "That token has been replaced.", code: "token_replaced")
@@ -204,6 +218,11 @@ pub fn find_part(edit tx: Tx, person: Person, id: Int) -> VisiblePart {
   claim if succeeds { result.id == id and result.is_whole() == person.is_employee }
 
   claim if succeeds and result.processor_id is some(processor) { processor == person.id }
+  claim if succeeds {
+    any Tx.find<Part>(_, _, _) returned some(found) {
+      result.latest_revision == found.latest_revision
+    }
+  }
 
   part = error.found(tx.find<Part>(visible_parts(person), id))
   processor_id = if person.is_employee { none } else { some(person.id) }
@@ -221,6 +240,15 @@ pub check LockedPart { pub readonly part: VisiblePart, pub readonly holder: Int 
 pub fn lock_part(edit tx: Tx, person: Person, id: Int) -> LockedPart {
   claim if succeeds { result.holder == person.id and result.part.id == id }
   claim if succeeds { result.part.is_whole() == person.is_employee }
+
+  // The caller and the part are both as they were found once the lock was held.
+  claim if succeeds {
+    identify(_, person.token_hash, person.allowed) returned _
+      and any find_part(_, _, _) returned found { result.part == found }
+  }
+
+  claim before identify(_, _, _) { Tx.find_for_update<Part>(_, _, _) returned some(_) }
+  claim before find_part(_, _, _) { Tx.find_for_update<Part>(_, _, _) returned some(_) }
 
   visible = Parts.rows().where("id in (select id from {visible_parts(person)})")
   _ = error.found(tx.find_for_update<Part>(visible, id))
@@ -344,6 +372,10 @@ pub fn LockedPart.signatures(self) -> sql.Writable<Signatures, sql.Everyone> {
 
 // A signature closes its revision, and the earlier ones too, since their results carry into it.
 pub fn LockedPart.check_unsigned(self, edit tx: Tx, revision: Int) {
+  claim every Tx.one<Int>(_, _) returned found {
+    succeeds == if found is some(newest) { newest < revision } else { true }
+  }
+
   signed = tx.one<Int>("""
     select revision from {Signatures.rows()} where part_id = {@part.id}
     order by revision desc limit 1
