@@ -55,6 +55,14 @@ data NewestRow is Row { requirement: Text, revision: Int }
 
 // Returns the newest revision that each requirement has a result for.
 fn load_newest(edit tx: Tx, part: VisiblePart) -> Map<Text, Int> {
+  claim if succeeds {
+    any Tx.all<NewestRow>(_, _) returned found {
+      (every row in found { result.has(row.requirement) }) and every number, newest in result {
+        any row in found { row.requirement == number and row.revision == newest }
+      }
+    }
+  }
+
   rows = tx.all<NewestRow>("""
     select requirement, max(revision) as revision from {part.everyones_results()}
     group by requirement
@@ -64,9 +72,11 @@ fn load_newest(edit tx: Tx, part: VisiblePart) -> Map<Text, Int> {
 
 fn load_visible_entries(edit tx: Tx, part: VisiblePart, revision: Int) -> List<Entry> {
   claim if succeeds {
-    any revisions.load_lines(_, _, _) returned lines {
-      any load_latest(_, seen, loaded) returned latest {
-        seen == part and loaded == revision and result == coverage.pair_up(lines, latest)
+    any revisions.load_lines(_, of_lines, for_lines) returned lines {
+      any load_latest(_, of_latest, for_latest) returned latest {
+        of_lines == part == of_latest
+          and for_lines == revision == for_latest
+          and result == coverage.pair_up(lines, latest)
       }
     }
   }
@@ -86,6 +96,14 @@ data EvidenceRow is Row {
 
 // Returns each requirement's last result to arrive, of those for this revision and earlier ones.
 fn load_latest(edit tx: Tx, part: VisiblePart, revision: Int) -> Map<Text, Evidence> {
+  claim if succeeds {
+    any Tx.all<EvidenceRow>(_, _) returned found {
+      (every row in found { result.has(row.requirement) }) and every number, cited in result {
+        any row in found { row.requirement == number and row.evidence() == cited }
+      }
+    }
+  }
+
   // A submission gets its id under the part's lock, so the highest is the last to be saved.
   //
   // This has to take a few lookups for each line, whatever Postgres's statistics say. Each `limit`
@@ -110,6 +128,10 @@ fn load_latest(edit tx: Tx, part: VisiblePart, revision: Int) -> Map<Text, Evide
 }
 
 fn EvidenceRow.evidence(self) -> Evidence {
+  // A signature turns on what was found, by whom, and for which revision.
+  claim (result.reading, result.measured_by, result.revision)
+    == (@reading.value, @submission.measured_by, @submission.revision)
+
   Evidence {
     submission_id: @submission.id,
     revision: @submission.revision,

@@ -214,6 +214,12 @@ data RequirementRow is Row {
 }
 
 fn save(edit tx: Tx, locked: LockedPart, new: NewRevision, lines: Lines) {
+  claim if succeeds {
+    any Tx.insert_all<access.Requirements, sql.Everyone, RequirementRow>(_, _, saved) returned _ {
+      saved == to_rows(locked.part.id, new.revision, lines)
+    }
+  }
+
   (part_id, revision) = (locked.part.id, new.revision)
   tx.execute("""
     insert into {locked.revisions()} (part_id, revision, drawing, reason, created_by)

@@ -147,6 +147,12 @@ data ResultRow is Row {
 }
 
 fn save(edit tx: Tx, locked: LockedPart, revision: Int, new: NewSubmission) -> Id<Submissions> {
+  claim if succeeds {
+    any Tx.insert_all<access.Results, sql.Everyone, ResultRow>(_, _, saved) returned _ {
+      saved == to_rows(locked.part.id, revision, result.value, new.results)
+    }
+  }
+
   part_id = locked.part.id
   submission_id = row.required(tx.execute_one<Int>("""
     insert into {locked.submissions()} (part_id, revision, serial, reference, measured_by)
