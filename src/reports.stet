@@ -90,6 +90,10 @@ fn report_line(entry: Entry, revision: Int) -> ReportLine {
   claim if result.evidence is some(cited) { cited.revision >= entry.line.changed_in }
   claim if result.status is :covered { result.evidence is some(cited) and entry.latest == cited }
 
+  // A line that changed in this revision is never said to be carried, and nor is a new result.
+  claim result.is_carried_forward
+    == (entry.latest is some(found) and entry.line.changed_in <= found.revision < revision)
+
   status = entry.status()
   shown = if status is :outdated { none } else { entry.latest }
   ReportLine {
