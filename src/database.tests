@@ -184,3 +184,24 @@ test "each record is dated when it had its turn on the part, and not when it beg
     expect released <= dated <= Clock.now()
   })
 }
+
+test "while the database is down, a write is refused as unavailable, and its retry is saved once" {
+  record = each(scenes.Record.all)
+  with_shop(shop => {
+    _ = send(shop.inspector, 1, all_good())
+    retrying = scenes.Shop {
+      engineer: shop.engineer.with_header("idempotency-key", "k"),
+      inspector: shop.inspector.with_header("idempotency-key", "k"),
+      writer: shop.writer.with_header("idempotency-key", "k"),
+      plater: shop.plater.with_header("idempotency-key", "k"),
+    }
+
+    scenarios.set_peer("sql", :down)
+    expect retrying.add(record).status() == 503
+    scenarios.set_peer("sql", :ok)
+    scenarios.wait(1m)
+
+    saved = retrying.add(record)
+    expect saved.status() == 201 and retrying.add(record).body == saved.body
+  })
+}
