@@ -5,20 +5,24 @@ SPEC.md leaves these open. Each is followed by what the service does today.
 
 - **Does a result come back when a change is undone?** No. If a tool is swapped and then swapped back, or a requirement is dropped and then restored, the line is measured again.
 - **Does a looser tolerance, or a reworded description, count as a change?** Yes. Any difference does, even if the old measurement would still fit.
-- **Does a change to one operation affect those that follow it?** No. Each requirement names the one operation that produces it, and only that one is compared.
-- **May a pass replace a failure?** Yes, as after rework, even on another sample. The latest result decides, and the earlier ones stay on record. There's no way to waive a failure.
+- **Does a change to one operation affect those that follow it?** No. Each requirement names the one operation that produces it, and only that one is compared. So nothing is reopened by putting operations in another order, or by adding, dropping or changing one that no requirement names, such as a heat treatment that moves to another factory. The alternative is to reopen the lines of every later operation.
+- **Does a changed operation need a new sample?** No. Serials aren't compared, so a sample made with the old tool covers a reopened line if it's submitted again for the new revision. Refusing that would also refuse a reworked sample.
+- **May a pass replace a failure?** Yes, as after rework, even on another sample. The latest result decides, and the earlier ones stay on record. A processor's own pass replaces an inspector's failure too, and one good value replaces a reading of four that had a bad one. There's no way to waive a failure. The alternative is to have an employee approve each such pass.
+- **May a dimension be failed without a value, as by a go/no-go gauge?** No. `failed` is refused for anything but an attribute, so an earlier pass stands, and can be signed for, until someone sends a value. The alternative is to take `failed` for any line.
 - **How does the service know that a plan has all of the drawing's requirements?** It doesn't. It trusts the engineer's list, and allows gaps in the numbers. It doesn't know how many places a feature has, either.
 - **Who took a measurement?** Whoever submitted it. So each person has to have one account, and enter their own results.
 - **May someone sign if all of their measurements have since been replaced?** Yes. Only the results that the report cites are its measurements, including those carried forward.
-- **What if a failure turns up for an old sample, after a later revision has a result?** It's refused as `overtaken`, and the later result stands, even if it's a pass. Whoever found it has to submit it for the later revision, or it isn't on record.
+- **What if a failure turns up for an old sample, after a later revision has a result?** It's refused as `overtaken`, and the later result stands, even if it's a pass. Whoever found it has to submit it for the later revision, or it isn't on record, and the report can be signed. The alternative is to save it, and reopen the line if it's unchanged since.
 - **What may a processor learn of other people's work?** Not what they found, or who they are. A processor does learn the status of their own lines, whoever measured them, and whether a revision is signed. Gaps in the ids show how many submissions and parts there are. An `overtaken` refusal tells them that a line which was once theirs has been measured since, even if it's now someone else's.
+- **Are numbers that only look alike the same?** No. A part number with an invisible character, or another kind of hyphen, is another part, and an invisible character alone passes for a name or a serial. The alternative is to allow only certain characters in new ones.
+- **How much may one account send?** There's no quota, and nothing can be deleted. A processor with 5,000 lines can add about 1 MB with each submission, three times a second, until they're shut out.
 
 ## Rules that must always hold
 1. A result carries forward only if its requirement and the operation behind it are unchanged.
 2. A measurement is compared with its limits exactly. Nothing is rounded into or out of tolerance.
 3. A report accounts for every numbered requirement, and can't be signed with an uncovered line.
 4. Nobody signs a report that cites a measurement of their own.
-5. An earlier pass never hides a later failure.
+5. An earlier pass never hides a later failure that was saved. Two of the questions above are about failures that are refused.
 6. A signed report never changes, and nor does the evidence behind it.
 7. An outside processor sees and reports on only the work that was given to them.
 
@@ -31,6 +35,8 @@ SPEC.md leaves these open. Each is followed by what the service does today.
 - A submission is saved whole or not at all. A result that fails its requirement is saved, and one that can't be judged is refused.
 - A result may be submitted for an earlier revision, and carries forward like any other. It's refused if its requirement already has one for a later revision.
 - Only the latest revision can be signed, and only once. The signature covers the evidence as it stands at that moment.
+- Revisions, submissions and signatures are dated by the database's clock as they're saved, so a signature isn't dated before its evidence.
+- `GET /healthz` doesn't ask the database. Other routes get 503 while that's down.
 - A signature closes its revision and the earlier ones to new results. Recording something that's found later takes a new revision, whose plan may be the same.
 - A processor can reach a part only while its latest revision gives them an operation. Inspectors may report on any line, including a processor's.
 - A new or changed operation can only be given to an account that's a processor now. One that's exactly as it was in the last revision may keep a processor who has since been shut out, and their results still count.
