@@ -372,6 +372,7 @@ pub fn LockedPart.signatures(self) -> sql.Writable<Signatures, sql.Everyone> {
 
 // A signature closes its revision, and the earlier ones too, since their results carry into it.
 pub fn LockedPart.check_unsigned(self, edit tx: Tx, revision: Int) {
+  claim if succeeds { Tx.one<Int>(_, _) returned _ }
   claim every Tx.one<Int>(_, _) returned found {
     succeeds == if found is some(newest) { newest < revision } else { true }
   }
