@@ -41,6 +41,9 @@ pub fn set_roles(account: Int, roles: List<Role>) {
 // Lines 1 and 2 are milled in the shop, and line 3 is anodized by the plater, whose account is 4.
 pub const bracket_plan: Str = embed "bracket-plan.json"
 
+// Lines 1 and 2 are bored, and no line names operation 20, a heat treatment.
+pub const bushing_plan: Str = embed "bushing-plan.json"
+
 pub data Shop {
   engineer: TestClient,
   inspector: TestClient,
@@ -48,8 +51,8 @@ pub data Shop {
   plater: TestClient,
 }
 
-// Starts with one person in each role, and part 1 at revision 1, which has `bracket_plan`.
-pub fn open_shop() -> Shop {
+// Starts with one person in each role, and part 1 at revision 1, which has this plan.
+pub fn open_shop(plan: Str = bracket_plan) -> Shop {
   shop = Shop {
     engineer: hire("Eve", [:engineer]),
     inspector: hire("Ivy", [:inspector]),
@@ -58,11 +61,12 @@ pub fn open_shop() -> Shop {
   }
 
   expect shop.engineer.post("/parts", `{"number":"BR-1","name":"Bracket"}`).status() == 201
-  expect revise(shop.engineer, 1, bracket_plan).status() == 201
+  expect revise(shop.engineer, 1, plan).status() == 201
   shop
 }
 
 pub fn with_shop(scene: fn(Shop)) { with_server(() => scene(open_shop())) }
+pub fn with_bushing(scene: fn(Shop)) { with_server(() => scene(open_shop(bushing_plan))) }
 
 pub fn revise(client: TestClient, revision: Int, plan: Str, part: Int = 1) -> Reply {
   client.post(
@@ -75,8 +79,16 @@ pub fn revise(client: TestClient, revision: Int, plan: Str, part: Int = 1) -> Re
 
 // These are results for the bracket's three lines.
 pub fn bore(mm: Str) -> Text { measured("1", mm, "mm") }
-pub fn burrs(kind: Str) -> Text { `{"requirement":"2","reading":{"kind":"` + kind + `"}}` }
+pub fn burrs(kind: Str) -> Text { verdict("2", kind) }
 pub fn coating(um: Str) -> Text { measured("3", um, "um") }
+
+// A result that has no value, and is only "passed" or "failed".
+pub fn verdict(requirement: Str, kind: Str) -> Text {
+  json.object()
+    .put("requirement", requirement)
+    .object("reading", json.object().put("kind", kind))
+    .finish()
+}
 
 fn measured(requirement: Str, value: Str, unit: Str) -> Text {
   reading = json.object().put("kind", "measured").put("values", [value]).put("unit", unit)

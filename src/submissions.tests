@@ -1,7 +1,9 @@
 import keys
 import tasks
 import server/scenarios
-import ./scenes { bore, bracket_plan, burrs, coating, revise, send, with_shop }
+import ./scenes {
+  bore, bracket_plan, burrs, coating, revise, send, sign_as, verdict, with_bushing, with_shop,
+}
 
 with scenarios
 with Keys, keys.KeyChecks = scenes.fake_keys()
@@ -35,6 +37,21 @@ test "one result that can't be judged refuses the whole submission" {
     expect send(shop.inspector, 1, []).status() == 400
     expect send(shop.inspector, 2, [burrs("passed")]).status() == 404
     expect shop.writer.get("/parts/1/submissions").int_at("items.size") == 0
+  })
+}
+
+test "a go/no-go gauge can fail a dimension, but can't pass one" {
+  with_bushing(shop => {
+    expect send(shop.inspector, 1, [bore("10"), burrs("passed")]).status() == 201
+    no_go = send(shop.inspector, 1, [verdict("1", "failed")])
+    expect no_go.status() == 201 and no_go.json_at("nonconforming") == `["1"]`
+    refused = sign_as(shop.writer, 1)
+    expect refused.status() == 409 and refused.text_at("code") == "uncovered"
+
+    go = send(shop.inspector, 1, [verdict("1", "passed")])
+    expect go.status() == 400 and go.text_at("code") == "invalid_result"
+    expect send(shop.inspector, 1, [bore("10.1")]).status() == 201
+    expect sign_as(shop.writer, 1).status() == 201
   })
 }
 
