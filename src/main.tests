@@ -141,14 +141,17 @@ fn criterion(feature: Feature, is_loosened: Bool) -> json.Writer {
   }
 }
 
+// A `no_go` is a failure that has no value, whatever the criterion.
+type Finding = good | bad | no_go
+
 // Loosening a tolerance doesn't move the limit that these are on, or just beyond.
-fn result(feature: Feature, passes: Bool) -> Text {
-  kind = if passes { "passed" } else { "failed" }
+fn result(feature: Feature, found: Finding) -> Text {
+  if found is :no_go { return scenes.verdict(feature.number, "failed") }
+  passes = found is :good
   match feature {
     :bore => scenes.bore(if passes { "25.35" } else { "25.349999999" })
-    :burrs => scenes.burrs(kind)
     :coating => scenes.coating(if passes { "25" } else { "25.000000001" })
-    :color => scenes.burrs(kind).replace(`"2"`, `"4"`)
+    :burrs | :color => scenes.verdict(feature.number, if passes { "passed" } else { "failed" })
   }
 }
 
@@ -219,7 +222,7 @@ type Edits = List<Edit> where it.size <= 2
 
 type Action =
   | change(Edits)
-  | measure(by: Worker, lag: Lag, feature: Feature, passes: Bool)
+  | measure(by: Worker, lag: Lag, feature: Feature, found: Finding)
   | pass_open_lines(by: Worker, lag: Lag)
   | sign(Worker)
   | sign_superseded
@@ -228,11 +231,11 @@ type Action =
 fn Model.act(edit self, action: Action) {
   match action {
     :change(edits) => @change(edits)
-    :measure(by, lag, feature, passes) => @measure(by, max(@latest() - lag, 1), [feature], passes)
+    :measure(by, lag, feature, found) => @measure(by, max(@latest() - lag, 1), [feature], found)
     :pass_open_lines(by, lag) => {
       revision = max(@latest() - lag, 1)
       open = @open(by, revision)
-      if not open.is_empty() { @measure(by, revision, open, true) }
+      if not open.is_empty() { @measure(by, revision, open, :good) }
     }
     :sign(worker) => @sign(worker)
     :sign_superseded => expect outcome(sign_as(@shop.writer, @latest() - 1))
@@ -277,8 +280,9 @@ fn Model.change(edit self, edits: [Edit]) {
   expect @shop.writer.get("/parts/1/revisions/{@latest()}/changes").body == reply.body
 }
 
-fn Model.measure(edit self, by: Worker, revision: Int, features: [Feature], passes: Bool) {
-  reply = send(@workers[Int(by)], revision, features.map(feature => result(feature, passes)))
+fn Model.measure(edit self, by: Worker, revision: Int, features: [Feature], found: Finding) {
+  reply = send(@workers[Int(by)], revision, features.map(feature => result(feature, found)))
+  passes = found is :good
   expected = if @shut_out.has(by) {
     "wrong_role"
   } else if not @can_reach_part(by) {
@@ -409,10 +413,10 @@ test "a requirement is added, dropped, restored and moved" {
     :pass_open_lines(:ann, 0),
     :change([:add_or_drop(:color), :add_or_drop(:burrs)]),
     :sign(:bo),
-    :measure(:bo, 0, :burrs, true),
-    :measure(:bo, 0, :color, true),
+    :measure(:bo, 0, :burrs, :good),
+    :measure(:bo, 0, :color, :good),
     :change([:add_or_drop(:burrs), :reorder]),
-    :measure(:ann, 2, :burrs, true),
+    :measure(:ann, 2, :burrs, :good),
     :sign(:ann),
     :pass_open_lines(:ann, 0),
     :sign(:bo),
@@ -420,7 +424,7 @@ test "a requirement is added, dropped, restored and moved" {
     :pass_open_lines(:plater, 0),
     :sign_superseded,
     :sign(:bo),
-    :measure(:ann, 3, :coating, false),
+    :measure(:ann, 3, :coating, :bad),
   ])
 }
 
@@ -430,12 +434,22 @@ test "results arrive several revisions late" {
     :change([:retool(:milling)]),
     :change([:retool(:milling), :loosen(:bore)]),
     :pass_open_lines(:ann, 3),
-    :measure(:plater, 2, :coating, false),
-    :measure(:plater, 3, :coating, true),
-    :measure(:bo, 1, :bore, true),
-    :measure(:bo, 2, :bore, false),
+    :measure(:plater, 2, :coating, :bad),
+    :measure(:plater, 3, :coating, :good),
+    :measure(:bo, 1, :bore, :good),
+    :measure(:bo, 2, :bore, :bad),
     :pass_open_lines(:ann, 0),
-    :measure(:ann, 1, :coating, false),
+    :measure(:ann, 1, :coating, :bad),
+    :sign(:bo),
+  ])
+}
+
+test "every kind of line is failed without a value" {
+  compare([
+    :pass_open_lines(:ann, 0),
+    :measure(:ann, 0, each(Feature.bore, Feature.burrs, Feature.coating), :no_go),
+    :sign(:bo),
+    :pass_open_lines(:ann, 0),
     :sign(:bo),
   ])
 }
@@ -443,18 +457,18 @@ test "results arrive several revisions late" {
 test "work passes from one processor to another" {
   compare([
     :change([:add_or_drop(:color), :assign(:painting, :painter)]),
-    :measure(:painter, 0, :coating, true),
-    :measure(:painter, 1, :coating, true),
+    :measure(:painter, 0, :coating, :good),
+    :measure(:painter, 1, :coating, :good),
     :pass_open_lines(:painter, 0),
     :pass_open_lines(:plater, 1),
     :change([:move(:coating, :painting)]),
-    :measure(:plater, 0, :coating, true),
-    :measure(:plater, 1, :coating, false),
+    :measure(:plater, 0, :coating, :good),
+    :measure(:plater, 1, :coating, :bad),
     :pass_open_lines(:painter, 0),
-    :measure(:plater, 1, :coating, true),
+    :measure(:plater, 1, :coating, :good),
     :sign(:painter),
     :change([:assign(:anodizing, :ann), :relocate(:painting)]),
-    :measure(:plater, 3, :coating, true),
+    :measure(:plater, 3, :coating, :good),
     :change([:assign(:milling, :plater)]),
   ])
 }
@@ -468,7 +482,7 @@ test "work goes on while processors are shut out" {
     :change([:retool(:anodizing)]),
     :change([:assign(:painting, :plater)]),
     :change([:assign(:anodizing, :painter)]),
-    :measure(:plater, 0, :coating, false),
+    :measure(:plater, 0, :coating, :bad),
     :pass_open_lines(:ann, 0),
     :sign(:bo),
     :shut_out_or_readmit(:plater),

@@ -84,12 +84,12 @@ spec fn is_within(limits: Limits, found: Int) -> Bool {
     and (if limits.max is some(most) { found <= magnitude(most, limits.unit) } else { true })
 }
 
-// A reading is never refused for being out of tolerance, which would leave an earlier pass
-// standing.
+// A reading is never refused for being out of tolerance, or a failure for having no value. Either
+// would leave an earlier pass standing.
 pub proof fn a_failure_can_be_judged(criterion: Criterion, pass: Reading, other: Reading) {
-  require conforms(pass, criterion)
-  claim if pass is :passed and other is :failed { criterion.can_judge(other) }
-  claim if pass is :measured(good)
+  claim if other is :failed { criterion.can_judge(other) }
+  claim if conforms(pass, criterion)
+      and pass is :measured(good)
       and other is :measured(found)
       and are_comparable(good.unit, found.unit) {
     criterion.can_judge(other)
