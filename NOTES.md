@@ -8,7 +8,6 @@ SPEC.md leaves these open. Each is followed by what the service does today.
 - **Does a change to one operation affect those that follow it?** No. Each requirement names the one operation that produces it, and only that one is compared. So nothing is reopened by putting operations in another order, or by adding, dropping or changing one that no requirement names, such as a heat treatment that moves to another factory. The alternative is to reopen the lines of every later operation.
 - **Does a changed operation need a new sample?** No. Serials aren't compared, so a sample made with the old tool covers a reopened line if it's submitted again for the new revision. Refusing that would also refuse a reworked sample.
 - **May a pass replace a failure?** Yes, as after rework, even on another sample. The latest result decides, and the earlier ones stay on record. A processor's own pass replaces an inspector's failure too, and one good value replaces a reading of four that had a bad one. There's no way to waive a failure. The alternative is to have an employee approve each such pass.
-- **May a dimension be failed without a value, as by a go/no-go gauge?** No. `failed` is refused for anything but an attribute, so an earlier pass stands, and can be signed for, until someone sends a value. The alternative is to take `failed` for any line.
 - **How does the service know that a plan has all of the drawing's requirements?** It doesn't. It trusts the engineer's list, and allows gaps in the numbers. It doesn't know how many places a feature has, either.
 - **Who took a measurement?** Whoever submitted it. So each person has to have one account, and enter their own results.
 - **May someone sign if all of their measurements have since been replaced?** Yes. Only the results that the report cites are its measurements, including those carried forward.
@@ -22,7 +21,7 @@ SPEC.md leaves these open. Each is followed by what the service does today.
 2. A measurement is compared with its limits exactly. Nothing is rounded into or out of tolerance.
 3. A report accounts for every numbered requirement, and can't be signed with an uncovered line.
 4. Nobody signs a report that cites a measurement of their own.
-5. An earlier pass never hides a later failure that was saved. Two of the questions above are about failures that are refused.
+5. An earlier pass never hides a later failure that was saved. A failure is never refused for having no value. One of the questions above is about failures that are refused for being late.
 6. A signed report never changes, and nor does the evidence behind it.
 7. An outside processor sees and reports on only the work that was given to them.
 

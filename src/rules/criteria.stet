@@ -26,11 +26,16 @@ pub type Values = List<Amount> where 1 <= it.size <= 200
 pub data Measured { values: Values, unit: Unit }
 
 // Whether the reading is of the kind that the criterion asks for, in a unit that compares with its.
+// Anything can be failed without a value, as by a go/no-go gauge.
 pub fn Criterion.can_judge(self, reading: Reading) -> Bool {
+  // A pass needs its values, if the criterion has limits.
+  claim if reading is :passed { result == (self is :attribute) }
+
+  if reading is :failed { return true }
   match self {
     :dimension(size) => reading is :measured(found) and are_comparable(size.unit, found.unit)
     :limits(limits) => reading is :measured(found) and are_comparable(limits.unit, found.unit)
-    :attribute => reading is not :measured(_)
+    :attribute => reading is :passed
   }
 }
 
