@@ -2,7 +2,8 @@ import keys
 import tasks
 import server/scenarios
 import ./scenes {
-  bore, bracket_plan, burrs, coating, revise, send, sign_as, verdict, with_bushing, with_shop,
+  Shop, bore, bracket_plan, burrs, bushing_plan, coating, open_lines, report, revise, send, sign_as,
+  verdict, with_bushing, with_shop,
 }
 
 with scenarios
@@ -55,7 +56,7 @@ test "a go/no-go gauge can fail a dimension, but can't pass one" {
   })
 }
 
-test "a late result is taken, unless its requirement has one for a later revision" {
+test "a late pass is taken, unless its requirement has one for a later revision" {
   with_shop(shop => {
     _ = revise(shop.engineer, 2, bracket_plan)
     expect send(shop.inspector, 2, [burrs("failed")]).status() == 201
@@ -95,5 +96,81 @@ test "a late pass that races a later revision's failure never hides it" {
     }
 
     expect scenes.open_lines(shop.plater, 2) == "3 nonconforming"
+  })
+}
+
+// ## Late failures
+
+// Adds revision 2, and passes both of its lines. Returns that submission's id.
+fn pass_revision_2(shop: Shop, plan: Str) -> Int {
+  expect revise(shop.engineer, 2, plan).status() == 201
+  send(shop.inspector, 2, [bore("10"), burrs("passed")]).int_at("id")
+}
+
+test "a late failure reopens a line that's unchanged, until it passes again" {
+  with_bushing(shop => {
+    _ = pass_revision_2(shop, bushing_plan)
+    late = send(shop.inspector, 1, [bore("10.4")])
+    expect late.status() == 201 and late.json_at("nonconforming") == `["1"]`
+    for revision in [1, 2] {
+      shown = report(shop.writer, revision)
+      expect shown.text_at("lines.0.status") == "nonconforming"
+      expect shown.int_at("lines.0.evidence.submission_id") == late.int_at("id")
+      expect shown.json_at("lines.0.is_carried_forward") == "{revision == 2}"
+    }
+
+    unsigned = sign_as(shop.writer, 2)
+    expect unsigned.status() == 409 and unsigned.text_at("code") == "uncovered"
+
+    overtaken = send(shop.inspector, 1, [bore("10")])
+    expect overtaken.status() == 409 and overtaken.text_at("code") == "overtaken"
+    expect send(shop.inspector, 2, [bore("10")]).status() == 201
+    expect sign_as(shop.writer, 2).status() == 201
+    expect report(shop.writer, 1).text_at("lines.0.status") == "nonconforming"
+
+    closed = send(shop.inspector, 1, [bore("10.4")])
+    expect closed.status() == 409 and closed.text_at("code") == "signed"
+  })
+}
+
+test "a late failure has no effect on a line that has changed since" {
+  with_bushing(shop => {
+    own = pass_revision_2(shop, bushing_plan.replace("T-1", "T-2"))
+    expect send(shop.inspector, 1, [bore("10.4")]).status() == 201
+    expect report(shop.writer, 1).text_at("lines.0.status") == "nonconforming"
+
+    shown = report(shop.writer, 2)
+    expect shown.text_at("lines.0.status") == "covered"
+    expect shown.int_at("lines.0.evidence.submission_id") == own
+    expect sign_as(shop.writer, 2).status() == 201
+  })
+}
+
+test "an overtaken pass refuses its whole submission, even one that has a failure" {
+  with_bushing(shop => {
+    _ = pass_revision_2(shop, bushing_plan)
+    late = send(shop.inspector, 1, [bore("10.4"), burrs("passed")])
+    expect late.status() == 409 and late.text_at("code") == "overtaken"
+    expect late.text_at("field") == "results[1].requirement"
+    expect shop.writer.get("/parts/1/submissions").int_at("items.size") == 1
+    expect open_lines(shop.writer, 2) == ""
+  })
+}
+
+test "a late failure counts for its own revision and the later ones, but no earlier one" {
+  with_bushing(shop => {
+    for revision in [2, 3] {
+      expect revise(shop.engineer, revision, bushing_plan).status() == 201
+    }
+
+    expect send(shop.inspector, 1, [bore("10"), burrs("passed")]).status() == 201
+    expect send(shop.inspector, 3, [bore("10")]).status() == 201
+    expect send(shop.inspector, 2, [verdict("1", "failed")]).status() == 201
+
+    expect revise(shop.engineer, 4, bushing_plan).status() == 201
+    expect open_lines(shop.writer, 1) == ""
+    for revision in 2..=4 {
+      expect open_lines(shop.writer, revision) == "1 nonconforming"
+    }
   })
 }
