@@ -159,7 +159,15 @@ fn numbers(features: [Feature]) -> Text { json.encode(features.map(feature => fe
 
 // ## The model
 
-data Mark { submission: Int, revision: Int, feature: Feature, by: Worker, passes: Bool }
+// It's late if the part had a later revision when it arrived.
+data Mark {
+  submission: Int,
+  revision: Int,
+  feature: Feature,
+  by: Worker,
+  passes: Bool,
+  is_late: Bool,
+}
 
 data Model {
   shop: Shop,
@@ -202,12 +210,12 @@ fn Model.cited(self, feature: Feature, revision: Int) -> Mark? {
 
 fn Model.status(self, feature: Feature, revision: Int) -> Str {
   if @cited(feature, revision) is some(mark) {
-    if mark.passes { "covered" } else { "nonconforming" }
-  } else if @marks.any(mark => mark.feature == feature and mark.revision <= revision) {
-    "outdated"
-  } else {
-    "unmeasured"
+    return if mark.passes { "covered" } else { "nonconforming" }
   }
+
+  // The line has changed since each of these, so a late failure has no effect on its status.
+  earlier = @marks.filter(mark => mark.feature == feature and mark.revision <= revision)
+  if earlier.all(mark => mark.is_late and not mark.passes) { "unmeasured" } else { "outdated" }
 }
 
 fn Model.open(self, worker: Worker, revision: Int) -> List<Feature> {
@@ -223,6 +231,7 @@ type Edits = List<Edit> where it.size <= 2
 type Action =
   | change(Edits)
   | measure(by: Worker, lag: Lag, feature: Feature, found: Finding)
+  | measure_both(by: Worker, lag: Lag, bore: Finding, burrs: Finding)
   | pass_open_lines(by: Worker, lag: Lag)
   | sign(Worker)
   | sign_superseded
@@ -231,11 +240,15 @@ type Action =
 fn Model.act(edit self, action: Action) {
   match action {
     :change(edits) => @change(edits)
-    :measure(by, lag, feature, found) => @measure(by, max(@latest() - lag, 1), [feature], found)
+    :measure(by, lag, feature, found) => @measure(by, max(@latest() - lag, 1), [(feature, found)])
+    :measure_both(by, lag, bore, burrs) =>
+      @measure(by, max(@latest() - lag, 1), [(:bore, bore), (:burrs, burrs)])
     :pass_open_lines(by, lag) => {
       revision = max(@latest() - lag, 1)
       open = @open(by, revision)
-      if not open.is_empty() { @measure(by, revision, open, :good) }
+      if not open.is_empty() {
+        @measure(by, revision, open.map(each => (each, Finding.good)))
+      }
     }
     :sign(worker) => @sign(worker)
     :sign_superseded => expect outcome(sign_as(@shop.writer, @latest() - 1))
@@ -280,29 +293,38 @@ fn Model.change(edit self, edits: [Edit]) {
   expect @shop.writer.get("/parts/1/revisions/{@latest()}/changes").body == reply.body
 }
 
-fn Model.measure(edit self, by: Worker, revision: Int, features: [Feature], found: Finding) {
-  reply = send(@workers[Int(by)], revision, features.map(feature => result(feature, found)))
-  passes = found is :good
+fn Model.measure(edit self, by: Worker, revision: Int, findings: [(Feature, Finding)]) {
+  results = findings.map(((feature, found)) => result(feature, found))
+  reply = send(@workers[Int(by)], revision, results)
+  overtaken = findings.find_where(((feature, found)) => {
+    found is :good and @marks.any(mark => mark.feature == feature and mark.revision > revision)
+  })
+
   expected = if @shut_out.has(by) {
     "wrong_role"
   } else if not @can_reach_part(by) {
     "404"
   } else if @is_closed(revision) {
     "signed"
-  } else if not features.all(feature => @drawing(revision).features_for(by).has(feature)) {
+  } else if not findings.all(each => @drawing(revision).features_for(by).has(each.0)) {
     "invalid_result"
-  } else if @marks.any(mark => features.has(mark.feature) and mark.revision > revision) {
+  } else if overtaken is not none {
     "overtaken"
   } else {
     "201"
   }
 
   expect outcome(reply) == expected
+  if expected == "overtaken" and overtaken is some(at) {
+    expect reply.text_at("field") == "results[{at}].requirement"
+  }
+
   if reply.status() != 201 { return }
-  expect reply.json_at("nonconforming") == if passes { "[]" } else { numbers(features) }
-  submission = reply.int_at("id")
-  for feature in features {
-    @marks.push(Mark { submission, revision, feature, by, passes })
+  failing = findings.filter(each => each.1 is not :good).map(each => each.0)
+  expect reply.json_at("nonconforming") == numbers(failing)
+  (submission, is_late) = (reply.int_at("id"), revision < @latest())
+  for (feature, found) in findings {
+    @marks.push(Mark { submission, revision, feature, by, passes: found is :good, is_late })
   }
 }
 
@@ -406,6 +428,39 @@ test "the server agrees with the model" (actions: Actions) {
 
   // It starts with every line covered, so that a few actions can reach a signature.
   compare([Action.pass_open_lines(:ann, 0)] + actions)
+}
+
+data Arrival { is_by_ann: Bool, lag: Lag, bore: Finding, burrs: Finding }
+type Arrivals = List<Arrival> where it.size <= 6
+
+// Few of those histories have results out of order, and nearly all of these do. Line 1 changes in
+// any of three revisions, and line 2 in none.
+test "results for four revisions arrive in any order" (rewords: [Bool; 3], arrivals: Arrivals) {
+  set_time_limit(5m)
+  var actions: List<Action> = [:measure(:plater, 0, :coating, :good)]
+  for is_reworded in rewords {
+    actions.push(if is_reworded { :change([:reword(:bore)]) } else { :change([]) })
+  }
+
+  for each in arrivals {
+    by: Worker = if each.is_by_ann { :ann } else { :bo }
+    actions.push(:measure_both(by, each.lag, each.bore, each.burrs))
+  }
+
+  compare(actions + [Action.pass_open_lines(:ann, 0), :sign(:ann), :sign(:bo)])
+}
+
+test "a late failure doesn't decide a changed line's status, or who may sign for it" {
+  compare([
+    :pass_open_lines(:plater, 0),
+    :change([:retool(:milling)]),
+    :measure(:ann, 1, :burrs, :bad),
+    :measure(:ann, 1, :burrs, :good),
+    :pass_open_lines(:ann, 0),
+    :measure_both(:bo, 1, :bad, :no_go),
+    :sign(:ann),
+    :sign(:bo),
+  ])
 }
 
 test "a requirement is added, dropped, restored and moved" {

@@ -63,6 +63,11 @@ fn submit(
     evidence.find_overtaken(_, locked, revision, numbers) returned none
   }
 
+  // That's asked only of the results that pass, so a failure is never refused for being late.
+  claim before evidence.find_overtaken(_, _, _, numbers) {
+    any revisions.load_lines(_, _, _) returned lines { numbers == passes(new.results, lines) }
+  }
+
   // A processor can't ask that about anyone else's lines.
   claim before evidence.find_overtaken(_, _, _, _) { judge(new.results, _) returned _ }
 
@@ -117,6 +122,10 @@ spec fn can_judge_all(results: [Result], lines: Lines) -> Bool {
 
 spec fn failures(results: [Result], lines: Lines) -> [Code] {
   results.filter(each => not meets_its_line(each, lines)).map(each => each.requirement)
+}
+
+spec fn passes(results: [Result], lines: Lines) -> [Code] {
+  results.filter(each => meets_its_line(each, lines)).map(each => each.requirement)
 }
 
 spec fn meets_its_line(each: Result, lines: Lines) -> Bool {
