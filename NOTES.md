@@ -11,17 +11,16 @@ SPEC.md leaves these open. Each is followed by what the service does today.
 - **How does the service know that a plan has all of the drawing's requirements?** It doesn't. It trusts the engineer's list, and allows gaps in the numbers. It doesn't know how many places a feature has, either.
 - **Who took a measurement?** Whoever submitted it. So each person has to have one account, and enter their own results.
 - **May someone sign if all of their measurements have since been replaced?** Yes. Only the results that the report cites are its measurements, including those carried forward.
-- **What if a failure turns up for an old sample, after a later revision has a result?** It's refused as `overtaken`, and the later result stands, even if it's a pass. Whoever found it has to submit it for the later revision, or it isn't on record, and the report can be signed. The alternative is to save it, and reopen the line if it's unchanged since.
 - **What may a processor learn of other people's work?** Not what they found, or who they are. A processor does learn the status of their own lines, whoever measured them, and whether a revision is signed. Gaps in the ids show how many submissions and parts there are. An `overtaken` refusal tells them that a line which was once theirs has been measured since, even if it's now someone else's.
 - **Are numbers that only look alike the same?** No. A part number with an invisible character, or another kind of hyphen, is another part, and an invisible character alone passes for a name or a serial. The alternative is to allow only certain characters in new ones.
 - **How much may one account send?** There's no quota, and nothing can be deleted. A processor with 5,000 lines can add about 1 MB with each submission, three times a second, until they're shut out.
 
 ## Rules that must always hold
-1. A result carries forward only if its requirement and the operation behind it are unchanged.
+1. A result carries forward only if its requirement and the operation behind it are unchanged. So a result for an earlier revision never covers a line that has changed since, reopens it or is cited for it.
 2. A measurement is compared with its limits exactly. Nothing is rounded into or out of tolerance.
 3. A report accounts for every numbered requirement, and can't be signed with an uncovered line.
 4. Nobody signs a report that cites a measurement of their own.
-5. An earlier pass never hides a later failure that was saved. A failure is never refused for having no value. One of the questions above is about failures that are refused for being late.
+5. A failure is never refused for being late or for having no value, while its revision is open. Every line that it counts for stays open until a pass that counts for that line arrives after it.
 6. A signed report never changes, and nor does the evidence behind it.
 7. An outside processor sees and reports on only the work that was given to them.
 
@@ -32,11 +31,13 @@ SPEC.md leaves these open. Each is followed by what the service does today.
 - Part numbers are unique, ignoring case. A part can't be renamed or deleted, and nor can an account, since signed reports name them.
 - A new revision has to have the next number, so that nobody undoes a change that they haven't seen.
 - A submission is saved whole or not at all. A result that fails its requirement is saved, and one that can't be judged is refused.
-- A result may be submitted for an earlier revision, and carries forward like any other. It's refused if its requirement already has one for a later revision.
+- A result counts for its own revision, and for each later one through which its line has stayed unchanged. Of those that count for a line, the last to arrive decides.
+- A result may be submitted for an earlier revision. A pass is refused as `overtaken` if its requirement already has a result for a later one. That refuses its whole submission, so any failures in it have to be sent again. `field` names the first such pass.
+- A line that no result counts for is `outdated` if it has one from before it changed, and otherwise `unmeasured`. A late failure, which is one that arrives after the part has been revised, doesn't even make it `outdated`.
 - Only the latest revision can be signed, and only once. The signature covers the evidence as it stands at that moment.
 - Revisions, submissions and signatures are dated by the database's clock as they're saved, so a signature isn't dated before its evidence.
 - `GET /healthz` doesn't ask the database. Other routes get 503 while that's down.
-- A signature closes its revision and the earlier ones to new results. Recording something that's found later takes a new revision, whose plan may be the same.
+- A signature closes its revision and the earlier ones to new results, even failures. Recording something that's found later takes a new revision, whose plan may be the same.
 - A processor can reach a part only while its latest revision gives them an operation. Inspectors may report on any line, including a processor's.
 - A new or changed operation can only be given to an account that's a processor now. One that's exactly as it was in the last revision may keep a processor who has since been shut out, and their results still count.
 - A caller's token and roles are checked again when their write gets its turn on the part. One that already has its turn is finished, even if they're shut out in that moment.

@@ -320,5 +320,52 @@ pub Migrations is db.Schema {
         """,
     ),
     db_rules.drop("signed_lines_have_others_results"),
+
+    // A failure may arrive after its requirement has a result for a later revision. The database
+    // doesn't judge readings, so the server marks those that it takes for a superseded revision.
+    db.step(
+      "add_result_is_late_failure",
+      "alter table result add is_late_failure boolean not null default false",
+    ),
+    db_rules.on_insert(
+      "submission_is_the_latest_2",
+      "submission",
+      """
+        not exists (
+          select 1 from submission
+          where part_id = new.part_id and (revision > new.revision or id > new.id))
+        or (
+          not exists (
+            select requirement from result where part_id = new.part_id and submission_id = new.id
+            intersect
+            select requirement from result where part_id = new.part_id and submission_id > new.id)
+          and not exists (
+            select requirement from result
+            where part_id = new.part_id and submission_id = new.id and not is_late_failure
+            intersect
+            select requirement from result where part_id = new.part_id and revision > new.revision))
+        """,
+    ),
+    db_rules.drop("submission_is_the_latest"),
+
+    // So a line's last result to arrive may be one that doesn't count for it.
+    db_rules.on_insert(
+      "signed_lines_have_others_results_3",
+      "signature",
+      """
+        not exists (
+          select 1 from requirement line
+          where line.part_id = new.part_id and line.revision = new.revision and (
+            select new.signed_by <> (
+              select measured_by from submission
+              where submission.part_id = new.part_id and submission.id = result.submission_id)
+            from result
+            where result.part_id = new.part_id
+              and result.requirement between line.number and line.number
+              and result.revision >= line.changed_in
+            order by result.requirement desc, result.submission_id desc limit 1) is not true)
+        """,
+    ),
+    db_rules.drop("signed_lines_have_others_results_2"),
   ]
 }

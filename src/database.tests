@@ -125,13 +125,16 @@ test "the database refuses a gap in a part's revisions, or going back to an earl
   })
 }
 
-// Saves a pass for line 2.
-fn refusal_of_pass(submission_id: Int, revision: Int) -> Text {
+// Saves a result for line 2, which is a pass unless it's a late failure.
+fn refusal_of_result(submission_id: Int, revision: Int, is_late_failure: Bool = false) -> Text {
+  kind = if is_late_failure { "failed" } else { "passed" }
   refusal_of("""
     with head as (
       insert into submission values ({submission_id}, 1, {revision}, 'SN-1', 'IR-89', 2))
     insert into result
-    values (1, {revision}, {submission_id}, 0, '2', jsonb_build_object('kind', 'passed'))
+    values (
+      1, {revision}, {submission_id}, 0, '2', jsonb_build_object('kind', {kind}::text), null,
+      {is_late_failure})
     """)
 }
 
@@ -139,9 +142,14 @@ test "the database refuses a result that's out of order" {
   with_shop(shop => {
     _ = revise(shop.engineer, 2, bracket_plan)
     failure = send(shop.inspector, 2, [burrs("failed")]).int_at("id")
-    expect refusal_of_pass(failure + 1, revision: 1).contains("submission_is_the_latest")
-    expect refusal_of_pass(failure - 1, revision: 2).contains("submission_is_the_latest")
-    expect refusal_of_pass(failure + 1, revision: 2) == "none"
+    expect refusal_of_result(failure + 1, revision: 1).contains("submission_is_the_latest")
+    expect refusal_of_result(failure - 1, revision: 2).contains("submission_is_the_latest")
+    expect refusal_of_result(failure + 1, revision: 2) == "none"
+
+    // A late failure may follow a later revision's result, but can't be slipped in before one.
+    expect refusal_of_result(failure - 1, revision: 1, is_late_failure: true)
+      .contains("submission_is_the_latest")
+    expect refusal_of_result(failure + 2, revision: 1, is_late_failure: true) == "none"
   })
 }
 
@@ -164,6 +172,18 @@ test "the database refuses a signature for a line that has no result, or has the
     _ = send(shop.plater, 2, [coating("20")])
     expect refusal_of_signature(2, each(inspector, plater)).contains(rule)
     expect refusal_of_signature(2, writer) == "none"
+  })
+}
+
+test "the database judges a signature by the results that count, whatever has arrived since" {
+  (inspector, other) = (2, 5)
+  with_shop(shop => {
+    _ = revise(shop.engineer, 2, bracket_plan.replace("T-1", "T-2"))
+    _ = send(shop.inspector, 2, [bore("25.4"), burrs("passed")])
+    _ = send(shop.plater, 2, [coating("20")])
+    expect send(scenes.hire("Ian", [:inspector]), 1, [bore("26"), burrs("failed")]).status() == 201
+    expect refusal_of_signature(2, inspector).contains("signed_lines_have_others_results")
+    expect refusal_of_signature(2, other) == "none"
   })
 }
 

@@ -95,6 +95,8 @@ data EvidenceRow is Row {
 }
 
 // Returns each requirement's last result to arrive, of those for this revision and earlier ones.
+// It passes over a late failure if the line has changed since. rules/arrivals proves that what's
+// left is then the last result that counts for the line, if any does.
 fn load_latest(edit tx: Tx, part: VisiblePart, revision: Int) -> Map<Text, Evidence> {
   claim if succeeds {
     any Tx.all<EvidenceRow>(_, _) returned found {
@@ -116,6 +118,7 @@ fn load_latest(edit tx: Tx, part: VisiblePart, revision: Int) -> Map<Text, Evide
       select * from {part.everyones_results()}
       where result.requirement between requirement.number and requirement.number
         and result.revision <= {revision}
+        and (result.revision >= requirement.changed_in or not result.is_late_failure)
       order by result.requirement desc, result.submission_id desc limit 1) latest
     cross join lateral (
       select submission.*, account.name as measured_by_name

@@ -9,7 +9,7 @@ import server/owned
 import server/row
 import server/row_ids { Id }
 import server/verbs { Verbs }
-import ./access { LockedPart, Measurer, Person, Submissions }
+import ./access { LockedPart, Measurer, Person, Submissions, VisiblePart }
 import ./evidence
 import ./revisions
 import ./rules/criteria { Reading, conforms }
@@ -42,7 +42,7 @@ fn submit(
   new: NewSubmission,
 ) -> Created<Receipt> {
   // What was sent is saved in the caller's name, and only for a revision that's still open.
-  claim before save(_, locked, saved_for, saved) {
+  claim before save(_, locked, saved_for, saved, _) {
     access.lock_part(_, measurer.person, id) returned locked
       and locked.holder == measurer.person.id
       and saved_for == revision
@@ -50,17 +50,22 @@ fn submit(
       and LockedPart.check_unsigned(locked, _, revision) returned _
   }
 
-  // Each result is for a line that was loaded for the caller.
-  claim before save(_, locked, _, _) {
+  // Each result is for a line that was loaded for the caller, and is judged by that line.
+  claim before save(_, locked, _, _, failing) {
     any revisions.load_lines(_, part, loaded) returned lines {
-      part == locked.part and loaded == revision and can_judge_all(new.results, lines)
+      part == locked.part
+        and loaded == revision
+        and can_judge_all(new.results, lines)
+        and failing == failures(new.results, lines)
     }
   }
 
-  // None of them is overtaken.
-  claim before save(_, locked, _, _) {
-    numbers = new.results.map(each => each.requirement)
-    evidence.find_overtaken(_, locked, revision, numbers) returned none
+  // None of the passes is overtaken.
+  claim before save(_, locked, _, _, _) {
+    any revisions.load_lines(_, _, _) returned lines {
+      numbers = passes(new.results, lines)
+      evidence.find_overtaken(_, locked, revision, numbers) returned none
+    }
   }
 
   // That's asked only of the results that pass, so a failure is never refused for being late.
@@ -73,7 +78,7 @@ fn submit(
 
   // A receipt means that it was saved, and lists the results that fail.
   claim if succeeds {
-    save(_, _, _, _) returned _ and any revisions.load_lines(_, _, _) returned lines {
+    save(_, _, _, _, _) returned _ and any revisions.load_lines(_, _, _) returned lines {
       result.value.nonconforming == failures(new.results, lines)
     }
   }
@@ -81,18 +86,23 @@ fn submit(
   locked = access.lock_part(edit tx, measurer.person, id)
   locked.part.check_has(revision)
   locked.check_unsigned(edit tx, revision)
-  nonconforming = judge(new.results, revisions.load_lines(edit tx, locked.part, revision))
-  check_not_overtaken(edit tx, locked, revision, new.results)
-  Created(Receipt { id: save(edit tx, locked, revision, new), nonconforming })
+  (conforming, nonconforming) =
+    judge(new.results, revisions.load_lines(edit tx, locked.part, revision))
+  check_not_overtaken(edit tx, locked, revision, new.results, conforming)
+  Created(Receipt { id: save(edit tx, locked, revision, new, nonconforming), nonconforming })
 }
 
-// Returns the requirements that the results fail, and refuses a result that can't be judged.
-fn judge(results: [Result], lines: Lines) -> List<Text> {
+// Returns the requirements that the results pass, and those that they fail. It refuses a result
+// that can't be judged.
+fn judge(results: [Result], lines: Lines) -> (List<Code>, List<Text>) {
   claim succeeds == can_judge_all(results, lines)
-  claim if succeeds { result == failures(results, lines) }
+  claim if succeeds {
+    result.0 == passes(results, lines) and result.1 == failures(results, lines)
+  }
 
-  var seen = Set<Text>(), nonconforming = List<Text>()
+  var seen = Set<Text>(), conforming = List<Code>(), nonconforming = List<Text>()
   for at, each in results {
+    invariant conforming == passes(results[..at], lines)
     invariant nonconforming == failures(results[..at], lines)
 
     line = lines.get(each.requirement)
@@ -106,10 +116,14 @@ fn judge(results: [Result], lines: Lines) -> List<Text> {
       fail invalid(at, "reading", "The reading's kind or unit doesn't suit the requirement.")
     }
 
-    if not criterion.is_met_by(each.reading) { nonconforming.push(each.requirement) }
+    if criterion.is_met_by(each.reading) {
+      conforming.push(each.requirement)
+    } else {
+      nonconforming.push(each.requirement)
+    }
   }
 
-  nonconforming
+  (conforming, nonconforming)
 }
 
 spec fn can_judge_all(results: [Result], lines: Lines) -> Bool {
@@ -136,11 +150,18 @@ fn invalid(at: Int, field: Str, take reason: error.Sentence) -> error.Error {
   error.with_field(error.bad_request(reason, code: "invalid_result"), "results[{at}].{field}")
 }
 
-// A result may arrive after the part has been revised, but not after its requirement has one for a
-// later revision. So a line's latest result is both the last to arrive and for the newest revision.
-fn check_not_overtaken(edit tx: Tx, locked: LockedPart, revision: Int, results: [Result]) {
-  numbers = results.map(each => each.requirement)
-  at = evidence.find_overtaken(edit tx, locked, revision, numbers) else return
+// A pass may arrive after the part has been revised, but not after its requirement has a result for
+// a later revision, which it could hide. A failure is never too late.
+fn check_not_overtaken(
+  edit tx: Tx,
+  locked: LockedPart,
+  revision: Int,
+  results: [Result],
+  conforming: [Code],
+) {
+  found = evidence.find_overtaken(edit tx, locked, revision, conforming) else return
+  at = results.find_where(each => each.requirement == conforming[found])
+    else panic("each pass is one of the results")
   refusal = error.conflict("That requirement has a result for a later revision.", code: "overtaken")
   fail error.with_field(refusal, "results[{at}].requirement")
 }
@@ -153,12 +174,19 @@ data ResultRow is Row {
   requirement: Code,
   reading: json.AsText<Reading>,
   gauge: Name?,
+  is_late_failure: Bool,  // It fails, and the part had a later revision when it arrived.
 }
 
-fn save(edit tx: Tx, locked: LockedPart, revision: Int, new: NewSubmission) -> Id<Submissions> {
+fn save(
+  edit tx: Tx,
+  locked: LockedPart,
+  revision: Int,
+  new: NewSubmission,
+  failing: [Text],
+) -> Id<Submissions> {
   claim if succeeds {
     any Tx.insert_all<access.Results, sql.Everyone, ResultRow>(_, _, saved) returned _ {
-      saved == to_rows(locked.part.id, revision, result.value, new.results)
+      saved == to_rows(locked.part, revision, result.value, new.results, failing)
     }
   }
 
@@ -168,27 +196,40 @@ fn save(edit tx: Tx, locked: LockedPart, revision: Int, new: NewSubmission) -> I
     values ({part_id}, {revision}, {new.serial}, {new.reference}, {locked.holder}) returning id
     """))
 
-  _ = tx.insert_all(locked.results(), to_rows(part_id, revision, submission_id, new.results))
+  _ = tx.insert_all(
+    locked.results(),
+    to_rows(locked.part, revision, submission_id, new.results, failing),
+  )
   Id(submission_id)
 }
 
-fn to_rows(part_id: Int, revision: Int, submission_id: Int, results: [Result]) -> List<ResultRow> {
+fn to_rows(
+  part: VisiblePart,
+  revision: Int,
+  submission_id: Int,
+  results: [Result],
+  failing: [Text],
+) -> List<ResultRow> {
   claim result.map(each => each.result()) == results
   claim every each in result {
-    (each.part_id, each.revision, each.submission_id) == (part_id, revision, submission_id)
+    (each.part_id, each.revision, each.submission_id) == (part.id, revision, submission_id)
+      and each.is_late_failure
+        == (revision < part.latest_revision and failing.has(each.requirement))
   }
 
+  failed = Set.of(failing)
   var rows = List<ResultRow>()
   for position, each in results {
     Result { requirement, reading, gauge } = each
     rows.push(ResultRow {
-      part_id,
+      part_id: part.id,
       revision,
       submission_id,
       position,
       requirement,
       reading: json.AsText(reading),
       gauge,
+      is_late_failure: revision < part.latest_revision and failed.has(requirement),
     })
   }
 

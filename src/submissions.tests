@@ -174,3 +174,19 @@ test "a late failure counts for its own revision and the later ones, but no earl
     }
   })
 }
+
+test "when a late failure races a later revision's signature, exactly one is saved" {
+  with_bushing(shop => {
+    _ = pass_revision_2(shop, bushing_plan)
+    (failure, signature) = simulate(
+      only: [],
+      () => tasks.all(() => send(shop.inspector, 1, [bore("10.4")]), () => sign_as(shop.writer, 2)),
+    )
+
+    if signature.status() == 201 {
+      expect failure.text_at("code") == "signed" and open_lines(shop.writer, 2) == ""
+    } else {
+      expect failure.status() == 201 and signature.text_at("code") == "uncovered"
+    }
+  })
+}

@@ -15,7 +15,8 @@ pub data Evidence {
   gauge: Text?,
 }
 
-// `latest` is the line's latest result, of those for its revision and the earlier ones.
+// `latest` is the last result to arrive of those that count for the line. If none does, it may be
+// one from before the line's last change.
 pub data Entry { line: Line, latest: Evidence? }
 
 // `latest` has results by their requirements' numbers.
