@@ -1,7 +1,7 @@
 import keys
 import tasks
 import server/scenarios
-import ./scenes { bracket_plan, revise, with_shop }
+import ./scenes { bracket_plan, bushing_plan, revise, with_bushing, with_shop }
 
 with scenarios
 with Keys, keys.KeyChecks = scenes.fake_keys()
@@ -92,5 +92,70 @@ test "a plan can be sent again after its processor has been shut out" {
     // They can't be given anything new.
     refused = revise(shop.engineer, 3, bracket_plan.replace("Tank 3", "Tank 4"))
     expect refused.text_at("field") == "plan.operations[1].processor_id"
+  })
+}
+
+// ## Operations that no requirement names
+
+fn bushing(change: fn(edit Plan)) -> Text {
+  var plan = json.decode<Plan>(bushing_plan)
+  change(edit plan)
+  json.encode(plan)
+}
+
+test "a heat treatment can't move to another factory without a line to check" {
+  with_bushing(shop => {
+    refused = revise(shop.engineer, 2, bushing(plan => plan.operations[1].factory = "Tulsa"))
+    expect refused.status() == 400 and refused.text_at("code") == "unchecked_operation"
+    expect refused.text_at("field") == "plan.operations[1]"
+    expect refused.text_at("error").contains("Give it a requirement")
+    expect shop.engineer.get("/parts/1").int_at("latest_revision") == 1
+
+    checked = bushing(plan => {
+      plan.operations[1].factory = "Tulsa"
+      plan.requirements.push(Requirement {
+        number: "3",
+        description: "Hardened",
+        operation: "20",
+        criterion: :attribute,
+      })
+    })
+
+    reply = revise(shop.engineer, 2, checked)
+    expect reply.status() == 201 and reply.json_at("unchanged") == `["1","2"]`
+    expect reply.json_at("recheck") == `[{"requirement":"3","changes":["added"]}]`
+  })
+}
+
+test "an operation can't be added without a line, but can be listed elsewhere or dropped" {
+  with_bushing(shop => {
+    added = bushing(plan => plan.operations.push(Operation { ..plan.operations[1], code: "30" }))
+    refused = revise(shop.engineer, 2, added)
+    expect refused.status() == 400 and refused.text_at("code") == "unchecked_operation"
+    expect refused.text_at("field") == "plan.operations[2]"
+
+    reordered = revise(shop.engineer, 2, bushing(plan => plan.operations.reverse()))
+    expect reordered.status() == 201 and reordered.json_at("recheck") == "[]"
+    dropped = revise(shop.engineer, 3, bushing(plan => plan.operations.truncate(1)))
+    expect dropped.status() == 201 and dropped.json_at("recheck") == "[]"
+
+    // Only the last revision is compared, so putting it back adds it.
+    expect revise(shop.engineer, 4, bushing_plan).text_at("code") == "unchecked_operation"
+  })
+}
+
+test "a plan's other flaws are refused before an unchecked operation" {
+  with_bushing(shop => {
+    moved = bushing_plan.replace("Oven 1", "Oven 2")
+    expect revise(shop.engineer, 3, moved).text_at("code") == "not_next_revision"
+    for (right, wrong, field) in [
+      (`"code":"20"`, `"code":"10"`, "plan.operations[1].code"),
+      (`"number":"2"`, `"number":"1"`, "plan.requirements[1].number"),
+      (`"operation":"10"`, `"operation":"30"`, "plan.requirements[0].operation"),
+      (`"Oven 2"`, `"Oven 2","processor_id":1`, "plan.operations[1].processor_id"),
+    ] {
+      reply = revise(shop.engineer, 2, moved.replace(right, wrong))
+      expect reply.text_at("code") == "invalid_plan" and reply.text_at("field") == field
+    }
   })
 }
