@@ -2,7 +2,7 @@
 // it. The model keeps every drawing and every result, and searches all of them for each answer.
 import json
 import server/scenarios { Reply, TestClient }
-import ./scenes { Shop, hire, open_lines, report, revise, send, sign_as, with_shop }
+import ./scenes { Shop, hire, open_lines, report, revise, send, sign_as, with_server }
 
 with scenarios
 with Keys, KeyChecks = scenes.fake_keys()
@@ -33,13 +33,20 @@ table Worker | account: Int | is_outside: Bool {
 data Callout { stage: Stage, is_loosened: Bool = false, is_reworded: Bool = false }
 data Setup { process: Text, tool: Text, factory: Text, processor: Worker? }
 
-// `features` are those on the drawing. A dropped one keeps its callout, in case it's restored.
-data Drawing { features: List<Feature>, callouts: List<Callout>, setups: List<Setup> }
+// `features` and `stages` are those in the plan. A dropped one keeps its callout or its setup, in
+// case it's restored.
+data Drawing {
+  features: List<Feature>,
+  stages: List<Stage>,
+  callouts: List<Callout>,
+  setups: List<Setup>,
+}
 
 // This is `scenes.bracket_plan`, with an operation that nothing names yet.
 fn first_drawing() -> Drawing {
   Drawing {
     features: [:bore, :burrs, :coating],
+    stages: [:milling, :anodizing, :painting],
     callouts: [Stage.milling, :milling, :anodizing, :painting].map(stage => Callout { stage }),
     setups: [
       Setup { process: "Mill", tool: "T-1", factory: "Wichita", processor: none },
@@ -52,7 +59,9 @@ fn first_drawing() -> Drawing {
 // Most of these undo themselves if they're made twice.
 type Edit =
   | reorder
+  | reorder_stages
   | add_or_drop(Feature)
+  | add_or_drop_stage(Stage)
   | move(Feature, Stage)
   | loosen(Feature)
   | reword(Feature)
@@ -64,10 +73,16 @@ type Edit =
 fn Drawing.apply(edit self, made: Edit) {
   match made {
     :reorder => @features.reverse()
+    :reorder_stages => @stages.reverse()
     :add_or_drop(feature) => if not @features.has(feature) {
       @features.push(feature)
     } else if @features.size > 1 {
       @features.retain(each => each != feature)
+    }
+    :add_or_drop_stage(stage) => if @stages.has(stage) {
+      @stages.retain(each => each != stage)
+    } else {
+      @stages.push(stage)
     }
     :move(feature, stage) => @callouts[Int(feature)].stage = stage
     :loosen(feature) => if feature is :bore | :coating {
@@ -95,12 +110,24 @@ fn Drawing.work(self, feature: Feature) -> (Callout, Setup)? {
   (callout, @setups[Int(callout.stage)])
 }
 
+fn Drawing.setup(self, stage: Stage) -> Setup? {
+  if @stages.has(stage) { @setups[Int(stage)] } else { none }
+}
+
+fn Drawing.names(self, stage: Stage) -> Bool {
+  @features.any(feature => @callouts[Int(feature)].stage == stage)
+}
+
+fn Drawing.gives_to(self, stage: Stage, worker: Worker) -> Bool {
+  @setup(stage)?.processor == worker
+}
+
 fn Drawing.features_for(self, worker: Worker) -> List<Feature> {
   @features.filter(feature => not worker.is_outside or @work(feature)?.1.processor == worker)
 }
 
 fn Drawing.plan(self) -> Text {
-  operations = Stage.all.map(stage => {
+  operations = @stages.map(stage => {
     setup = @setups[Int(stage)]
     json.object()
       .put("code", stage.code)
@@ -183,13 +210,19 @@ fn Model.drawing(self, revision: Int) -> Drawing { @drawings[revision - 1] }
 fn Model.is_closed(self, revision: Int) -> Bool { @signed.any(each => each.0 >= revision) }
 
 fn Model.can_reach_part(self, worker: Worker) -> Bool {
-  not worker.is_outside or @drawing(@latest()).setups.any(setup => setup.processor == worker)
+  not worker.is_outside or Stage.all.any(stage => @drawing(@latest()).gives_to(stage, worker))
 }
 
-// A processor who's been shut out may keep an operation just as it was, but gets no other.
+// A requirement can't name an operation that isn't in the plan. A processor who's been shut out may
+// keep an operation just as it was, but gets no other.
 fn Model.may_follow(self, before: Drawing, after: Drawing) -> Bool {
-  every at, setup in after.setups {
-    setup == before.setups[at] or not @shut_out.any(worker => setup.processor == worker)
+  every stage in Stage.all {
+    if not after.stages.has(stage) {
+      not after.names(stage)
+    } else {
+      after.setup(stage) == before.setup(stage)
+        or not @shut_out.any(worker => after.gives_to(stage, worker))
+    }
   }
 }
 
@@ -277,7 +310,17 @@ fn Model.change(edit self, edits: [Edit]) {
   for made in edits { after.apply(made) }
 
   reply = revise(@shop.engineer, @latest() + 1, after.plan())
-  expect outcome(reply) == if @may_follow(before, after) { "201" } else { "invalid_plan" }
+  changed = after.stages.filter(stage => after.setup(stage) != before.setup(stage))
+  if not @may_follow(before, after) {
+    expect outcome(reply) == "invalid_plan"
+  } else if changed.first_where(stage => not after.names(stage)) is some(unchecked) {
+    at = after.stages.find(unchecked) else panic("it's one of the stages")
+    expect outcome(reply) == "unchecked_operation"
+      and reply.text_at("field") == "plan.operations[{at}]"
+  } else {
+    expect outcome(reply) == "201"
+  }
+
   if reply.status() != 201 { return }
   @drawings.push(after)
 
@@ -288,6 +331,11 @@ fn Model.change(edit self, edits: [Edit]) {
   expect reply.int_at("recheck.size") == recheck.size
   for at, feature in recheck {
     expect reply.text_at("recheck.{at}.requirement") == feature.number
+  }
+
+  // No change to an operation goes unchecked.
+  for stage in changed {
+    expect recheck.any(feature => after.callouts[Int(feature)].stage == stage)
   }
 
   expect @shop.writer.get("/parts/1/revisions/{@latest()}/changes").body == reply.body
@@ -400,7 +448,8 @@ fn Model.check_submissions(self, worker: Worker) {
 }
 
 fn compare(actions: [Action]) {
-  with_shop(shop => {
+  with_server(() => {
+    shop = scenes.open_shop(first_drawing().plan())
     (ann, bo) = (hire("Ann", [:inspector, :writer]), hire("Bo", [:inspector, :writer]))
     workers: List<TestClient> = [ann, bo, shop.plater, hire("Painter", [:processor])]
     var model = Model { shop, workers, drawings: [first_drawing()] }
@@ -483,6 +532,30 @@ test "a requirement is added, dropped, restored and moved" {
   ])
 }
 
+test "operations are changed, dropped and restored, with and without a line to check" {
+  compare([
+    :pass_open_lines(:ann, 0),
+    :change([
+      each(
+        Edit.reprocess(:painting),
+        Edit.retool(:painting),
+        Edit.relocate(:painting),
+        Edit.assign(:painting, :painter),
+      ),
+    ]),
+    :change([:retool(:anodizing), :add_or_drop(:coating)]),
+    :change([:retool(:anodizing), :move(:coating, :milling)]),
+    :change([:add_or_drop_stage(:anodizing)]),
+    :change([:reorder_stages, :add_or_drop(:coating)]),
+    :change([:retool(:anodizing), :retool(:painting)]),
+    :change([:add_or_drop_stage(:painting)]),
+    :sign(:bo),
+    :change([:add_or_drop_stage(:painting)]),
+    :change([:add_or_drop_stage(:painting), :move(:burrs, :painting)]),
+    :sign(:bo),
+  ])
+}
+
 test "results arrive several revisions late" {
   compare([
     :change([]),
@@ -523,6 +596,7 @@ test "work passes from one processor to another" {
     :measure(:plater, 1, :coating, :good),
     :sign(:painter),
     :change([:assign(:anodizing, :ann), :relocate(:painting)]),
+    :change([:add_or_drop_stage(:anodizing), :relocate(:painting)]),
     :measure(:plater, 3, :coating, :good),
     :change([:assign(:milling, :plater)]),
   ])

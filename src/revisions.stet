@@ -47,6 +47,18 @@ fn add_revision(engineer: Engineer, edit tx: Tx, id: Int, new: NewRevision) -> C
       }
   }
 
+  // After the first revision, each operation that's new or changed has a line to check again. The
+  // last revision's lines and its operations are loaded apart, so this supposes that they agree.
+  claim before save(_, locked, _, lines) {
+    any load_operations(_, part, loaded) returned standing {
+      part == locked.part and loaded == new.revision - 1 and any load_lines(_, _, _) returned previous {
+        if new.revision != 1 and plans.uses_only(previous, standing) {
+          plans.rechecks_each_change(standing, new.plan, lines, new.revision)
+        }
+      }
+    }
+  }
+
   // The reply is about the revision that was saved.
   claim if succeeds {
     any save(_, _, _, lines) returned _ {

@@ -156,6 +156,18 @@ pub spec fn is_kept(previous: Lines, lines: Lines, number: Text) -> Bool {
     and is_same_work(before, line)
 }
 
+pub spec fn uses_only(lines: Lines, operations: [Operation]) -> Bool {
+  every _, line in lines { operations.has(line.operation) }
+}
+
+// Each of the plan's operations is as it was, or is behind a line that no earlier result counts for.
+pub spec fn rechecks_each_change(standing: [Operation], plan: Plan, lines: Lines, revision: Int) -> Bool {
+  every operation in plan.operations {
+    standing.has(operation)
+      or any _, line in lines { line.operation == operation and line.changed_in == revision }
+  }
+}
+
 // A part's lines in each of its revisions, starting with revision 0, which has none.
 spec fn is_history(history: [Lines]) -> Bool {
   history.size > 0
