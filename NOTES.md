@@ -5,7 +5,6 @@ SPEC.md leaves these open. Each is followed by what the service does today.
 
 - **Does a result come back when a change is undone?** No. If a tool is swapped and then swapped back, or a requirement is dropped and then restored, the line is measured again.
 - **Does a looser tolerance, or a reworded description, count as a change?** Yes. Any difference does, even if the old measurement would still fit.
-- **Does a change to one operation affect those that follow it?** No. Each requirement names the one operation that produces it, and only that one is compared. So nothing is reopened by putting operations in another order, or by adding, dropping or changing one that no requirement names, such as a heat treatment that moves to another factory. The alternative is to reopen the lines of every later operation.
 - **Does a changed operation need a new sample?** No. Serials aren't compared, so a sample made with the old tool covers a reopened line if it's submitted again for the new revision. Refusing that would also refuse a reworked sample.
 - **May a pass replace a failure?** Yes, as after rework, even on another sample. The latest result decides, and the earlier ones stay on record. A processor's own pass replaces an inspector's failure too, and one good value replaces a reading of four that had a bad one. There's no way to waive a failure. The alternative is to have an employee approve each such pass.
 - **How does the service know that a plan has all of the drawing's requirements?** It doesn't. It trusts the engineer's list, and allows gaps in the numbers. It doesn't know how many places a feature has, either.
@@ -23,11 +22,13 @@ SPEC.md leaves these open. Each is followed by what the service does today.
 5. A failure is never refused for being late or for having no value, while its revision is open. Every line that it counts for stays open until a pass that counts for that line arrives after it.
 6. A signed report never changes, and nor does the evidence behind it.
 7. An outside processor sees and reports on only the work that was given to them.
+8. From a part's second revision on, every operation that a new revision adds or changes has at least one line to check again.
 
 ## Other rules
 - Limits are inclusive. A dimension's `plus` and `minus` can't be negative, so a fit that lies wholly on one side of its nominal is entered as `limits`.
 - A number with more than nine decimal places, or beyond about nine billion, is refused. 25.4 and 25.400 are the same number, but the same limits in another unit or form are a change.
 - Requirements are matched between revisions by their numbers, as spelled. A renumbered one is new.
+- Operations are matched with the last revision's by code, so one that's given another code, or is dropped and later restored, is new. A plan's other refusals come before `unchecked_operation`.
 - Part numbers are unique, ignoring case. A part can't be renamed or deleted, and nor can an account, since signed reports name them.
 - A new revision has to have the next number, so that nobody undoes a change that they haven't seen.
 - A submission is saved whole or not at all. A result that fails its requirement is saved, and one that can't be judged is refused.

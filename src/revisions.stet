@@ -51,11 +51,13 @@ fn add_revision(engineer: Engineer, edit tx: Tx, id: Int, new: NewRevision) -> C
   // last revision's lines and its operations are loaded apart, so this supposes that they agree.
   claim before save(_, locked, _, lines) {
     any load_operations(_, part, loaded) returned standing {
-      part == locked.part and loaded == new.revision - 1 and any load_lines(_, _, _) returned previous {
-        if new.revision != 1 and plans.uses_only(previous, standing) {
-          plans.rechecks_each_change(standing, new.plan, lines, new.revision)
+      part == locked.part
+        and loaded == new.revision - 1
+        and any load_lines(_, _, _) returned previous {
+          if new.revision > 1 and plans.uses_only(previous, standing) {
+            plans.rechecks_each_change(standing, new.plan, lines, new.revision)
+          }
         }
-      }
     }
   }
 
@@ -80,6 +82,8 @@ fn add_revision(engineer: Engineer, edit tx: Tx, id: Int, new: NewRevision) -> C
   check_processors(edit tx, engineer, standing, new.plan.operations)
   previous = load_lines(edit tx, locked.part, latest)
   lines = plans.revise(previous, new.plan, new.revision) catch flaw { fail flaw_error(flaw) }
+  if latest > 0 and plans.find_unchecked(standing, new.plan) is some(at) { fail unchecked(at) }
+  proof plans.naming_a_change_reopens_a_line(standing, previous, new.plan, lines, new.revision)
   save(edit tx, locked, new, lines)
   Created(impact(id, new.revision, previous, lines))
 }
@@ -113,6 +117,16 @@ fn flaw_error(flaw: Flaw) -> error.Error {
 
 fn invalid(field: Str, take reason: error.Sentence) -> error.Error {
   error.with_field(error.bad_request(reason, code: "invalid_plan"), field)
+}
+
+// Only the engineer knows which lines such an operation affects.
+fn unchecked(at: Int) -> error.Error {
+  refusal = error.bad_request(
+    "That operation is new or changed, and nothing checks it. Give it a requirement.",
+    code: "unchecked_operation",
+  )
+
+  error.with_field(refusal, "plan.operations[{at}]")
 }
 
 pub data Revision is Json, Row {

@@ -101,6 +101,18 @@ fn Line.changes_to(self, requirement: Requirement, operation: Operation) -> List
   changes
 }
 
+// Returns the position of the first operation that's new or changed, and that no requirement names.
+// `standing` has the last revision's operations.
+pub fn find_unchecked(standing: [Operation], plan: Plan) -> Int? {
+  claim result == plan.operations.find_where(operation => {
+    not standing.has(operation)
+      and not plan.requirements.any(each => each.operation == operation.code)
+  })
+
+  named = Set.of(plan.requirements.map(each => each.operation))
+  plan.operations.find_where(each => not named.has(each.code) and not standing.has(each))
+}
+
 // ## Terms for the claims
 
 spec fn is_same_work(first: Line, second: Line) -> Bool {
@@ -160,8 +172,14 @@ pub spec fn uses_only(lines: Lines, operations: [Operation]) -> Bool {
   every _, line in lines { operations.has(line.operation) }
 }
 
-// Each of the plan's operations is as it was, or is behind a line that no earlier result counts for.
-pub spec fn rechecks_each_change(standing: [Operation], plan: Plan, lines: Lines, revision: Int) -> Bool {
+// Each of the plan's operations is as it was, or is behind a line that no earlier result counts
+// for.
+pub spec fn rechecks_each_change(
+  standing: [Operation],
+  plan: Plan,
+  lines: Lines,
+  revision: Int,
+) -> Bool {
   every operation in plan.operations {
     standing.has(operation)
       or any _, line in lines { line.operation == operation and line.changed_in == revision }
@@ -222,4 +240,18 @@ proof fn no_change_is_in_the_future(history: [Lines], number: Text, revision: In
   claim if history[revision].get(number) is some(line) { line.changed_in <= revision }
 
   if revision > 0 { no_change_is_in_the_future(history, number, revision - 1) }
+}
+
+// Naming an operation that's new or changed is enough, since any line that names it is reopened.
+pub proof fn naming_a_change_reopens_a_line(
+  standing: [Operation],
+  previous: Lines,
+  plan: Plan,
+  lines: Lines,
+  revision: Int,
+) {
+  require is_sound(plan), is_made_from(lines, plan), follows(previous, lines, revision)
+  claim if uses_only(previous, standing) and find_unchecked(standing, plan) is none {
+    rechecks_each_change(standing, plan, lines, revision)
+  }
 }
