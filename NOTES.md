@@ -3,16 +3,8 @@
 ## Open questions
 SPEC.md leaves these open. Each is followed by what the service does today.
 
-- **Does a result come back when a change is undone?** No. If a tool is swapped and then swapped back, or a requirement is dropped and then restored, the line is measured again.
-- **Does a looser tolerance, or a reworded description, count as a change?** Yes. Any difference does, even if the old measurement would still fit.
-- **Does a changed operation need a new sample?** No. Serials aren't compared, so a sample made with the old tool covers a reopened line if it's submitted again for the new revision. Refusing that would also refuse a reworked sample.
-- **May a pass replace a failure?** Yes, as after rework, even on another sample. The latest result decides, and the earlier ones stay on record. A processor's own pass replaces an inspector's failure too, and one good value replaces a reading of four that had a bad one. There's no way to waive a failure. The alternative is to have an employee approve each such pass.
-- **How does the service know that a plan has all of the drawing's requirements?** It doesn't. It trusts the engineer's list, and allows gaps in the numbers. It doesn't know how many places a feature has, either.
-- **Who took a measurement?** Whoever submitted it. So each person has to have one account, and enter their own results.
-- **May someone sign if all of their measurements have since been replaced?** Yes. Only the results that the report cites are its measurements, including those carried forward.
-- **What may a processor learn of other people's work?** Not what they found, or who they are. A processor does learn the status of their own lines, whoever measured them, and whether a revision is signed. Gaps in the ids show how many submissions and parts there are. An `overtaken` refusal tells them that a line which was once theirs has been measured since, even if it's now someone else's.
+- **May a pass replace a failure?** Yes, as after rework, even on another sample. The last to arrive of the results that count decides, and the earlier ones stay on record. A processor's own pass replaces an inspector's failure too, and one good value replaces a reading of four that had a bad one. There's no way to waive a failure. The alternative is to have an employee approve each such pass.
 - **Are numbers that only look alike the same?** No. A part number with an invisible character, or another kind of hyphen, is another part, and an invisible character alone passes for a name or a serial. The alternative is to allow only certain characters in new ones.
-- **How much may one account send?** There's no quota, and nothing can be deleted. A processor with 5,000 lines can add about 1 MB with each submission, three times a second, until they're shut out.
 
 ## Rules that must always hold
 1. A result carries forward only if its requirement and the operation behind it are unchanged. So a result for an earlier revision never covers a line that has changed since, reopens it or is cited for it.
@@ -28,6 +20,9 @@ SPEC.md leaves these open. Each is followed by what the service does today.
 - Limits are inclusive. A dimension's `plus` and `minus` can't be negative, so a fit that lies wholly on one side of its nominal is entered as `limits`.
 - A number with more than nine decimal places, or beyond about nine billion, is refused. 25.4 and 25.400 are the same number, but the same limits in another unit or form are a change.
 - Requirements are matched between revisions by their numbers, as spelled. A renumbered one is new.
+- Any difference in a requirement is a change, even a looser tolerance that the old measurement would still fit, or a reworded description.
+- A result doesn't come back when a change is undone. If a tool is swapped and then swapped back, or a requirement is dropped and then restored, the line is measured again.
+- The engineer's list of requirements is trusted. It may have gaps in its numbers, and a revision may drop a requirement that has failed. The service doesn't know how many places a feature has, either.
 - Operations are matched with the last revision's by code, so one that's given another code, or is dropped and later restored, is new. A plan's other refusals come before `unchecked_operation`.
 - Part numbers are unique, ignoring case. A part can't be renamed or deleted, and nor can an account, since signed reports name them.
 - A new revision has to have the next number, so that nobody undoes a change that they haven't seen.
@@ -35,12 +30,17 @@ SPEC.md leaves these open. Each is followed by what the service does today.
 - A result counts for its own revision, and for each later one through which its line has stayed unchanged. Of those that count for a line, the last to arrive decides.
 - A result may be submitted for an earlier revision. A pass is refused as `overtaken` if its requirement already has a result for a later one. That refuses its whole submission, so any failures in it have to be sent again. `field` names the first such pass.
 - A line that no result counts for is `outdated` if it has one from before it changed, and otherwise `unmeasured`. A late failure, which is one that arrives after the part has been revised, doesn't even make it `outdated`.
+- Serials aren't compared, so a reworked sample keeps its serial. A sample made with the old tool covers a reopened line if it's submitted again for the new revision.
+- Whoever submits a result is taken to have measured it. So each person has to have one account, and enter their own results.
+- A report's measurements are just the results that it cites, including those carried forward. So someone may sign once all of theirs have been replaced.
 - Only the latest revision can be signed, and only once. The signature covers the evidence as it stands at that moment.
 - Revisions, submissions and signatures are dated by the database's clock as they're saved, so a signature isn't dated before its evidence.
 - `GET /healthz` doesn't ask the database. Other routes get 503 while that's down.
 - A signature closes its revision and the earlier ones to new results, even failures. Recording something that's found later takes a new revision, whose plan may be the same.
 - A processor can reach a part only while its latest revision gives them an operation. Inspectors may report on any line, including a processor's.
+- A processor doesn't learn what other people found, or who they are. They do learn the status of their own lines, whoever measured them, and whether a revision is signed. Gaps in the ids show how many submissions and parts there are. An `overtaken` refusal tells them that a line which was once theirs has been measured since, even if it's now someone else's.
 - A new or changed operation can only be given to an account that's a processor now. One that's exactly as it was in the last revision may keep a processor who has since been shut out, and their results still count.
 - A caller's token and roles are checked again when their write gets its turn on the part. One that already has its turn is finished, even if they're shut out in that moment.
 - The administrator can only manage accounts. They can issue anyone's token, so they have to be trusted.
+- There's no quota, and nothing can be deleted. A processor with 5,000 lines can add about 1 MB with each submission, three times a second, until they're shut out.
 - A plan has 1 to 5,000 requirements and up to 500 operations, and a reading has up to 200 values. A plan or a submission may take 4 MiB. Numbers, codes, units and serials have up to 64 characters, descriptions and reasons 2,000, and other texts 200.
