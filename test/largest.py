@@ -59,6 +59,31 @@ def largest_drawing(engineer, inspector, writer):
     assert all(line["evidence"]["reading"] == long for line in lines)
     assert sum(line["is_carried_forward"] for line in lines) == REQUIREMENTS - len(reopened)
 
+    # Every line passes for revision 4, and then fails for revision 3. That reopens the unchanged.
+    ok(engineer, revisions, revision(3, operations, requirements))
+    operations[0]["tool"] = "T-3"
+    ok(engineer, revisions, revision(4, operations, requirements))
+    ok(inspector, f"{revisions}/4/submissions", whole)
+    for result in whole["results"][:-1]:
+        result["reading"] = {"kind": "failed"}
+    last = f"results[{REQUIREMENTS - 1}].requirement"
+    assert refusal(inspector, f"{revisions}/3/submissions", whole) == ("overtaken", last)
+    whole["results"][-1]["reading"] = {"kind": "failed"}
+    assert ok(inspector, f"{revisions}/3/submissions", whole)["nonconforming"] == numbers
+    failed = [line["requirement"]["number"] for line in ok(writer, f"{revisions}/4/open")["open"]]
+    assert failed == [n for n in numbers if n not in reopened]
+
+    # Every operation moves, and the last has lost its requirements.
+    moved = [{**each, "factory": filled("Tulsa", 200)} for each in operations]
+    fewer = [each for each in requirements if each["operation"] != moved[-1]["code"]]
+    last = f"plan.operations[{OPERATIONS - 1}]"
+    assert refusal(engineer, revisions, revision(5, moved, fewer)) == ("unchecked_operation", last)
+
+
+def refusal(token, path, body):
+    reply = json.loads(call(token, path, body)[1])
+    return reply["code"], reply["field"]
+
 
 def race_a_failure_with_a_signature(engineer, inspector, writer, number):
     part = ok(engineer, "/parts", {"number": number, "name": "Pin"})
