@@ -3,18 +3,20 @@
 ## Open questions
 SPEC.md leaves these open. Each is followed by what the service does today.
 
-- **May a pass replace a failure?** Yes, as after rework, even on another sample. The last to arrive of the results that count decides, and the earlier ones stay on record. A processor's own pass replaces an inspector's failure too, and one good value replaces a reading of four that had a bad one. There's no way to waive a failure. The alternative is to have an employee approve each such pass.
+- **May someone sign if a pass of theirs is what settles a failure?** Yes, once a later result has replaced it as the line's `evidence`. The report lists a failure and its dispositions, but not the result that answers it, so that one isn't a cited measurement. The alternative is to list each answer, and refuse whoever submitted it.
 - **Are numbers that only look alike the same?** No. A part number with an invisible character, or another kind of hyphen, is another part, and an invisible character alone passes for a name or a serial. The alternative is to allow only certain characters in new ones.
 
 ## Rules that must always hold
 1. A result carries forward only if its requirement and the operation behind it are unchanged. So a result for an earlier revision never covers a line that has changed since, reopens it or is cited for it.
 2. A measurement is compared with its limits exactly. Nothing is rounded into or out of tolerance.
-3. A report accounts for every numbered requirement, and can't be signed with an uncovered line.
-4. Nobody signs a report that cites a measurement of their own.
-5. A failure is never refused for being late or for having no value, while its revision is open. Every line that it counts for stays open until a pass that counts for that line arrives after it.
-6. A signed report never changes, and nor does the evidence behind it.
+3. A report accounts for every numbered requirement, and can't be signed with an open line, which is one that's neither `covered` nor `waived`.
+4. Nobody signs a report that cites a measurement of their own, or lists a failure or a disposition of theirs.
+5. A failure is never refused for being late or for having no value, while its revision is open. Every line that it counts for stays open until it's settled. That takes a disposition, and either a later result that answers it or a waiver given in that revision.
+6. A signed report never changes, and nor do the evidence and the dispositions behind it.
 7. An outside processor sees and reports on only the work that was given to them.
 8. From a part's second revision on, every operation that a new revision adds or changes has at least one line to check again.
+9. No report is signed unless each failure that counts for one of its lines is listed there, and settled by a disposition from neither its measurer nor the signer. Those signed before there were dispositions list no failures, and read as they did.
+10. A waiver alone never closes a line in a later revision.
 
 ## Other rules
 - Limits are inclusive. A dimension's `plus` and `minus` can't be negative, so a fit that lies wholly on one side of its nominal is entered as `limits`.
@@ -27,20 +29,22 @@ SPEC.md leaves these open. Each is followed by what the service does today.
 - Part numbers are unique, ignoring case. A part can't be renamed or deleted, and nor can an account, since signed reports name them.
 - A new revision has to have the next number, so that nobody undoes a change that they haven't seen.
 - A submission is saved whole or not at all. A result that fails its requirement is saved, and one that can't be judged is refused.
-- A result counts for its own revision, and for each later one through which its line has stayed unchanged. Of those that count for a line, the last to arrive decides.
+- A result counts for its own revision, and for each later one through which its line has stayed unchanged. Of those that count for a line, the last to arrive is its `evidence`.
 - A result may be submitted for an earlier revision. A pass is refused as `overtaken` if its requirement already has a result for a later one. That refuses its whole submission, so any failures in it have to be sent again. `field` names the first such pass.
 - A line that no result counts for is `outdated` if it has one from before it changed, and otherwise `unmeasured`. A late failure, which is one that arrives after the part has been revised, doesn't even make it `outdated`.
-- Serials aren't compared, so a reworked sample keeps its serial. A sample made with the old tool covers a reopened line if it's submitted again for the new revision.
+- Serials are only compared to settle a failure, and then as spelled. So a reworked sample keeps its serial, and `sn-1` passes for a replacement of `SN-1`. A sample made with the old tool covers a reopened line if it's submitted again for the new revision.
 - Whoever submits a result is taken to have measured it. So each person has to have one account, and enter their own results.
-- A report's measurements are just the results that it cites, including those carried forward. So someone may sign once all of theirs have been replaced.
+- A report's measurements are just the results that it cites, including those carried forward, and the failures that it lists. So someone may sign once all of their passes have been replaced, but not while a failure of theirs counts. A disposition stops its maker from signing even after another has replaced it.
+- A failure that's already settled may get another disposition, which can reopen its line. An engineer may decide on a failure whose answer they measured.
+- A revision that was never signed follows today's rules, even if a later one was signed before there were dispositions. Only the latest revision takes dispositions, so an earlier one's lines can stay `unresolved` for good.
 - Only the latest revision can be signed, and only once. The signature covers the evidence as it stands at that moment.
-- Revisions, submissions and signatures are dated by the database's clock as they're saved, so a signature isn't dated before its evidence.
+- Revisions, submissions, dispositions and signatures are dated by the database's clock as they're saved, so a signature isn't dated before its evidence.
 - `GET /healthz` doesn't ask the database. Other routes get 503 while that's down.
 - A signature closes its revision and the earlier ones to new results, even failures. Recording something that's found later takes a new revision, whose plan may be the same.
 - A processor can reach a part only while its latest revision gives them an operation. Inspectors may report on any line, including a processor's.
-- A processor doesn't learn what other people found, or who they are. They do learn the status of their own lines, whoever measured them, and whether a revision is signed. Gaps in the ids show how many submissions and parts there are. An `overtaken` refusal tells them that a line which was once theirs has been measured since, even if it's now someone else's.
+- A processor doesn't learn what other people found or decided, or who they are. They do learn the status of their own lines, whoever measured them, and whether a revision is signed. Gaps in the ids show how many submissions and parts there are. An `overtaken` refusal tells them that a line which was once theirs has been measured since, even if it's now someone else's.
 - A new or changed operation can only be given to an account that's a processor now. One that's exactly as it was in the last revision may keep a processor who has since been shut out, and their results still count.
 - A caller's token and roles are checked again when their write gets its turn on the part. One that already has its turn is finished, even if they're shut out in that moment.
 - The administrator can only manage accounts. They can issue anyone's token, so they have to be trusted.
 - There's no quota, and nothing can be deleted. A processor with 5,000 lines can add about 1 MB with each submission, three times a second, until they're shut out.
-- A plan has 1 to 5,000 requirements and up to 500 operations, and a reading has up to 200 values. A plan or a submission may take 4 MiB. Numbers, codes, units and serials have up to 64 characters, descriptions and reasons 2,000, and other texts 200.
+- A plan has 1 to 5,000 requirements and up to 500 operations, and a reading has up to 200 values. A plan, a submission or a disposition may take 4 MiB. Numbers, codes, units and serials have up to 64 characters, descriptions and reasons 2,000, and other texts 200.
