@@ -367,5 +367,38 @@ pub Migrations is db.Schema {
         """,
     ),
     db_rules.drop("signed_lines_have_others_results_2"),
+
+    // The server marks every failure, so that a line's can be found without reading its passes.
+    // Those already saved are judged here, once. An older build wouldn't mark its own, so it can
+    // neither save a result nor start.
+    db_rules.drop("result_is_final"),
+    db.step(
+      "add_result_is_failure",
+      """
+        alter table result add is_failure boolean not null default false;
+        with scale (unit, angstroms) as (
+          values ('mm', 10000000), ('um', 10000), ('in', 254000000), ('uin', 254))
+        update result set is_failure = true
+        from (
+          select part_id, revision, number,
+            coalesce((criterion->>'min')::numeric,
+              (criterion->>'nominal')::numeric - (criterion->>'minus')::numeric)
+              * coalesce(angstroms, 1) as low,
+            coalesce((criterion->>'max')::numeric,
+              (criterion->>'nominal')::numeric + (criterion->>'plus')::numeric)
+              * coalesce(angstroms, 1) as high
+          from requirement left join scale on unit = criterion->>'unit') line
+        where (line.part_id, line.revision, line.number)
+            = (result.part_id, result.revision, result.requirement)
+          and (reading->>'kind' = 'failed' or exists (
+            select 1 from jsonb_array_elements_text(reading->'values') value
+            where value::numeric
+              * coalesce((select angstroms from scale where unit = reading->>'unit'), 1)
+              not between low and high));
+        alter table result alter is_failure drop default;
+        create index failure_by_line on result (part_id, requirement, submission_id) where is_failure
+        """,
+    ).block_rollback(),
+    db_rules.on_update("result_is_final_2", "result", "false"),
   ]
 }

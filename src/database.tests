@@ -1,6 +1,9 @@
 import json
 import keys
+import sql
 import server/scenarios
+import server/test_db
+import ./rules/criteria { Criterion, Reading }
 import ./scenes {
   all_good, bore, bracket_plan, burrs, coating, refusal_of, report, revise, send, sign_as,
   with_shop,
@@ -39,8 +42,8 @@ test "nothing can be added to an old submission, or to a signed revision" {
     expect sign_as(shop.writer, 1).status() == 201
     signed = report(shop.writer, 1).body
     expect refusal_of("""
-      insert into result (part_id, revision, submission_id, position, requirement, reading)
-      values (1, 1, 2, 1, '2', jsonb_build_object('kind', 'failed'))
+      insert into result (part_id, revision, submission_id, position, requirement, reading, is_failure)
+      values (1, 1, 2, 1, '2', jsonb_build_object('kind', 'failed'), true)
       """)
       .contains("result_comes_with_submission")
     expect refusal_of("""
@@ -134,7 +137,7 @@ fn refusal_of_result(submission_id: Int, revision: Int, is_late_failure: Bool = 
     insert into result
     values (
       1, {revision}, {submission_id}, 0, '2', jsonb_build_object('kind', {kind}::text), null,
-      {is_late_failure})
+      {is_late_failure}, {is_late_failure})
     """)
 }
 
@@ -223,5 +226,72 @@ test "while the database is down, a write is refused as unavailable, and its ret
 
     saved = retrying.add(record)
     expect saved.status() == 201 and retrying.add(record).body == saved.body
+  })
+}
+
+// ## Results that were saved before failures were marked
+
+// Pairs each kind of criterion with readings that are on its limits, or just beyond them.
+fn old_results() -> List<(Criterion, Reading)> {
+  criteria = json.decode<List<Criterion>>("""
+    [\{"kind":"attribute"},
+     \{"kind":"dimension","nominal":25.4,"plus":0.254,"minus":0.127,"unit":"mm"},
+     \{"kind":"dimension","nominal":1,"plus":0.01,"minus":0.005,"unit":"in"},
+     \{"kind":"limits","min":25273,"max":25654,"unit":"um"},
+     \{"kind":"limits","min":995000,"unit":"uin"},
+     \{"kind":"limits","max":25.654,"unit":"mm"},
+     \{"kind":"limits","min":-9000000000,"max":-0.5,"unit":"deg"}]
+    """)
+  var readings: List<Reading> = [:passed, :failed]
+  for (unit, values) in [
+    ("mm", "25.272999999 25.273 25.654 25.654000001 25.4,26,25.4 25.273,25.654"),
+    ("um", "25272.999999999 25273 25654 25654.000000001"),
+    ("in", "0.994999999 0.995 1.01 1.010000001 9000000000"),
+    ("uin", "994999.999999999 995000 1010000 1010000.000000001"),
+    ("deg", "-9000000000.000000001 -9000000000 -0.5 -0.499999999"),
+  ] {
+    for each in values.words() {
+      readings.push(
+        json.decode<Reading>("\{\"kind\":\"measured\",\"values\":[{each}],\"unit\":\"{unit}\"}")
+      )
+    }
+  }
+
+  criteria.flat_map(criterion => {
+    readings.filter(reading => criterion.can_judge(reading)).map(reading => (criterion, reading))
+  })
+}
+
+test "the migration marks just the results that the server fails" {
+  results = old_results()
+  saved: Sql = """
+    with
+      account as (insert into account values (1, 'Ivy', array['inspector'])),
+      part as (insert into part values (1, 'BR-1', 'Bracket', 1)),
+      head as (insert into revision values (1, 1, 'A', 'ECO', 1)),
+      operation as (insert into operation values (1, 1, 0, '10', 'Mill', 'T-1', 'Wichita')),
+      submission as (insert into submission values (1, 1, 1, 'SN-1', 'IR-1', 1)),
+      pairs as (
+        select * from jsonb_array_elements({json.encode(results)}::text::jsonb)
+          with ordinality as each (pair, n)),
+      lines as (
+        insert into requirement select 1, 1, n, n, 'Size', '10', pair->0, 1, array['added'] from pairs)
+    insert into result select 1, 1, 1, n, n, pair->1 from pairs
+    """
+
+  scenes.with_old_rows([saved], () => {
+    marks = test_db.rows("select is_failure::text from result order by position")
+    expect marks.map(row => row[0] == "true") == results.map(each => not each.0.is_met_by(each.1))
+    expect refusal_of("update result set is_failure = false").contains("result_is_final")
+  })
+}
+
+test "a result has to say whether it fails, so an older build can't save one" {
+  with_shop(_ => {
+    expect refusal_of("""
+      with head as (insert into submission values (1, 1, 1, 'SN-1', 'IR-89', 2))
+      insert into result values (1, 1, 1, 0, '2', jsonb_build_object('kind', 'failed'))
+      """)
+      .contains("is_failure")
   })
 }

@@ -20,6 +20,13 @@ pub fn fake_keys() -> FakeKeys {
 
 pub fn with_server(scene: fn()) { test_db.run(main.main, database.Migrations.steps, scene) }
 
+// Starts the server on rows that were saved before there were dispositions.
+pub fn with_old_rows(inserts: [Sql], scene: fn()) {
+  test_db.run(main.main, database.Migrations.steps[..old_steps], inserts: inserts, scene)
+}
+
+const old_steps = 52  // how many migrations there were then
+
 fn with_token(name: Str, token: Str) -> TestClient {
   as_user(name).with_header("authorization", "Bearer {token}")
 }

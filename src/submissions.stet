@@ -174,6 +174,7 @@ data ResultRow is Row {
   requirement: Code,
   reading: json.AsText<Reading>,
   gauge: Name?,
+  is_failure: Bool,
   is_late_failure: Bool,  // It fails, and the part had a later revision when it arrived.
 }
 
@@ -213,14 +214,15 @@ fn to_rows(
   claim result.map(each => each.result()) == results
   claim every each in result {
     (each.part_id, each.revision, each.submission_id) == (part.id, revision, submission_id)
-      and each.is_late_failure
-        == (revision < part.latest_revision and failing.has(each.requirement))
+      and each.is_failure == failing.has(each.requirement)
+      and each.is_late_failure == (revision < part.latest_revision and each.is_failure)
   }
 
   failed = Set.of(failing)
   var rows = List<ResultRow>()
   for position, each in results {
     Result { requirement, reading, gauge } = each
+    is_failure = failed.has(requirement)
     rows.push(ResultRow {
       part_id: part.id,
       revision,
@@ -229,7 +231,8 @@ fn to_rows(
       requirement,
       reading: json.AsText(reading),
       gauge,
-      is_late_failure: revision < part.latest_revision and failed.has(requirement),
+      is_failure,
+      is_late_failure: revision < part.latest_revision and is_failure,
     })
   }
 

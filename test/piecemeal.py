@@ -41,8 +41,10 @@ def pass_one_at_a_time(part, lines):
           insert into submission (part_id, revision, serial, reference, measured_by)
           select {part}, 1, 'SN-1', 'IR-1', id from account, generate_series(1, {REQUIREMENTS})
           where 'inspector' = any(roles) returning id)
-        insert into result (part_id, revision, submission_id, position, requirement, reading)
-        select {part}, 1, id, 0, id % {lines}, jsonb_build_object('kind', 'passed') from saved;
+        insert into result (
+          part_id, revision, submission_id, position, requirement, reading, is_failure)
+        select {part}, 1, id, 0, id % {lines}, jsonb_build_object('kind', 'passed'), false
+        from saved;
         alter table submission enable trigger user;
         alter table result enable trigger user""")
 
