@@ -233,8 +233,8 @@ pub fn VisiblePart.check_has(self, revision: Int) {
   if not (1 <= revision <= @latest_revision) { fail error.not_found("There's no such revision.") }
 }
 
-// A part's records can only be written through this, so its revisions, results and signatures take
-// turns, across all copies of the server. They can only be written in the name of its holder.
+// A part's records can only be written through this, so they take turns, across all copies of the
+// server. They can only be written in the name of its holder.
 pub check LockedPart { pub readonly part: VisiblePart, pub readonly holder: Int }
 
 pub fn lock_part(edit tx: Tx, person: Person, id: Int) -> LockedPart {
@@ -260,6 +260,13 @@ pub fn lock_part(edit tx: Tx, person: Person, id: Int) -> LockedPart {
 
   // This is another statement, so that it sees what the lock's last holder saved.
   LockedPart { part: find_part(edit tx, person, id), holder: person.id }
+}
+
+pub fn LockedPart.check_latest(self, revision: Int) {
+  @part.check_has(revision)
+  if revision < @part.latest_revision {
+    fail error.conflict("The part has a later revision.", code: "superseded")
+  }
 }
 
 pub fn LockedPart.row(self) -> sql.Writable<Parts, sql.Everyone> {
@@ -353,6 +360,20 @@ pub fn LockedPart.results(self) -> sql.Writable<Results, sql.Everyone> {
 // These are for naming whoever measured a part.
 pub fn VisiblePart.people(self) -> sql.Rows<Account> {
   Accounts.whole().any_owner_read<Account>("true")
+}
+
+// ## Dispositions
+
+pub type Dispositions {}
+Dispositions is tables.Shared { name = "disposition" }
+
+pub Dispositions is row_ids.Table {
+  Key = Int
+  fn column() -> row_ids.Column { Dispositions.whole().ids_in("id") }
+}
+
+pub fn LockedPart.dispositions(self) -> sql.Writable<Dispositions, sql.Everyone> {
+  Dispositions.rows().restrict_to("part_id = {@part.id} and decided_by = {@holder}")
 }
 
 // ## Signatures

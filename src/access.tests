@@ -186,6 +186,9 @@ fn try_every_line(client: TestClient) {
     _ = client.get("/parts/1/revisions/{revision}/open")
     _ = scenes.sign_as(client, revision)
     for result in scenes.all_good() { _ = send(client, revision, [result]) }
+    for submission in 1..=2 {
+      _ = scenes.decide(client, revision, submission, "waiver", ["3"])
+    }
   }
 }
 
@@ -207,6 +210,11 @@ fn set_up_processor(name: Str) -> Customer {
     expect send(processor, 1, [result], part).status() == 201
   }
 
+  failure = send(processor, 1, [burrs("failed"), coating("17")], part).int_at("id")
+  for decision in ["rework", "scrap", "error", "waiver"] {
+    expect scenes.decide(employee, 1, failure, decision, ["2", "3"], part).status() == 201
+  }
+
   _ = processor.get("/parts/{part}/revisions/1/open")
   Customer {
     people: [processor],
@@ -216,6 +224,7 @@ fn set_up_processor(name: Str) -> Customer {
       "/parts/:id/revisions",
       "/parts/:id/revisions/:revision/plan",
       "/parts/:id/revisions/:revision/changes",
+      "/parts/:id/revisions/:revision/dispositions",
       "/parts/:id/revisions/:revision/report",
       "/parts/:id/revisions/:revision/signature",
     ],

@@ -400,5 +400,44 @@ pub Migrations is db.Schema {
         """,
     ).block_rollback(),
     db_rules.on_update("result_is_final_2", "result", "false"),
+
+    // A disposition is about the failures that one submission has for these `requirements`.
+    db.step(
+      "create_disposition",
+      """
+        create table disposition (
+          id bigserial primary key,
+          part_id bigint not null,
+          revision bigint not null,
+          submission_id bigint not null references submission,
+          requirements text[] not null,
+          decision text not null,
+          reference text not null,
+          reason text not null,
+          decided_by bigint not null references account,
+          decided_at timestamptz not null default clock_timestamp(),
+          foreign key (part_id, revision) references revision);
+        create index disposition_by_part on disposition (part_id, revision)
+        """,
+    ),
+    db_rules.on_update("disposition_is_final", "disposition", "false"),
+    db_rules.on_delete("disposition_is_kept", "disposition", "false"),
+    db_rules.on_insert(
+      "nothing_decided_after_signing",
+      "disposition",
+      """
+        not exists (
+          select 1 from signature where part_id = new.part_id and revision >= new.revision)
+        """,
+    ),
+    db_rules.on_insert(
+      "disposition_is_for_others_results",
+      "disposition",
+      """
+        exists (
+          select 1 from submission
+          where id = new.submission_id and part_id = new.part_id and measured_by <> new.decided_by)
+        """,
+    ),
   ]
 }

@@ -190,6 +190,28 @@ test "the database judges a signature by the results that count, whatever has ar
   })
 }
 
+fn refusal_of_disposition(submission_id: Int, decided_by: Int) -> Text {
+  refusal_of("""
+    insert into disposition
+    values (99, 1, 1, {submission_id}, array['1'], 'waiver', 'NCR-13', 'Accepted', {decided_by})
+    """)
+}
+
+test "the database keeps each disposition, and refuses a measurer's own, or one after signing" {
+  (engineer, inspector) = (1, 2)
+  scenes.with_plated_part(shop => {
+    failure = scenes.bore_of(shop.inspector, 1, "10.4")
+    expect scenes.decide(shop.engineer, 1, failure, "rework").status() == 201
+    expect refusal_of("update disposition set decision = 'error'").contains("disposition_is_final")
+    expect refusal_of("delete from disposition").contains("disposition_is_kept")
+    expect refusal_of_disposition(failure, inspector).contains("disposition_is_for_others_results")
+
+    _ = scenes.bore_of(shop.inspector, 1, "10")
+    expect sign_as(shop.writer, 1).status() == 201
+    expect refusal_of_disposition(failure, engineer).contains("nothing_decided_after_signing")
+  })
+}
+
 test "each record is dated when it had its turn on the part, and not when it began to wait" {
   record = each(scenes.Record.all)
   with_shop(shop => {

@@ -11,6 +11,7 @@ import server/http
 import ./access
 import ./accounts
 import ./database
+import ./dispositions
 import ./signatures
 import ./reports
 import ./submissions
@@ -26,6 +27,8 @@ claim never uses access.LockedPart.requirements except [revisions.save]
 claim never uses submissions.save except [submissions.submit]
 claim never uses access.LockedPart.submissions except [submissions.save]
 claim never uses access.LockedPart.results except [submissions.save]
+claim never uses dispositions.save except [dispositions.add_disposition]
+claim never uses access.LockedPart.dispositions except [dispositions.save]
 claim never uses signatures.save except [signatures.sign]
 claim never uses access.LockedPart.signatures except [signatures.save]
 
@@ -34,6 +37,7 @@ fn add_routes(edit router: http.Router<access.Login>) {
   parts.add_routes(edit router)
   revisions.add_routes(edit router)
   submissions.add_routes(edit router)
+  dispositions.add_routes(edit router)
   reports.add_routes(edit router)
   signatures.add_routes(edit router)
   router.health("/healthz", () => true)

@@ -51,6 +51,9 @@ pub const bracket_plan: Str = embed "bracket-plan.json"
 // Lines 1 and 2 are bored, and no line names operation 20, a heat treatment.
 pub const bushing_plan: Str = embed "bushing-plan.json"
 
+// Line 1 is a bore of 10 mm, give or take 0.1, and line 2 is an attribute of the plater's.
+pub const plated_plan: Str = embed "plated-plan.json"
+
 pub data Shop {
   engineer: TestClient,
   inspector: TestClient,
@@ -75,6 +78,15 @@ pub fn open_shop(plan: Str = bracket_plan) -> Shop {
 pub fn with_shop(scene: fn(Shop)) { with_server(() => scene(open_shop())) }
 pub fn with_bushing(scene: fn(Shop)) { with_server(() => scene(open_shop(bushing_plan))) }
 
+// Line 2 has already passed, on SN-1.
+pub fn with_plated_part(scene: fn(Shop)) {
+  with_server(() => {
+    shop = open_shop(plated_plan)
+    expect send(shop.plater, 1, [burrs("passed")]).status() == 201
+    scene(shop)
+  })
+}
+
 pub fn revise(client: TestClient, revision: Int, plan: Str, part: Int = 1) -> Reply {
   client.post(
     "/parts/{part}/revisions",
@@ -97,8 +109,10 @@ pub fn verdict(requirement: Str, kind: Str) -> Text {
     .finish()
 }
 
-fn measured(requirement: Str, value: Str, unit: Str) -> Text {
-  reading = json.object().put("kind", "measured").put("values", [value]).put("unit", unit)
+// Spaces separate the values.
+fn measured(requirement: Str, values: Str, unit: Str) -> Text {
+  reading =
+    json.object().put("kind", "measured").put("values", values.words().list()).put("unit", unit)
   json.object()
     .put("requirement", requirement)
     .object("reading", reading)
@@ -106,13 +120,42 @@ fn measured(requirement: Str, value: Str, unit: Str) -> Text {
     .finish()
 }
 
-pub fn send(client: TestClient, revision: Int, results: [Text], part: Int = 1) -> Reply {
+// The sample has its revision's number, unless it's given another.
+pub fn send(
+  client: TestClient,
+  revision: Int,
+  results: [Text],
+  part: Int = 1,
+  sample: Int? = none,
+) -> Reply {
   client.post(
     "/parts/{part}/revisions/{revision}/submissions",
     """
-      \{"serial":"SN-{revision}","reference":"IR-88","results":[{results.join(",")}]}
+      \{"serial":"SN-{sample else revision}","reference":"IR-88","results":[{results.join(",")}]}
       """,
   )
+}
+
+// Submits line 1, and returns the submission's id.
+pub fn bore_of(client: TestClient, revision: Int, mm: Str, sample: Int = 1) -> Int {
+  send(client, revision, [bore(mm)], sample: sample).int_at("id")
+}
+
+pub fn decide(
+  client: TestClient,
+  revision: Int,
+  submission_id: Int,
+  decision: Str,
+  requirements: [Str] = ["1"],
+  part: Int = 1,
+) -> Reply {
+  body = json.object()
+    .put("submission_id", submission_id)
+    .put("requirements", requirements)
+    .put("decision", decision)
+    .put("reference", "NCR-12")
+    .put("reason", "Reviewed")
+  client.post("/parts/{part}/revisions/{revision}/dispositions", body.finish())
 }
 
 pub fn all_good() -> List<Text> { [bore("25.4"), burrs("passed"), coating("20")] }

@@ -31,11 +31,7 @@ fn sign(writer: Writer, edit tx: Tx, id: Int, revision: Int) -> Created<Signatur
   claim before evidence.load_entries(_, _, _) { access.lock_part(_, _, id) returned _ }
 
   locked = access.lock_part(edit tx, writer.person, id)
-  locked.part.check_has(revision)
-  if revision < locked.part.latest_revision {
-    fail error.conflict("The part has a later revision.", code: "superseded")
-  }
-
+  locked.check_latest(revision)
   locked.check_unsigned(edit tx, revision)
   entries = evidence.load_entries(edit tx, locked.part, revision)
   approval = coverage.approve(entries, writer.person.id) catch refusal { fail explain(refusal) }

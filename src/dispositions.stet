@@ -1,0 +1,100 @@
+// An engineer's decisions about failures. Each is about some of one submission's, and never
+// changes, so a mistake is corrected by a later one.
+import error
+import json { Json }
+import server/db { Tx }
+import server/http { Created }
+import server/row
+import server/row_ids { Id }
+import server/verbs { Verbs }
+import ./access { Dispositions, Engineer, LockedPart, VisiblePart }
+import ./revisions
+import ./rules/plans { Lines }
+import ./rules/settling { Decision }
+import ./rules/words { Code, Name, Prose }
+import ./submissions { Submission }
+
+pub fn add_routes(edit router: http.Router<access.Login>) {
+  router.with(revisions.whole_drawing, group => {
+    group.change("POST /parts/:id/revisions/:revision/dispositions", add_disposition)
+  })
+}
+
+type Numbers = List<Code> where not it.is_empty(), "can't be empty"
+
+// `reference` is the supplier's nonconformance number, or the customer's approval number.
+data NewDisposition is Json {
+  submission_id: Int,
+  requirements: Numbers,
+  decision: Decision,
+  reference: Name,
+  reason: Prose,
+}
+
+data Receipt is Json { id: Id<Dispositions> }
+
+fn add_disposition(
+  engineer: Engineer,
+  edit tx: Tx,
+  id: Int,
+  revision: Int,
+  new: NewDisposition,
+) -> Created<Receipt> {
+  locked = access.lock_part(edit tx, engineer.person, id)
+  locked.check_latest(revision)
+  locked.check_unsigned(edit tx, revision)
+  submission =
+    tx.find<Submission>(locked.part.submissions(), new.submission_id) else fail no_failure(0)
+  check_failures(
+    new.requirements,
+    submission,
+    load_failed(edit tx, locked.part, submission.id),
+    revisions.load_lines(edit tx, locked.part, revision),
+  )
+
+  if submission.measured_by == locked.holder {
+    fail error.forbidden("That submission is yours.", code: "own_measurement")
+  }
+
+  Created(Receipt { id: save(edit tx, locked, revision, new) })
+}
+
+// Returns the requirements that the submission fails.
+fn load_failed(edit tx: Tx, part: VisiblePart, submission_id: Int) -> Set<Text> {
+  Set.of(
+    tx.all<Text>(
+      "select requirement from {part.results()} where submission_id = {submission_id} and is_failure"
+    )
+  )
+}
+
+// Refuses the first number that's repeated, or has no failure in `failed` that counts for its line.
+fn check_failures(numbers: [Code], submission: Submission, failed: Set<Text>, lines: Lines) {
+  var seen = Set<Text>()
+  for at, number in numbers {
+    if not seen.add(number) { fail invalid(at, "That requirement is listed twice.") }
+    line = lines.get(number) else fail no_failure(at)
+    if not failed.has(number) or not line.accepts_results_from(submission.revision) {
+      fail no_failure(at)
+    }
+  }
+}
+
+fn no_failure(at: Int) -> error.Error {
+  invalid(at, "That submission has no failure that counts for that line.")
+}
+
+fn invalid(at: Int, take reason: error.Sentence) -> error.Error {
+  error.with_field(error.bad_request(reason, code: "invalid_disposition"), "requirements[{at}]")
+}
+
+fn save(edit tx: Tx, locked: LockedPart, revision: Int, new: NewDisposition) -> Id<Dispositions> {
+  Id(row.required(tx.execute_one<Int>("""
+    insert into {locked.dispositions()} (
+      part_id, revision, submission_id, requirements, decision, reference, reason, decided_by)
+    values (
+      {locked.part.id}, {revision}, {new.submission_id}, {new.requirements}::text[], {new.decision},
+      {new.reference}, {new.reason}, {locked.holder})
+    returning id
+    """)))
+}
