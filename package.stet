@@ -13,4 +13,5 @@ limits src/main.stet
   // One file reads the rows that a processor's statuses depend on, and that they may not be shown.
   only src/evidence may use src/access.VisiblePart.everyones_results
   only src/evidence may use src/access.VisiblePart.everyones_submissions
+  only src/evidence may use src/access.VisiblePart.everyones_dispositions
   only src/evidence may use src/access.VisiblePart.people

@@ -357,7 +357,7 @@ pub fn LockedPart.results(self) -> sql.Writable<Results, sql.Everyone> {
   Results.rows().restrict_to("part_id = {@part.id}")
 }
 
-// These are for naming whoever measured a part.
+// These are for naming whoever measured a part, or decided on its failures.
 pub fn VisiblePart.people(self) -> sql.Rows<Account> {
   Accounts.whole().any_owner_read<Account>("true")
 }
@@ -370,6 +370,11 @@ Dispositions is tables.Shared { name = "disposition" }
 pub Dispositions is row_ids.Table {
   Key = Int
   fn column() -> row_ids.Column { Dispositions.whole().ids_in("id") }
+}
+
+// As with everyone's results, only src/evidence may use these.
+pub fn VisiblePart.everyones_dispositions(self) -> sql.Rows<Dispositions> {
+  Dispositions.rows().where("part_id = {@id}").read_only()
 }
 
 pub fn LockedPart.dispositions(self) -> sql.Writable<Dispositions, sql.Everyone> {
@@ -389,6 +394,15 @@ pub fn VisiblePart.signatures(self) -> sql.Rows<Signatures> {
 
 pub fn LockedPart.signatures(self) -> sql.Writable<Signatures, sql.Everyone> {
   Signatures.rows().restrict_to("part_id = {@part.id} and signed_by = {@holder}")
+}
+
+// Whether the revision's report was signed before reports listed their failures.
+pub fn VisiblePart.was_signed_without_failures(self, edit tx: Tx, revision: Int) -> Bool {
+  tx.one<Int>("""
+    select revision from {Signatures.rows()}
+    where part_id = {@id} and revision = {revision} and not lists_failures
+    """)
+    is not none
 }
 
 // A signature closes its revision, and the earlier ones too, since their results carry into it.

@@ -439,5 +439,15 @@ pub Migrations is db.Schema {
           where id = new.submission_id and part_id = new.part_id and measured_by <> new.decided_by)
         """,
     ),
+
+    // A report that's already signed lists no failures, and mustn't gain any. An older build would
+    // sign without looking at them, so there's no default.
+    db.step(
+      "add_signature_lists_failures",
+      """
+        alter table signature add lists_failures boolean not null default false;
+        alter table signature alter lists_failures drop default
+        """,
+    ),
   ]
 }

@@ -157,7 +157,7 @@ test "the database refuses a result that's out of order" {
 }
 
 fn refusal_of_signature(revision: Int, signer: Int) -> Text {
-  refusal_of("insert into signature values (1, {revision}, {signer})")
+  refusal_of("insert into signature values (1, {revision}, {signer}, now(), true)")
 }
 
 test "the database refuses a signature for a line that has no result, or has the signer's" {

@@ -9,10 +9,11 @@ import ./revisions
 import ./rules/arrivals { is_overtaken }
 import ./rules/coverage { Entry, Evidence, OpenLine }
 import ./rules/criteria { Reading }
+import ./rules/settling { Disposition, Failure, History, Pass }
 import ./rules/words { Code }
 import ./submissions { Submission }
 
-// Returns all of the revision's lines, each with its latest result.
+// Returns all of the revision's lines, each with its latest result and its failures.
 pub fn load_entries(edit tx: Tx, part: VisiblePart, revision: Int) -> List<Entry> {
   proved require part.is_whole()
   claim if succeeds {
@@ -74,16 +75,19 @@ fn load_visible_entries(edit tx: Tx, part: VisiblePart, revision: Int) -> List<E
   claim if succeeds {
     any revisions.load_lines(_, of_lines, for_lines) returned lines {
       any load_latest(_, of_latest, for_latest) returned latest {
-        of_lines == part == of_latest
-          and for_lines == revision == for_latest
-          and result == coverage.pair_up(lines, latest)
+        any load_histories(_, of_histories, for_histories) returned histories {
+          of_lines == part == of_latest == of_histories
+            and for_lines == revision == for_latest == for_histories
+            and result == coverage.pair_up(revision, lines, latest, histories)
+        }
       }
     }
   }
 
   part.check_has(revision)
   latest = load_latest(edit tx, part, revision)
-  coverage.pair_up(revisions.load_lines(edit tx, part, revision), latest)
+  histories = load_histories(edit tx, part, revision)
+  coverage.pair_up(revision, revisions.load_lines(edit tx, part, revision), latest, histories)
 }
 
 data EvidenceRow is Row {
@@ -146,4 +150,107 @@ fn EvidenceRow.evidence(self) -> Evidence {
     reading: @reading.value,
     gauge: @gauge,
   }
+}
+
+// ## Failures
+
+// Returns the history of each line that a failure counts for.
+fn load_histories(edit tx: Tx, part: VisiblePart, revision: Int) -> Map<Text, History> {
+  var histories = Map<Text, History>()
+  if part.was_signed_without_failures(edit tx, revision) { return histories }
+  failures = load_failures(edit tx, part, revision)
+  if failures.is_empty() { return histories }
+
+  decided = load_dispositions(edit tx, part, revision)
+  for row in failures {
+    dispositions = decided.get((row.submission.id, row.requirement)) else []
+    edit history = histories.get_or_insert(row.requirement, History { revision })
+    history.failures.push(Failure { evidence: row.evidence(), dispositions })
+  }
+
+  // No pass can settle a failure that has no disposition.
+  numbers = histories.filter_map((number, history) => {
+    if history.failures.all(failure => failure.dispositions.is_empty()) {
+      none
+    } else {
+      some(number)
+    }
+  })
+
+  for row in take load_passes(edit tx, part, revision, numbers) {
+    edit history = histories.get(row.requirement) else panic("only these lines were asked for")
+    history.passes.push(row.pass)
+  }
+
+  histories
+}
+
+// Returns the failures that count for the revision's lines, oldest first. As in `load_latest`, each
+// `limit` fixes the order of the joins.
+fn load_failures(edit tx: Tx, part: VisiblePart, revision: Int) -> List<EvidenceRow> {
+  tx.all<EvidenceRow>("""
+    select result.requirement, result.reading, result.gauge, cited.*
+    from {part.everyones_results()}
+    cross join lateral (
+      select changed_in from {part.requirements()}
+      where requirement.revision = {revision} and requirement.number = result.requirement limit 1) line
+    cross join lateral (
+      select submission.*, account.name as measured_by_name
+      from {part.everyones_submissions()} join {part.people()} on account.id = submission.measured_by
+      where submission.id = result.submission_id limit 1) cited
+    where result.is_failure and result.revision between line.changed_in and {revision}
+    order by result.submission_id
+    """)
+}
+
+data DispositionRow is Row {
+  submission_id: Int,
+  requirements: List<Text>,
+  disposition: Disposition,
+}
+
+// Returns the dispositions that apply to the revision, by their failures' submissions and
+// requirements. They get their ids under the part's lock, so each list has its oldest first.
+fn load_dispositions(
+  edit tx: Tx,
+  part: VisiblePart,
+  revision: Int,
+) -> Map<(Int, Text), List<Frozen<Disposition>>> {
+  rows = tx.all<DispositionRow>("""
+    select disposition.*, account.name as decided_by_name
+    from {part.everyones_dispositions()} join {part.people()} on account.id = disposition.decided_by
+    where disposition.revision <= {revision} order by disposition.id
+    """)
+
+  var decided = Map<(Int, Text), List<Frozen<Disposition>>>()
+  for row in rows {
+    disposition = Frozen.of(row.disposition)
+    for number in row.requirements {
+      decided.get_or_insert((row.submission_id, number), []).push(disposition)
+    }
+  }
+
+  decided
+}
+
+data PassRow is Row { requirement: Text, pass: Pass }
+
+// Returns the passes that count for these lines. `between` and `order by` do as in `load_latest`.
+fn load_passes(edit tx: Tx, part: VisiblePart, revision: Int, numbers: [Text]) -> List<PassRow> {
+  tx.all<PassRow>("""
+    select pass.requirement, pass.submission_id, sample.serial,
+      coalesce(jsonb_array_length(pass.reading->'values'), 0) as value_count
+    from unnest({numbers}::text[]) wanted (number)
+    cross join lateral (
+      select changed_in from {part.requirements()}
+      where requirement.revision = {revision} and requirement.number = wanted.number limit 1) line
+    cross join lateral (
+      select * from {part.everyones_results()}
+      where result.requirement between wanted.number and wanted.number
+        and result.revision between line.changed_in and {revision} and not result.is_failure
+      order by result.requirement, result.submission_id) pass
+    cross join lateral (
+      select serial from {part.everyones_submissions()}
+      where submission.id = pass.submission_id limit 1) sample
+    """)
 }

@@ -1,4 +1,5 @@
 // A revision's open requirements, and its report, which cites the evidence for each line.
+import format
 import json { Json }
 import sql { Row }
 import server/db { Tx }
@@ -10,6 +11,7 @@ import ./evidence
 import ./revisions { Revision }
 import ./rules/coverage { Entry, Evidence, OpenLine, Status }
 import ./rules/plans { Operation, Requirement }
+import ./rules/settling { Disposition }
 
 pub fn add_routes(edit router: http.Router<access.Login>) {
   router.with(revisions.reads_whole_drawing, group => {
@@ -31,13 +33,22 @@ fn list_open(person: Person, edit tx: Tx, id: Int, revision: Int) -> OpenLines {
   OpenLines { open: evidence.load_open_lines(edit tx, part, revision) }
 }
 
+data ListedFailure {
+  evidence: format.Flat<Evidence>,
+  is_settled: Bool,
+  dispositions: List<Frozen<Disposition>>,
+}
+
 data ReportLine {
   status: Status,
   requirement: Requirement,
   operation: Operation,
   is_carried_forward: Bool,
   evidence: Evidence?,
+  failures: List<ListedFailure> = [],
 }
+
+ReportLine is Json { omits_defaults = true }
 
 pub data Signature is Json, Row { signed_by: Int, signed_at: Moment }
 data NamedSignature is Json, Row { signed_by: Int, signed_by_name: Text, signed_at: Moment }
@@ -102,5 +113,10 @@ fn report_line(entry: Entry, revision: Int) -> ReportLine {
     operation: entry.line.operation,
     is_carried_forward: shown is some(found) and found.revision < revision,
     evidence: shown,
+    failures: entry.history.failures.map(failure => ListedFailure {
+      evidence: format.Flat(failure.evidence),
+      is_settled: entry.history.is_settled(failure),
+      dispositions: failure.dispositions,
+    }),
   }
 }

@@ -110,3 +110,51 @@ test "a signed report says exactly what it always has" {
     expect body == signed_report.lines().map(line => line.trim()).join("")
   })
 }
+
+// ## Failures
+
+const listed_failures: Str = embed "listed-failures.json"
+
+test "a line lists each failure that counts for it, with its dispositions" {
+  scenes.with_plated_part(shop => {
+    first = scenes.bore_of(shop.inspector, 1, "10 10.4")
+    for decision in ["scrap", "rework"] { _ = scenes.decide(shop.engineer, 1, first, decision) }
+    _ = scenes.bore_of(shop.inspector, 1, "10 10")
+    _ = send(shop.inspector, 1, [scenes.verdict("1", "failed")], sample: 2)
+
+    report = scenes.report(shop.writer, 1)
+    var listed = report.json_at("lines.0.failures")
+    for time in [
+      "0.submitted_at",
+      "0.dispositions.0.decided_at",
+      "0.dispositions.1.decided_at",
+      "1.submitted_at",
+    ] {
+      listed = listed.replace(report.text_at("lines.0.failures.{time}"), "(time)")
+    }
+
+    expect listed == listed_failures.lines().map(line => line.trim()).join("")
+    expect not report.json_at("lines.1").contains("failures")
+  })
+}
+
+// Line 1 got 10.4 and then 10, and revision 1 was signed.
+const signed_before_dispositions: Sql = embed "old-rows.sql"
+
+// The build from before dispositions gave this for those rows.
+const old_report: Str = embed "old-report.json"
+
+test "a report that was signed before there were dispositions reads as it did" {
+  scenes.with_old_rows([signed_before_dispositions], () => {
+    (engineer, plater) = (scenes.sign_in("Eve", 1), scenes.sign_in("Plater", 4))
+    signed = old_report.lines().map(line => line.trim()).join("")
+    expect scenes.report(engineer, 1).body == signed
+    expect open_lines(engineer, 1) == "" and open_lines(plater, 1) == ""
+
+    expect revise(engineer, 2, scenes.plated_plan).status() == 201
+    expect scenes.report(engineer, 2).json_at("lines.0.failures.0.is_settled") == "false"
+    expect scenes.decide(engineer, 2, 2, "rework").status() == 201
+    expect scenes.report(engineer, 2).json_at("lines.0.failures.0.is_settled") == "true"
+    expect scenes.report(engineer, 1).body == signed
+  })
+}

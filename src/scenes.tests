@@ -36,8 +36,11 @@ pub fn admin() -> TestClient { with_token("admin", admin_token) }
 // Accounts are numbered from 1, in the order that they're added.
 pub fn hire(name: Str, roles: List<Role>) -> TestClient {
   body = json.object().put("name", name).put("roles", roles).finish()
-  id = admin().post("/accounts", body).int_at("id")
-  with_token(name, admin().post("/accounts/{id}/token", "").text_at("token"))
+  sign_in(name, admin().post("/accounts", body).int_at("id"))
+}
+
+pub fn sign_in(name: Str, account: Int) -> TestClient {
+  with_token(name, admin().post("/accounts/{account}/token", "").text_at("token"))
 }
 
 pub fn set_roles(account: Int, roles: List<Role>) {

@@ -48,7 +48,7 @@ fn explain(refusal: Refusal) -> error.Error {
 
 fn save(edit tx: Tx, locked: LockedPart, revision: Int, approval: Approval) -> Signature {
   row.required(tx.execute_one<Signature>("""
-    insert into {locked.signatures()} (part_id, revision, signed_by)
-    values ({locked.part.id}, {revision}, {approval.signer}) returning *
+    insert into {locked.signatures()} (part_id, revision, signed_by, lists_failures)
+    values ({locked.part.id}, {revision}, {approval.signer}, true) returning *
     """))
 }

@@ -1,6 +1,7 @@
 // Which of a report's lines are covered, and who may sign it.
 import ./criteria { Reading, conforms }
 import ./plans { Change, Line, Lines, Operation, Requirement }
+import ./settling { History }
 
 // One requirement's result, and the submission that it came in.
 pub data Evidence {
@@ -17,14 +18,23 @@ pub data Evidence {
 
 // `latest` is the last result to arrive of those that count for the line. If none does, it may be
 // one from before the line's last change.
-pub data Entry { line: Line, latest: Evidence? }
+pub data Entry { line: Line, latest: Evidence?, history: History }
 
-// `latest` has results by their requirements' numbers.
-pub fn pair_up(lines: Lines, latest: Map<Text, Evidence>) -> List<Entry> {
+// Both maps are by requirements' numbers, and only a line that has failed has a history.
+pub fn pair_up(
+  revision: Int,
+  lines: Lines,
+  latest: Map<Text, Evidence>,
+  histories: Map<Text, History>,
+) -> List<Entry> {
   claim result.map(entry => entry.line) == lines.values()
   claim result.map(entry => entry.latest) == lines.keys().map(number => latest.get(number))
 
-  lines.map((number, line) => Entry { line, latest: latest.get(number) })
+  lines.map((number, line) => Entry {
+    line,
+    latest: latest.get(number),
+    history: histories.get(number) else History { revision },
+  })
 }
 
 pub type Status = covered | unmeasured | outdated | nonconforming

@@ -18,7 +18,8 @@ fn entry(latest: Evidence?) -> Entry {
     processor_id: none,
   }
 
-  Entry { line: Line { requirement, operation, changed_in: 2, changes: [:tool] }, latest }
+  line = Line { requirement, operation, changed_in: 2, changes: [:tool] }
+  Entry { line, latest, history: History { revision: 3 } }
 }
 
 fn found(reading: Reading, revision: Int = 2, measured_by: Int = inspector) -> Entry {
