@@ -22,7 +22,7 @@ table Stage | code: Str {
   painting  | "30"
 }
 
-// Ann and Bo may measure any line, and may sign. The other two are outside processors.
+// Ann and Bo may measure any line, decide and sign. The other two are outside processors.
 table Worker | account: Int | is_outside: Bool {
   ann        | 5            | false
   bo         | 6            | false
@@ -171,13 +171,19 @@ fn criterion(feature: Feature, is_loosened: Bool) -> json.Writer {
 // A `no_go` is a failure that has no value, whatever the criterion.
 type Finding = good | bad | no_go
 
+type OneOrTwo = Int where 1 <= it <= 2
+
+// Which sample is measured, and in how many places.
+data Sample { serial: OneOrTwo = 1, places: OneOrTwo = 1 }
+
 // Loosening a tolerance doesn't move the limit that these are on, or just beyond.
-fn result(feature: Feature, found: Finding) -> Text {
+fn result(feature: Feature, found: Finding, places: Int) -> Text {
   if found is :no_go { return scenes.verdict(feature.number, "failed") }
   passes = found is :good
   match feature {
-    :bore => scenes.bore(if passes { "25.35" } else { "25.349999999" })
-    :coating => scenes.coating(if passes { "25" } else { "25.000000001" })
+    :bore => scenes.bore("25.4 ".repeat(places - 1) + if passes { "25.35" } else { "25.349999999" })
+    :coating =>
+      scenes.coating("20 ".repeat(places - 1) + if passes { "25" } else { "25.000000001" })
     :burrs | :color => scenes.verdict(feature.number, if passes { "passed" } else { "failed" })
   }
 }
@@ -194,6 +200,20 @@ data Mark {
   by: Worker,
   passes: Bool,
   is_late: Bool,
+  serial: Int,
+  values: Int,
+}
+
+type Choice = rework | scrap | error | waiver
+
+// A disposition. If `by` is none, it's from the shop's engineer, who never measures or signs.
+data Ruling {
+  id: Int,
+  revision: Int,
+  submission: Int,
+  features: List<Feature>,
+  choice: Choice,
+  by: Worker?,
 }
 
 data Model {
@@ -201,6 +221,7 @@ data Model {
   workers: List<TestClient>,
   drawings: List<Drawing>,
   marks: List<Mark> = [],          // in the order that they were saved
+  rulings: List<Ruling> = [],      // likewise
   signed: List<(Int, Text)> = [],  // each signed revision, and its report at the time
   shut_out: List<Worker> = [],     // the processors who have no role at the moment
 }
@@ -232,18 +253,55 @@ fn Model.is_unchanged(self, feature: Feature, from: Int, to: Int) -> Bool {
   }
 }
 
-// The last result to arrive, of those that count for this line.
-fn Model.cited(self, feature: Feature, revision: Int) -> Mark? {
-  @marks.last_where(mark => {
+// The results that count for this line, in the order that they arrived.
+fn Model.counting(self, feature: Feature, revision: Int) -> List<Mark> {
+  @marks.filter(mark => {
     mark.feature == feature
       and mark.revision <= revision
       and @is_unchanged(feature, mark.revision, revision)
   })
 }
 
+fn Model.cited(self, feature: Feature, revision: Int) -> Mark? {
+  @counting(feature, revision).last()
+}
+
+fn Model.failures(self, feature: Feature, revision: Int) -> List<Mark> {
+  @counting(feature, revision).filter(mark => not mark.passes)
+}
+
+fn Model.rulings_on(self, mark: Mark, revision: Int) -> List<Ruling> {
+  @rulings.filter(each => {
+    each.submission == mark.submission
+      and each.features.has(mark.feature)
+      and each.revision <= revision
+  })
+}
+
+fn Model.is_waived(self, mark: Mark, revision: Int) -> Bool {
+  standing = @rulings_on(mark, revision).last() else return false
+  standing.choice is :waiver and standing.revision == revision
+}
+
+fn Model.is_settled(self, failure: Mark, revision: Int) -> Bool {
+  standing = @rulings_on(failure, revision).last() else return false
+  marks = @counting(failure.feature, revision)
+  at = marks.find(failure) else panic("the failure counts")
+  @is_waived(failure, revision) or marks[at + 1..].any(answer => {
+    (answer.passes or @rulings_on(answer, revision).last()?.choice == :waiver)
+      and (standing.choice is :error or answer.values >= failure.values)
+      and (standing.choice is not :rework or answer.serial == failure.serial)
+      and (standing.choice is not :scrap or answer.serial != failure.serial)
+  })
+}
+
 fn Model.status(self, feature: Feature, revision: Int) -> Str {
-  if @cited(feature, revision) is some(mark) {
-    return if mark.passes { "covered" } else { "nonconforming" }
+  if @cited(feature, revision) is some(last) {
+    failures = @failures(feature, revision)
+    unsettled = failures.filter(mark => not @is_settled(mark, revision))
+    if unsettled.has(last) { return "nonconforming" }
+    if not unsettled.is_empty() { return "unresolved" }
+    return if failures.any(mark => @is_waived(mark, revision)) { "waived" } else { "covered" }
   }
 
   // The line has changed since each of these, so a late failure has no effect on its status.
@@ -252,7 +310,9 @@ fn Model.status(self, feature: Feature, revision: Int) -> Str {
 }
 
 fn Model.open(self, worker: Worker, revision: Int) -> List<Feature> {
-  @drawing(revision).features_for(worker).filter(each => @status(each, revision) != "covered")
+  @drawing(revision)
+    .features_for(worker)
+    .filter(each => @status(each, revision) is not "covered" | "waived")
 }
 
 // ## Actions, which are taken in both
@@ -265,7 +325,10 @@ type Action =
   | change(Edits)
   | measure(by: Worker, lag: Lag, feature: Feature, found: Finding)
   | measure_both(by: Worker, lag: Lag, bore: Finding, burrs: Finding)
+  | measure_bore(by: Worker, lag: Lag, found: Finding, sample: Sample)
   | pass_open_lines(by: Worker, lag: Lag)
+  | decide(by: Worker?, lag: Lag, submissions_since: Lag, choice: Choice)
+  | decide_unsettled(Choice)
   | sign(Worker)
   | sign_superseded
   | shut_out_or_readmit(Worker)
@@ -276,6 +339,26 @@ fn Model.act(edit self, action: Action) {
     :measure(by, lag, feature, found) => @measure(by, max(@latest() - lag, 1), [(feature, found)])
     :measure_both(by, lag, bore, burrs) =>
       @measure(by, max(@latest() - lag, 1), [(:bore, bore), (:burrs, burrs)])
+    :measure_bore(by, lag, found, sample) =>
+      @measure(by, max(@latest() - lag, 1), [(:bore, found)], sample)
+    :decide(by, lag, since, choice) => {
+      var ids = @marks.map(mark => mark.submission)
+      ids.dedup()
+      submission = ids.get(ids.size - 1 - since) else return
+      results = @marks.filter(mark => mark.submission == submission)
+      named = if results.all(mark => mark.passes) {
+        results
+      } else {
+        results.filter(mark => not mark.passes)
+      }
+
+      @decide(by, max(@latest() - lag, 1), named, choice)
+    }
+    :decide_unsettled(choice) => for feature in copy @drawing(@latest()).features {
+      for mark in @failures(feature, @latest()) {
+        if not @is_settled(mark, @latest()) { @decide(none, @latest(), [mark], choice) }
+      }
+    }
     :pass_open_lines(by, lag) => {
       revision = max(@latest() - lag, 1)
       open = @open(by, revision)
@@ -341,9 +424,15 @@ fn Model.change(edit self, edits: [Edit]) {
   expect @shop.writer.get("/parts/1/revisions/{@latest()}/changes").body == reply.body
 }
 
-fn Model.measure(edit self, by: Worker, revision: Int, findings: [(Feature, Finding)]) {
-  results = findings.map(((feature, found)) => result(feature, found))
-  reply = send(@workers[Int(by)], revision, results)
+fn Model.measure(
+  edit self,
+  by: Worker,
+  revision: Int,
+  findings: [(Feature, Finding)],
+  sample: Sample = Sample {},
+) {
+  results = findings.map(((feature, found)) => result(feature, found, sample.places))
+  reply = send(@workers[Int(by)], revision, results, sample: sample.serial)
   overtaken = findings.find_where(((feature, found)) => {
     found is :good and @marks.any(mark => mark.feature == feature and mark.revision > revision)
   })
@@ -372,8 +461,40 @@ fn Model.measure(edit self, by: Worker, revision: Int, findings: [(Feature, Find
   expect reply.json_at("nonconforming") == numbers(failing)
   (submission, is_late) = (reply.int_at("id"), revision < @latest())
   for (feature, found) in findings {
-    @marks.push(Mark { submission, revision, feature, by, passes: found is :good, is_late })
+    (passes, serial) = (found is :good, sample.serial)
+    values = if feature is :bore | :coating and found is not :no_go { sample.places } else { 0 }
+    @marks.push(Mark { submission, revision, feature, by, passes, is_late, serial, values })
   }
+}
+
+// `named` are some of one submission's results.
+fn Model.decide(edit self, by: Worker?, revision: Int, named: [Mark], choice: Choice) {
+  client = if by is some(worker) { @workers[Int(worker)] } else { @shop.engineer }
+  (submission, features) = (named[0].submission, named.map(mark => mark.feature))
+  reply =
+    scenes.decide(client, revision, submission, choice.name, features.map(each => each.number))
+  invalid = named.find_where(mark => not @failures(mark.feature, revision).has(mark))
+  expected = if by?.is_outside == true {
+    "wrong_role"
+  } else if revision < @latest() {
+    "superseded"
+  } else if @is_closed(revision) {
+    "signed"
+  } else if invalid is not none {
+    "invalid_disposition"
+  } else if by == named[0].by {
+    "own_measurement"
+  } else {
+    "201"
+  }
+
+  expect outcome(reply) == expected
+  if expected == "invalid_disposition" and invalid is some(at) {
+    expect reply.text_at("field") == "requirements[{at}]"
+  }
+
+  if reply.status() != 201 { return }
+  @rulings.push(Ruling { id: reply.int_at("id"), revision, submission, features, choice, by })
 }
 
 fn Model.sign(edit self, worker: Worker) {
@@ -404,7 +525,11 @@ fn Model.check_report(self, revision: Int) {
   features = @drawing(revision).features
   expect shown.int_at("lines.size") == features.size
   expect shown.int_at("open_lines") == @open(:ann, revision).size
+  waived = features.count(feature => @status(feature, revision) == "waived")
+  expect shown.contains("waived_lines") == (waived > 0)
+  if waived > 0 { expect shown.int_at("waived_lines") == waived }
   for at, feature in features {
+    @check_failures(shown, "lines.{at}", feature, revision)
     expect shown.text_at("lines.{at}.requirement.number") == feature.number
     expect shown.text_at("lines.{at}.status") == @status(feature, revision)
     cited = @cited(feature, revision)
@@ -422,6 +547,21 @@ fn Model.check_report(self, revision: Int) {
     shown.body == body
   } else {
     not shown.contains("signature")
+  }
+}
+
+fn Model.check_failures(self, shown: Reply, line: Str, feature: Feature, revision: Int) {
+  failures = @failures(feature, revision)
+  expect shown.json_at(line).contains("failures") == not failures.is_empty()
+  if not failures.is_empty() { expect shown.int_at("{line}.failures.size") == failures.size }
+  for at, mark in failures {
+    (listed, rulings) = ("{line}.failures.{at}", @rulings_on(mark, revision))
+    expect shown.int_at("{listed}.submission_id") == mark.submission
+    expect shown.json_at("{listed}.is_settled") == "{@is_settled(mark, revision)}"
+    expect shown.int_at("{listed}.dispositions.size") == rulings.size
+    for n, ruling in rulings {
+      expect shown.int_at("{listed}.dispositions.{n}.id") == ruling.id
+    }
   }
 }
 
@@ -450,7 +590,8 @@ fn Model.check_submissions(self, worker: Worker) {
 fn compare(actions: [Action]) {
   with_server(() => {
     shop = scenes.open_shop(first_drawing().plan())
-    (ann, bo) = (hire("Ann", [:inspector, :writer]), hire("Bo", [:inspector, :writer]))
+    ann = hire("Ann", [:engineer, :inspector, :writer])
+    bo = hire("Bo", [:engineer, :inspector, :writer])
     workers: List<TestClient> = [ann, bo, shop.plater, hire("Painter", [:processor])]
     var model = Model { shop, workers, drawings: [first_drawing()] }
     for action in actions {
@@ -496,7 +637,29 @@ test "results for four revisions arrive in any order" (rewords: [Bool; 3], arriv
     actions.push(:measure_both(by, each.lag, each.bore, each.burrs))
   }
 
-  compare(actions + [Action.pass_open_lines(:ann, 0), :sign(:ann), :sign(:bo)])
+  compare(actions + settle_and_sign())
+}
+
+fn settle_and_sign() -> List<Action> {
+  [:pass_open_lines(:ann, 0), :decide_unsettled(:error), :sign(:ann), :sign(:bo)]
+}
+
+// Each round measures line 1, and may revise the part first, and decide on a recent submission.
+data Round { is_revised: Bool, is_late: Bool, found: Finding, sample: Sample, decisions: Decisions }
+
+type Decisions = List<(Lag, Choice)> where it.size <= 2
+type Rounds = List<Round> where it.size <= 6
+
+test "failures and their dispositions pile up on one line" (rounds: Rounds) {
+  set_time_limit(5m)
+  var actions: List<Action> = [:pass_open_lines(:ann, 0)]
+  for each in rounds {
+    if each.is_revised { actions.push(:change([])) }
+    actions.push(:measure_bore(:ann, if each.is_late { 1 } else { 0 }, each.found, each.sample))
+    for (since, choice) in each.decisions { actions.push(:decide(none, 0, since, choice)) }
+  }
+
+  compare(actions + [Action.sign(:bo), :change([])] + settle_and_sign())
 }
 
 test "a late failure doesn't decide a changed line's status, or who may sign for it" {
@@ -507,6 +670,7 @@ test "a late failure doesn't decide a changed line's status, or who may sign for
     :measure(:ann, 1, :burrs, :good),
     :pass_open_lines(:ann, 0),
     :measure_both(:bo, 1, :bad, :no_go),
+    :decide(:ann, 0, 0, :waiver),
     :sign(:ann),
     :sign(:bo),
   ])
@@ -578,6 +742,8 @@ test "every kind of line is failed without a value" {
     :measure(:ann, 0, each(Feature.bore, Feature.burrs, Feature.coating), :no_go),
     :sign(:bo),
     :pass_open_lines(:ann, 0),
+    :sign(:bo),
+    :decide_unsettled(:rework),
     :sign(:bo),
   ])
 }

@@ -57,13 +57,16 @@ data NamedSignature is Json, Row { signed_by: Int, signed_by_name: Text, signed_
 data ReportedPart is Json, Row { id: Int, number: Text, name: Text }
 
 // It's a draft until it has a signature.
-data Report is Json {
+data Report {
   part: ReportedPart,
   revision: Revision,
   signature: NamedSignature?,
   open_lines: Int,
+  waived_lines: Int = 0,
   lines: List<ReportLine>,
 }
+
+Report is Json { omits_defaults = true }
 
 fn show_report(employee: Employee, edit tx: Tx, id: Int, revision: Int) -> Report {
   claim if succeeds {
@@ -71,7 +74,7 @@ fn show_report(employee: Employee, edit tx: Tx, id: Int, revision: Int) -> Repor
       part.id == id
         and loaded == revision
         and result.lines == entries.map(entry => report_line(entry, revision))
-        and result.open_lines == entries.count(entry => not coverage.is_covered(entry))
+        and result.open_lines == entries.count(entry => not coverage.is_closed(entry))
     }
   }
 
@@ -88,18 +91,19 @@ fn show_report(employee: Employee, edit tx: Tx, id: Int, revision: Int) -> Repor
       join {access.visible_accounts(employee.person)} on account.id = signature.signed_by
       where signature.revision = {revision}
       """),
-    open_lines: lines.count(line => line.status is not :covered),
+    open_lines: lines.count(line => line.status.is_open()),
+    waived_lines: lines.count(line => line.status is :waived),
     lines,
   }
 }
 
 fn report_line(entry: Entry, revision: Int) -> ReportLine {
   claim result.requirement == entry.line.requirement and result.operation == entry.line.operation
-  claim (result.status is :covered) == coverage.is_covered(entry)
+  claim result.status == entry.status() and result.status.is_open() == not coverage.is_closed(entry)
 
   // A result from before the line's last change is never shown as its evidence.
   claim if result.evidence is some(cited) { cited.revision >= entry.line.changed_in }
-  claim if result.status is :covered { result.evidence is some(cited) and entry.latest == cited }
+  claim if not result.status.is_open() { result.evidence is some(cited) and entry.latest == cited }
 
   // A line that changed in this revision is never said to be carried, and nor is a new result.
   claim result.is_carried_forward

@@ -28,15 +28,17 @@ test "lines close as results come in, and the report cites each" {
   })
 }
 
-test "a failure reopens a line that had passed, until it's measured again" {
+test "a failure reopens a line that had passed, until it's settled" {
   with_shop(shop => {
     _ = send(shop.inspector, 1, all_good())
-    _ = send(shop.inspector, 1, [bore("25.46")])
+    failure = scenes.bore_of(shop.inspector, 1, "25.46")
     expect open_lines(shop.writer, 1) == "1 nonconforming"
 
     _ = revise(shop.engineer, 2, bracket_plan)
     expect open_lines(shop.writer, 2) == "1 nonconforming"
     _ = send(shop.inspector, 2, [bore("25.45")])
+    expect open_lines(shop.writer, 2) == "1 unresolved"
+    expect scenes.decide(shop.engineer, 2, failure, "scrap").status() == 201
     expect open_lines(shop.writer, 2) == "" and open_lines(shop.writer, 1) == "1 nonconforming"
   })
 }
@@ -77,7 +79,8 @@ test "limits and readings keep all of their digits in the database" {
       ("1234567890.073456789", "covered"),
       ("1234567890.073456788", "nonconforming"),
     ] {
-      _ = send(shop.inspector, 2, [bore(value)])
+      id = scenes.bore_of(shop.inspector, 2, value)
+      if status != "covered" { _ = scenes.decide(shop.engineer, 2, id, "rework") }
       report = scenes.report(shop.writer, 2)
       expect report.text_at("lines.0.status") == status
       expect report.text_at("lines.0.evidence.reading.values.0") == value
@@ -152,9 +155,9 @@ test "a report that was signed before there were dispositions reads as it did" {
     expect open_lines(engineer, 1) == "" and open_lines(plater, 1) == ""
 
     expect revise(engineer, 2, scenes.plated_plan).status() == 201
-    expect scenes.report(engineer, 2).json_at("lines.0.failures.0.is_settled") == "false"
+    expect open_lines(engineer, 2) == "1 unresolved"
     expect scenes.decide(engineer, 2, 2, "rework").status() == 201
-    expect scenes.report(engineer, 2).json_at("lines.0.failures.0.is_settled") == "true"
+    expect scenes.report(engineer, 2).text_at("lines.0.status") == "covered"
     expect scenes.report(engineer, 1).body == signed
   })
 }

@@ -13,9 +13,11 @@ test "a writer signs once every line is covered" {
   with_shop(shop => {
     _ = send(shop.inspector, 1, [bore("25.4"), burrs("passed")])
     expect sign_as(shop.writer, 1).text_at("code") == "uncovered"
-    _ = send(shop.plater, 1, [coating("25.000000001")])
+    failure = send(shop.plater, 1, [coating("25.000000001")]).int_at("id")
     expect sign_as(shop.writer, 1).text_at("code") == "uncovered"
     _ = send(shop.plater, 1, [coating("25")])
+    expect sign_as(shop.writer, 1).text_at("code") == "uncovered"
+    _ = scenes.decide(shop.engineer, 1, failure, "rework", ["3"])
     for client in [shop.engineer, shop.inspector, shop.plater] {
       expect sign_as(client, 1).text_at("code") == "wrong_role"
     }

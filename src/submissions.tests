@@ -52,6 +52,7 @@ test "a go/no-go gauge can fail a dimension, but can't pass one" {
     go = send(shop.inspector, 1, [verdict("1", "passed")])
     expect go.status() == 400 and go.text_at("code") == "invalid_result"
     expect send(shop.inspector, 1, [bore("10.1")]).status() == 201
+    expect scenes.decide(shop.engineer, 1, no_go.int_at("id"), "rework").status() == 201
     expect sign_as(shop.writer, 1).status() == 201
   })
 }
@@ -107,7 +108,7 @@ fn pass_revision_2(shop: Shop, plan: Str) -> Int {
   send(shop.inspector, 2, [bore("10"), burrs("passed")]).int_at("id")
 }
 
-test "a late failure reopens a line that's unchanged, until it passes again" {
+test "a late failure reopens a line that's unchanged, until it's settled" {
   with_bushing(shop => {
     _ = pass_revision_2(shop, bushing_plan)
     late = send(shop.inspector, 1, [bore("10.4")])
@@ -125,6 +126,7 @@ test "a late failure reopens a line that's unchanged, until it passes again" {
     overtaken = send(shop.inspector, 1, [bore("10")])
     expect overtaken.status() == 409 and overtaken.text_at("code") == "overtaken"
     expect send(shop.inspector, 2, [bore("10")]).status() == 201
+    expect scenes.decide(shop.engineer, 2, late.int_at("id"), "scrap").status() == 201
     expect sign_as(shop.writer, 2).status() == 201
     expect report(shop.writer, 1).text_at("lines.0.status") == "nonconforming"
 

@@ -37,16 +37,27 @@ pub fn pair_up(
   })
 }
 
-pub type Status = covered | unmeasured | outdated | nonconforming
+pub type Status = covered | waived | unmeasured | outdated | nonconforming | unresolved
+
+pub fn Status.is_open(self) -> Bool { self is not :covered | :waived }
 
 pub fn Entry.status(self) -> Status {
-  claim (result is :covered) == is_covered(self)
+  claim result.is_open() == not is_closed(self)
   claim (result is :unmeasured) == (@latest is none)
   claim (result is :outdated) == (@latest is some(found) and found.revision < @line.changed_in)
 
   evidence = @latest else return :unmeasured
   if not @line.accepts_results_from(evidence.revision) { return :outdated }
-  if @line.requirement.criterion.is_met_by(evidence.reading) { :covered } else { :nonconforming }
+
+  // Nothing has arrived that could answer the last result, so only a waiver can settle that one.
+  waived = @history.failures.last_where(failure => @history.is_waived(failure))
+  if not @line.requirement.criterion.is_met_by(evidence.reading)
+      and waived?.evidence.submission_id != evidence.submission_id {
+    return :nonconforming
+  }
+
+  if not @history.failures.all(failure => @history.is_settled(failure)) { return :unresolved }
+  if waived is none { :covered } else { :waived }
 }
 
 // This leaves out the evidence, since an outside processor may see it.
@@ -61,14 +72,14 @@ pub data OpenLine {
 pub fn open_lines(entries: [Entry]) -> List<OpenLine> {
   claim result.map(open => (open.requirement, open.status))
     == entries
-      .filter(entry => not is_covered(entry))
+      .filter(entry => not is_closed(entry))
       .map(entry => (entry.line.requirement, entry.status()))
 
   entries.filter_map(entry => open_line(entry.line, entry.status()))
 }
 
 fn open_line(line: Line, status: Status) -> OpenLine? {
-  if status is :covered { return none }
+  if not status.is_open() { return none }
   Line { requirement, operation, changed_in, changes } = line
   OpenLine { status, requirement, operation, changed_in, changes }
 }
@@ -76,7 +87,7 @@ fn open_line(line: Line, status: Status) -> OpenLine? {
 // Permission for one person to sign for these entries. A signature is only saved from one of these.
 pub type Approval { pub readonly signer: Int, pub readonly entries: List<Entry> }
   claim not @entries.is_empty()
-  claim every entry in @entries { is_covered(entry) }
+  claim every entry in @entries { is_closed(entry) }
   claim every entry in @entries { not was_measured_by(entry, @signer) }
 
 pub type Refusal = uncovered | own_measurement
@@ -91,21 +102,24 @@ pub fn approve(take entries: List<Entry>, signer: Int) -> Approval {
   // A complete report is never held up if its signer measured none of it.
   claim if fails {
     (old entries).is_empty()
-      or any entry in old entries { not is_covered(entry) or was_measured_by(entry, signer) }
+      or any entry in old entries { not is_closed(entry) or was_measured_by(entry, signer) }
   }
 
-  if entries.is_empty() or entries.any(entry => entry.status() is not :covered) {
-    fail Refusal.uncovered
-  }
+  if entries.is_empty() or entries.any(entry => entry.status().is_open()) { fail Refusal.uncovered }
 
   if entries.any(entry => entry.latest?.measured_by == signer) { fail Refusal.own_measurement }
   Approval { signer, entries }
 }
 
-pub spec fn is_covered(entry: Entry) -> Bool {
+// The line's last result counts for it, and passes or is waived. No failure is left unsettled.
+pub spec fn is_closed(entry: Entry) -> Bool {
+  history = entry.history
   entry.latest is some(evidence)
     and evidence.revision >= entry.line.changed_in
-    and conforms(evidence.reading, entry.line.requirement.criterion)
+    and (conforms(evidence.reading, entry.line.requirement.criterion)
+      or history.failures.last_where(failure => history.is_waived(failure))?.evidence.submission_id
+        == evidence.submission_id)
+    and every failure in history.failures { history.is_settled(failure) }
 }
 
 spec fn was_measured_by(entry: Entry, person: Int) -> Bool {
