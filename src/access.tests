@@ -74,7 +74,7 @@ test "a write is saved just if its caller may still make it when its turn comes"
   (record, update) = (each(scenes.Record.all), each(Update.all))
   with_shop(shop => {
     auditor = hire("Auditor", [:inspector])
-    _ = send(auditor, 1, scenes.all_good())
+    shop.cover(auditor)
     before = (auditor.get("/parts/1").body, scenes.report(auditor, 1).body)
     reply = scenes.hold_up(() => shop.add(record), () => update_account(record, update))
     after = (auditor.get("/parts/1").body, scenes.report(auditor, 1).body)
@@ -159,6 +159,23 @@ test "a processor can't tell who failed their own line, or by how much" {
       outsiders: [shop.plater],
       () => send(shop.inspector, 1, [coating("17")]),
       () => send(ian, 1, [bore("25.4"), coating("31").replace("G-7", "G-8")]),
+    )
+    try_every_line(shop.plater)
+  })
+}
+
+test "a processor can't tell what was decided about their own line" {
+  set_time_limit(5m)
+  two_worlds.run(with_server, worlds => {
+    shop = scenes.open_shop()
+    ed = hire("Ed", [:engineer])
+    failure = send(shop.inspector, 1, [coating("17")]).int_at("id")
+    _ = send(shop.plater, 1, [coating("20")])
+    _ = worlds.secretly_either(
+      owner: shop.writer,
+      outsiders: [shop.plater],
+      () => scenes.decide(shop.engineer, 1, failure, "rework", ["3"]),
+      () => scenes.decide(ed, 1, failure, "waiver", ["3"]),
     )
     try_every_line(shop.plater)
   })

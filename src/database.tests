@@ -215,7 +215,7 @@ test "the database keeps each disposition, and refuses a measurer's own, or one 
 test "each record is dated when it had its turn on the part, and not when it began to wait" {
   record = each(scenes.Record.all)
   with_shop(shop => {
-    _ = send(shop.inspector, 1, all_good())
+    shop.cover(shop.inspector)
     var released = Clock.now()
     expect scenes.hold_up(() => shop.add(record), () => released = Clock.now()).status() == 201
 
@@ -224,6 +224,7 @@ test "each record is dated when it had its turn on the part, and not when it beg
       :submission | :outside_submission =>
         report(shop.writer, 1).json_at("lines.2.evidence.submitted_at")
       :signature => report(shop.writer, 1).json_at("signature.signed_at")
+      :disposition => report(shop.writer, 1).json_at("lines.0.failures.0.dispositions.1.decided_at")
     })
 
     expect released <= dated <= Clock.now()
@@ -233,7 +234,7 @@ test "each record is dated when it had its turn on the part, and not when it beg
 test "while the database is down, a write is refused as unavailable, and its retry is saved once" {
   record = each(scenes.Record.all)
   with_shop(shop => {
-    _ = send(shop.inspector, 1, all_good())
+    shop.cover(shop.inspector)
     retrying = scenes.Shop {
       engineer: shop.engineer.with_header("idempotency-key", "k"),
       inspector: shop.inspector.with_header("idempotency-key", "k"),

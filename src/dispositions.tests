@@ -1,8 +1,10 @@
 import keys
+import tasks
 import server/scenarios
 import server/test_db
 import ./scenes {
-  bore, bore_of, burrs, decide, hire, plated_plan, revise, send, sign_as, with_plated_part,
+  Shop, bore, bore_of, burrs, decide, hire, open_lines, plated_plan, report, revise, send, sign_as,
+  with_plated_part,
 }
 
 with scenarios
@@ -96,5 +98,159 @@ test "a retry doesn't decide twice, even if a reply is lost" {
     eve = shop.engineer.with_header("idempotency-key", "k")
     _ = simulate(only: [:lost_reply], () => decide(eve, 1, id, "scrap"))
     expect decide(eve, 1, id, "scrap").status() == 201 and saved() == 1
+  })
+}
+
+// ## Settling
+
+// Returns line 1's status, and then whether each of its failures is settled.
+fn Shop.line(self, revision: Int) -> Text {
+  shown = report(@writer, revision)
+  var words: List<Text> = [shown.text_at("lines.0.status")]
+  if shown.json_at("lines.0").contains("failures") {
+    for at in 0..shown.int_at("lines.0.failures.size") {
+      words.push(shown.json_at("lines.0.failures.{at}.is_settled"))
+    }
+  }
+
+  words.join(" ")
+}
+
+fn Shop.decide(self, revision: Int, submission_id: Int, decision: Str) {
+  expect decide(@engineer, revision, submission_id, decision).status() == 201
+}
+
+test "rework takes as many values again, from the same sample" {
+  with_plated_part(shop => {
+    failure = bore_of(shop.inspector, 1, "10 10 10.4 10")
+    single = bore_of(shop.inspector, 1, "10")
+    expect open_lines(shop.writer, 1) == "1 unresolved" and shop.line(1) == "unresolved false"
+    draft = report(shop.writer, 1)
+    expect draft.int_at("lines.0.evidence.submission_id") == single
+    expect draft.int_at("lines.0.failures.0.submission_id") == failure
+    expect draft.json_at("lines.0.failures.0.dispositions") == "[]"
+    expect refusal(sign_as(shop.writer, 1)) == "409 uncovered"
+
+    shop.decide(1, failure, "rework")
+    expect shop.line(1) == "unresolved false"
+    _ = bore_of(shop.inspector, 1, "10 10 10 10", sample: 2)
+    expect shop.line(1) == "unresolved false"
+    _ = bore_of(shop.inspector, 1, "10 10 10 10")
+    expect sign_as(shop.writer, 1).status() == 201 and shop.line(1) == "covered true"
+
+    signed = report(shop.writer, 1)
+    expect signed.text_at("lines.0.failures.0.dispositions.0.decision") == "rework"
+    expect not signed.contains("waived_lines")
+      and not signed.json_at("lines.1").contains("failures")
+    expect refusal(decide(shop.engineer, 1, failure, "rework")) == "409 signed"
+  })
+}
+
+test "scrap takes another sample, and an error takes any pass" {
+  with_plated_part(shop => {
+    shop.decide(1, bore_of(shop.inspector, 1, "10.4"), "scrap")
+    expect shop.line(1) == "nonconforming false"
+    _ = bore_of(shop.inspector, 1, "10")
+    expect shop.line(1) == "unresolved false"
+    _ = bore_of(shop.inspector, 1, "10", sample: 2)
+    expect shop.line(1) == "covered true"
+
+    typo = bore_of(shop.inspector, 1, "104 10", sample: 2)
+    expect shop.line(1) == "nonconforming true false"
+    shop.decide(1, typo, "error")
+    expect shop.line(1) == "nonconforming true false"
+    _ = bore_of(shop.inspector, 1, "10", sample: 3)
+    expect shop.line(1) == "covered true true"
+  })
+}
+
+test "a waiver closes a line in its own revision, and in no later one" {
+  with_plated_part(shop => {
+    shop.decide(1, bore_of(shop.inspector, 1, "10.4"), "rework")
+    accepted = bore_of(shop.inspector, 1, "10.15")
+    shop.decide(1, accepted, "waiver")
+    expect shop.line(1) == "waived true true" and open_lines(shop.writer, 1) == ""
+    expect sign_as(shop.writer, 1).status() == 201
+    signed = report(shop.writer, 1)
+    expect signed.json_at("lines.0.evidence.reading.values") == `["10.15"]`
+    expect signed.int_at("waived_lines") == 1 and signed.int_at("open_lines") == 0
+
+    _ = revise(shop.engineer, 2, plated_plan)
+    expect shop.line(2) == "nonconforming true false"
+    shop.decide(2, accepted, "waiver")
+    expect shop.line(2) == "waived true true"
+
+    _ = revise(shop.engineer, 3, plated_plan)
+    expect shop.line(3) == "nonconforming true false"
+    _ = bore_of(shop.inspector, 3, "10", sample: 9)
+    expect shop.line(3) == "covered true true"
+    expect report(shop.writer, 1).body == signed.body
+  })
+}
+
+test "a late failure is decided in the latest revision, until its line changes" {
+  with_plated_part(shop => {
+    _ = bore_of(shop.inspector, 1, "10")
+    _ = revise(shop.engineer, 2, plated_plan)
+    late = bore_of(shop.inspector, 1, "10.4")
+    expect refusal(decide(shop.engineer, 1, late, "waiver")) == "409 superseded"
+    shop.decide(2, late, "waiver")
+    expect shop.line(2) == "waived true" and shop.line(1) == "nonconforming false"
+    expect report(shop.writer, 1).json_at("lines.0.failures.0.dispositions") == "[]"
+
+    shop.decide(2, late, "rework")
+    expect shop.line(2) == "nonconforming false"
+    expect report(shop.writer, 2).int_at("lines.0.failures.0.dispositions.size") == 2
+
+    _ = revise(shop.engineer, 3, plated_plan.replace("T-1", "T-2"))
+    expect shop.line(3) == "outdated"
+    expect refusal(decide(shop.engineer, 3, late, "rework"))
+      == "400 invalid_disposition requirements[0]"
+    _ = bore_of(shop.inspector, 3, "10")
+    expect shop.line(3) == "covered"
+  })
+}
+
+test "a disposition settles only the lines that it names, and only their own passes answer it" {
+  with_plated_part(shop => {
+    both = send(shop.inspector, 1, [bore("10.4"), burrs("failed")]).int_at("id")
+    _ = send(shop.plater, 1, [burrs("passed")])
+    shop.decide(1, both, "error")
+    expect open_lines(shop.writer, 1) == "1 nonconforming, 2 unresolved"
+    expect decide(shop.engineer, 1, both, "waiver", ["2", "1"]).status() == 201
+    expect report(shop.writer, 1).int_at("waived_lines") == 2
+  })
+}
+
+test "a processor's pass leaves their line unresolved, and that's all that they learn" {
+  with_plated_part(shop => {
+    path = "/parts/1/revisions/1/open"
+    failure = send(shop.inspector, 1, [burrs("failed")]).int_at("id")
+    failed = shop.plater.get(path).body
+    _ = send(shop.plater, 1, [burrs("passed")])
+    expect open_lines(shop.plater, 1) == "2 unresolved"
+    expect shop.plater.get(path).body == failed.replace("nonconforming", "unresolved")
+    expect decide(shop.engineer, 1, failure, "rework", ["2"]).status() == 201
+    expect open_lines(shop.plater, 1) == ""
+  })
+}
+
+test "when a waiver's withdrawal races a signature, exactly one is saved" {
+  with_plated_part(shop => {
+    failure = bore_of(shop.inspector, 1, "10.4")
+    shop.decide(1, failure, "waiver")
+    (withdrawal, signature) = simulate(
+      only: [],
+      () => tasks.all(
+        () => decide(shop.engineer, 1, failure, "scrap"),
+        () => sign_as(shop.writer, 1),
+      ),
+    )
+
+    if signature.status() == 201 {
+      expect refusal(withdrawal) == "409 signed" and shop.line(1) == "waived true"
+    } else {
+      expect withdrawal.status() == 201 and refusal(signature) == "409 uncovered"
+    }
   })
 }

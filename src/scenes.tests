@@ -198,15 +198,23 @@ pub table Record     | account: Int | role: Role {
   submission         | 2            | :inspector
   signature          | 3            | :writer
   outside_submission | 4            | :processor
+  disposition        | 1            | :engineer
 }
 
-// Each of these succeeds if revision 1 is the latest, and is covered but unsigned.
+// Covers revision 1's lines. Submission 1 is a failure of line 1, and is settled.
+pub fn Shop.cover(self, inspector: TestClient) {
+  expect decide(@engineer, 1, bore_of(inspector, 1, "26"), "rework").status() == 201
+  expect send(inspector, 1, all_good()).status() == 201
+}
+
+// Each of these succeeds after `cover`.
 pub fn Shop.add(self, record: Record) -> Reply {
   match record {
     :revision => revise(@engineer, 2, bracket_plan)
     :submission => send(@inspector, 1, [coating("21")])
     :signature => sign_as(@writer, 1)
     :outside_submission => send(@plater, 1, [coating("21")])
+    :disposition => decide(@engineer, 1, 1, "error")
   }
 }
 
