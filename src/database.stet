@@ -449,5 +449,27 @@ pub Migrations is db.Schema {
         alter table signature alter lists_failures drop default
         """,
     ),
+
+    // Each failure that counts has a disposition, and neither it nor any of those is the signer's.
+    db_rules.on_insert(
+      "signed_failures_have_others_dispositions",
+      "signature",
+      """
+        new.lists_failures and not exists (
+          select requirement, submission_id from result
+          where result.part_id = new.part_id and is_failure and result.revision >= (
+            select changed_in from requirement line
+            where line.part_id = new.part_id and line.revision = new.revision
+              and line.number = result.requirement)
+          except (
+            select unnest(requirements), submission_id from disposition
+            where disposition.part_id = new.part_id and new.signed_by <> (
+              select measured_by from submission
+              where submission.part_id = new.part_id and submission.id = disposition.submission_id)
+            except
+            select unnest(requirements), submission_id from disposition
+            where part_id = new.part_id and decided_by = new.signed_by))
+        """,
+    ),
   ]
 }

@@ -212,6 +212,27 @@ test "the database keeps each disposition, and refuses a measurer's own, or one 
   })
 }
 
+test "the database refuses a signature for a failure that's undecided, or is the signer's" {
+  (engineer, writer, ian) = (1, 3, 5)
+  rule = "signed_failures_have_others_dispositions"
+  scenes.with_plated_part(shop => {
+    failure = scenes.bore_of(scenes.hire("Ian", [:inspector]), 1, "10.4")
+    _ = scenes.bore_of(shop.inspector, 1, "10")
+    expect refusal_of_signature(1, writer).contains(rule)
+
+    for decider in [shop.engineer, scenes.hire("Ed", [:engineer])] {
+      expect scenes.decide(decider, 1, failure, "rework").status() == 201
+    }
+
+    for signer in [engineer, ian] { expect refusal_of_signature(1, signer).contains(rule) }
+
+    // Nor may a new signature leave the failures off its report, as an older build's would.
+    expect refusal_of("insert into signature values (1, 1, 3, now(), false)").contains(rule)
+    expect refusal_of("insert into signature values (1, 1, 3)").contains("lists_failures")
+    expect refusal_of_signature(1, writer) == "none"
+  })
+}
+
 test "each record is dated when it had its turn on the part, and not when it began to wait" {
   record = each(scenes.Record.all)
   with_shop(shop => {

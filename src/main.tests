@@ -500,14 +500,18 @@ fn Model.decide(edit self, by: Worker?, revision: Int, named: [Mark], choice: Ch
 fn Model.sign(edit self, worker: Worker) {
   (client, revision) = (@workers[Int(worker)], @latest())
   reply = sign_as(client, revision)
+  listed = @drawing(revision).features.flat_map(feature => @failures(feature, revision))
   expected = if worker.is_outside {
     "wrong_role"
   } else if @is_closed(revision) {
     "signed"
   } else if not @open(worker, revision).is_empty() {
     "uncovered"
-  } else if @drawing(revision).features.any(feature => @cited(feature, revision)?.by == worker) {
+  } else if @drawing(revision).features.any(feature => @cited(feature, revision)?.by == worker)
+      or listed.any(mark => mark.by == worker) {
     "own_measurement"
+  } else if listed.any(mark => @rulings_on(mark, revision).any(ruling => ruling.by == worker)) {
+    "own_disposition"
   } else {
     "201"
   }
@@ -671,6 +675,21 @@ test "a late failure doesn't decide a changed line's status, or who may sign for
     :pass_open_lines(:ann, 0),
     :measure_both(:bo, 1, :bad, :no_go),
     :decide(:ann, 0, 0, :waiver),
+    :sign(:ann),
+    :sign(:bo),
+  ])
+}
+
+test "whoever found or decided a failure can't sign until its line changes" {
+  compare([
+    :measure(:plater, 0, :coating, :bad),
+    :decide(:ann, 0, 0, :scrap),
+    :decide(none, 0, 0, :waiver),
+    :measure(:bo, 0, :bore, :no_go),
+    :decide(:bo, 0, 0, :error),
+    :decide(none, 0, 0, :error),
+    :change([:move(:burrs, :anodizing), :move(:bore, :anodizing)]),
+    :pass_open_lines(:plater, 0),
     :sign(:ann),
     :sign(:bo),
   ])

@@ -45,6 +45,34 @@ test "nobody signs for their own measurement, even one that's carried forward" {
   })
 }
 
+test "nobody signs a report that lists a failure or a disposition of their own" {
+  scenes.with_plated_part(shop => {
+    ann = hire("Ann", [:engineer, :inspector, :writer])
+    bob = hire("Bob", [:engineer, :inspector, :writer])
+    failure = scenes.bore_of(ann, 1, "10.4")
+    expect scenes.decide(ann, 1, failure, "rework").text_at("code") == "own_measurement"
+    expect scenes.decide(bob, 1, failure, "rework").status() == 201
+    _ = scenes.bore_of(shop.inspector, 1, "10")
+    for (signer, code) in [(ann, "own_measurement"), (bob, "own_disposition")] {
+      refused = sign_as(signer, 1)
+      expect refused.status() == 403 and refused.text_at("code") == code
+    }
+
+    expect sign_as(shop.writer, 1).status() == 201
+
+    // Bob's disposition is still listed once it's replaced, but not once its line has changed.
+    _ = revise(shop.engineer, 2, scenes.plated_plan)
+    expect scenes.decide(shop.engineer, 2, failure, "error").status() == 201
+    expect sign_as(bob, 2).text_at("code") == "own_disposition"
+    _ = send(bob, 2, [burrs("passed")])
+    expect sign_as(bob, 2).text_at("code") == "own_measurement"
+
+    _ = revise(shop.engineer, 3, scenes.plated_plan.replace("T-1", "T-2"))
+    _ = send(shop.inspector, 3, [bore("10"), burrs("passed")])
+    expect sign_as(each(ann, bob), 3).status() == 201
+  })
+}
+
 test "a revision stops the last report from being signed, and its own until it's rechecked" {
   with_shop(shop => {
     _ = send(shop.inspector, 1, all_good())

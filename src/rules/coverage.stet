@@ -89,8 +89,9 @@ pub type Approval { pub readonly signer: Int, pub readonly entries: List<Entry> 
   claim not @entries.is_empty()
   claim every entry in @entries { is_closed(entry) }
   claim every entry in @entries { not was_measured_by(entry, @signer) }
+  claim every entry in @entries { not was_decided_by(entry, @signer) }
 
-pub type Refusal = uncovered | own_measurement
+pub type Refusal = uncovered | own_measurement | own_disposition
 
 pub fn approve(take entries: List<Entry>, signer: Int) -> Approval {
   claim if succeeds { result.signer == signer and result.entries == old entries }
@@ -99,16 +100,36 @@ pub fn approve(take entries: List<Entry>, signer: Int) -> Approval {
   claim (fails Refusal.uncovered)
     == ((old entries).is_empty() or not open_lines(old entries).is_empty())
 
-  // A complete report is never held up if its signer measured none of it.
+  // A complete report is never held up if its signer measured and decided none of it.
   claim if fails {
-    (old entries).is_empty()
-      or any entry in old entries { not is_closed(entry) or was_measured_by(entry, signer) }
+    (old entries).is_empty() or any entry in old entries {
+      not is_closed(entry) or was_measured_by(entry, signer) or was_decided_by(entry, signer)
+    }
+  }
+
+  // A measurement on any line comes before a disposition on any other.
+  claim if fails Refusal.own_measurement {
+    any entry in old entries { was_measured_by(entry, signer) }
+  }
+
+  claim if fails Refusal.own_disposition {
+    every entry in old entries { not was_measured_by(entry, signer) }
   }
 
   if entries.is_empty() or entries.any(entry => entry.status().is_open()) { fail Refusal.uncovered }
 
-  if entries.any(entry => entry.latest?.measured_by == signer) { fail Refusal.own_measurement }
+  if entries.any(entry => entry.cites_measurement_of(signer)) { fail Refusal.own_measurement }
+  if entries.any(entry => entry.lists_disposition_of(signer)) { fail Refusal.own_disposition }
   Approval { signer, entries }
+}
+
+fn Entry.cites_measurement_of(self, person: Int) -> Bool {
+  @latest?.measured_by == person
+    or @history.failures.any(failure => failure.evidence.measured_by == person)
+}
+
+fn Entry.lists_disposition_of(self, person: Int) -> Bool {
+  @history.failures.any(failure => failure.dispositions.any(each => each.decided_by == person))
 }
 
 // The line's last result counts for it, and passes or is waived. No failure is left unsettled.
@@ -123,7 +144,14 @@ pub spec fn is_closed(entry: Entry) -> Bool {
 }
 
 spec fn was_measured_by(entry: Entry, person: Int) -> Bool {
-  entry.latest is some(evidence) and evidence.measured_by == person
+  (entry.latest is some(evidence) and evidence.measured_by == person)
+    or any failure in entry.history.failures { failure.evidence.measured_by == person }
+}
+
+spec fn was_decided_by(entry: Entry, person: Int) -> Bool {
+  any failure in entry.history.failures {
+    any each in failure.dispositions { each.decided_by == person }
+  }
 }
 
 // The open lines give away nothing about anyone's results but each line's status.
