@@ -14,7 +14,7 @@ import ./rules/plans { Operation, Requirement }
 import ./rules/settling { Disposition }
 
 pub fn add_routes(edit router: http.Router<access.Login>) {
-  router.with(revisions.reads_whole_drawing, group => {
+  router.with(revisions.reads_every_failure, group => {
     group.query("GET /parts/:id/revisions/:revision/open", list_open)
     group.query("GET /parts/:id/revisions/:revision/report", show_report)
   })

@@ -11,7 +11,7 @@ import ./revisions
 import ./rules/coverage { Approval, Refusal }
 
 pub fn add_routes(edit router: http.Router<access.Login>) {
-  router.with(revisions.reads_whole_drawing, group => {
+  router.with(revisions.reads_every_failure, group => {
     group.change("POST /parts/:id/revisions/:revision/signature", sign)
   })
 }

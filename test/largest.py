@@ -69,15 +69,57 @@ def largest_drawing(engineer, inspector, writer):
     last = f"results[{REQUIREMENTS - 1}].requirement"
     assert refusal(inspector, f"{revisions}/3/submissions", whole) == ("overtaken", last)
     whole["results"][-1]["reading"] = {"kind": "failed"}
-    assert ok(inspector, f"{revisions}/3/submissions", whole)["nonconforming"] == numbers
+    late = ok(inspector, f"{revisions}/3/submissions", whole)
+    assert late["nonconforming"] == numbers
     failed = [line["requirement"]["number"] for line in ok(writer, f"{revisions}/4/open")["open"]]
     assert failed == [n for n in numbers if n not in reopened]
+
+    # One disposition, with the longest texts, waives all of those.
+    ok(engineer, f"{revisions}/4/dispositions", disposition(late["id"], failed, "waiver"))
+    ok(writer, f"{revisions}/4/signature", {})
+    assert ok(writer, f"{revisions}/4/report")["waived_lines"] == len(failed)
 
     # Every operation moves, and the last has lost its requirements.
     moved = [{**each, "factory": filled("Tulsa", 200)} for each in operations]
     fewer = [each for each in requirements if each["operation"] != moved[-1]["code"]]
     last = f"plan.operations[{OPERATIONS - 1}]"
     assert refusal(engineer, revisions, revision(5, moved, fewer)) == ("unchecked_operation", last)
+
+
+def every_line_fails_twice(engineer, inspector, writer):
+    """The numbers, readings and texts are all as long as they may be."""
+    part = ok(engineer, "/parts", {"number": "CASE-2", "name": "Fan case"})
+    first = f"/parts/{part['id']}/revisions/1"
+    numbers = [filled(n, 64) for n in range(REQUIREMENTS)]
+    turn = {"code": "10", "process": "Turn", "tool": "T-1", "factory": "Wichita"}
+    limits = {"kind": "limits", "max": 0, "unit": "mm"}
+    size = {"description": "Size", "operation": "10", "criterion": limits}
+    requirements = [{"number": n, **size} for n in numbers]
+    ok(engineer, f"/parts/{part['id']}/revisions", revision(1, [turn], requirements))
+
+    def measure(value):
+        reading = {"kind": "measured", "values": [value] * VALUES, "unit": "mm"}
+        for at in range(0, REQUIREMENTS, 625):
+            some = numbers[at : at + 625]
+            yield ok(inspector, f"{first}/submissions", submission(some, reading))["id"], some
+
+    for _ in range(2):
+        for saved, some in measure("1234567890.123456789"):
+            ok(engineer, f"{first}/dispositions", disposition(saved, some, "rework"))
+    too_many = disposition(saved, some + numbers, "rework")
+    assert refusal(engineer, f"{first}/dispositions", too_many)[1] == f"requirements[{len(some)}]"
+    assert len(ok(writer, f"{first}/open")["open"]) == REQUIREMENTS
+
+    list(measure("-1234567890.123456789"))
+    ok(writer, f"{first}/signature", {})
+    lines = ok(writer, f"{first}/report")["lines"]
+    settled = [[failure["is_settled"] for failure in line["failures"]] for line in lines]
+    assert settled == [[True, True]] * REQUIREMENTS
+
+
+def disposition(submission_id, numbers, decision):
+    texts = {"reference": filled("NCR", 200), "reason": filled("Honed", 2000)}
+    return {"submission_id": submission_id, "requirements": numbers, "decision": decision, **texts}
 
 
 def refusal(token, path, body):
@@ -106,5 +148,6 @@ def race_a_failure_with_a_signature(engineer, inspector, writer, number):
 
 with running(PORTS) as people:
     largest_drawing(*people)
+    every_line_fails_twice(*people)
     for attempt in range(40):
         race_a_failure_with_a_signature(*people, f"PIN-{attempt}")

@@ -49,12 +49,27 @@ def pass_one_at_a_time(part, lines):
         alter table result enable trigger user""")
 
 
+def fail_one_at_a_time(part):
+    """Turns every other one of those passes into a failure, which gets a waiver of its own."""
+    sql(f"""
+        alter table result disable trigger user;
+        alter table disposition disable trigger user;
+        update result set reading = jsonb_build_object('kind', 'failed'), is_failure = true
+        where part_id = {part} and submission_id % 2 = 0;
+        insert into disposition (
+          part_id, revision, submission_id, requirements, decision, reference, reason, decided_by)
+        select part_id, 1, submission_id, array[requirement], 'waiver', 'NCR-1', 'Accepted', id
+        from result, account where part_id = {part} and is_failure and 'engineer' = any(roles);
+        alter table result enable trigger user;
+        alter table disposition enable trigger user""")
+
+
 def timed(token, path, body=None):
     start = time.monotonic()
     return ok(token, path, body), time.monotonic() - start
 
 
-def time_to_sign(other_parts, lines, statistics):
+def time_to_sign(other_parts, lines, statistics, has_failures):
     """Returns how long it takes to list the open lines, sign and read the report."""
     sql("drop schema public cascade; create schema public")
     with running(PORTS[:1]) as (engineer, inspector, writer):
@@ -68,6 +83,8 @@ def time_to_sign(other_parts, lines, statistics):
             sql("analyze")
         if lines:
             pass_one_at_a_time(part, lines)
+        if has_failures:
+            fail_one_at_a_time(part)
         if statistics == "fresh":
             sql("analyze")
 
@@ -83,6 +100,7 @@ def time_to_sign(other_parts, lines, statistics):
         _, signing = timed(writer, f"{first}/signature", {})
         report, reading = timed(writer, f"{first}/report")
         assert len(report["lines"]) == REQUIREMENTS and report["open_lines"] == 0
+        assert report.get("waived_lines", 0) == ((lines + 1) // 2 if has_failures else 0)
         return listing + signing + reading
 
 
@@ -91,7 +109,7 @@ if not shutil.which("psql"):
         skip.write("it needs psql")
     sys.exit()
 
-together = time_to_sign(0, 0, "missing")
-cases = itertools.product([0, 20], [1, REQUIREMENTS], ["missing", "stale", "fresh"])
+together = time_to_sign(0, 0, "missing", False)
+cases = itertools.product([0, 20], [1, REQUIREMENTS], ["missing", "stale", "fresh"], [False, True])
 ratios = {case: round(time_to_sign(*case) / together, 1) for case in cases}
 assert max(ratios.values()) <= MAX_RATIO, ratios
