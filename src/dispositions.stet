@@ -40,6 +40,31 @@ fn add_disposition(
   revision: Int,
   new: NewDisposition,
 ) -> Created<Receipt> {
+  // What was sent is saved in the caller's name, and only for the latest revision while it's open.
+  claim before save(_, locked, saved_for, saved) {
+    access.lock_part(_, engineer.person, id) returned locked
+      and locked.holder == engineer.person.id
+      and saved_for == revision == locked.part.latest_revision
+      and saved == new
+      and LockedPart.check_unsigned(locked, _, revision) returned _
+  }
+
+  // It's about someone else's failures, each of which counts for its line.
+  claim before save(_, locked, _, _) {
+    any Tx.find<Submission>(_, _, _) returned some(submission) {
+      any load_failed(_, of_failed, failed_in) returned failed {
+        any revisions.load_lines(_, of_lines, loaded) returned lines {
+          of_failed == locked.part == of_lines
+            and (failed_in, loaded) == (submission.id, revision)
+            and submission.measured_by != engineer.person.id
+            and are_failures(new.requirements, submission, failed, lines)
+        }
+      }
+    }
+  }
+
+  claim if succeeds { save(_, _, _, _) returned _ }
+
   locked = access.lock_part(edit tx, engineer.person, id)
   locked.check_latest(revision)
   locked.check_unsigned(edit tx, revision)
@@ -70,6 +95,8 @@ fn load_failed(edit tx: Tx, part: VisiblePart, submission_id: Int) -> Set<Text> 
 
 // Refuses the first number that's repeated, or has no failure in `failed` that counts for its line.
 fn check_failures(numbers: [Code], submission: Submission, failed: Set<Text>, lines: Lines) {
+  claim succeeds == are_failures(numbers, submission, failed, lines)
+
   var seen = Set<Text>()
   for at, number in numbers {
     if not seen.add(number) { fail invalid(at, "That requirement is listed twice.") }
@@ -77,6 +104,20 @@ fn check_failures(numbers: [Code], submission: Submission, failed: Set<Text>, li
     if not failed.has(number) or not line.accepts_results_from(submission.revision) {
       fail no_failure(at)
     }
+  }
+}
+
+spec fn are_failures(
+  numbers: [Code],
+  submission: Submission,
+  failed: Set<Text>,
+  lines: Lines,
+) -> Bool {
+  every at, number in numbers {
+    failed.has(number)
+      and lines.get(number) is some(line)
+      and line.changed_in <= submission.revision
+      and every earlier in 0..at { numbers[earlier] != number }
   }
 }
 

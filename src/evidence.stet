@@ -156,33 +156,64 @@ fn EvidenceRow.evidence(self) -> Evidence {
 
 // Returns the history of each line that a failure counts for.
 fn load_histories(edit tx: Tx, part: VisiblePart, revision: Int) -> Map<Text, History> {
-  var histories = Map<Text, History>()
-  if part.was_signed_without_failures(edit tx, revision) { return histories }
-  failures = load_failures(edit tx, part, revision)
-  if failures.is_empty() { return histories }
+  // A waiver is judged by the revision that was asked for.
+  claim if succeeds {
+    every _, history in result { history.revision == revision }
+  }
 
+  // Failures are only passed over for a report that was signed without them, and none is dropped.
+  claim if succeeds {
+    VisiblePart.was_signed_without_failures(part, _, revision) returned true
+      or any load_failures(_, seen, loaded) returned rows {
+        seen == part and loaded == revision and every row in rows { has_failure(result, row) }
+      }
+  }
+
+  if part.was_signed_without_failures(edit tx, revision) { return Map() }
+  failures = load_failures(edit tx, part, revision)
+  if failures.is_empty() { return Map() }
+
+  // No pass can settle a failure that has no disposition.
   decided = load_dispositions(edit tx, part, revision)
-  for row in failures {
-    dispositions = decided.get((row.submission.id, row.requirement)) else []
-    edit history = histories.get_or_insert(row.requirement, History { revision })
+  numbers = Set.of(failures.filter_map(row => {
+    if decided.has((row.submission.id, row.requirement)) { some(row.requirement) } else { none }
+  }))
+
+  to_histories(revision, failures, decided, load_passes(edit tx, part, revision, numbers.keys()))
+}
+
+// Dispositions, by their failures' submissions and requirements.
+type Decided = Map<(Int, Text), List<Frozen<Disposition>>>
+
+fn to_histories(
+  revision: Int,
+  rows: [EvidenceRow],
+  decided: Decided,
+  passes: Map<Text, List<Pass>>,
+) -> Map<Text, History> {
+  claim every _, history in result { history.revision == revision }
+  claim every row in rows { has_failure(result, row) }
+
+  var histories = Map<Text, History>()
+  for at, row in rows {
+    invariant every done in rows[..at] { has_failure(histories, done) }
+
+    number = row.requirement
+    edit history = histories.get_or_insert_by(number, () => History {
+      revision,
+      passes: passes.get(number) else [],
+    })
+
+    dispositions = decided.get((row.submission.id, number)) else []
     history.failures.push(Failure { evidence: row.evidence(), dispositions })
   }
 
-  // No pass can settle a failure that has no disposition.
-  numbers = histories.filter_map((number, history) => {
-    if history.failures.all(failure => failure.dispositions.is_empty()) {
-      none
-    } else {
-      some(number)
-    }
-  })
-
-  for row in take load_passes(edit tx, part, revision, numbers) {
-    edit history = histories.get(row.requirement) else panic("only these lines were asked for")
-    history.passes.push(row.pass)
-  }
-
   histories
+}
+
+spec fn has_failure(histories: Map<Text, History>, row: EvidenceRow) -> Bool {
+  histories.get(row.requirement) is some(history)
+    and any failure in history.failures { failure.evidence.submission_id == row.submission.id }
 }
 
 // Returns the failures that count for the revision's lines, oldest first. As in `load_latest`, each
@@ -209,20 +240,16 @@ data DispositionRow is Row {
   disposition: Disposition,
 }
 
-// Returns the dispositions that apply to the revision, by their failures' submissions and
-// requirements. They get their ids under the part's lock, so each list has its oldest first.
-fn load_dispositions(
-  edit tx: Tx,
-  part: VisiblePart,
-  revision: Int,
-) -> Map<(Int, Text), List<Frozen<Disposition>>> {
+// Returns the dispositions that apply to the revision. They get their ids under the part's lock, so
+// each list has its oldest first.
+fn load_dispositions(edit tx: Tx, part: VisiblePart, revision: Int) -> Decided {
   rows = tx.all<DispositionRow>("""
     select disposition.*, account.name as decided_by_name
     from {part.everyones_dispositions()} join {part.people()} on account.id = disposition.decided_by
     where disposition.revision <= {revision} order by disposition.id
     """)
 
-  var decided = Map<(Int, Text), List<Frozen<Disposition>>>()
+  var decided = Decided()
   for row in rows {
     disposition = Frozen.of(row.disposition)
     for number in row.requirements {
@@ -236,8 +263,13 @@ fn load_dispositions(
 data PassRow is Row { requirement: Text, pass: Pass }
 
 // Returns the passes that count for these lines. `between` and `order by` do as in `load_latest`.
-fn load_passes(edit tx: Tx, part: VisiblePart, revision: Int, numbers: [Text]) -> List<PassRow> {
-  tx.all<PassRow>("""
+fn load_passes(
+  edit tx: Tx,
+  part: VisiblePart,
+  revision: Int,
+  numbers: [Text],
+) -> Map<Text, List<Pass>> {
+  rows = tx.all<PassRow>("""
     select pass.requirement, pass.submission_id, sample.serial,
       coalesce(jsonb_array_length(pass.reading->'values'), 0) as value_count
     from unnest({numbers}::text[]) wanted (number)
@@ -253,4 +285,9 @@ fn load_passes(edit tx: Tx, part: VisiblePart, revision: Int, numbers: [Text]) -
       select serial from {part.everyones_submissions()}
       where submission.id = pass.submission_id limit 1) sample
     """)
+
+  var passes = Map<Text, List<Pass>>()
+  for row in rows { passes.get_or_insert(row.requirement, []).push(row.pass) }
+
+  passes
 }

@@ -75,6 +75,7 @@ fn show_report(employee: Employee, edit tx: Tx, id: Int, revision: Int) -> Repor
         and loaded == revision
         and result.lines == entries.map(entry => report_line(entry, revision))
         and result.open_lines == entries.count(entry => not coverage.is_closed(entry))
+        and result.waived_lines == entries.count(entry => entry.status() is :waived)
     }
   }
 
@@ -108,6 +109,15 @@ fn report_line(entry: Entry, revision: Int) -> ReportLine {
   // A line that changed in this revision is never said to be carried, and nor is a new result.
   claim result.is_carried_forward
     == (entry.latest is some(found) and entry.line.changed_in <= found.revision < revision)
+
+  // No failure is left off, and nor is any of its dispositions.
+  claim result.failures.size == entry.history.failures.size
+  claim every at, failure in entry.history.failures {
+    listed = result.failures[at]
+    listed.evidence.value == failure.evidence
+      and listed.dispositions == failure.dispositions
+      and listed.is_settled == settling.settles(entry.history, failure)
+  }
 
   status = entry.status()
   shown = if status is :outdated { none } else { entry.latest }

@@ -1,7 +1,7 @@
 // Results can arrive out of the order of their revisions. This says which passes are too late to
 // take, and proves that the result which is loaded for a line is then the one that should decide
 // it.
-import ./coverage { Entry, Evidence }
+import ./coverage { Entry, Evidence, last_is_waived }
 import ./criteria { conforms }
 import ./plans { Line }
 
@@ -56,8 +56,8 @@ pub proof fn the_last_that_counts_decides(saved: [Saved], entry: Entry, revision
 }
 
 // A failure that counts for a line leaves it nonconforming, unless a pass has arrived since, for
-// the failure's revision or a later one. So neither an earlier pass hides it, nor a late result
-// for an old sample.
+// the failure's revision or a later one, or the line's last result is waived. So neither an earlier
+// pass hides it, nor a late result for an old sample.
 pub proof fn no_pass_hides_a_later_failure(
   saved: [Saved],
   failed_at: Int,
@@ -71,10 +71,12 @@ pub proof fn no_pass_hides_a_later_failure(
     if each.is_late_failure and counts(each, entry.line, revision) { not passes(each, entry.line) }
   }
 
-  claim entry.status() is :nonconforming or any at in failed_at + 1..saved.size {
-    saved[failed_at].evidence.revision <= saved[at].evidence.revision <= revision
-      and passes(saved[at], entry.line)
-  }
+  claim entry.status() is :nonconforming
+    or last_is_waived(entry)
+    or any at in failed_at + 1..saved.size {
+      saved[failed_at].evidence.revision <= saved[at].evidence.revision <= revision
+        and passes(saved[at], entry.line)
+    }
 }
 
 spec fn passes(each: Saved, line: Line) -> Bool {

@@ -1,7 +1,7 @@
 // Which of a report's lines are covered, and who may sign it.
 import ./criteria { Reading, conforms }
 import ./plans { Change, Line, Lines, Operation, Requirement }
-import ./settling { History }
+import ./settling { History, is_waived_in, settles }
 
 // One requirement's result, and the submission that it came in.
 pub data Evidence {
@@ -29,6 +29,8 @@ pub fn pair_up(
 ) -> List<Entry> {
   claim result.map(entry => entry.line) == lines.values()
   claim result.map(entry => entry.latest) == lines.keys().map(number => latest.get(number))
+  claim result.map(entry => entry.history)
+    == lines.keys().map(number => histories.get(number) else History { revision })
 
   lines.map((number, line) => Entry {
     line,
@@ -45,19 +47,29 @@ pub fn Entry.status(self) -> Status {
   claim result.is_open() == not is_closed(self)
   claim (result is :unmeasured) == (@latest is none)
   claim (result is :outdated) == (@latest is some(found) and found.revision < @line.changed_in)
+  claim (result is :nonconforming) == (has_result(self) and not last_is_acceptable(self))
+  claim (result is :waived)
+    == (is_closed(self) and any each in @history.failures { is_waived_in(each, @history.revision) })
+
+  // No waiver, old or new, lets a line be called covered while its last result is a failure.
+  claim if result is :covered {
+    @latest is some(found) and conforms(found.reading, @line.requirement.criterion)
+  }
 
   evidence = @latest else return :unmeasured
   if not @line.accepts_results_from(evidence.revision) { return :outdated }
 
   // Nothing has arrived that could answer the last result, so only a waiver can settle that one.
-  waived = @history.failures.last_where(failure => @history.is_waived(failure))
-  if not @line.requirement.criterion.is_met_by(evidence.reading)
-      and waived?.evidence.submission_id != evidence.submission_id {
+  is_waived = @history.failures.any(failure => {
+    failure.evidence.submission_id == evidence.submission_id and @history.is_waived(failure)
+  })
+
+  if not (is_waived or @line.requirement.criterion.is_met_by(evidence.reading)) {
     return :nonconforming
   }
 
   if not @history.failures.all(failure => @history.is_settled(failure)) { return :unresolved }
-  if waived is none { :covered } else { :waived }
+  if @history.failures.any(failure => @history.is_waived(failure)) { :waived } else { :covered }
 }
 
 // This leaves out the evidence, since an outside processor may see it.
@@ -90,6 +102,11 @@ pub type Approval { pub readonly signer: Int, pub readonly entries: List<Entry> 
   claim every entry in @entries { is_closed(entry) }
   claim every entry in @entries { not was_measured_by(entry, @signer) }
   claim every entry in @entries { not was_decided_by(entry, @signer) }
+
+  // Whatever has passed since, nobody signs for a failure that no engineer has decided on.
+  claim every entry in @entries {
+    every failure in entry.history.failures { not failure.dispositions.is_empty() }
+  }
 
 pub type Refusal = uncovered | own_measurement | own_disposition
 
@@ -132,15 +149,26 @@ fn Entry.lists_disposition_of(self, person: Int) -> Bool {
   @history.failures.any(failure => failure.dispositions.any(each => each.decided_by == person))
 }
 
-// The line's last result counts for it, and passes or is waived. No failure is left unsettled.
 pub spec fn is_closed(entry: Entry) -> Bool {
-  history = entry.history
+  has_result(entry)
+    and last_is_acceptable(entry)
+    and every failure in entry.history.failures { settles(entry.history, failure) }
+}
+
+spec fn has_result(entry: Entry) -> Bool {
+  entry.latest is some(evidence) and evidence.revision >= entry.line.changed_in
+}
+
+spec fn last_is_acceptable(entry: Entry) -> Bool {
   entry.latest is some(evidence)
-    and evidence.revision >= entry.line.changed_in
-    and (conforms(evidence.reading, entry.line.requirement.criterion)
-      or history.failures.last_where(failure => history.is_waived(failure))?.evidence.submission_id
-        == evidence.submission_id)
-    and every failure in history.failures { history.is_settled(failure) }
+    and (conforms(evidence.reading, entry.line.requirement.criterion) or last_is_waived(entry))
+}
+
+pub spec fn last_is_waived(entry: Entry) -> Bool {
+  entry.latest is some(evidence) and any failure in entry.history.failures {
+    failure.evidence.submission_id == evidence.submission_id
+      and is_waived_in(failure, entry.history.revision)
+  }
 }
 
 spec fn was_measured_by(entry: Entry, person: Int) -> Bool {

@@ -28,12 +28,19 @@ pub data Pass is Row { submission_id: Int, serial: Text, value_count: Int }
 pub data History { revision: Int, failures: List<Failure> = [], passes: List<Pass> = [] }
 
 pub fn History.is_waived(self, failure: Failure) -> Bool {
+  claim result == is_waived_in(failure, @revision)
+
   failure.dispositions.last() is some(standing)
     and standing.decision is :waiver
     and standing.revision == @revision
 }
 
 pub fn History.is_settled(self, failure: Failure) -> Bool {
+  claim result == settles(self, failure)
+
+  // No number of passes makes up for a missing decision.
+  claim if result { not failure.dispositions.is_empty() }
+
   decision = failure.decision() else return false
   @is_waived(failure)
     or @passes.any(pass => {
@@ -67,5 +74,57 @@ fn Failure.is_answered(
     :scrap => is_as_thorough and serial != @evidence.serial
     :error => true
     :waiver => is_as_thorough
+  }
+}
+
+// ## Terms for the claims
+
+pub spec fn is_waived_in(failure: Failure, revision: Int) -> Bool {
+  stands(failure, :waiver)
+    and failure.dispositions[failure.dispositions.size - 1].revision == revision
+}
+
+pub spec fn settles(history: History, failure: Failure) -> Bool {
+  is_waived_in(failure, history.revision)
+    or (any pass in history.passes {
+      answers(failure, pass.submission_id, pass.serial, pass.value_count)
+    })
+    or any other in history.failures {
+      stands(other, :waiver)
+        and answers(failure, other.evidence.submission_id, other.evidence.serial, values_in(other))
+    }
+}
+
+spec fn stands(failure: Failure, decision: Decision) -> Bool {
+  count = failure.dispositions.size
+  count > 0 and failure.dispositions[count - 1].decision == decision
+}
+
+spec fn answers(failure: Failure, submission_id: Int, serial: Text, values: Int) -> Bool {
+  submission_id > failure.evidence.submission_id
+    and (stands(failure, :error)
+      or (values >= values_in(failure)
+        and (stands(failure, :waiver)
+          or stands(failure, if serial == failure.evidence.serial { :rework } else { :scrap }))))
+}
+
+spec fn values_in(failure: Failure) -> Int {
+  match failure.evidence.reading {
+    :measured(found) => found.values.size
+    :passed | :failed => 0
+  }
+}
+
+// However waived failures answer one another, it takes a waiver in this very revision, or a pass
+// that's newer than them all, to settle the last of them.
+pub proof fn an_old_waiver_is_never_enough(history: History, last: Failure) {
+  require every each in history.failures {
+    each.evidence.submission_id <= last.evidence.submission_id
+  }
+
+  claim if history.is_settled(last) {
+    (any given in last.dispositions {
+      given.decision is :waiver and given.revision == history.revision
+    }) or any pass in history.passes { pass.submission_id > last.evidence.submission_id }
   }
 }
