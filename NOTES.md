@@ -1,7 +1,7 @@
 # Notes
 
 ## Open questions
-SPEC.md leaves these open. Each is followed by what the service does today.
+SPEC.md and the tickets leave these open. Each is followed by what the service does today.
 
 - **May someone sign if a pass of theirs is what settles a failure?** Yes, once a later result has replaced it as the line's `evidence`. The report lists a failure and its dispositions, but not the result that answers it, so that one isn't a cited measurement. The alternative is to list each answer, and refuse whoever submitted it.
 - **Are numbers that only look alike the same?** No. A part number with an invisible character, or another kind of hyphen, is another part, and an invisible character alone passes for a name or a serial. The alternative is to allow only certain characters in new ones.
@@ -46,5 +46,5 @@ SPEC.md leaves these open. Each is followed by what the service does today.
 - A new or changed operation can only be given to an account that's a processor now. One that's exactly as it was in the last revision may keep a processor who has since been shut out, and their results still count.
 - A caller's token and roles are checked again when their write gets its turn on the part. One that already has its turn is finished, even if they're shut out in that moment.
 - The administrator can only manage accounts. They can issue anyone's token, so they have to be trusted.
-- There's no quota, and nothing can be deleted. A processor with 5,000 lines can add about 1 MB with each submission, three times a second, until they're shut out.
+- There's no quota, and nothing can be deleted. A processor with 5,000 lines can add about 1 MB with each submission, three times a second, until they're shut out. Each failure that they send stays on the report until its line changes, and enough of them can make that too large to read.
 - A plan has 1 to 5,000 requirements and up to 500 operations, and a reading has up to 200 values. A plan, a submission or a disposition may take 4 MiB. Numbers, codes, units and serials have up to 64 characters, descriptions and reasons 2,000, and other texts 200.
