@@ -212,8 +212,11 @@ fn to_histories(
 }
 
 spec fn has_failure(histories: Map<Text, History>, row: EvidenceRow) -> Bool {
-  histories.get(row.requirement) is some(history)
-    and any failure in history.failures { failure.evidence.submission_id == row.submission.id }
+  histories.get(row.requirement) is some(history) and any failure in history.failures {
+    found = failure.evidence
+    (found.submission_id, found.serial, found.measured_by, found.reading)
+      == (row.submission.id, row.submission.serial, row.submission.measured_by, row.reading.value)
+  }
 }
 
 // Returns the failures that count for the revision's lines, oldest first. As in `load_latest`, each
