@@ -3,20 +3,21 @@
 ## Open questions
 SPEC.md and the tickets leave these open. Each is followed by what the service does today.
 
-- **May someone sign if a pass of theirs is what settles a failure?** Yes, once a later result has replaced it as the line's `evidence`. The report lists a failure and its dispositions, but not the result that answers it, so that one isn't a cited measurement. The alternative is to list each answer, and refuse whoever submitted it.
-- **Are numbers that only look alike the same?** No. A part number with an invisible character, or another kind of hyphen, is another part, and an invisible character alone passes for a name or a serial. The alternative is to allow only certain characters in new ones.
+- **Should a corrected name reach a report that's already signed?** No. The ticket asks for the new name on reports, even for earlier work, but doesn't lift rule 6. So a signed report keeps the names that it was signed with. To send a customer the corrected name, add a revision with the same plan, and sign that. Nothing has to be measured again, except for a line that was `waived`, which needs a new waiver or an answer. The alternative is to let the administrator change what a signed report says.
+- **May someone sign if only their replaced pass answers a failure that's waived in this revision?** Yes, since that waiver settles it with no answer. In a later revision it needs the answer, and they're refused. The alternative is to refuse them in both.
 
 ## Rules that must always hold
 1. A result carries forward only if its requirement and the operation behind it are unchanged. So a result for an earlier revision never covers a line that has changed since, reopens it or is cited for it.
 2. A measurement is compared with its limits exactly. Nothing is rounded into or out of tolerance.
 3. A report accounts for every numbered requirement, and can't be signed with an open line, which is one that's neither `covered` nor `waived`.
-4. Nobody signs a report that cites a measurement of their own, or lists a failure or a disposition of theirs.
+4. Nobody signs a report that cites a measurement of their own, or lists a failure or a disposition of theirs. Nor do they sign if a listed failure would be unsettled without their own passes, though a report that was signed before this rule stands.
 5. A failure is never refused for being late or for having no value, while its revision is open. Every line that it counts for stays open until it's settled. That takes a disposition, and either a later result that answers it or a waiver given in that revision.
-6. A signed report never changes, and nor do the evidence and the dispositions behind it.
+6. A signed report never changes, not even the names on it, and nor do the evidence and the dispositions behind it.
 7. An outside processor sees and reports on only the work that was given to them.
 8. From a part's second revision on, every operation that a new revision adds or changes has at least one line to check again.
 9. No report is signed unless each failure that counts for one of its lines is listed there, and settled by a disposition from neither its measurer nor the signer. Those signed before there were dispositions list no failures, and read as they did.
 10. A waiver alone never closes a line in a later revision.
+11. Only the administrator can change a name, and doing so never changes a line's status, or who may sign.
 
 ## Other rules
 - Limits are inclusive. A dimension's `plus` and `minus` can't be negative, so a fit that lies wholly on one side of its nominal is entered as `limits`.
@@ -26,7 +27,9 @@ SPEC.md and the tickets leave these open. Each is followed by what the service d
 - A result doesn't come back when a change is undone. If a tool is swapped and then swapped back, or a requirement is dropped and then restored, the line is measured again.
 - The engineer's list of requirements is trusted. It may have gaps in its numbers, and a revision may drop a requirement that has failed. The service doesn't know how many places a feature has, either.
 - Operations are matched with the last revision's by code, so one that's given another code, or is dropped and later restored, is new. A plan's other refusals come before `unchecked_operation`.
-- Part numbers are unique, ignoring case. A part can't be renamed or deleted, and nor can an account, since signed reports name them.
+- Part numbers are unique, ignoring case. A part can't be renamed or deleted, and an account can't be deleted, since signed reports name them.
+- Numbers that only look alike are different. A part number with an invisible character, or another kind of hyphen, is another part, and an invisible character alone passes for a name or a serial.
+- A report that isn't signed shows today's names, even if a later revision's is signed. A signature takes the names as they are when it's saved, and doesn't wait for a correction that's being made in that moment. No other record is kept of an account's earlier names.
 - A new revision has to have the next number, so that nobody undoes a change that they haven't seen.
 - A submission is saved whole or not at all. A result that fails its requirement is saved, and one that can't be judged is refused.
 - A result counts for its own revision, and for each later one through which its line has stayed unchanged. Of those that count for a line, the last to arrive is its `evidence`.
@@ -34,7 +37,7 @@ SPEC.md and the tickets leave these open. Each is followed by what the service d
 - A line that no result counts for is `outdated` if it has one from before it changed, and otherwise `unmeasured`. A late failure, which is one that arrives after the part has been revised, doesn't even make it `outdated`.
 - Serials are only compared to settle a failure, and then as spelled. So a reworked sample keeps its serial, and `sn-1` passes for a replacement of `SN-1`. A sample made with the old tool covers a reopened line if it's submitted again for the new revision.
 - Whoever submits a result is taken to have measured it. So each person has to have one account, and enter their own results.
-- A report's measurements are just the results that it cites, including those carried forward, and the failures that it lists. So someone may sign once all of their passes have been replaced, but not while a failure of theirs counts. A disposition stops its maker from signing even after another has replaced it.
+- A report's measurements are just the results that it cites, including those carried forward, and the failures that it lists. So someone may sign once all of their passes have been replaced, and no failure needs one of them as its answer, but not while a failure of theirs counts. A disposition stops its maker from signing even after another has replaced it.
 - A failure that's already settled may get another disposition, which can reopen its line. An engineer may decide on a failure whose answer they measured.
 - A revision that was never signed follows today's rules, even if a later one was signed before there were dispositions. Only the latest revision takes dispositions, so an earlier one's lines can stay `unresolved` for good.
 - Only the latest revision can be signed, and only once. The signature covers the evidence as it stands at that moment.
