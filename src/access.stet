@@ -357,11 +357,6 @@ pub fn LockedPart.results(self) -> sql.Writable<Results, sql.Everyone> {
   Results.rows().restrict_to("part_id = {@part.id}")
 }
 
-// These are for naming whoever measured a part, or decided on its failures.
-pub fn VisiblePart.people(self) -> sql.Rows<Account> {
-  Accounts.whole().any_owner_read<Account>("true")
-}
-
 // ## Dispositions
 
 pub type Dispositions {}
@@ -419,4 +414,44 @@ pub fn LockedPart.check_unsigned(self, edit tx: Tx, revision: Int) {
   if signed is some(last) and last >= revision {
     fail error.conflict("The report for revision {last} has been signed.", code: "signed")
   }
+}
+
+// ## Names on reports
+
+pub type SignedNames {}
+SignedNames is tables.Shared { name = "signed_name" }
+
+pub data Named is Row { id: Int, name: Text }
+
+// Everyone, by the name that this revision's report gives them. That's today's until it's signed.
+pub fn VisiblePart.people(self, revision: Int) -> sql.Rows<Named> {
+  """
+    select id, coalesce(
+      (select signed_name.name from {SignedNames.rows()}
+        where part_id = {@id} and revision = {revision} and account_id = account.id),
+      account.name) as name
+    from {Accounts.whole().any_owner_read<Account>("true")}
+    """
+}
+
+// Everyone whom a report could name, if the lock's holder signs it now.
+pub fn LockedPart.contributors(self) -> sql.Rows<Account> {
+  proved require @part.is_whole()
+
+  Accounts.whole().any_owner_read<Account>("""
+    id in (
+      select {@holder}::bigint
+      union select measured_by from {@part.everyones_submissions()}
+      union select decided_by from {@part.everyones_dispositions()})
+    """)
+}
+
+pub fn VisiblePart.signed_names(self) -> sql.Rows<SignedNames> {
+  proved require @is_whole()
+
+  SignedNames.rows().where("part_id = {@id}").read_only()
+}
+
+pub fn LockedPart.signed_names(self) -> sql.Writable<SignedNames, sql.Everyone> {
+  SignedNames.rows().restrict_to("part_id = {@part.id}")
 }

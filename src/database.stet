@@ -471,5 +471,52 @@ pub Migrations is db.Schema {
             where part_id = new.part_id and decided_by = new.signed_by))
         """,
     ),
+
+    // A signature comes with the name of everyone whom its report could show, as it was then.
+    db.step(
+      "create_signed_name",
+      """
+        create table signed_name (
+          part_id bigint not null,
+          revision bigint not null,
+          account_id bigint not null references account,
+          name text not null,
+          primary key (part_id, revision, account_id),
+          foreign key (part_id, revision) references signature)
+        """,
+    ),
+    db_rules.on_update("signed_name_is_final", "signed_name", "false"),
+    db_rules.on_delete("signed_name_is_kept", "signed_name", "false"),
+    db_rules.on_insert(
+      "signature_comes_with_names",
+      "signature",
+      """
+        not exists (
+          select new.signed_by
+          union select measured_by from submission where part_id = new.part_id
+          union select decided_by from disposition where part_id = new.part_id
+          except
+          select account_id from signed_name where part_id = new.part_id and revision = new.revision)
+        """,
+    ),
+
+    // No name has changed yet. This follows the rule, which stops an older build from signing, so
+    // that it misses no signature. Such a build would show today's names, so it mustn't start.
+    db.step(
+      "fill_signed_name",
+      """
+        insert into signed_name (part_id, revision, account_id, name)
+        select part_id, revision, account.id, account.name
+        from (
+          select part_id, revision, signed_by as account_id from signature
+          union
+          select part_id, signature.revision, measured_by
+          from signature join submission using (part_id)
+          union
+          select part_id, signature.revision, decided_by
+          from signature join disposition using (part_id)) named
+        join account on account.id = named.account_id
+        """,
+    ).block_rollback(),
   ]
 }

@@ -25,7 +25,11 @@ test "the database itself refuses to alter what a signed report rests on" {
     expect refusal_of("update result set gauge = 'other'").contains("result_is_final")
     expect refusal_of("update signature set signed_by = 2").contains("signature_is_final")
     expect refusal_of("delete from result").contains("result_is_kept")
-    expect refusal_of("delete from signature").contains("signature_is_kept")
+    expect refusal_of("delete from signature").contains("signed_name_part_id_revision_fkey")
+    expect refusal_of("""
+      with gone as (delete from signature returning *) insert into signature select * from gone
+      """)
+      .contains("signature_is_kept")
     expect refusal_of("""
       insert into submission (part_id, revision, serial, reference, measured_by)
       values (1, 1, 'SN-1', 'IR-89', 2)
@@ -156,8 +160,34 @@ test "the database refuses a result that's out of order" {
   })
 }
 
-fn refusal_of_signature(revision: Int, signer: Int) -> Text {
-  refusal_of("insert into signature values (1, {revision}, {signer}, now(), true)")
+// It comes with everyone's name, but for the account that's `unnamed`.
+fn refusal_of_signature(
+  revision: Int,
+  signer: Int,
+  lists_failures: Bool = true,
+  unnamed: Int? = none,
+) -> Text {
+  refusal_of("""
+    with names as (
+      insert into signed_name
+      select 1, {revision}, id, name from account where id is distinct from {unnamed})
+    insert into signature values (1, {revision}, {signer}, now(), {lists_failures})
+    """)
+}
+
+test "the database refuses a signature that lacks a name, and keeps those that it comes with" {
+  (engineer, inspector, writer, plater) = (1, 2, 3, 4)
+  with_shop(shop => {
+    shop.cover(shop.inspector)
+    for account in [engineer, inspector, writer] {
+      expect refusal_of_signature(1, writer, unnamed: account)
+        .contains("signature_comes_with_names")
+    }
+
+    expect refusal_of_signature(1, writer, unnamed: plater) == "none"
+    expect refusal_of("update signed_name set name = 'Other'").contains("signed_name_is_final")
+    expect refusal_of("delete from signed_name").contains("signed_name_is_kept")
+  })
 }
 
 test "the database refuses a signature for a line that has no result, or has the signer's" {
@@ -227,7 +257,7 @@ test "the database refuses a signature for a failure that's undecided, or is the
     for signer in [engineer, ian] { expect refusal_of_signature(1, signer).contains(rule) }
 
     // Nor may a new signature leave the failures off its report, as an older build's would.
-    expect refusal_of("insert into signature values (1, 1, 3, now(), false)").contains(rule)
+    expect refusal_of_signature(1, writer, lists_failures: false).contains(rule)
     expect refusal_of("insert into signature values (1, 1, 3)").contains("lists_failures")
     expect refusal_of_signature(1, writer) == "none"
   })

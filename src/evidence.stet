@@ -125,8 +125,9 @@ fn load_latest(edit tx: Tx, part: VisiblePart, revision: Int) -> Map<Text, Evide
         and (result.revision >= requirement.changed_in or not result.is_late_failure)
       order by result.requirement desc, result.submission_id desc limit 1) latest
     cross join lateral (
-      select submission.*, account.name as measured_by_name
-      from {part.everyones_submissions()} join {part.people()} on account.id = submission.measured_by
+      select submission.*, person.name as measured_by_name
+      from {part.everyones_submissions()}
+      join {part.people(revision)} person on person.id = submission.measured_by
       where submission.id = latest.submission_id limit 1) cited
     where requirement.revision = {revision}
     """)
@@ -229,8 +230,9 @@ fn load_failures(edit tx: Tx, part: VisiblePart, revision: Int) -> List<Evidence
       select changed_in from {part.requirements()}
       where requirement.revision = {revision} and requirement.number = result.requirement limit 1) line
     cross join lateral (
-      select submission.*, account.name as measured_by_name
-      from {part.everyones_submissions()} join {part.people()} on account.id = submission.measured_by
+      select submission.*, person.name as measured_by_name
+      from {part.everyones_submissions()}
+      join {part.people(revision)} person on person.id = submission.measured_by
       where submission.id = result.submission_id limit 1) cited
     where result.is_failure and result.revision between line.changed_in and {revision}
     order by result.submission_id
@@ -247,8 +249,9 @@ data DispositionRow is Row {
 // each list has its oldest first.
 fn load_dispositions(edit tx: Tx, part: VisiblePart, revision: Int) -> Decided {
   rows = tx.all<DispositionRow>("""
-    select disposition.*, account.name as decided_by_name
-    from {part.everyones_dispositions()} join {part.people()} on account.id = disposition.decided_by
+    select disposition.*, person.name as decided_by_name
+    from {part.everyones_dispositions()}
+    join {part.people(revision)} person on person.id = disposition.decided_by
     where disposition.revision <= {revision} order by disposition.id
     """)
 

@@ -31,6 +31,7 @@ claim never uses dispositions.save except [dispositions.add_disposition]
 claim never uses access.LockedPart.dispositions except [dispositions.save]
 claim never uses signatures.save except [signatures.sign]
 claim never uses access.LockedPart.signatures except [signatures.save]
+claim never uses access.LockedPart.signed_names except [signatures.save]
 
 fn add_routes(edit router: http.Router<access.Login>) {
   accounts.add_routes(edit router)

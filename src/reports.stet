@@ -87,10 +87,9 @@ fn show_report(employee: Employee, edit tx: Tx, id: Int, revision: Int) -> Repor
       tx.one<Revision>("select * from {part.revisions()} where revision = {revision}")
     ),
     signature: tx.one<NamedSignature>("""
-      select signature.*, account.name as signed_by_name
-      from {part.signatures()}
-      join {access.visible_accounts(employee.person)} on account.id = signature.signed_by
-      where signature.revision = {revision}
+      select signature.*, signed_name.name as signed_by_name
+      from {part.signatures()} join {part.signed_names()} using (revision)
+      where signature.revision = {revision} and signed_name.account_id = signature.signed_by
       """),
     open_lines: lines.count(line => line.status.is_open()),
     waived_lines: lines.count(line => line.status is :waived),

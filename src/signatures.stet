@@ -49,8 +49,18 @@ fn explain(refusal: Refusal) -> error.Error {
 }
 
 fn save(edit tx: Tx, locked: LockedPart, revision: Int, approval: Approval) -> Signature {
-  row.required(tx.execute_one<Signature>("""
+  proved require locked.part.is_whole()
+
+  signature = row.required(tx.execute_one<Signature>("""
     insert into {locked.signatures()} (part_id, revision, signed_by, lists_failures)
     values ({locked.part.id}, {revision}, {approval.signer}, true) returning *
     """))
+
+  // The report keeps these names, whatever is corrected later.
+  _ = tx.execute("""
+    insert into {locked.signed_names()} (part_id, revision, account_id, name)
+    select {locked.part.id}, {revision}, id, name from {locked.contributors()}
+    """)
+
+  signature
 }

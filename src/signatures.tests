@@ -2,6 +2,7 @@ import json
 import keys
 import tasks
 import server/scenarios { kill, start }
+import server/test_db
 import ./scenes {
   all_good, bore, bracket_plan, burrs, coating, hire, report, revise, send, sign_as, with_shop,
 }
@@ -101,6 +102,15 @@ test "a signed report stays the same through late results, a revision and a cras
     start([])
     expect report(shop.writer, 2).body == signed
     expect not report(shop.writer, 3).contains("signature")
+  })
+}
+
+test "a signature saves the names of its signer, and of whoever measured or decided" {
+  with_shop(shop => {
+    shop.cover(shop.inspector)
+    expect sign_as(shop.writer, 1).status() == 201
+    expect test_db.rows("select name from signed_name order by account_id")
+      == [["Eve"], ["Ivy"], ["Walt"]]
   })
 }
 
