@@ -1,4 +1,5 @@
-// The administrator adds accounts, gives them roles and hands out their tokens.
+// The administrator adds accounts, corrects their names, gives them roles and hands out their
+// tokens.
 import error
 import json { Json }
 import server/auth
@@ -13,6 +14,7 @@ import ./rules/words { Name }
 pub fn add_routes(edit router: http.Router<Login>) {
   router.change("POST /accounts", add_account)
   router.read("GET /accounts", list_accounts)
+  router.change("PUT /accounts/:id/name", set_name)
   router.change("PUT /accounts/:id/roles", set_roles)
 
   // A token is never stored, so a retry can't be sent the same one. It gets a new one.
@@ -35,6 +37,15 @@ fn add_account(admin: Staff<Login>, edit tx: Tx, new: NewAccount) -> Created<Acc
 
 fn list_accounts(admin: Staff<Login>, paging: owned.Wanted<100>) -> Page<Account> {
   db.page<Account>(access.accounts_for_admin(admin), "id", paging.page())
+}
+
+data NewName is Json { name: Name }
+
+// A report that's already signed has its own copy of the name, and keeps that.
+fn set_name(admin: Staff<Login>, edit tx: Tx, id: Int, new: NewName) -> Account {
+  error.found(tx.execute_one<Account>("""
+    update {access.accounts_for_admin(admin)} set name = {new.name} where id = {id} returning *
+    """))
 }
 
 data NewRoles is Json { roles: Roles }

@@ -1,6 +1,8 @@
 import keys
+import sql
+import tasks
 import server/scenarios { anonymous }
-import ./scenes { admin, hire, with_server }
+import ./scenes { Shop, admin, bore_of, bore_plan, hire, rename, report, sign_as, with_server }
 
 with scenarios
 with Keys, keys.KeyChecks = scenes.fake_keys()
@@ -44,5 +46,194 @@ test "a processor doesn't see who else has an account" {
     expect ann.get("/people").int_at("items.size") == 2
     expect plater.get("/people").json_at("items")
       == `[{"id":2,"name":"Plater","roles":["processor"]}]`
+  })
+}
+
+// ## Correcting a name
+
+const engineer = 1
+const inspector = 2
+const writer = 3
+const processor = 4
+
+fn with_misspelled_names(plan: Str, scene: fn(Shop)) {
+  with_server(() => scene(scenes.open_shop(plan, ["Eev", "Ivy Chn", "Wlat", "Acme Platng"])))
+}
+
+test "a corrected name is listed, and its account is otherwise as it was" {
+  with_misspelled_names(bore_plan, shop => {
+    before = admin().get("/accounts").body
+    for _ in 0..2 {
+      reply = rename(inspector, "Ivy Chen")
+      expect reply.status() == 200
+      expect reply.body == `{"id":2,"name":"Ivy Chen","roles":["inspector"]}`
+    }
+
+    for listed in [admin().get("/accounts"), shop.inspector.get("/people")] {
+      expect listed.body == before.replace("Ivy Chn", "Ivy Chen")
+    }
+  })
+}
+
+test "a correction reaches the work that's already on a report, and changes nothing else" {
+  with_misspelled_names(bore_plan, shop => {
+    _ = scenes.decide(shop.engineer, 1, bore_of(shop.inspector, 1, "10.4"), "rework")
+    _ = bore_of(shop.inspector, 1, "10")
+    before = report(shop.writer, 1).body
+    _ = rename(inspector, "Ivy Chen")
+    _ = rename(engineer, "Eve")
+
+    after = report(shop.writer, 1)
+    expect after.text_at("lines.0.evidence.measured_by_name") == "Ivy Chen"
+    expect after.text_at("lines.0.failures.0.measured_by_name") == "Ivy Chen"
+    expect after.text_at("lines.0.failures.0.dispositions.0.decided_by_name") == "Eve"
+    expect after.text_at("lines.0.status") == "covered"
+    expect after.body == before.replace("Ivy Chn", "Ivy Chen").replace("Eev", "Eve")
+  })
+}
+
+test "a report is signed with everyone's latest name" {
+  with_misspelled_names(bore_plan, shop => {
+    _ = bore_of(shop.inspector, 1, "10")
+    for name in ["Ivy Chen", "Ivy Chen-Müller"] { _ = rename(inspector, name) }
+    _ = rename(writer, "Walt")
+    expect sign_as(shop.writer, 1).status() == 201
+
+    signed = report(shop.writer, 1)
+    expect signed.text_at("lines.0.evidence.measured_by_name") == "Ivy Chen-Müller"
+    expect signed.text_at("signature.signed_by_name") == "Walt"
+  })
+}
+
+test "only the administrator corrects a name, and it has a new account's limits" {
+  with_misspelled_names(bore_plan, shop => {
+    before = admin().get("/accounts").body
+    for name in ["", "   ", "ü".repeat(201)] {
+      refused = rename(engineer, name)
+      expect refused.status() == 400 and refused.text_at("field") == "name"
+    }
+
+    expect rename(99, "Eve").status() == 404
+    expect rename(engineer, "Eve", anonymous()).status() == 401
+    for client in [shop.engineer, shop.inspector, shop.writer, shop.plater] {
+      for account in [engineer, inspector, writer, processor] {
+        expect rename(account, "Eve", client).status() == 403
+      }
+    }
+
+    expect admin().get("/accounts").body == before
+    expect rename(engineer, "ü".repeat(200)).status() == 200
+  })
+}
+
+test "a processor's new name reopens nothing, and doesn't let them back in" {
+  plan = bore_plan.replace(`"Wichita"`, `"Wichita","processor_id":4`)
+  with_misspelled_names(plan, shop => {
+    _ = bore_of(shop.plater, 1, "10")
+    _ = rename(processor, "Acme Plating")
+    expect shop.plater.get("/people").json_at("items")
+      == `[{"id":4,"name":"Acme Plating","roles":["processor"]}]`
+    expect scenes.revise(shop.engineer, 2, plan).int_at("recheck.size") == 0
+    expect report(shop.writer, 2).text_at("lines.0.status") == "covered"
+
+    scenes.set_roles(processor, [])
+    reply = rename(processor, "Acme Plating Ltd")
+    expect reply.status() == 200 and reply.json_at("roles") == "[]"
+    expect shop.plater.get("/people").status() == 403
+  })
+}
+
+test "sharing a name doesn't change who may sign" {
+  with_misspelled_names(bore_plan, shop => {
+    ann = hire("Ann", [:engineer, :inspector, :writer])
+    _ = bore_of(ann, 1, "10")
+    expect rename(5, "Wlat").status() == 200
+    refused = sign_as(ann, 1)
+    expect refused.status() == 403 and refused.text_at("code") == "own_measurement"
+    expect sign_as(shop.writer, 1).status() == 201
+  })
+}
+
+test "a signed report keeps its names, and the next revision's has the corrected ones" {
+  with_misspelled_names(bore_plan, shop => {
+    _ = scenes.decide(shop.engineer, 1, bore_of(shop.inspector, 1, "10.4"), "rework")
+    _ = bore_of(shop.inspector, 1, "10")
+    expect sign_as(shop.writer, 1).status() == 201
+    first = report(shop.writer, 1).body
+    for (account, name) in [(engineer, "Eve"), (inspector, "Ivy Chen"), (writer, "Walt")] {
+      expect rename(account, name).status() == 200
+    }
+
+    _ = scenes.revise(shop.engineer, 2, bore_plan)
+    expect sign_as(shop.writer, 2).status() == 201
+    for account in [engineer, inspector, writer] { _ = rename(account, "Other") }
+
+    second = report(shop.writer, 2)
+    expect second.text_at("lines.0.evidence.measured_by_name") == "Ivy Chen"
+    expect second.text_at("lines.0.failures.0.measured_by_name") == "Ivy Chen"
+    expect second.text_at("lines.0.failures.0.dispositions.0.decided_by_name") == "Eve"
+    expect second.text_at("signature.signed_by_name") == "Walt"
+    expect report(shop.writer, 1).body == first
+  })
+}
+
+// Ivy Chn found a failure, Eev waived it, and Wlat signed.
+const signed_before_corrections: Sql = embed "rows-before-names.sql"
+
+test "a report that was signed before names could be corrected keeps them too" {
+  scenes.with_rows_before_names([signed_before_corrections], () => {
+    reader = scenes.sign_in("Eev", engineer)
+    for account in [engineer, inspector, writer] { expect rename(account, "Other").status() == 200 }
+
+    signed = report(reader, 1)
+    expect signed.text_at("lines.0.evidence.measured_by_name") == "Ivy Chn"
+    expect signed.text_at("lines.0.failures.0.dispositions.0.decided_by_name") == "Eev"
+    expect signed.text_at("signature.signed_by_name") == "Wlat"
+  })
+}
+
+test "one part's signature doesn't fix the names on another's report" {
+  with_misspelled_names(bore_plan, shop => {
+    _ = shop.engineer.post("/parts", `{"number":"BR-2","name":"Bracket"}`)
+    _ = scenes.revise(shop.engineer, 1, bore_plan, part: 2)
+    for part in [1, 2] {
+      _ = scenes.send(shop.inspector, 1, [scenes.bore("10")], part)
+    }
+
+    expect sign_as(shop.writer, 1).status() == 201
+    _ = rename(inspector, "Ivy Chen")
+
+    draft = shop.writer.get("/parts/2/revisions/1/report")
+    expect draft.text_at("lines.0.evidence.measured_by_name") == "Ivy Chen"
+  })
+}
+
+test "a correction that races a signature is on all of its report or none, for good" {
+  with_misspelled_names(bore_plan, shop => {
+    _ = scenes.decide(shop.engineer, 1, bore_of(shop.inspector, 1, "10.4"), "rework")
+    _ = bore_of(shop.inspector, 1, "10")
+    (signed, corrected) = simulate(
+      only: [],
+      () => tasks.all(
+        () => {
+          expect sign_as(shop.writer, 1).status() == 201
+          report(shop.writer, 1)
+        },
+        () => rename(inspector, "Ivy Chen"),
+      ),
+    )
+
+    expect corrected.status() == 200
+    expect signed.contains("Ivy Chn") != signed.contains("Ivy Chen")
+    expect report(shop.writer, 1).body == signed.body
+  })
+}
+
+test "a correction that's made while a signature waits for its part is on the report" {
+  with_misspelled_names(bore_plan, shop => {
+    _ = bore_of(shop.inspector, 1, "10")
+    reply = scenes.hold_up(() => sign_as(shop.writer, 1), () => { _ = rename(writer, "Walt") })
+    expect reply.status() == 201
+    expect report(shop.writer, 1).text_at("signature.signed_by_name") == "Walt"
   })
 }

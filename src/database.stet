@@ -518,5 +518,9 @@ pub Migrations is db.Schema {
         join account on account.id = named.account_id
         """,
     ).block_rollback(),
+
+    // So an account's own name may now be corrected.
+    db_rules.on_update("account_keeps_its_id", "account", "new.id = old.id"),
+    db_rules.drop("account_keeps_its_name"),
   ]
 }

@@ -68,7 +68,9 @@ test "the names on a signed report can't be changed, even by replacing their row
     _ = send(shop.inspector, 1, all_good())
     expect sign_as(shop.writer, 1).status() == 201
     signed = report(shop.writer, 1).body
-    expect refusal_of("update account set name = 'Other'").contains("account_keeps_its_name")
+    expect refusal_of("update account set name = 'Other'") == "none"
+    _ = scenes.hire("Ian", [:inspector])
+    expect refusal_of("update account set id = 9 where id = 5").contains("account_keeps_its_id")
     expect refusal_of("update part set name = 'Other'").contains("part_keeps_its_name")
     expect refusal_of("update part set number = 'BR-9'").contains("part_keeps_its_name")
     expect refusal_of("""

@@ -158,6 +158,7 @@ test "a report that was signed before there were dispositions reads as it did" {
     expect open_lines(engineer, 2) == "1 unresolved"
     expect scenes.decide(engineer, 2, 2, "rework").status() == 201
     expect scenes.report(engineer, 2).text_at("lines.0.status") == "covered"
+    for account in 1..=4 { expect scenes.rename(account, "Other").status() == 200 }
     expect scenes.report(engineer, 1).body == signed
   })
 }

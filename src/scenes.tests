@@ -27,6 +27,13 @@ pub fn with_old_rows(inserts: [Sql], scene: fn()) {
 
 const old_steps = 52  // how many migrations there were then
 
+// Likewise, on rows from before a signature kept its names.
+pub fn with_rows_before_names(inserts: [Sql], scene: fn()) {
+  test_db.run(main.main, database.Migrations.steps[..steps_before_names], inserts: inserts, scene)
+}
+
+const steps_before_names = 62
+
 fn with_token(name: Str, token: Str) -> TestClient {
   as_user(name).with_header("authorization", "Bearer {token}")
 }
@@ -48,6 +55,10 @@ pub fn set_roles(account: Int, roles: List<Role>) {
   expect admin().put("/accounts/{account}/roles", body).status() == 200
 }
 
+pub fn rename(account: Int, name: Str, client: TestClient = admin()) -> Reply {
+  client.put("/accounts/{account}/name", json.object().put("name", name).finish())
+}
+
 // Lines 1 and 2 are milled in the shop, and line 3 is anodized by the plater, whose account is 4.
 pub const bracket_plan: Str = embed "bracket-plan.json"
 
@@ -57,6 +68,9 @@ pub const bushing_plan: Str = embed "bushing-plan.json"
 // Line 1 is a bore of 10 mm, give or take 0.1, and line 2 is an attribute of the plater's.
 pub const plated_plan: Str = embed "plated-plan.json"
 
+// This has that bore alone.
+pub const bore_plan: Str = embed "bore-plan.json"
+
 pub data Shop {
   engineer: TestClient,
   inspector: TestClient,
@@ -65,12 +79,15 @@ pub data Shop {
 }
 
 // Starts with one person in each role, and part 1 at revision 1, which has this plan.
-pub fn open_shop(plan: Str = bracket_plan) -> Shop {
+pub fn open_shop(
+  plan: Str = bracket_plan,
+  names: [Str] = ["Eve", "Ivy", "Walt", "Plater"],
+) -> Shop {
   shop = Shop {
-    engineer: hire("Eve", [:engineer]),
-    inspector: hire("Ivy", [:inspector]),
-    writer: hire("Walt", [:writer]),
-    plater: hire("Plater", [:processor]),
+    engineer: hire(names[0], [:engineer]),
+    inspector: hire(names[1], [:inspector]),
+    writer: hire(names[2], [:writer]),
+    plater: hire(names[3], [:processor]),
   }
 
   expect shop.engineer.post("/parts", `{"number":"BR-1","name":"Bracket"}`).status() == 201
