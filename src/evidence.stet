@@ -276,7 +276,7 @@ fn load_passes(
   numbers: [Text],
 ) -> Map<Text, List<Pass>> {
   rows = tx.all<PassRow>("""
-    select pass.requirement, pass.submission_id, sample.serial,
+    select pass.requirement, pass.submission_id, sample.serial, sample.measured_by,
       coalesce(jsonb_array_length(pass.reading->'values'), 0) as value_count
     from unnest({numbers}::text[]) wanted (number)
     cross join lateral (
@@ -288,7 +288,7 @@ fn load_passes(
         and result.revision between line.changed_in and {revision} and not result.is_failure
       order by result.requirement, result.submission_id) pass
     cross join lateral (
-      select serial from {part.everyones_submissions()}
+      select serial, measured_by from {part.everyones_submissions()}
       where submission.id = pass.submission_id limit 1) sample
     """)
 

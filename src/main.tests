@@ -283,9 +283,10 @@ fn Model.is_waived(self, mark: Mark, revision: Int) -> Bool {
   standing.choice is :waiver and standing.revision == revision
 }
 
-fn Model.is_settled(self, failure: Mark, revision: Int) -> Bool {
+// It leaves out the passes of the worker who's given as `without`.
+fn Model.is_settled(self, failure: Mark, revision: Int, without: Worker? = none) -> Bool {
   standing = @rulings_on(failure, revision).last() else return false
-  marks = @counting(failure.feature, revision)
+  marks = @counting(failure.feature, revision).filter(mark => not mark.passes or without != mark.by)
   at = marks.find(failure) else panic("the failure counts")
   @is_waived(failure, revision) or marks[at + 1..].any(answer => {
     (answer.passes or @rulings_on(answer, revision).last()?.choice == :waiver)
@@ -508,7 +509,7 @@ fn Model.sign(edit self, worker: Worker) {
   } else if not @open(worker, revision).is_empty() {
     "uncovered"
   } else if @drawing(revision).features.any(feature => @cited(feature, revision)?.by == worker)
-      or listed.any(mark => mark.by == worker) {
+      or listed.any(mark => mark.by == worker or not @is_settled(mark, revision, without: worker)) {
     "own_measurement"
   } else if listed.any(mark => @rulings_on(mark, revision).any(ruling => ruling.by == worker)) {
     "own_disposition"
@@ -664,6 +665,30 @@ test "failures and their dispositions pile up on one line" (rounds: Rounds) {
   }
 
   compare(actions + [Action.sign(:bo), :change([])] + settle_and_sign())
+}
+
+data Recheck { is_by_ann: Bool, is_revised: Bool, sample: Sample }
+type Rechecks = List<Recheck> where it.size <= 3
+
+// Bo's pass always comes last, so Ann's can only stop her by being an answer.
+test "whoever rechecked a failure tries to sign" (
+  choice: Choice,
+  rechecks: Rechecks,
+  last: Sample,
+) {
+  set_time_limit(5m)
+  var actions: List<Action> = [
+    :pass_open_lines(:bo, 0),
+    :measure_bore(:bo, 0, :bad, Sample { places: 2 }),
+    :decide(none, 0, 0, choice),
+  ]
+
+  for each in rechecks {
+    if each.is_revised { actions.push(:change([])) }
+    actions.push(:measure_bore(if each.is_by_ann { :ann } else { :bo }, 0, :good, each.sample))
+  }
+
+  compare(actions + [Action.measure_bore(:bo, 0, :good, last), :sign(:ann)])
 }
 
 test "a late failure doesn't decide a changed line's status, or who may sign for it" {

@@ -43,6 +43,8 @@ fn explain(refusal: Refusal) -> error.Error {
     :uncovered => error.conflict("Some requirements are still open.", code: "uncovered")
     :own_measurement =>
       error.forbidden("The report cites a measurement of yours.", code: "own_measurement")
+    :own_answer =>
+      error.forbidden("Only a pass of yours answers a listed failure.", code: "own_measurement")
     :own_disposition =>
       error.forbidden("The report lists a disposition of yours.", code: "own_disposition")
   }

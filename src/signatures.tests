@@ -1,7 +1,7 @@
 import json
 import keys
 import tasks
-import server/scenarios { kill, start }
+import server/scenarios { TestClient, kill, start }
 import server/test_db
 import ./scenes {
   all_good, bore, bracket_plan, burrs, coating, hire, report, revise, send, sign_as, with_shop,
@@ -71,6 +71,49 @@ test "nobody signs a report that lists a failure or a disposition of their own" 
     _ = revise(shop.engineer, 3, scenes.plated_plan.replace("T-1", "T-2"))
     _ = send(shop.inspector, 3, [bore("10"), burrs("passed")])
     expect sign_as(each(ann, bob), 3).status() == 201
+  })
+}
+
+// Only Ann's pass answers the inspector's failure, and a shorter one has replaced it as evidence.
+fn with_anns_answer(decision: Str, scene: fn(scenes.Shop, TestClient)) {
+  scenes.with_server(() => {
+    shop = scenes.open_shop(scenes.bore_plan)
+    ann = hire("Ann", [:engineer, :inspector, :writer])
+    failure = scenes.bore_of(shop.inspector, 1, "10 10 10.4 10")
+    expect scenes.decide(shop.engineer, 1, failure, decision).status() == 201
+    _ = scenes.bore_of(ann, 1, "10 10 10 10")
+    last = scenes.bore_of(shop.inspector, 1, "10")
+    expect report(ann, 1).int_at("lines.0.evidence.submission_id") == last
+    scene(shop, ann)
+  })
+}
+
+test "nobody signs for a failure that only their own pass answers" {
+  with_anns_answer("rework", (shop, ann) => {
+    expect report(ann, 1).text_at("lines.0.status") == "covered"
+    refused = sign_as(ann, 1)
+    expect refused.status() == 403 and refused.text_at("code") == "own_measurement"
+
+    _ = scenes.bore_of(shop.inspector, 1, "10 10 10 10")
+    expect sign_as(ann, 1).status() == 201
+  })
+}
+
+test "one's own answer is refused after an open line, and before one's own disposition" {
+  with_anns_answer("rework", (shop, ann) => {
+    failure = scenes.bore_of(shop.inspector, 1, "10.4")
+    expect sign_as(ann, 1).text_at("code") == "uncovered"
+    expect scenes.decide(ann, 1, failure, "waiver").status() == 201
+    expect sign_as(ann, 1).text_at("code") == "own_measurement"
+    expect sign_as(shop.writer, 1).status() == 201
+  })
+}
+
+test "a waiver makes one's own answer needless, but only in its revision" {
+  with_anns_answer("waiver", (shop, ann) => {
+    expect sign_as(ann, 1).status() == 201
+    _ = revise(shop.engineer, 2, scenes.bore_plan)
+    expect sign_as(ann, 2).text_at("code") == "own_measurement"
   })
 }
 

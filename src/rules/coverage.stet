@@ -1,7 +1,7 @@
 // Which of a report's lines are covered, and who may sign it.
 import ./criteria { Reading, conforms }
 import ./plans { Change, Line, Lines, Operation, Requirement }
-import ./settling { History, is_waived_in, settles }
+import ./settling { History, is_waived_in, settles, settles_without }
 
 // One requirement's result, and the submission that it came in.
 pub data Evidence {
@@ -102,13 +102,28 @@ pub type Approval { pub readonly signer: Int, pub readonly entries: List<Entry> 
   claim every entry in @entries { is_closed(entry) }
   claim every entry in @entries { not was_measured_by(entry, @signer) }
   claim every entry in @entries { not was_decided_by(entry, @signer) }
+  claim every entry in @entries { not was_answered_only_by(entry, @signer) }
 
   // Whatever has passed since, nobody signs for a failure that no engineer has decided on.
   claim every entry in @entries {
     every failure in entry.history.failures { not failure.dispositions.is_empty() }
   }
 
-pub type Refusal = uncovered | own_measurement | own_disposition
+  // Nobody vouches for their own recheck. Unless a line has a waiver, someone else has passed it
+  // since each of its failures.
+  claim every entry in @entries {
+    failures = entry.history.failures
+    (any failure in failures {
+      any given in failure.dispositions { given.decision is :waiver }
+    })
+      or every failure in failures {
+        any pass in entry.history.passes {
+          pass.measured_by != @signer and pass.submission_id > failure.evidence.submission_id
+        }
+      }
+  }
+
+pub type Refusal = uncovered | own_measurement | own_answer | own_disposition
 
 pub fn approve(take entries: List<Entry>, signer: Int) -> Approval {
   claim if succeeds { result.signer == signer and result.entries == old entries }
@@ -117,10 +132,13 @@ pub fn approve(take entries: List<Entry>, signer: Int) -> Approval {
   claim (fails Refusal.uncovered)
     == ((old entries).is_empty() or not open_lines(old entries).is_empty())
 
-  // A complete report is never held up if its signer measured and decided none of it.
+  // A complete report is never held up if it rests on nothing that its signer measured or decided.
   claim if fails {
     (old entries).is_empty() or any entry in old entries {
-      not is_closed(entry) or was_measured_by(entry, signer) or was_decided_by(entry, signer)
+      not is_closed(entry)
+        or was_measured_by(entry, signer)
+        or was_answered_only_by(entry, signer)
+        or was_decided_by(entry, signer)
     }
   }
 
@@ -129,13 +147,20 @@ pub fn approve(take entries: List<Entry>, signer: Int) -> Approval {
     any entry in old entries { was_measured_by(entry, signer) }
   }
 
+  claim if fails Refusal.own_answer {
+    any entry in old entries { was_answered_only_by(entry, signer) }
+  }
+
   claim if fails Refusal.own_disposition {
-    every entry in old entries { not was_measured_by(entry, signer) }
+    every entry in old entries {
+      not was_measured_by(entry, signer) and not was_answered_only_by(entry, signer)
+    }
   }
 
   if entries.is_empty() or entries.any(entry => entry.status().is_open()) { fail Refusal.uncovered }
 
   if entries.any(entry => entry.cites_measurement_of(signer)) { fail Refusal.own_measurement }
+  if entries.any(entry => entry.history.needs_passes_of(signer)) { fail Refusal.own_answer }
   if entries.any(entry => entry.lists_disposition_of(signer)) { fail Refusal.own_disposition }
   Approval { signer, entries }
 }
@@ -174,6 +199,10 @@ pub spec fn last_is_waived(entry: Entry) -> Bool {
 spec fn was_measured_by(entry: Entry, person: Int) -> Bool {
   (entry.latest is some(evidence) and evidence.measured_by == person)
     or any failure in entry.history.failures { failure.evidence.measured_by == person }
+}
+
+spec fn was_answered_only_by(entry: Entry, person: Int) -> Bool {
+  any failure in entry.history.failures { not settles_without(entry.history, failure, person) }
 }
 
 spec fn was_decided_by(entry: Entry, person: Int) -> Bool {

@@ -20,8 +20,8 @@ pub data Disposition is Row {
 // `dispositions` are those that apply, oldest first. One may be shared by thousands of failures.
 pub data Failure { evidence: Evidence, dispositions: List<Frozen<Disposition>> }
 
-// All that settling needs to know of a pass.
-pub data Pass is Row { submission_id: Int, serial: Text, value_count: Int }
+// All that settling and signing need to know of a pass.
+pub data Pass is Row { submission_id: Int, serial: Text, value_count: Int, measured_by: Int }
 
 // The failures that count for a line in this revision, oldest first. If any has a disposition,
 // `passes` has the passes that count. Submissions' ids are in the order that they arrived.
@@ -41,9 +41,24 @@ pub fn History.is_settled(self, failure: Failure) -> Bool {
   // No number of passes makes up for a missing decision.
   claim if result { not failure.dispositions.is_empty() }
 
+  @is_settled_by(@passes, failure)
+}
+
+// Whether they have a pass here, and some failure would be unsettled without theirs.
+pub fn History.needs_passes_of(self, person: Int) -> Bool {
+  claim if every failure in @failures { settles(self, failure) } {
+    result == any failure in @failures { not settles_without(self, failure, person) }
+  }
+
+  if not @passes.any(pass => pass.measured_by == person) { return false }
+  others = @passes.filter(pass => pass.measured_by != person)
+  @failures.any(failure => not @is_settled_by(others, failure))
+}
+
+fn History.is_settled_by(self, passes: [Pass], failure: Failure) -> Bool {
   decision = failure.decision() else return false
   @is_waived(failure)
-    or @passes.any(pass => {
+    or passes.any(pass => {
       failure.is_answered(decision, pass.submission_id, pass.serial, pass.value_count)
     })
     or @failures.any(other => {
@@ -85,14 +100,23 @@ pub spec fn is_waived_in(failure: Failure, revision: Int) -> Bool {
 }
 
 pub spec fn settles(history: History, failure: Failure) -> Bool {
-  is_waived_in(failure, history.revision)
-    or (any pass in history.passes {
-      answers(failure, pass.submission_id, pass.serial, pass.value_count)
-    })
-    or any other in history.failures {
-      stands(other, :waiver)
-        and answers(failure, other.evidence.submission_id, other.evidence.serial, values_in(other))
-    }
+  needs_no_pass(history, failure) or any pass in history.passes {
+    answers(failure, pass.submission_id, pass.serial, pass.value_count)
+  }
+}
+
+pub spec fn settles_without(history: History, failure: Failure, person: Int) -> Bool {
+  needs_no_pass(history, failure) or any pass in history.passes {
+    pass.measured_by != person
+      and answers(failure, pass.submission_id, pass.serial, pass.value_count)
+  }
+}
+
+spec fn needs_no_pass(history: History, failure: Failure) -> Bool {
+  is_waived_in(failure, history.revision) or any other in history.failures {
+    stands(other, :waiver)
+      and answers(failure, other.evidence.submission_id, other.evidence.serial, values_in(other))
+  }
 }
 
 spec fn stands(failure: Failure, decision: Decision) -> Bool {

@@ -35,8 +35,8 @@ fn failure(submission_id: Int, values: Int, decisions: [(Decision, Int)]) -> Fai
   }
 }
 
-fn pass(submission_id: Int, value_count: Int, serial: Str = "SN-1") -> Pass {
-  Pass { submission_id, serial, value_count }
+fn pass(submission_id: Int, value_count: Int, serial: Str = "SN-1", by: Int = 2) -> Pass {
+  Pass { submission_id, serial, value_count, measured_by: by }
 }
 
 // Returns whether each is settled in revision 2.
@@ -78,4 +78,24 @@ test "a failure answers an earlier one only while its standing decision is a wai
   // `failed` has no values.
   expect settled([reworked, failure(6, 0, [(:waiver, 2)])]) == [false, true]
   expect settled([failure(5, 0, [(:rework, 1)])], [pass(6, 0)]) == [true]
+}
+
+const ann = 7
+
+fn needs_ann(failures: List<Failure>, passes: List<Pass>) -> Bool {
+  History { revision: 2, failures, passes }.needs_passes_of(ann)
+}
+
+test "someone's passes are needed unless another result answers each failure" {
+  reworked = failure(5, 4, [(:rework, 1)])
+  anns = [pass(6, 4, by: ann), pass(7, 4, by: ann)]
+  expect needs_ann([reworked], anns + [each(pass(4, 4), pass(8, 3), pass(8, 4, "SN-2"))])
+  expect not needs_ann([reworked], anns + [pass(8, 4)])
+  expect not needs_ann([reworked, failure(8, 4, [(:waiver, 2)])], anns)
+  expect needs_ann([failure(3, 1, [(:error, 1)]), reworked], anns + [pass(4, 4)])
+}
+
+test "a waived failure only needs someone's pass in a later revision" {
+  expect not needs_ann([failure(5, 4, [(:waiver, 2)])], [pass(6, 4, by: ann)])
+  expect needs_ann([failure(5, 4, [(:waiver, 1)])], [pass(6, 4, by: ann)])
 }
