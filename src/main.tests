@@ -216,14 +216,22 @@ data Ruling {
   by: Worker?,
 }
 
+// Anyone may be given any of these, so two people can share one.
+table Alias | spelled: Str {
+  ann       | "Ann"
+  bo        | "Bo"
+  other     | "Other"
+}
+
 data Model {
   shop: Shop,
   workers: List<TestClient>,
   drawings: List<Drawing>,
-  marks: List<Mark> = [],          // in the order that they were saved
-  rulings: List<Ruling> = [],      // likewise
+  names: List<Text> = ["Eve", "Ivy", "Walt", "Plater", "Ann", "Bo", "Painter"],  // by account
+  marks: List<Mark> = [],  // in the order that they were saved
+  rulings: List<Ruling> = [],  // likewise
   signed: List<(Int, Text)> = [],  // each signed revision, and its report at the time
-  shut_out: List<Worker> = [],     // the processors who have no role at the moment
+  shut_out: List<Worker> = [],  // the processors who have no role at the moment
 }
 
 fn Model.latest(self) -> Int { @drawings.size }
@@ -333,6 +341,7 @@ type Action =
   | sign(Worker)
   | sign_superseded
   | shut_out_or_readmit(Worker)
+  | rename(Worker?, Alias)  // As in a Ruling, none is the shop's engineer.
 
 fn Model.act(edit self, action: Action) {
   match action {
@@ -371,6 +380,11 @@ fn Model.act(edit self, action: Action) {
     :sign_superseded => expect outcome(sign_as(@shop.writer, @latest() - 1))
       == if @latest() == 1 { "404" } else { "superseded" }
     :shut_out_or_readmit(worker) => if worker.is_outside { @shut_out_or_readmit(worker) }
+    :rename(worker, alias) => {
+      account = worker?.account else 1
+      expect scenes.rename(account, alias.spelled).status() == 200
+      @names[account - 1] = alias.spelled
+    }
   }
 }
 
@@ -520,13 +534,34 @@ fn Model.sign(edit self, worker: Worker) {
   expect outcome(reply) == expected
   if reply.status() != 201 { return }
   expect reply.int_at("signed_by") == worker.account
-  @signed.push((revision, report(client, revision).body))
+
+  // It's signed with today's names.
+  shown = report(client, revision)
+  @check_name(shown, "signature.signed_by", revision)
+  @check_lines(shown, revision)
+  @signed.push((revision, shown.body))
 }
 
 // ## What everyone is shown
 
+// Until a report is signed, it has today's names. After that, it's compared with what it was.
+fn Model.check_name(self, shown: Reply, path: Str, revision: Int) {
+  if @signed.any(each => each.0 == revision) { return }
+  expect shown.text_at("{path}_name") == @names[shown.int_at(path) - 1]
+}
+
 fn Model.check_report(self, revision: Int) {
   shown = report(@shop.writer, revision)
+  @check_lines(shown, revision)
+  signed = @signed.first_where(each => each.0 == revision)
+  expect if signed is some((_, body)) {
+    shown.body == body
+  } else {
+    not shown.contains("signature")
+  }
+}
+
+fn Model.check_lines(self, shown: Reply, revision: Int) {
   features = @drawing(revision).features
   expect shown.int_at("lines.size") == features.size
   expect shown.int_at("open_lines") == @open(:ann, revision).size
@@ -545,13 +580,7 @@ fn Model.check_report(self, revision: Int) {
     expect shown.int_at("lines.{at}.evidence.submission_id") == mark.submission
     expect shown.int_at("lines.{at}.evidence.revision") == mark.revision
     expect shown.int_at("lines.{at}.evidence.measured_by") == mark.by.account
-  }
-
-  signed = @signed.first_where(each => each.0 == revision)
-  expect if signed is some((_, body)) {
-    shown.body == body
-  } else {
-    not shown.contains("signature")
+    @check_name(shown, "lines.{at}.evidence.measured_by", revision)
   }
 }
 
@@ -562,10 +591,12 @@ fn Model.check_failures(self, shown: Reply, line: Str, feature: Feature, revisio
   for at, mark in failures {
     (listed, rulings) = ("{line}.failures.{at}", @rulings_on(mark, revision))
     expect shown.int_at("{listed}.submission_id") == mark.submission
+    @check_name(shown, "{listed}.measured_by", revision)
     expect shown.json_at("{listed}.is_settled") == "{@is_settled(mark, revision)}"
     expect shown.int_at("{listed}.dispositions.size") == rulings.size
     for n, ruling in rulings {
       expect shown.int_at("{listed}.dispositions.{n}.id") == ruling.id
+      @check_name(shown, "{listed}.dispositions.{n}.decided_by", revision)
     }
   }
 }
@@ -717,6 +748,25 @@ test "whoever found or decided a failure can't sign until its line changes" {
     :pass_open_lines(:plater, 0),
     :sign(:ann),
     :sign(:bo),
+  ])
+}
+
+test "people swap names before and after a signature" {
+  compare([
+    :measure(:plater, 0, :coating, :bad),
+    :decide(none, 0, 0, :rework),
+    :pass_open_lines(:ann, 0),
+    :change([]),
+    :rename(:ann, :bo),
+    :rename(:bo, :ann),
+    :sign(:ann),
+    :sign(:bo),
+    :rename(none, :ann),
+    :rename(:plater, :ann),
+    :rename(:bo, :other),
+    :change([]),
+    :sign(:bo),
+    :rename(:ann, :other),
   ])
 }
 
