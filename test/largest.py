@@ -4,7 +4,9 @@ two copies of the built server on one database."""
 import json
 from concurrent.futures import ThreadPoolExecutor
 
-from service import PORTS, REQUIREMENTS, call, filled, ok, revision, running, submission
+from service import (
+    PORTS, REQUIREMENTS, call, filled, hire, ok, rename_everyone, revision, running, submission
+)
 
 OPERATIONS, VALUES, MAX_BODY = 500, 200, 4 << 20
 
@@ -97,11 +99,11 @@ def every_line_fails_twice(engineer, inspector, writer):
     requirements = [{"number": n, **size} for n in numbers]
     ok(engineer, f"/parts/{part['id']}/revisions", revision(1, [turn], requirements))
 
-    def measure(value):
-        reading = {"kind": "measured", "values": [value] * VALUES, "unit": "mm"}
+    def measure(value, by=inspector, count=VALUES):
+        reading = {"kind": "measured", "values": [value] * count, "unit": "mm"}
         for at in range(0, REQUIREMENTS, 625):
             some = numbers[at : at + 625]
-            yield ok(inspector, f"{first}/submissions", submission(some, reading))["id"], some
+            yield ok(by, f"{first}/submissions", submission(some, reading))["id"], some
 
     for _ in range(2):
         for saved, some in measure("1234567890.123456789"):
@@ -110,9 +112,21 @@ def every_line_fails_twice(engineer, inspector, writer):
     assert refusal(engineer, f"{first}/dispositions", too_many)[1] == f"requirements[{len(some)}]"
     assert len(ok(writer, f"{first}/open")["open"]) == REQUIREMENTS
 
+    # Ann's passes are replaced by ones that are too short to answer those failures.
+    ann = hire("inspector", "writer")
+    list(measure(0, by=ann))
+    list(measure(0, count=1))
+    status, reply = call(ann, f"{first}/signature", {})
+    assert (status, json.loads(reply)["code"]) == (403, "own_measurement")
+
+    # The report keeps the names that it's signed with.
     list(measure("-1234567890.123456789"))
-    ok(writer, f"{first}/signature", {})
+    corrected = filled("Corrected", 200)
+    rename_everyone(corrected)
+    ok(ann, f"{first}/signature", {})
+    rename_everyone(filled("Later", 200))
     lines = ok(writer, f"{first}/report")["lines"]
+    assert {line["evidence"]["measured_by_name"] for line in lines} == {corrected}
     settled = [[failure["is_settled"] for failure in line["failures"]] for line in lines]
     assert settled == [[True, True]] * REQUIREMENTS
 

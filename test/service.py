@@ -33,10 +33,10 @@ def running(ports):
             server.wait()
 
 
-def call(token, path, body=None, port=PORTS[0]):
+def call(token, path, body=None, port=PORTS[0], method=None):
     data = None if body is None else json.dumps(body, ensure_ascii=False).encode()
     headers = {"authorization": f"Bearer {token}", "content-type": "application/json"}
-    request = urllib.request.Request(f"http://127.0.0.1:{port}{path}", data, headers)
+    request = urllib.request.Request(f"http://127.0.0.1:{port}{path}", data, headers, method=method)
     try:
         with urllib.request.urlopen(request, timeout=60) as reply:
             return reply.status, reply.read()
@@ -59,9 +59,15 @@ def wait_until_up(port):
     raise TimeoutError("the server didn't start")
 
 
-def hire(role):
-    account = ok(ADMIN, "/accounts", {"name": filled(role, 200), "roles": [role]})
+def hire(*roles):
+    account = ok(ADMIN, "/accounts", {"name": filled(roles[0], 200), "roles": roles})
     return ok(ADMIN, f"/accounts/{account['id']}/token", {})["token"]
+
+
+def rename_everyone(name):
+    for account in ok(ADMIN, "/accounts")["items"]:
+        path = f"/accounts/{account['id']}/name"
+        assert call(ADMIN, path, {"name": name}, method="PUT")[0] == 200
 
 
 def filled(text, size):
