@@ -1,4 +1,4 @@
-"""Starts the built server for the scripts beside this file, and calls it."""
+"""Starts the built server for the scripts here and in slow/, and calls it."""
 import contextlib
 import json
 import os

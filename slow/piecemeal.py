@@ -1,6 +1,6 @@
-#!/usr/bin/env python3
 """Checks that a report takes about as long when its results came one at a time as when they came
-together. Postgres plans a query from its statistics, so this tries them missing, stale and fresh."""
+together. Postgres plans a query from its statistics, so this tries them missing, stale and fresh.
+It empties the database in DATABASE_URL, so start it with slow/run."""
 import itertools
 import os
 import shutil
@@ -105,9 +105,7 @@ def time_to_sign(other_parts, lines, statistics, has_failures):
 
 
 if not shutil.which("psql"):
-    with open(os.environ["SKIP_FILE"], "w") as skip:
-        skip.write("it needs psql")
-    sys.exit()
+    sys.exit("This needs psql.")
 
 together = time_to_sign(0, 0, "missing", False)
 cases = itertools.product([0, 20], [1, REQUIREMENTS], ["missing", "stale", "fresh"], [False, True])
