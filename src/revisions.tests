@@ -1,7 +1,10 @@
 import keys
 import tasks
 import server/scenarios
-import ./scenes { bracket_plan, bushing_plan, revise, with_bushing, with_shop }
+import ./scenes {
+  bore_of, bores_plan, bracket_plan, bushing_plan, decide, open_lines, revise, with_bores,
+  with_bushing, with_shop,
+}
 
 with scenarios
 with Keys, keys.KeyChecks = scenes.fake_keys()
@@ -157,5 +160,48 @@ test "a plan's other flaws are refused before an unchecked operation" {
       reply = revise(shop.engineer, 2, moved.replace(right, wrong))
       expect reply.text_at("code") == "invalid_plan" and reply.text_at("field") == field
     }
+  })
+}
+
+// ## Failures that have no disposition
+
+fn is_undecided(reply: scenarios.Reply) -> Bool {
+  reply.status() == 409 and reply.text_at("code") == "undecided_failure"
+}
+
+test "a line can't be changed or dropped until its failure has a disposition" {
+  with_bores([1, 2], shop => {
+    failure = bore_of(shop.inspector, 1, "10 10 10.4 10")
+    _ = bore_of(shop.inspector, 1, "10")
+    for plan in [
+      bores_plan().replace("Bore 1", "Bore 1."),
+      bores_plan([2]),
+      bores_plan().replace("T-1", "T-2"),
+    ] {
+      refused = revise(shop.engineer, 2, plan)
+      expect is_undecided(refused)
+      expect refused.text_at("error").starts_with("Requirement 1 failed in submission {failure},")
+    }
+
+    var unchecked = json.decode<Plan>(bores_plan([2]))
+    unchecked.operations.push(Operation { ..unchecked.operations[0], code: "20" })
+    expect revise(shop.engineer, 2, json.encode(unchecked)).text_at("code") == "unchecked_operation"
+    expect shop.engineer.get("/parts/1").int_at("latest_revision") == 1
+
+    second = bores_plan().replace("Bore 2", "Bore 2.")
+    expect revise(shop.engineer, 2, second).status() == 201
+    expect open_lines(shop.writer, 2) == "1 unresolved, 2 outdated"
+    expect is_undecided(revise(shop.engineer, 3, second.replace("T-1", "T-2")))
+
+    // It doesn't have to be settled.
+    expect decide(shop.engineer, 2, failure, "scrap").status() == 201
+    expect open_lines(shop.writer, 2) == "1 unresolved, 2 outdated"
+    expect revise(shop.engineer, 3, second.replace("T-1", "T-2")).status() == 201
+    third = scenes.report(shop.writer, 3)
+    expect third.text_at("lines.0.status") == "outdated" and not third.contains("failures")
+
+    // This one doesn't count for revision 3.
+    _ = bore_of(shop.inspector, 1, "10.4")
+    expect revise(shop.engineer, 4, second.replace("T-1", "T-3")).status() == 201
   })
 }

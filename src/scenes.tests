@@ -10,6 +10,7 @@ import server/test_db
 import ./access { Role }
 import ./database
 import ./main
+import ./rules/plans { Plan, Requirement }
 
 const admin_token: Str = "the admin's token for tests"
 
@@ -71,6 +72,15 @@ pub const plated_plan: Str = embed "plated-plan.json"
 // This has that bore alone.
 pub const bore_plan: Str = embed "bore-plan.json"
 
+// Each of its lines is such a bore, described as "Bore 1" and so on.
+pub fn bores_plan(numbers: [Int] = [1, 2]) -> Text {
+  var plan = json.decode<Plan>(bore_plan)
+  first = plan.requirements[0]
+  plan.requirements =
+    numbers.map(n => Requirement { ..first, number: "{n}", description: "Bore {n}" })
+  json.encode(plan)
+}
+
 pub data Shop {
   engineer: TestClient,
   inspector: TestClient,
@@ -107,6 +117,15 @@ pub fn with_plated_part(scene: fn(Shop)) {
   })
 }
 
+// Likewise, but every line is a bore.
+pub fn with_bores(numbers: [Int], scene: fn(Shop)) {
+  with_server(() => {
+    shop = open_shop(bores_plan(numbers))
+    expect send(shop.inspector, 1, [bore("10", line: "2")]).status() == 201
+    scene(shop)
+  })
+}
+
 pub fn revise(client: TestClient, revision: Int, plan: Str, part: Int = 1) -> Reply {
   client.post(
     "/parts/{part}/revisions",
@@ -117,7 +136,7 @@ pub fn revise(client: TestClient, revision: Int, plan: Str, part: Int = 1) -> Re
 }
 
 // These are results for the bracket's three lines.
-pub fn bore(mm: Str) -> Text { measured("1", mm, "mm") }
+pub fn bore(mm: Str, line: Str = "1") -> Text { measured(line, mm, "mm") }
 pub fn burrs(kind: Str) -> Text { verdict("2", kind) }
 pub fn coating(um: Str) -> Text { measured("3", um, "um") }
 
