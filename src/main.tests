@@ -286,6 +286,12 @@ fn Model.rulings_on(self, mark: Mark, revision: Int) -> List<Ruling> {
   })
 }
 
+// The failures that the revision's report lists with no disposition.
+fn Model.undecided(self, revision: Int) -> List<Mark> {
+  listed = @drawing(revision).features.flat_map(feature => @failures(feature, revision))
+  listed.filter(mark => @rulings_on(mark, revision).is_empty())
+}
+
 fn Model.is_waived(self, mark: Mark, revision: Int) -> Bool {
   standing = @rulings_on(mark, revision).last() else return false
   standing.choice is :waiver and standing.revision == revision
@@ -409,18 +415,29 @@ fn Model.change(edit self, edits: [Edit]) {
 
   reply = revise(@shop.engineer, @latest() + 1, after.plan())
   changed = after.stages.filter(stage => after.setup(stage) != before.setup(stage))
+  undecided = @undecided(@latest())
+  at_risk = undecided.filter(mark => after.work(mark.feature) != before.work(mark.feature))
   if not @may_follow(before, after) {
     expect outcome(reply) == "invalid_plan"
   } else if changed.first_where(stage => not after.names(stage)) is some(unchecked) {
     at = after.stages.find(unchecked) else panic("it's one of the stages")
     expect outcome(reply) == "unchecked_operation"
       and reply.text_at("field") == "plan.operations[{at}]"
+  } else if not at_risk.is_empty() {
+    expect outcome(reply) == "undecided_failure"
+    expect at_risk.any(mark => {
+      named = "Requirement {mark.feature.number} failed in submission {mark.submission},"
+      reply.text_at("error").starts_with(named)
+    })
   } else {
     expect outcome(reply) == "201"
   }
 
   if reply.status() != 201 { return }
   @drawings.push(after)
+
+  // No failure leaves the report before an engineer has decided on it.
+  expect undecided.all(mark => @undecided(@latest()).has(mark))
 
   unchanged = after.features.filter(feature => before.work(feature) == after.work(feature))
   recheck = after.features.filter(feature => not unchanged.has(feature))
@@ -678,6 +695,20 @@ test "results for four revisions arrive in any order" (rewords: [Bool; 3], arriv
 
 fn settle_and_sign() -> List<Action> {
   [:pass_open_lines(:ann, 0), :decide_unsettled(:error), :sign(:ann), :sign(:bo)]
+}
+
+data Setback { feature: Feature, is_late: Bool, choice: Choice?, edits: [Edit; 2] }
+
+test "the plan is edited after each failure, decided or not" (setbacks: [Setback; 4]) {
+  set_time_limit(5m)
+  var actions: List<Action> = [:change([:add_or_drop(:color)])]
+  for each in setbacks {
+    actions.push(:measure(:ann, if each.is_late { 1 } else { 0 }, each.feature, :bad))
+    if each.choice is some(choice) { actions.push(:decide(none, 0, 0, choice)) }
+    actions.push(:change(each.edits))
+  }
+
+  compare(actions)
 }
 
 // Each round measures line 1, and may revise the part first, and decide on a recent submission.
