@@ -18,6 +18,7 @@ SPEC.md and the tickets leave these open. Each is followed by what the service d
 9. No report is signed unless each failure that counts for one of its lines is listed there, and settled by a disposition from neither its measurer nor the signer. Those signed before there were dispositions list no failures, and read as they did.
 10. A waiver alone never closes a line in a later revision.
 11. Only the administrator can change a name, and doing so never changes a line's status, or who may sign.
+12. No new revision takes a failure off the report before an engineer has decided on it.
 
 ## Other rules
 - Limits are inclusive. A dimension's `plus` and `minus` can't be negative, so a fit that lies wholly on one side of its nominal is entered as `limits`.
@@ -25,8 +26,9 @@ SPEC.md and the tickets leave these open. Each is followed by what the service d
 - Requirements are matched between revisions by their numbers, as spelled. A renumbered one is new.
 - Any difference in a requirement is a change, even a looser tolerance that the old measurement would still fit, or a reworded description.
 - A result doesn't come back when a change is undone. If a tool is swapped and then swapped back, or a requirement is dropped and then restored, the line is measured again.
-- The engineer's list of requirements is trusted. It may have gaps in its numbers, and a revision may drop a requirement that has failed. The service doesn't know how many places a feature has, either.
-- Operations are matched with the last revision's by code, so one that's given another code, or is dropped and later restored, is new. A plan's other refusals come before `unchecked_operation`.
+- The engineer's list of requirements is trusted. It may have gaps in its numbers, and a revision may drop a requirement that has failed, once that has a disposition. The service doesn't know how many places a feature has, either.
+- Operations are matched with the last revision's by code, so one that's given another code, or is dropped and later restored, is new. A plan's other refusals come before `unchecked_operation`, except for `undecided_failure`, which is last.
+- A report that was signed before there were dispositions lists no failures, so the revision right after it may change or drop any line.
 - Part numbers are unique, ignoring case. A part can't be renamed or deleted, and an account can't be deleted, since signed reports name them.
 - Numbers that only look alike are different. A part number with an invisible character, or another kind of hyphen, is another part, and an invisible character alone passes for a name or a serial.
 - A report that isn't signed shows today's names, even if a later revision's is signed. A signature takes the names as they are when it's saved, and doesn't wait for a correction that's being made in that moment. No other record is kept of an account's earlier names.
@@ -49,5 +51,5 @@ SPEC.md and the tickets leave these open. Each is followed by what the service d
 - A new or changed operation can only be given to an account that's a processor now. One that's exactly as it was in the last revision may keep a processor who has since been shut out, and their results still count.
 - A caller's token and roles are checked again when their write gets its turn on the part. One that already has its turn is finished, even if they're shut out in that moment.
 - The administrator can only manage accounts. They can issue anyone's token, so they have to be trusted.
-- There's no quota, and nothing can be deleted. A processor with 5,000 lines can add about 1 MB with each submission, three times a second, until they're shut out. Each failure that they send stays on the report until its line changes, and enough of them can make that too large to read.
+- There's no quota, and nothing can be deleted. A processor with 5,000 lines can add about 1 MB with each submission, three times a second, until they're shut out. Each failure that they send stays on the report until it has a disposition and its line changes, and enough of them can make that too large to read.
 - A plan has 1 to 5,000 requirements and up to 500 operations, and a reading has up to 200 values. A plan, a submission or a disposition may take 4 MiB. Numbers, codes, units and serials have up to 64 characters, descriptions and reasons 2,000, and other texts 200.

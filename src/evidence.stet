@@ -155,6 +155,28 @@ fn EvidenceRow.evidence(self) -> Evidence {
 
 // ## Failures
 
+pub data Undecided is Row { requirement: Text, submission_id: Int }
+
+// Returns each line's first failure that the latest revision's report lists with no disposition. It
+// loads no readings, so a part can be revised however large its report is.
+pub fn load_undecided(edit tx: Tx, part: VisiblePart) -> List<Undecided> {
+  proved require part.is_whole()
+
+  if part.was_signed_without_failures(edit tx, part.latest_revision) { return [] }
+  tx.all<Undecided>("""
+    select requirement, min(submission_id) as submission_id
+    from (
+      select result.requirement, result.submission_id from {part.everyones_results()}
+      where result.is_failure and result.revision >= (
+        select changed_in from {part.requirements()}
+        where requirement.revision = {part.latest_revision}
+          and requirement.number = result.requirement)
+      except
+      select unnest(requirements), submission_id from {part.everyones_dispositions()}) undecided
+    group by requirement order by submission_id, requirement
+    """)
+}
+
 // Returns the history of each line that a failure counts for.
 fn load_histories(edit tx: Tx, part: VisiblePart, revision: Int) -> Map<Text, History> {
   // A waiver is judged by the revision that was asked for.

@@ -141,14 +141,11 @@ test "a line lists each failure that counts for it, with its dispositions" {
   })
 }
 
-// Line 1 got 10.4 and then 10, and revision 1 was signed.
-const signed_before_dispositions: Sql = embed "old-rows.sql"
-
 // The build from before dispositions gave this for those rows.
 const old_report: Str = embed "old-report.json"
 
 test "a report that was signed before there were dispositions reads as it did" {
-  scenes.with_old_rows([signed_before_dispositions], () => {
+  scenes.with_old_rows([scenes.signed_before_dispositions], () => {
     (engineer, plater) = (scenes.sign_in("Eve", 1), scenes.sign_in("Plater", 4))
     signed = old_report.lines().map(line => line.trim()).join("")
     expect scenes.report(engineer, 1).body == signed

@@ -9,6 +9,7 @@ import server/owned
 import server/row_ids { Id }
 import server/verbs { Verbs }
 import ./access { Employee, Engineer, LockedPart, Parts, VisiblePart }
+import ./evidence { Undecided }
 import ./rules/criteria { Criterion }
 import ./rules/plans { Change, Flaw, Line, Lines, Operation, Plan, Requirement }
 import ./rules/words { Code, Name, Prose }
@@ -65,6 +66,15 @@ fn add_revision(engineer: Engineer, edit tx: Tx, id: Int, new: NewRevision) -> C
     }
   }
 
+  // Each line that has an undecided failure is kept just as it was, so that it still lists it.
+  claim before save(_, locked, _, lines) {
+    any evidence.load_undecided(_, part) returned undecided {
+      part == locked.part and any load_lines(_, _, _) returned previous {
+        every failure in undecided { plans.is_kept(previous, lines, failure.requirement) }
+      }
+    }
+  }
+
   // The reply is about the revision that was saved.
   claim if succeeds {
     any save(_, _, _, lines) returned _ {
@@ -88,6 +98,7 @@ fn add_revision(engineer: Engineer, edit tx: Tx, id: Int, new: NewRevision) -> C
   lines = plans.revise(previous, new.plan, new.revision) catch flaw { fail flaw_error(flaw) }
   if latest > 0 and plans.find_unchecked(standing, new.plan) is some(at) { fail unchecked(at) }
   proof plans.naming_a_change_reopens_a_line(standing, previous, new.plan, lines, new.revision)
+  check_keeps_undecided(evidence.load_undecided(edit tx, locked.part), lines, latest)
   save(edit tx, locked, new, lines)
   Created(impact(id, new.revision, previous, lines))
 }
@@ -131,6 +142,25 @@ fn unchecked(at: Int) -> error.Error {
   )
 
   error.with_field(refusal, "plan.operations[{at}]")
+}
+
+// A failure leaves the report when its line changes, so an engineer has to decide on it first.
+fn check_keeps_undecided(undecided: [Undecided], lines: Lines, latest: Int) {
+  claim succeeds == every failure in undecided {
+    lines.get(failure.requirement) is some(line) and line.changed_in <= latest
+  }
+
+  for failure in undecided {
+    if lines.get(failure.requirement) is some(line) and line.accepts_results_from(latest) {
+      continue
+    }
+
+    // The number is an engineer's text. It's quoted and escaped unless it's a plain word.
+    reason = error.any_text(
+      "Requirement {failure.requirement} failed in submission {failure.submission_id}, and can't be changed or dropped until that has a disposition."
+    )
+    fail error.conflict(reason, code: "undecided_failure")
+  }
 }
 
 pub data Revision is Json, Row {

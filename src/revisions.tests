@@ -1,6 +1,7 @@
 import keys
 import tasks
 import server/scenarios
+import server/test_db
 import ./scenes {
   bore_of, bores_plan, bracket_plan, bushing_plan, decide, open_lines, revise, with_bores,
   with_bushing, with_shop,
@@ -203,5 +204,48 @@ test "a line can't be changed or dropped until its failure has a disposition" {
     // This one doesn't count for revision 3.
     _ = bore_of(shop.inspector, 1, "10.4")
     expect revise(shop.engineer, 4, second.replace("T-1", "T-3")).status() == 201
+  })
+}
+
+test "each failure needs a disposition of its own, and another part's don't matter" {
+  with_bores([1, 2], shop => {
+    _ = shop.engineer.post("/parts", `{"number":"BR-2","name":"Bushing"}`)
+    _ = revise(shop.engineer, 1, bores_plan(), part: 2)
+    both = [scenes.bore("10.4"), scenes.bore("10.4", line: "2")]
+    expect scenes.send(shop.inspector, 1, both, part: 2).status() == 201
+
+    retooled = bores_plan().replace("T-1", "T-2")
+    for failure in List.filled_by(2, _ => scenes.send(shop.inspector, 1, both).int_at("id")) {
+      for line in ["1", "2"] {
+        message = revise(shop.engineer, 2, retooled).text_at("error")
+        expect message.starts_with("Requirement {line} failed in submission {failure},")
+        expect decide(shop.engineer, 1, failure, "error", [line]).status() == 201
+      }
+    }
+
+    expect revise(shop.engineer, 2, retooled).status() == 201
+  })
+}
+
+test "a failure that races a change to its line stops that, unless it arrives too late to count" {
+  with_bores([1, 2], shop => {
+    (_, revised) = simulate(
+      only: [],
+      () => tasks.all(
+        () => bore_of(shop.inspector, 1, "10.4"),
+        () => revise(shop.engineer, 2, bores_plan([2])),
+      ),
+    )
+
+    is_late = test_db.rows("select 1 from result where is_late_failure").size == 1
+    expect if is_late { revised.status() == 201 } else { is_undecided(revised) }
+  })
+}
+
+// Such a report can't take a disposition.
+test "a failure that's not on a report from before dispositions doesn't stop its next revision" {
+  scenes.with_old_rows([scenes.signed_before_dispositions], () => {
+    retooled = scenes.plated_plan.replace("T-1", "T-2")
+    expect revise(scenes.sign_in("Eve", 1), 2, retooled).status() == 201
   })
 }

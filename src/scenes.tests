@@ -28,7 +28,10 @@ pub fn with_old_rows(inserts: [Sql], scene: fn()) {
 
 const old_steps = 52  // how many migrations there were then
 
-// Likewise, on rows from before a signature kept its names.
+// Line 1 got 10.4 and then 10, and revision 1 was signed.
+pub const signed_before_dispositions: Sql = embed "old-rows.sql"
+
+// Starts it on rows from before a signature kept its names.
 pub fn with_rows_before_names(inserts: [Sql], scene: fn()) {
   test_db.run(main.main, database.Migrations.steps[..steps_before_names], inserts: inserts, scene)
 }
