@@ -148,14 +148,30 @@ test "a late failure has no effect on a line that has changed since" {
   })
 }
 
-test "an overtaken pass refuses its whole submission, even one that has a failure" {
-  with_bushing(shop => {
-    _ = pass_revision_2(shop, bushing_plan)
-    late = send(shop.inspector, 1, [bore("10.4"), burrs("passed")])
-    expect late.status() == 409 and late.text_at("code") == "overtaken"
-    expect late.text_at("field") == "results[1].requirement"
-    expect shop.writer.get("/parts/1/submissions").int_at("items.size") == 1
-    expect open_lines(shop.writer, 2) == ""
+test "a submission that has a failure is saved without its overtaken passes" {
+  scenes.with_bores([1, 2, 3], shop => {
+    _ = revise(shop.engineer, 2, scenes.bores_plan([1, 2, 3]))
+    earlier = send(shop.inspector, 2, [bore("10"), bore("10", line: "2")]).int_at("id")
+    (first, second, third) = (bore("10"), bore("10.4", line: "2"), bore("10", line: "3"))
+    late = send(shop.inspector, 1, [first, second, third])
+    expect late.status() == 201 and late.body == `{"id":3,"nonconforming":["2"],"overtaken":["1"]}`
+    kept = json.decode<SubmissionDetail>(shop.writer.get("/parts/1/submissions/3").body)
+    expect kept.results.map(each => each.requirement) == ["2", "3"]
+
+    expect open_lines(shop.writer, 2) == "2 nonconforming"
+    expect report(shop.writer, 2).int_at("lines.0.evidence.submission_id") == earlier
+    expect sign_as(shop.writer, 2).text_at("code") == "uncovered"
+    expect open_lines(shop.writer, 1) == "1 unmeasured, 2 nonconforming"
+
+    // One that has no failure is refused whole, and so is one that can't be judged.
+    refused = send(shop.inspector, 1, [third, first])
+    expect refused.status() == 409 and refused.text_at("code") == "overtaken"
+    expect refused.text_at("field") == "results[1].requirement"
+    unsuited = send(shop.inspector, 1, [first, second, verdict("3", "passed")])
+    expect unsuited.status() == 400 and unsuited.text_at("code") == "invalid_result"
+    expect shop.writer.get("/parts/1/submissions").int_at("items.size") == 3
+
+    expect send(shop.inspector, 1, [bore("10.4")]).body == `{"id":4,"nonconforming":["1"]}`
   })
 }
 
