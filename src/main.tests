@@ -340,6 +340,7 @@ type Action =
   | change(Edits)
   | measure(by: Worker, lag: Lag, feature: Feature, found: Finding)
   | measure_both(by: Worker, lag: Lag, bore: Finding, burrs: Finding)
+  | measure_three(by: Worker, lag: Lag, found: [Finding; 3])
   | measure_bore(by: Worker, lag: Lag, found: Finding, sample: Sample)
   | pass_open_lines(by: Worker, lag: Lag)
   | decide(by: Worker?, lag: Lag, submissions_since: Lag, choice: Choice)
@@ -355,6 +356,14 @@ fn Model.act(edit self, action: Action) {
     :measure(by, lag, feature, found) => @measure(by, max(@latest() - lag, 1), [(feature, found)])
     :measure_both(by, lag, bore, burrs) =>
       @measure(by, max(@latest() - lag, 1), [(:bore, bore), (:burrs, burrs)])
+    :measure_three(by, lag, found) => {
+      findings: List<(Feature, Finding)> = [
+        (:coating, found[0]),
+        (:bore, found[1]),
+        (:burrs, found[2]),
+      ]
+      @measure(by, max(@latest() - lag, 1), findings)
+    }
     :measure_bore(by, lag, found, sample) =>
       @measure(by, max(@latest() - lag, 1), [(:bore, found)], sample)
     :decide(by, lag, since, choice) => {
@@ -465,7 +474,8 @@ fn Model.measure(
 ) {
   results = findings.map(((feature, found)) => result(feature, found, sample.places))
   reply = send(@workers[Int(by)], revision, results, sample: sample.serial)
-  overtaken = findings.find_where(((feature, found)) => {
+  failing = findings.filter(each => each.1 is not :good).map(each => each.0)
+  overtaken = findings.filter(((feature, found)) => {
     found is :good and @marks.any(mark => mark.feature == feature and mark.revision > revision)
   })
 
@@ -477,22 +487,27 @@ fn Model.measure(
     "signed"
   } else if not findings.all(each => @drawing(revision).features_for(by).has(each.0)) {
     "invalid_result"
-  } else if overtaken is not none {
+  } else if failing.is_empty() and not overtaken.is_empty() {
     "overtaken"
   } else {
     "201"
   }
 
   expect outcome(reply) == expected
-  if expected == "overtaken" and overtaken is some(at) {
+  if expected == "overtaken" and findings.find(overtaken[0]) is some(at) {
     expect reply.text_at("field") == "results[{at}].requirement"
   }
 
   if reply.status() != 201 { return }
-  failing = findings.filter(each => each.1 is not :good).map(each => each.0)
   expect reply.json_at("nonconforming") == numbers(failing)
+  expect if overtaken.is_empty() {
+    not reply.contains("overtaken")
+  } else {
+    reply.json_at("overtaken") == numbers(overtaken.map(each => each.0))
+  }
+
   (submission, is_late) = (reply.int_at("id"), revision < @latest())
-  for (feature, found) in findings {
+  for (feature, found) in findings.filter(each => not overtaken.has(each)) {
     (passes, serial) = (found is :good, sample.serial)
     values = if feature is :bore | :coating and found is not :no_go { sample.places } else { 0 }
     @marks.push(Mark { submission, revision, feature, by, passes, is_late, serial, values })
@@ -691,6 +706,19 @@ test "results for four revisions arrive in any order" (rewords: [Bool; 3], arriv
   }
 
   compare(actions + settle_and_sign())
+}
+
+test "a late sheet follows passes of any of its lines" (
+  has_passed: [Bool; 3],
+  sheet: [Finding; 3],
+) {
+  set_time_limit(5m)
+  var actions: List<Action> = [:change([])]
+  for at, feature in first_drawing().features {
+    if has_passed[at] { actions.push(:measure(:ann, 0, feature, :good)) }
+  }
+
+  compare(actions + [Action.measure_three(:ann, 1, sheet), :sign(:bo)])
 }
 
 fn settle_and_sign() -> List<Action> {
