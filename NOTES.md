@@ -11,7 +11,7 @@ SPEC.md and the tickets leave these open. Each is followed by what the service d
 2. A measurement is compared with its limits exactly. Nothing is rounded into or out of tolerance.
 3. A report accounts for every numbered requirement, and can't be signed with an open line, which is one that's neither `covered` nor `waived`.
 4. Nobody signs a report that cites a measurement of their own, or lists a failure or a disposition of theirs. Nor do they sign if a listed failure would be unsettled without their own passes, though a report that was signed before this rule stands.
-5. A failure is never refused for being late or for having no value, while its revision is open. Every line that it counts for stays open until it's settled. That takes a disposition, and either a later result that answers it or a waiver given in that revision.
+5. A failure is never refused for being late, for having no value or for coming with an overtaken pass, while its revision is open. Every line that it counts for stays open until it's settled. That takes a disposition, and either a later result that answers it or a waiver given in that revision.
 6. A signed report never changes, not even the names on it, and nor do the evidence and the dispositions behind it.
 7. An outside processor sees and reports on only the work that was given to them.
 8. From a part's second revision on, every operation that a new revision adds or changes has at least one line to check again.
@@ -33,9 +33,9 @@ SPEC.md and the tickets leave these open. Each is followed by what the service d
 - Numbers that only look alike are different. A part number with an invisible character, or another kind of hyphen, is another part, and an invisible character alone passes for a name or a serial.
 - A report that isn't signed shows today's names, even if a later revision's is signed. A signature takes the names as they are when it's saved, and doesn't wait for a correction that's being made in that moment. No other record is kept of an account's earlier names.
 - A new revision has to have the next number, so that nobody undoes a change that they haven't seen.
-- A submission is saved whole or not at all. A result that fails its requirement is saved, and one that can't be judged is refused.
+- A submission is saved whole or not at all, apart from its overtaken passes, of which no record is kept. A result that fails its requirement is saved, and one that can't be judged is refused.
 - A result counts for its own revision, and for each later one through which its line has stayed unchanged. Of those that count for a line, the last to arrive is its `evidence`.
-- A result may be submitted for an earlier revision. A pass is refused as `overtaken` if its requirement already has a result for a later one. That refuses its whole submission, so any failures in it have to be sent again. `field` names the first such pass.
+- When a submission is refused as `overtaken`, `field` names its first such pass.
 - A line that no result counts for is `outdated` if it has one from before it changed, and otherwise `unmeasured`. A late failure, which is one that arrives after the part has been revised, doesn't even make it `outdated`.
 - Serials are only compared to settle a failure, and then as spelled. So a reworked sample keeps its serial, and `sn-1` passes for a replacement of `SN-1`. A sample made with the old tool covers a reopened line if it's submitted again for the new revision.
 - Whoever submits a result is taken to have measured it. So each person has to have one account, and enter their own results.
@@ -47,7 +47,7 @@ SPEC.md and the tickets leave these open. Each is followed by what the service d
 - `GET /healthz` doesn't ask the database. Other routes get 503 while that's down.
 - A signature closes its revision and the earlier ones to new results, even failures. Recording something that's found later takes a new revision, whose plan may be the same.
 - A processor can reach a part only while its latest revision gives them an operation. Inspectors may report on any line, including a processor's.
-- A processor doesn't learn what other people found or decided, or who they are. They do learn the status of their own lines, whoever measured them, and whether a revision is signed. Gaps in the ids show how many submissions and parts there are. An `overtaken` refusal tells them that a line which was once theirs has been measured since, even if it's now someone else's.
+- A processor doesn't learn what other people found or decided, or who they are. They do learn the status of their own lines, whoever measured them, and whether a revision is signed. Gaps in the ids show how many submissions and parts there are. An overtaken pass tells them that a line which was once theirs has been measured since, even if it's now someone else's.
 - A new or changed operation can only be given to an account that's a processor now. One that's exactly as it was in the last revision may keep a processor who has since been shut out, and their results still count.
 - A caller's token and roles are checked again when their write gets its turn on the part. One that already has its turn is finished, even if they're shut out in that moment.
 - The administrator can only manage accounts. They can issue anyone's token, so they have to be trusted.

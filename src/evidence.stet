@@ -36,20 +36,24 @@ pub fn load_open_lines(edit tx: Tx, part: VisiblePart, revision: Int) -> List<Op
   coverage.open_lines(load_visible_entries(edit tx, part, revision))
 }
 
-// Returns the position of one of these requirements that has a result for a later revision.
-pub fn find_overtaken(edit tx: Tx, locked: LockedPart, revision: Int, numbers: [Code]) -> Int? {
-  claim if succeeds and revision == locked.part.latest_revision { result is none }
+// Returns those of these requirements that have a result for a later revision.
+pub fn find_overtaken(
+  edit tx: Tx,
+  locked: LockedPart,
+  revision: Int,
+  numbers: [Code],
+) -> List<Code> {
+  claim if succeeds and revision == locked.part.latest_revision { result.is_empty() }
   claim if succeeds and revision != locked.part.latest_revision {
     any load_newest(_, part) returned newest {
       part == locked.part
-        and (result is none)
-          == every number in numbers { not is_overtaken(revision, newest.get(number)) }
+        and result == numbers.filter(number => is_overtaken(revision, newest.get(number)))
     }
   }
 
-  if revision == locked.part.latest_revision { return none }
+  if revision == locked.part.latest_revision { return [] }
   newest = load_newest(edit tx, locked.part)
-  numbers.find_where(number => is_overtaken(revision, newest.get(number)))
+  numbers.filter(number => is_overtaken(revision, newest.get(number)))
 }
 
 data NewestRow is Row { requirement: Text, revision: Int }

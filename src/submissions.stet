@@ -32,7 +32,8 @@ type Results = List<Result> where 1 <= it.size <= plans.max_requirements
 
 // `serial` is the sample's, and `reference` is the number of the submitter's own report.
 data NewSubmission is Json { serial: Code, reference: Name, results: Results }
-data Receipt is Json { id: Id<Submissions>, nonconforming: List<Text> }
+data Receipt { id: Id<Submissions>, nonconforming: List<Text>, overtaken: List<Code> = [] }
+Receipt is Json { omits_defaults = true }
 
 fn submit(
   measurer: Measurer,
@@ -46,7 +47,7 @@ fn submit(
     access.lock_part(_, measurer.person, id) returned locked
       and locked.holder == measurer.person.id
       and saved_for == revision
-      and saved == new
+      and saved == NewSubmission { ..new, results: saved.results }
       and LockedPart.check_unsigned(locked, _, revision) returned _
   }
 
@@ -60,15 +61,16 @@ fn submit(
     }
   }
 
-  // None of the passes is overtaken.
-  claim before save(_, locked, _, _, _) {
-    any revisions.load_lines(_, _, _) returned lines {
-      numbers = passes(new.results, lines)
-      evidence.find_overtaken(_, locked, revision, numbers) returned none
+  // Its results are all saved, but for those that are overtaken.
+  claim before save(_, locked, _, saved, _) {
+    any evidence.find_overtaken(_, part, asked, _) returned overtaken {
+      part == locked
+        and asked == revision
+        and saved.results == new.results.filter(each => not overtaken.has(each.requirement))
     }
   }
 
-  // That's asked only of the results that pass, so a failure is never refused for being late.
+  // That's asked of every pass, and of no failure.
   claim before evidence.find_overtaken(_, _, _, numbers) {
     any revisions.load_lines(_, _, _) returned lines { numbers == passes(new.results, lines) }
   }
@@ -76,20 +78,43 @@ fn submit(
   // A processor can't ask that about anyone else's lines.
   claim before evidence.find_overtaken(_, _, _, _) { judge(new.results, _) returned _ }
 
-  // A receipt means that it was saved, and lists the results that fail.
+  // No failure is lost with an overtaken pass, by being either left out or refused.
+  claim before save(_, _, _, saved, _) {
+    any revisions.load_lines(_, _, _) returned lines {
+      every each in new.results { meets_its_line(each, lines) or saved.results.has(each) }
+    }
+  }
+
+  claim before too_late(_, _) {
+    any revisions.load_lines(_, _, _) returned lines { failures(new.results, lines).is_empty() }
+  }
+
+  // A receipt means that it was saved, and lists the results that fail, and those left out.
   claim if succeeds {
     save(_, _, _, _, _) returned _ and any revisions.load_lines(_, _, _) returned lines {
       result.value.nonconforming == failures(new.results, lines)
+        and any evidence.find_overtaken(_, _, _, _) returned found {
+          result.value.overtaken == found
+        }
     }
   }
 
   locked = access.lock_part(edit tx, measurer.person, id)
   locked.part.check_has(revision)
   locked.check_unsigned(edit tx, revision)
-  (conforming, nonconforming) =
-    judge(new.results, revisions.load_lines(edit tx, locked.part, revision))
-  check_not_overtaken(edit tx, locked, revision, new.results, conforming)
-  Created(Receipt { id: save(edit tx, locked, revision, new, nonconforming), nonconforming })
+  lines = revisions.load_lines(edit tx, locked.part, revision)
+  (conforming, nonconforming) = judge(new.results, lines)
+
+  // A pass may arrive after the part has been revised, but not after its requirement has a result
+  // for a later revision, which it could hide. A failure is never too late, whatever it comes with.
+  overtaken = evidence.find_overtaken(edit tx, locked, revision, conforming)
+  if nonconforming.is_empty() and overtaken.first() is some(number) {
+    fail too_late(new.results, number)
+  }
+
+  proof only_passes_are_named(new.results, lines, overtaken)
+  saved = save(edit tx, locked, revision, new.without(overtaken), nonconforming)
+  Created(Receipt { id: saved, nonconforming, overtaken })
 }
 
 // Returns the requirements that the results pass, and those that they fail. It refuses a result
@@ -146,24 +171,31 @@ spec fn meets_its_line(each: Result, lines: Lines) -> Bool {
   lines.get(each.requirement) is some(line) and conforms(each.reading, line.requirement.criterion)
 }
 
+// No failure shares its requirement with a pass.
+proof fn only_passes_are_named(results: [Result], lines: Lines, numbers: [Code]) {
+  require can_judge_all(results, lines)
+  require every number in numbers { passes(results, lines).has(number) }
+  claim every each in results {
+    if numbers.has(each.requirement) { meets_its_line(each, lines) }
+  }
+}
+
 fn invalid(at: Int, field: Str, take reason: error.Sentence) -> error.Error {
   error.with_field(error.bad_request(reason, code: "invalid_result"), "results[{at}].{field}")
 }
 
-// A pass may arrive after the part has been revised, but not after its requirement has a result for
-// a later revision, which it could hide. A failure is never too late.
-fn check_not_overtaken(
-  edit tx: Tx,
-  locked: LockedPart,
-  revision: Int,
-  results: [Result],
-  conforming: [Code],
-) {
-  found = evidence.find_overtaken(edit tx, locked, revision, conforming) else return
-  at = results.find_where(each => each.requirement == conforming[found])
+fn too_late(results: [Result], overtaken: Code) -> error.Error {
+  at = results.find_where(each => each.requirement == overtaken)
     else panic("each pass is one of the results")
   refusal = error.conflict("That requirement has a result for a later revision.", code: "overtaken")
-  fail error.with_field(refusal, "results[{at}].requirement")
+  error.with_field(refusal, "results[{at}].requirement")
+}
+
+fn NewSubmission.without(self, numbers: [Code]) -> NewSubmission {
+  claim result.results == @results.filter(each => not numbers.has(each.requirement))
+
+  left_out = Set.of(numbers)
+  NewSubmission { ..self, results: @results.filter(each => not left_out.has(each.requirement)) }
 }
 
 data ResultRow is Row {

@@ -66,11 +66,12 @@ def largest_drawing(engineer, inspector, writer):
     operations[0]["tool"] = "T-3"
     ok(engineer, revisions, revision(4, operations, requirements))
     ok(inspector, f"{revisions}/4/submissions", whole)
-    for result in whole["results"][:-1]:
+    field = "results[0].requirement"
+    assert refusal(inspector, f"{revisions}/3/submissions", whole) == ("overtaken", field)
+    whole["results"][0]["reading"] = {"kind": "failed"}
+    assert ok(inspector, f"{revisions}/3/submissions", whole)["overtaken"] == numbers[1:]
+    for result in whole["results"]:
         result["reading"] = {"kind": "failed"}
-    last = f"results[{REQUIREMENTS - 1}].requirement"
-    assert refusal(inspector, f"{revisions}/3/submissions", whole) == ("overtaken", last)
-    whole["results"][-1]["reading"] = {"kind": "failed"}
     late = ok(inspector, f"{revisions}/3/submissions", whole)
     assert late["nonconforming"] == numbers
     failed = [line["requirement"]["number"] for line in ok(writer, f"{revisions}/4/open")["open"]]

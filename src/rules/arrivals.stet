@@ -37,7 +37,7 @@ spec fn is_in_order(saved: [Saved]) -> Bool {
   }
 }
 
-// A pass is refused just if it would put them out of order, and a late failure never does that.
+// A pass is overtaken just if it would put them out of order, and a late failure never does that.
 pub proof fn results_stay_in_order(saved: [Saved], newest: Int?, new: Saved) {
   require is_in_order(saved)
   require newest == saved.map(each => each.evidence.revision).max()
