@@ -218,8 +218,9 @@ pub fn report(client: TestClient, revision: Int) -> Reply {
   client.get("/parts/1/revisions/{revision}/report")
 }
 
-pub fn sign_as(client: TestClient, revision: Int) -> Reply {
-  client.post("/parts/1/revisions/{revision}/signature", "")
+pub fn sign_as(client: TestClient, revision: Int, draft: Str? = none) -> Reply {
+  body: Text = if draft is some(text) { json.object().put("draft", text).finish() } else { `{}` }
+  client.post("/parts/1/revisions/{revision}/signature", body)
 }
 
 // Sends a statement straight to the database, as another program might, and returns its refusal.

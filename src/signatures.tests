@@ -236,3 +236,97 @@ test "a signature that races its last result is never dated before it" {
     }
   })
 }
+
+// ## Signing the draft that was read
+
+test "a signature's body is checked as any other is" {
+  with_shop(shop => {
+    _ = send(shop.inspector, 1, all_good())
+    for body in [`{"dry_run":true}`, "", `{`, "[]", "null", `{"draft":7}`, `{"draft":null}`] {
+      expect shop.writer.post("/parts/1/revisions/1/signature", body).status() == 400
+    }
+
+    expect sign_as(shop.writer, 1).status() == 201
+  })
+}
+
+fn has_changed(reply: scenarios.Reply) -> Bool {
+  reply.status() == 409 and reply.text_at("code") == "changed"
+}
+
+test "a draft can be signed until its part has another submission or disposition" {
+  scenes.with_bores([1, 2], shop => {
+    _ = shop.engineer.post("/parts", `{"number":"BR-2","name":"Bushing"}`)
+    _ = revise(shop.engineer, 1, scenes.bores_plan(), part: 2)
+    _ = scenes.bore_of(shop.inspector, 1, "10")
+    covered = report(shop.writer, 1).text_at("draft")
+    failure = scenes.bore_of(shop.inspector, 1, "15")
+    expect has_changed(sign_as(shop.writer, 1, covered))
+
+    failed = report(shop.writer, 1).text_at("draft")
+    expect sign_as(shop.writer, 1, failed).text_at("code") == "uncovered"
+    expect scenes.decide(shop.engineer, 1, failure, "waiver").status() == 201
+    elsewhere = shop.writer.get("/parts/2/revisions/1/report").text_at("draft")
+    for draft in [covered, failed, "x", "", elsewhere] {
+      expect has_changed(sign_as(shop.writer, 1, draft))
+    }
+
+    waived = report(shop.writer, 1).text_at("draft")
+    expect scenes.rename(2, "Ivy Chen").status() == 200
+    other = send(shop.inspector, 1, [bore("15")], part: 2).int_at("id")
+    expect scenes.decide(shop.engineer, 1, other, "scrap", part: 2).status() == 201
+    expect sign_as(shop.writer, 1, waived).status() == 201
+    expect not report(shop.writer, 1).contains("draft")
+    expect sign_as(shop.writer, 1, covered).text_at("code") == "signed"
+  })
+}
+
+test "a draft is for one part and revision, even if another has just the same records" {
+  with_shop(shop => {
+    _ = shop.engineer.post("/parts", `{"number":"BR-2","name":"Bracket"}`)
+    _ = revise(shop.engineer, 1, bracket_plan, part: 2)
+    elsewhere = shop.writer.get("/parts/2/revisions/1/report").text_at("draft")
+    expect has_changed(sign_as(shop.writer, 1, elsewhere))
+
+    _ = revise(shop.engineer, 2, bracket_plan)
+    expect has_changed(sign_as(shop.writer, 2, report(shop.writer, 1).text_at("draft")))
+    expect sign_as(shop.writer, 1, elsewhere).text_at("code") == "superseded"
+  })
+}
+
+test "when a result races the signature of a draft, exactly one is saved" {
+  with_shop(shop => {
+    _ = send(shop.inspector, 1, all_good())
+    draft = report(shop.writer, 1).text_at("draft")
+    (result, signature) = simulate(
+      only: [],
+      () => tasks.all(
+        () => send(shop.inspector, 1, [bore("25.41")]),
+        () => sign_as(shop.writer, 1, draft),
+      ),
+    )
+
+    if signature.status() == 201 {
+      expect result.text_at("code") == "signed"
+    } else {
+      expect result.status() == 201 and has_changed(signature)
+    }
+  })
+}
+
+test "a draft that's read while a result is being saved can be signed just if it shows that" {
+  with_shop(shop => {
+    _ = send(shop.inspector, 1, all_good())
+    (saved, shown) = simulate(
+      only: [],
+      () => tasks.all(
+        () => scenes.bore_of(shop.inspector, 1, "25.41"),
+        () => report(shop.writer, 1),
+      ),
+    )
+
+    signature = sign_as(shop.writer, 1, shown.text_at("draft"))
+    is_shown = shown.int_at("lines.0.evidence.submission_id") == saved
+    expect if is_shown { signature.status() == 201 } else { has_changed(signature) }
+  })
+}
