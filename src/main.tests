@@ -223,6 +223,9 @@ table Alias | spelled: Str {
   other     | "Other"
 }
 
+// An unsigned report's `draft`, and all that the part had when it was read.
+data Draft { text: Text, revision: Int, marks: List<Mark>, rulings: List<Ruling> }
+
 data Model {
   shop: Shop,
   workers: List<TestClient>,
@@ -232,6 +235,7 @@ data Model {
   rulings: List<Ruling> = [],  // likewise
   signed: List<(Int, Text)> = [],  // each signed revision, and its report at the time
   shut_out: List<Worker> = [],  // the processors who have no role at the moment
+  draft: Draft? = none,  // the one that the next signature names
 }
 
 fn Model.latest(self) -> Int { @drawings.size }
@@ -345,6 +349,7 @@ type Action =
   | pass_open_lines(by: Worker, lag: Lag)
   | decide(by: Worker?, lag: Lag, submissions_since: Lag, choice: Choice)
   | decide_unsettled(Choice)
+  | read_draft(Lag)
   | sign(Worker)
   | sign_superseded
   | shut_out_or_readmit(Worker)
@@ -391,6 +396,7 @@ fn Model.act(edit self, action: Action) {
         @measure(by, revision, open.map(each => (each, Finding.good)))
       }
     }
+    :read_draft(lag) => @read_draft(max(@latest() - lag, 1))
     :sign(worker) => @sign(worker)
     :sign_superseded => expect outcome(sign_as(@shop.writer, @latest() - 1))
       == if @latest() == 1 { "404" } else { "superseded" }
@@ -544,14 +550,24 @@ fn Model.decide(edit self, by: Worker?, revision: Int, named: [Mark], choice: Ch
   @rulings.push(Ruling { id: reply.int_at("id"), revision, submission, features, choice, by })
 }
 
+fn Model.read_draft(edit self, revision: Int) {
+  if @signed.any(each => each.0 == revision) { return }
+  text = report(@shop.writer, revision).text_at("draft")
+  @draft = Draft { text, revision, marks: @marks, rulings: @rulings }
+}
+
 fn Model.sign(edit self, worker: Worker) {
+  draft = @draft.take()
   (client, revision) = (@workers[Int(worker)], @latest())
-  reply = sign_as(client, revision)
+  reply = sign_as(client, revision, draft?.text)
   listed = @drawing(revision).features.flat_map(feature => @failures(feature, revision))
   expected = if worker.is_outside {
     "wrong_role"
   } else if @is_closed(revision) {
     "signed"
+  } else if draft is some(seen)
+      and (seen.revision, seen.marks, seen.rulings) != (revision, @marks, @rulings) {
+    "changed"
   } else if not @open(worker, revision).is_empty() {
     "uncovered"
   } else if @drawing(revision).features.any(feature => @cited(feature, revision)?.by == worker)
@@ -586,6 +602,7 @@ fn Model.check_report(self, revision: Int) {
   shown = report(@shop.writer, revision)
   @check_lines(shown, revision)
   signed = @signed.first_where(each => each.0 == revision)
+  expect shown.contains("draft") == (signed is none)
   expect if signed is some((_, body)) {
     shown.body == body
   } else {
@@ -779,6 +796,19 @@ test "whoever rechecked a failure tries to sign" (
   }
 
   compare(actions + [Action.measure_bore(:bo, 0, :good, last), :sign(:ann)])
+}
+
+test "anything may happen between reading a draft and signing it" (meanwhile: [Action; 2]) {
+  set_time_limit(5m)
+  start: List<Action> = [
+    :pass_open_lines(:ann, 0),
+    :change([]),
+    :measure(:ann, 0, :bore, :bad),
+    :decide_unsettled(:waiver),
+    :read_draft(0),
+  ]
+
+  compare(start + meanwhile + [Action.decide_unsettled(:waiver), :sign(:bo)])
 }
 
 test "a late failure doesn't decide a changed line's status, or who may sign for it" {
