@@ -19,6 +19,7 @@ SPEC.md and the tickets leave these open. Each is followed by what the service d
 10. A waiver alone never closes a line in a later revision.
 11. Only the administrator can change a name, and doing so never changes a line's status, or who may sign.
 12. No new revision takes a failure off the report before an engineer has decided on it.
+13. A signature that names a draft is for just the results and dispositions that the draft showed.
 
 ## Other rules
 - Limits are inclusive. A dimension's `plus` and `minus` can't be negative, so a fit that lies wholly on one side of its nominal is entered as `limits`.
@@ -42,7 +43,7 @@ SPEC.md and the tickets leave these open. Each is followed by what the service d
 - A report's measurements are just the results that it cites, including those carried forward, and the failures that it lists. So someone may sign once all of their passes have been replaced, and no failure needs one of them as its answer, but not while a failure of theirs counts. A disposition stops its maker from signing even after another has replaced it.
 - A failure that's already settled may get another disposition, which can reopen its line. An engineer may decide on a failure whose answer they measured.
 - A revision that was never signed follows today's rules, even if a later one was signed before there were dispositions. Only the latest revision takes dispositions, so an earlier one's lines can stay `unresolved` for good.
-- Only the latest revision can be signed, and only once. The signature covers the evidence as it stands at that moment.
+- Only the latest revision can be signed, and only once. A `draft` of null gets 400, so that it isn't taken for `{}`.
 - Revisions, submissions, dispositions and signatures are dated by the database's clock as they're saved, so a signature isn't dated before its evidence.
 - `GET /healthz` doesn't ask the database. Other routes get 503 while that's down.
 - A signature closes its revision and the earlier ones to new results, even failures. Recording something that's found later takes a new revision, whose plan may be the same.

@@ -4,6 +4,7 @@
 import json
 import sql { Row }
 import server/db { Tx }
+import server/row
 import ./access { LockedPart, VisiblePart }
 import ./revisions
 import ./rules/arrivals { is_overtaken }
@@ -34,6 +35,18 @@ pub fn load_open_lines(edit tx: Tx, part: VisiblePart, revision: Int) -> List<Op
   }
 
   coverage.open_lines(load_visible_entries(edit tx, part, revision))
+}
+
+// Returns a text that stands for the revision's report as it is now. Submissions and dispositions
+// are never changed or deleted, so it's enough to count them.
+pub fn load_draft(edit tx: Tx, part: VisiblePart, revision: Int) -> Text {
+  proved require part.is_whole()
+
+  records = row.required(tx.one<Int>("""
+    select (select count(*) from {part.everyones_submissions()})
+      + (select count(*) from {part.everyones_dispositions()})
+    """))
+  "{part.id}-{revision}-{records}"
 }
 
 // Returns those of these requirements that have a result for a later revision.

@@ -60,6 +60,7 @@ data ReportedPart is Json, Row { id: Int, number: Text, name: Text }
 data Report {
   part: ReportedPart,
   revision: Revision,
+  draft: Text?,
   signature: NamedSignature?,
   open_lines: Int,
   waived_lines: Int = 0,
@@ -81,16 +82,19 @@ fn show_report(employee: Employee, edit tx: Tx, id: Int, revision: Int) -> Repor
 
   part = access.find_part(edit tx, employee.person, id)
   lines = evidence.load_entries(edit tx, part, revision).map(entry => report_line(entry, revision))
+  signature = tx.one<NamedSignature>("""
+    select signature.*, signed_name.name as signed_by_name
+    from {part.signatures()} join {part.signed_names()} using (revision)
+    where signature.revision = {revision} and signed_name.account_id = signature.signed_by
+    """)
+
   Report {
     part: row.required(tx.find<ReportedPart>(access.visible_parts(employee.person), id)),
     revision: row.required(
       tx.one<Revision>("select * from {part.revisions()} where revision = {revision}")
     ),
-    signature: tx.one<NamedSignature>("""
-      select signature.*, signed_name.name as signed_by_name
-      from {part.signatures()} join {part.signed_names()} using (revision)
-      where signature.revision = {revision} and signed_name.account_id = signature.signed_by
-      """),
+    draft: if signature is none { evidence.load_draft(edit tx, part, revision) } else { none },
+    signature,
     open_lines: lines.count(line => line.status.is_open()),
     waived_lines: lines.count(line => line.status is :waived),
     lines,

@@ -1,5 +1,6 @@
 // Signing makes a revision's report final.
 import error
+import json { Json }
 import server/db { Tx }
 import server/http { Created }
 import server/row
@@ -16,7 +17,17 @@ pub fn add_routes(edit router: http.Router<access.Login>) {
   })
 }
 
-fn sign(writer: Writer, edit tx: Tx, id: Int, revision: Int) -> Created<Signature> {
+// A null is refused, or a client that had lost its draft would sign whatever stands.
+data NewSignature { draft: Text? }
+NewSignature is Json { null_is_none = false }
+
+fn sign(
+  writer: Writer,
+  edit tx: Tx,
+  id: Int,
+  revision: Int,
+  new: NewSignature,
+) -> Created<Signature> {
   // The caller signs in their own name, for all that was loaded for this part's latest revision.
   claim before save(_, locked, signed, approval) {
     access.lock_part(_, writer.person, id) returned locked
@@ -27,12 +38,22 @@ fn sign(writer: Writer, edit tx: Tx, id: Int, revision: Int) -> Created<Signatur
       }
   }
 
+  // A draft that the caller names is this part's and revision's, as it stands.
+  claim before save(_, locked, _, _) {
+    if new.draft is some(draft) { evidence.load_draft(_, locked.part, revision) returned draft }
+  }
+
   // No result can be saved between the loading and the signature.
+  claim before evidence.load_draft(_, _, _) { access.lock_part(_, _, id) returned _ }
   claim before evidence.load_entries(_, _, _) { access.lock_part(_, _, id) returned _ }
 
   locked = access.lock_part(edit tx, writer.person, id)
   locked.check_latest(revision)
   locked.check_unsigned(edit tx, revision)
+  if new.draft is some(draft) and draft != evidence.load_draft(edit tx, locked.part, revision) {
+    fail error.conflict("That isn't this report's current draft. Read it again.", code: "changed")
+  }
+
   entries = evidence.load_entries(edit tx, locked.part, revision)
   approval = coverage.approve(entries, writer.person.id) catch refusal { fail explain(refusal) }
   Created(save(edit tx, locked, revision, approval))

@@ -55,7 +55,7 @@ def largest_drawing(engineer, inspector, writer):
     assert call(writer, f"{revisions}/2/signature", {})[0] == 409
 
     ok(inspector, f"{revisions}/2/submissions", submission(reopened, long))
-    ok(writer, f"{revisions}/2/signature", {})
+    ok(writer, f"{revisions}/2/signature", {"draft": ok(writer, f"{revisions}/2/report")["draft"]})
     lines = ok(writer, f"{revisions}/2/report")["lines"]
     assert [line["requirement"]["number"] for line in lines] == numbers
     assert all(line["evidence"]["reading"] == long for line in lines)
