@@ -164,6 +164,26 @@ test "scrap takes another sample, and an error takes any pass" {
   })
 }
 
+test "a line stays open while its evidence is from a sample that was scrapped for it" {
+  scenes.with_bores([1, 2], shop => {
+    shop.decide(1, bore_of(shop.inspector, 1, "10.4"), "scrap")
+    _ = bore_of(shop.inspector, 1, "10", sample: 2)
+    expect shop.line(1) == "covered true" and open_lines(shop.writer, 1) == ""
+
+    scrapped = bore_of(shop.inspector, 1, "10")
+    expect shop.line(1) == "unresolved true" and open_lines(shop.writer, 1) == "1 unresolved"
+    expect report(shop.writer, 1).int_at("lines.0.evidence.submission_id") == scrapped
+    expect refusal(sign_as(shop.writer, 1)) == "409 uncovered"
+
+    waived = bore_of(shop.inspector, 1, "10.15")
+    expect shop.line(1) == "nonconforming true false"
+    shop.decide(1, waived, "waiver")
+    expect shop.line(1) == "unresolved true true"
+    _ = bore_of(shop.inspector, 1, "10", sample: 2)
+    expect shop.line(1) == "waived true true" and sign_as(shop.writer, 1).status() == 201
+  })
+}
+
 test "a waiver closes a line in its own revision, and in no later one" {
   with_plated_part(shop => {
     shop.decide(1, bore_of(shop.inspector, 1, "10.4"), "rework")

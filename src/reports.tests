@@ -159,3 +159,22 @@ test "a report that was signed before there were dispositions reads as it did" {
     expect scenes.report(engineer, 1).body == signed
   })
 }
+
+// The older build gave this for the rows below, with U+200B for "(blank)".
+const scrapped_report: Str = embed "scrapped-report.json"
+
+test "a report that was signed for a scrapped sample reads as it did, and the next one is open" {
+  scenes.with_scrapped_sample_signed(() => {
+    (engineer, inspector) = (scenes.sign_in("Eve", 1), scenes.sign_in("Ivy", 2))
+    writer = scenes.sign_in("Blank", 3)
+    signed =
+      scrapped_report.lines().map(line => line.trim()).join("").replace("(blank)", "\u{200b}")
+    expect scenes.report(writer, 1).body == signed and open_lines(writer, 1) == ""
+
+    expect revise(engineer, 2, scenes.bores_plan()).status() == 201
+    expect open_lines(writer, 2) == "1 unresolved"
+    _ = scenes.bore_of(inspector, 2, "10", sample: 2)
+    expect scenes.sign_as(writer, 2).status() == 201
+    expect scenes.report(writer, 1).body == signed
+  })
+}

@@ -38,6 +38,20 @@ pub fn with_rows_before_names(inserts: [Sql], scene: fn()) {
 
 const steps_before_names = 62
 
+// Likewise, on rows from when a scrapped sample could close its line. Line 1 got 10.4 on SN-1,
+// `scrap`, 10 on SN-2 and 10 on SN-1. A writer named U+200B signed, and the part's number is "---".
+pub fn with_scrapped_sample_signed(scene: fn()) {
+  test_db.run(
+    main.main,
+    database.Migrations.steps[..steps_when_scrapped],
+    inserts: [scrapped_rows],
+    scene,
+  )
+}
+
+const scrapped_rows: Sql = embed "scrapped-rows.sql"
+const steps_when_scrapped = 69
+
 fn with_token(name: Str, token: Str) -> TestClient {
   as_user(name).with_header("authorization", "Bearer {token}")
 }
