@@ -319,7 +319,11 @@ fn Model.status(self, feature: Feature, revision: Int) -> Str {
     failures = @failures(feature, revision)
     unsettled = failures.filter(mark => not @is_settled(mark, revision))
     if unsettled.has(last) { return "nonconforming" }
-    if not unsettled.is_empty() { return "unresolved" }
+    scrapped = failures.filter(mark => @rulings_on(mark, revision).last()?.choice == :scrap)
+    if not unsettled.is_empty() or scrapped.any(mark => mark.serial == last.serial) {
+      return "unresolved"
+    }
+
     return if failures.any(mark => @is_waived(mark, revision)) { "waived" } else { "covered" }
   }
 

@@ -1,7 +1,7 @@
 // Which of a report's lines are covered, and who may sign it.
 import ./criteria { Reading, conforms }
 import ./plans { Change, Line, Lines, Operation, Requirement }
-import ./settling { History, is_waived_in, settles, settles_without }
+import ./settling { History, is_waived_in, settles, settles_without, stands }
 
 // One requirement's result, and the submission that it came in.
 pub data Evidence {
@@ -109,6 +109,9 @@ pub type Approval { pub readonly signer: Int, pub readonly entries: List<Entry> 
     every failure in entry.history.failures { not failure.dispositions.is_empty() }
   }
 
+  // Nobody signs for a line on the strength of a sample that was scrapped for failing it.
+  claim every entry in @entries { not cites_scrapped_sample(entry) }
+
   // Nobody vouches for their own recheck. Unless a line has a waiver, someone else has passed it
   // since each of its failures.
   claim every entry in @entries {
@@ -193,6 +196,12 @@ pub spec fn last_is_waived(entry: Entry) -> Bool {
   entry.latest is some(evidence) and any failure in entry.history.failures {
     failure.evidence.submission_id == evidence.submission_id
       and is_waived_in(failure, entry.history.revision)
+  }
+}
+
+spec fn cites_scrapped_sample(entry: Entry) -> Bool {
+  entry.latest is some(evidence) and any failure in entry.history.failures {
+    stands(failure, :scrap) and failure.evidence.serial == evidence.serial
   }
 }
 

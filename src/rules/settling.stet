@@ -119,7 +119,7 @@ spec fn needs_no_pass(history: History, failure: Failure) -> Bool {
   }
 }
 
-spec fn stands(failure: Failure, decision: Decision) -> Bool {
+pub spec fn stands(failure: Failure, decision: Decision) -> Bool {
   count = failure.dispositions.size
   count > 0 and failure.dispositions[count - 1].decision == decision
 }
