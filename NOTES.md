@@ -20,6 +20,7 @@ SPEC.md and the tickets leave these open. Each is followed by what the service d
 11. Only the administrator can change a name, and doing so never changes a line's status, or who may sign.
 12. No new revision takes a failure off the report before an engineer has decided on it.
 13. A signature that names a draft is for just the results and dispositions that the draft showed.
+14. A line is never closed while its evidence is from a sample that stands scrapped for one of its own failures, though a report that was signed before this rule stands.
 
 ## Other rules
 - Limits are inclusive. A dimension's `plus` and `minus` can't be negative, so a fit that lies wholly on one side of its nominal is entered as `limits`.
@@ -38,7 +39,7 @@ SPEC.md and the tickets leave these open. Each is followed by what the service d
 - A result counts for its own revision, and for each later one through which its line has stayed unchanged. Of those that count for a line, the last to arrive is its `evidence`.
 - When a submission is refused as `overtaken`, `field` names its first such pass.
 - A line that no result counts for is `outdated` if it has one from before it changed, and otherwise `unmeasured`. A late failure, which is one that arrives after the part has been revised, doesn't even make it `outdated`.
-- Serials are only compared to settle a failure, and then as spelled. So a reworked sample keeps its serial, and `sn-1` passes for a replacement of `SN-1`. A sample made with the old tool covers a reopened line if it's submitted again for the new revision.
+- Serials are only compared to settle a failure or to tell a scrapped sample, and then as spelled. So a reworked sample keeps its serial, and `sn-1` passes for a replacement of `SN-1`. A sample made with the old tool covers a reopened line if it's submitted again for the new revision.
 - Whoever submits a result is taken to have measured it. So each person has to have one account, and enter their own results.
 - A report's measurements are just the results that it cites, including those carried forward, and the failures that it lists. So someone may sign once all of their passes have been replaced, and no failure needs one of them as its answer, but not while a failure of theirs counts. A disposition stops its maker from signing even after another has replaced it.
 - A failure that's already settled may get another disposition, which can reopen its line. An engineer may decide on a failure whose answer they measured.

@@ -391,6 +391,12 @@ pub fn LockedPart.signatures(self) -> sql.Writable<Signatures, sql.Everyone> {
   Signatures.rows().restrict_to("part_id = {@part.id} and signed_by = {@holder}")
 }
 
+pub fn VisiblePart.is_signed(self, edit tx: Tx, revision: Int) -> Bool {
+  tx.one<Int>(
+    "select revision from {Signatures.rows()} where part_id = {@id} and revision = {revision}"
+  ) is not none
+}
+
 // Whether the revision's report was signed before reports listed their failures.
 pub fn VisiblePart.was_signed_without_failures(self, edit tx: Tx, revision: Int) -> Bool {
   tx.one<Int>("""

@@ -219,7 +219,8 @@ fn load_histories(edit tx: Tx, part: VisiblePart, revision: Int) -> Map<Text, Hi
     if decided.has((row.submission.id, row.requirement)) { some(row.requirement) } else { none }
   }))
 
-  to_histories(revision, failures, decided, load_passes(edit tx, part, revision, numbers.keys()))
+  passes = load_passes(edit tx, part, revision, numbers.keys())
+  to_histories(revision, part.is_signed(edit tx, revision), failures, decided, passes)
 }
 
 // Dispositions, by their failures' submissions and requirements.
@@ -227,6 +228,7 @@ type Decided = Map<(Int, Text), List<Frozen<Disposition>>>
 
 fn to_histories(
   revision: Int,
+  is_signed: Bool,
   rows: [EvidenceRow],
   decided: Decided,
   passes: Map<Text, List<Pass>>,
@@ -241,6 +243,7 @@ fn to_histories(
     number = row.requirement
     edit history = histories.get_or_insert_by(number, () => History {
       revision,
+      is_signed,
       passes: passes.get(number) else [],
     })
 

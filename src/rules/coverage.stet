@@ -69,6 +69,9 @@ pub fn Entry.status(self) -> Status {
   }
 
   if not @history.failures.all(failure => @history.is_settled(failure)) { return :unresolved }
+
+  // Older builds signed for scrapped samples, and a signed report never changes.
+  if @history.has_scrapped(evidence.serial) and not @history.is_signed { return :unresolved }
   if @history.failures.any(failure => @history.is_waived(failure)) { :waived } else { :covered }
 }
 
@@ -129,6 +132,7 @@ pub type Approval { pub readonly signer: Int, pub readonly entries: List<Entry> 
 pub type Refusal = uncovered | own_measurement | own_answer | own_disposition
 
 pub fn approve(take entries: List<Entry>, signer: Int) -> Approval {
+  require entries.all(entry => not entry.history.is_signed)
   claim if succeeds { result.signer == signer and result.entries == old entries }
 
   // It's the open lines that stop a signature, so nobody is refused without being shown why.
@@ -181,6 +185,7 @@ pub spec fn is_closed(entry: Entry) -> Bool {
   has_result(entry)
     and last_is_acceptable(entry)
     and every failure in entry.history.failures { settles(entry.history, failure) }
+    and (entry.history.is_signed or not cites_scrapped_sample(entry))
 }
 
 spec fn has_result(entry: Entry) -> Bool {
