@@ -1,0 +1,50 @@
+import json
+import keys
+import server/scenarios
+import ../scenes { Shop, admin, with_shop }
+
+with scenarios
+with Keys, keys.KeyChecks = scenes.fake_keys()
+
+// Sends the text as a new account's name, a corrected name, a part's number and a serial.
+fn Shop.try_everywhere(self, text: Str, is_taken: Bool) {
+  quoted = json.quote(text)
+  sheet = "\{\"serial\":{quoted},\"reference\":\"-\",\"results\":[{scenes.burrs("passed")}]}"
+  for (field, reply) in [
+    ("name", admin().post("/accounts", "\{\"name\":{quoted},\"roles\":[]}")),
+    ("name", scenes.rename(3, text)),
+    ("number", @engineer.post("/parts", "\{\"number\":{quoted},\"name\":\"-\"}")),
+    ("serial", @inspector.post("/parts/1/revisions/1/submissions", sheet)),
+  ] {
+    if is_taken {
+      expect reply.status() is 200 | 201
+    } else {
+      expect reply.status() == 400 and reply.text_at("field") == field
+    }
+  }
+}
+
+test "a name, a part's number and a serial can't look blank, or break a line" {
+  with_shop(shop => {
+    for text in ["\u{200b}", "---", "A\nB"] { shop.try_everywhere(text, is_taken: false) }
+    for text in ["李", "Ivy Chen-Müller", "7"] { shop.try_everywhere(text, is_taken: true) }
+    expect scenes.revise(shop.engineer, 2, scenes.bracket_plan.replace("T-1", "-")).status() == 201
+  })
+}
+
+test "those that were stored before that rule can still be read and found" {
+  scenes.with_scrapped_sample_signed(() => {
+    writer = scenes.sign_in("Blank", 3)
+    for listed in [admin().get("/accounts"), writer.get("/people")] {
+      expect listed.text_at("items.2.name") == "\u{200b}"
+    }
+
+    for path in ["/parts", "/parts?number=---"] {
+      expect writer.get(path).text_at("items.0.number") == "---"
+    }
+
+    expect writer.get("/parts/1/submissions/1").text_at("submission.serial") == "---"
+    scenes.set_roles(3, [])
+    expect scenes.rename(3, "Walt").status() == 200
+  })
+}
