@@ -48,3 +48,25 @@ test "those that were stored before that rule can still be read and found" {
     expect scenes.rename(3, "Walt").status() == 200
   })
 }
+
+const letters_and_digits: Str = "xßǅʰ李ع7٣"
+
+// The last four are Hangul's fillers, which Unicode calls letters though nothing is drawn for them.
+const other_characters: Str =
+  "-€🔩\u{301}\u{ad}\u{200b}\u{200c}\u{200f}\u{2800}\u{feff}\u{115f}\u{1160}\u{3164}\u{ffa0}"
+
+const controls: Str = "\u{0}\t\n\r\u{1b}\u{7f}\u{85}\u{9f}\u{2028}\u{2029}"
+
+test "each is taken just if it has a letter or a digit to see, and no control character" {
+  with_shop(shop => {
+    for c in letters_and_digits.chars { shop.try_everywhere("{c}", is_taken: true) }
+    for c in other_characters.chars {
+      shop.try_everywhere("{c}", is_taken: false)
+      shop.try_everywhere("{c}A{c}", is_taken: true)
+    }
+
+    for c in controls.chars {
+      for text in ["{c}A", "A{c}B", "A{c}"] { shop.try_everywhere(text, is_taken: false) }
+    }
+  })
+}
