@@ -32,7 +32,9 @@ SPEC.md and the tickets leave these open. Each is followed by what the service d
 - Operations are matched with the last revision's by code, so one that's given another code, or is dropped and later restored, is new. A plan's other refusals come before `unchecked_operation`, except for `undecided_failure`, which is last.
 - A report that was signed before there were dispositions lists no failures, so the revision right after it may change or drop any line.
 - Part numbers are unique, ignoring case. A part can't be renamed or deleted, and an account can't be deleted, since signed reports name them.
-- Numbers that only look alike are different. A part number with an invisible character, or another kind of hyphen, is another part, and an invisible character alone passes for a name or a serial.
+- Numbers that only look alike are different. A part number with an invisible character, or another kind of hyphen, is another part.
+- In an account's name, a part's number and a serial, an invisible letter such as U+3164 doesn't count as a letter, and the line breaks U+2028 and U+2029 count as control characters. Other invisible characters may stand beside a letter, since some scripts need them.
+- A stored serial that would now be refused can't be sent again. So if its failure still needs an answer, it takes a decision other than `rework`.
 - A report that isn't signed shows today's names, even if a later revision's is signed. A signature takes the names as they are when it's saved, and doesn't wait for a correction that's being made in that moment. No other record is kept of an account's earlier names.
 - A new revision has to have the next number, so that nobody undoes a change that they haven't seen.
 - A submission is saved whole or not at all, apart from its overtaken passes, of which no record is kept. A result that fails its requirement is saved, and one that can't be judged is refused.

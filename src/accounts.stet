@@ -9,7 +9,7 @@ import server/owned
 import server/row
 import server/verbs { Verbs }
 import ./access { Account, Login, Person, Role }
-import ./rules/words { Name }
+import ./rules/words { LegibleName }
 
 pub fn add_routes(edit router: http.Router<Login>) {
   router.change("POST /accounts", add_account)
@@ -26,7 +26,7 @@ pub fn add_routes(edit router: http.Router<Login>) {
 type Roles = Set<Role>
   where it.size == 1 or not it.has(:processor), "can't give a processor another role"
 
-data NewAccount is Json { name: Name, roles: Roles }
+data NewAccount is Json { name: LegibleName, roles: Roles }
 
 fn add_account(admin: Staff<Login>, edit tx: Tx, new: NewAccount) -> Created<Account> {
   Created(row.required(tx.execute_one<Account>("""
@@ -39,7 +39,7 @@ fn list_accounts(admin: Staff<Login>, paging: owned.Wanted<100>) -> Page<Account
   db.page<Account>(access.accounts_for_admin(admin), "id", paging.page())
 }
 
-data NewName is Json { name: Name }
+data NewName is Json { name: LegibleName }
 
 // A report that's already signed has its own copy of the name, and keeps that.
 fn set_name(admin: Staff<Login>, edit tx: Tx, id: Int, new: NewName) -> Account {

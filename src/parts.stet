@@ -6,7 +6,7 @@ import server/http { Created }
 import server/owned
 import server/verbs { Verbs }
 import ./access { Engineer, Part, Person }
-import ./rules/words { Code, Name }
+import ./rules/words { Code, LegibleCode, Name }
 
 pub fn add_routes(edit router: http.Router<access.Login>) {
   router.change("POST /parts", add_part)
@@ -14,7 +14,7 @@ pub fn add_routes(edit router: http.Router<access.Login>) {
   router.query("GET /parts/:id", show_part)
 }
 
-data NewPart is Json { number: Code, name: Name }
+data NewPart is Json { number: LegibleCode, name: Name }
 
 fn add_part(engineer: Engineer, edit tx: Tx, new: NewPart) -> Created<Part> {
   part = tx.execute_one<Part>("""

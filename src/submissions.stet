@@ -14,7 +14,7 @@ import ./evidence
 import ./revisions
 import ./rules/criteria { Reading, conforms }
 import ./rules/plans { Lines }
-import ./rules/words { Code, Name }
+import ./rules/words { Code, LegibleCode, Name }
 
 pub fn add_routes(edit router: http.Router<access.Login>) {
   router.with(revisions.whole_drawing, group => {
@@ -31,7 +31,7 @@ data Result { requirement: Code, reading: Reading, gauge: Name? }
 type Results = List<Result> where 1 <= it.size <= plans.max_requirements
 
 // `serial` is the sample's, and `reference` is the number of the submitter's own report.
-data NewSubmission is Json { serial: Code, reference: Name, results: Results }
+data NewSubmission is Json { serial: LegibleCode, reference: Name, results: Results }
 data Receipt { id: Id<Submissions>, nonconforming: List<Text>, overtaken: List<Code> = [] }
 Receipt is Json { omits_defaults = true }
 
