@@ -92,13 +92,15 @@ def largest_drawing(engineer, inspector, writer):
 def every_line_fails_twice(engineer, inspector, writer):
     """The numbers, readings and texts are all as long as they may be."""
     part = ok(engineer, "/parts", {"number": "CASE-2", "name": "Fan case"})
-    first = f"/parts/{part['id']}/revisions/1"
+    revisions = f"/parts/{part['id']}/revisions"
+    first = f"{revisions}/1"
     numbers = [filled(n, 64) for n in range(REQUIREMENTS)]
     turn = {"code": "10", "process": "Turn", "tool": "T-1", "factory": "Wichita"}
     limits = {"kind": "limits", "max": 0, "unit": "mm"}
     size = {"description": "Size", "operation": "10", "criterion": limits}
     requirements = [{"number": n, **size} for n in numbers]
-    ok(engineer, f"/parts/{part['id']}/revisions", revision(1, [turn], requirements))
+    ok(engineer, revisions, revision(1, [turn], requirements))
+    retooled = revision(2, [{**turn, "tool": "T-2"}], requirements)
 
     def measure(value, by=inspector, count=VALUES):
         reading = {"kind": "measured", "values": [value] * count, "unit": "mm"}
@@ -108,6 +110,8 @@ def every_line_fails_twice(engineer, inspector, writer):
 
     for _ in range(2):
         for saved, some in measure("1234567890.123456789"):
+            status, reply = call(engineer, revisions, retooled)
+            assert status == 409 and any(n in json.loads(reply)["error"] for n in some)
             ok(engineer, f"{first}/dispositions", disposition(saved, some, "rework"))
     too_many = disposition(saved, some + numbers, "rework")
     assert refusal(engineer, f"{first}/dispositions", too_many)[1] == f"requirements[{len(some)}]"
@@ -130,6 +134,7 @@ def every_line_fails_twice(engineer, inspector, writer):
     assert {line["evidence"]["measured_by_name"] for line in lines} == {corrected}
     settled = [[failure["is_settled"] for failure in line["failures"]] for line in lines]
     assert settled == [[True, True]] * REQUIREMENTS
+    assert len(ok(engineer, revisions, retooled)["recheck"]) == REQUIREMENTS
 
 
 def disposition(submission_id, numbers, decision):
