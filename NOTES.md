@@ -3,8 +3,7 @@
 ## Open questions
 SPEC.md and the tickets leave these open. Each is followed by what the service does today.
 
-- **Should a corrected name reach a report that's already signed?** No. The ticket asks for the new name on reports, even for earlier work, but doesn't lift rule 6. So a signed report keeps the names that it was signed with. To send a customer the corrected name, add a revision with the same plan, and sign that. Nothing has to be measured again, except for a line that was `waived`, which needs a new waiver or an answer. The alternative is to let the administrator change what a signed report says.
-- **May someone sign if only their replaced pass answers a failure that's waived in this revision?** Yes, since that waiver settles it with no answer. In a later revision it needs the answer, and they're refused. The alternative is to refuse them in both.
+- **May a stored serial that's now refused, such as `---`, be sent again?** No. Its failures still read, but `rework` needs an answer with the same serial, so one that has no answer yet takes another decision. The alternative is to allow a serial that the part already has.
 
 ## Rules that must always hold
 1. A result carries forward only if its requirement and the operation behind it are unchanged. So a result for an earlier revision never covers a line that has changed since, reopens it or is cited for it.
@@ -34,7 +33,6 @@ SPEC.md and the tickets leave these open. Each is followed by what the service d
 - Part numbers are unique, ignoring case. A part can't be renamed or deleted, and an account can't be deleted, since signed reports name them.
 - Numbers that only look alike are different. A part number with an invisible character, or another kind of hyphen, is another part.
 - In an account's name, a part's number and a serial, an invisible letter such as U+3164 doesn't count as a letter, and the line breaks U+2028 and U+2029 count as control characters. Other invisible characters may stand beside a letter, since some scripts need them.
-- A stored serial that would now be refused can't be sent again. So if its failure still needs an answer, it takes a decision other than `rework`.
 - A report that isn't signed shows today's names, even if a later revision's is signed. A signature takes the names as they are when it's saved, and doesn't wait for a correction that's being made in that moment. No other record is kept of an account's earlier names.
 - A new revision has to have the next number, so that nobody undoes a change that they haven't seen.
 - A submission is saved whole or not at all, apart from its overtaken passes, of which no record is kept. A result that fails its requirement is saved, and one that can't be judged is refused.
@@ -43,10 +41,10 @@ SPEC.md and the tickets leave these open. Each is followed by what the service d
 - A line that no result counts for is `outdated` if it has one from before it changed, and otherwise `unmeasured`. A late failure, which is one that arrives after the part has been revised, doesn't even make it `outdated`.
 - Serials are only compared to settle a failure or to tell a scrapped sample, and then as spelled. So a reworked sample keeps its serial, and `sn-1` passes for a replacement of `SN-1`. A sample made with the old tool covers a reopened line if it's submitted again for the new revision.
 - Whoever submits a result is taken to have measured it. So each person has to have one account, and enter their own results.
-- A report's measurements are just the results that it cites, including those carried forward, and the failures that it lists. So someone may sign once all of their passes have been replaced, and no failure needs one of them as its answer, but not while a failure of theirs counts. A disposition stops its maker from signing even after another has replaced it.
+- A report's measurements are just the results that it cites, including those carried forward, and the failures that it lists. So someone may sign once all of their passes have been replaced, and no failure needs one of them as its answer, but not while a failure of theirs counts. A failure that's waived in this revision needs no answer, so their replaced pass only stops them in a later one. A disposition stops its maker from signing even after another has replaced it.
 - A failure that's already settled may get another disposition, which can reopen its line. An engineer may decide on a failure whose answer they measured.
 - A revision that was never signed follows today's rules, even if a later one was signed before there were dispositions. Only the latest revision takes dispositions, so an earlier one's lines can stay `unresolved` for good.
-- Only the latest revision can be signed, and only once. A `draft` of null gets 400, so that it isn't taken for `{}`.
+- Only the latest revision can be signed, and only once, though an earlier one's unsigned report has a `draft` too. A `draft` of null gets 400, so that it isn't taken for `{}`.
 - Revisions, submissions, dispositions and signatures are dated by the database's clock as they're saved, so a signature isn't dated before its evidence.
 - `GET /healthz` doesn't ask the database. Other routes get 503 while that's down.
 - A signature closes its revision and the earlier ones to new results, even failures. Recording something that's found later takes a new revision, whose plan may be the same.

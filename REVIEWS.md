@@ -1,4 +1,5 @@
 # Reviews
+Gaps 10, 11 and 13 have since been closed, and so have 1 and 2, within the limits that README.md gives. The owner settled 8 as it is, and README.md now warns of 14. The others stay as they are.
 
 ## 2027-01-08, at ff62f1d
 No bug was found. These were tried on the built server, with two copies on one database:
