@@ -1,10 +1,5 @@
 # Notes
 
-## Open questions
-SPEC.md and the tickets leave these open. Each is followed by what the service does today.
-
-- **May a stored serial that's now refused, such as `---`, be sent again?** No. Its failures still read, but `rework` needs an answer with the same serial, so one that has no answer yet takes another decision. The alternative is to allow a serial that the part already has.
-
 ## Rules that must always hold
 1. A result carries forward only if its requirement and the operation behind it are unchanged. So a result for an earlier revision never covers a line that has changed since, reopens it or is cited for it.
 2. A measurement is compared with its limits exactly. Nothing is rounded into or out of tolerance.
@@ -33,6 +28,7 @@ SPEC.md and the tickets leave these open. Each is followed by what the service d
 - Part numbers are unique, ignoring case. A part can't be renamed or deleted, and an account can't be deleted, since signed reports name them.
 - Numbers that only look alike are different. A part number with an invisible character, or another kind of hyphen, is another part.
 - In an account's name, a part's number and a serial, an invisible letter such as U+3164 doesn't count as a letter, and the line breaks U+2028 and U+2029 count as control characters. Other invisible characters may stand beside a letter, since some scripts need them.
+- A stored serial that's now refused, such as `---`, can't be sent again. Its failures still read, but `rework` needs an answer with the same serial, so one that has no answer yet takes another decision.
 - A report that isn't signed shows today's names, even if a later revision's is signed. A signature takes the names as they are when it's saved, and doesn't wait for a correction that's being made in that moment. No other record is kept of an account's earlier names.
 - A new revision has to have the next number, so that nobody undoes a change that they haven't seen.
 - A submission is saved whole or not at all, apart from its overtaken passes, of which no record is kept. A result that fails its requirement is saved, and one that can't be judged is refused.
