@@ -178,10 +178,10 @@ test "a signed report keeps its names, and the next revision's has the corrected
 }
 
 // Ivy Chn found a failure, Eev waived it, and Wlat signed.
-const signed_before_corrections: Sql = embed "rows-before-names.sql"
+const signed_before_corrected_names: Sql = embed "fixtures/signed-before-corrected-names.sql"
 
 test "a report that was signed before names could be corrected keeps them too" {
-  scenes.with_rows_before_names([signed_before_corrections], () => {
+  scenes.with_rows_from(:before_corrected_names, signed_before_corrected_names, () => {
     reader = scenes.sign_in("Eev", engineer)
     for account in [engineer, inspector, writer] { expect rename(account, "Other").status() == 200 }
 

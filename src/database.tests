@@ -308,7 +308,7 @@ test "while the database is down, a write is refused as unavailable, and its ret
 // ## Results that were saved before failures were marked
 
 // Pairs each kind of criterion with readings that are on its limits, or just beyond them.
-fn old_results() -> List<(Criterion, Reading)> {
+fn unmarked_results() -> List<(Criterion, Reading)> {
   criteria = json.decode<List<Criterion>>("""
     [\{"kind":"attribute"},
      \{"kind":"dimension","nominal":25.4,"plus":0.254,"minus":0.127,"unit":"mm"},
@@ -339,7 +339,7 @@ fn old_results() -> List<(Criterion, Reading)> {
 }
 
 test "the migration marks just the results that the server fails" {
-  results = old_results()
+  results = unmarked_results()
   saved: Sql = """
     with
       account as (insert into account values (1, 'Ivy', array['inspector'])),
@@ -355,7 +355,7 @@ test "the migration marks just the results that the server fails" {
     insert into result select 1, 1, 1, n, n, pair->1 from pairs
     """
 
-  scenes.with_old_rows([saved], () => {
+  scenes.with_rows_from(:before_dispositions, saved, () => {
     marks = test_db.rows("select is_failure::text from result order by position")
     expect marks.map(row => row[0] == "true") == results.map(each => not each.0.is_met_by(each.1))
     expect refusal_of("update result set is_failure = false").contains("result_is_final")

@@ -1,5 +1,5 @@
 import keys
-import server/scenarios
+import server/scenarios { Reply }
 import ./scenes {
   all_good, bore, bracket_plan, burrs, coating, open_lines, revise, send, with_shop,
 }
@@ -88,7 +88,19 @@ test "limits and readings keep all of their digits in the database" {
   })
 }
 
-const signed_report: Str = embed "signed-report.json"
+// ## Reports whose every byte is pinned
+
+// A fixture is folded over several lines, and a reply has just one.
+fn unfolded(pinned: Str) -> Text { pinned.lines().map(line => line.trim()).join("") }
+
+// Returns `shown` with "(time)" for the date at each of the report's paths.
+fn undated(shown: Str, report: Reply, paths: [Str]) -> Text {
+  var text: Text = shown
+  for path in paths { text = text.replace(report.text_at(path), "(time)") }
+  text
+}
+
+const signed_report: Str = embed "fixtures/signed-report.json"
 
 // A report is worked out each time that it's read, so a change to its form would also change those
 // that have been signed.
@@ -100,23 +112,18 @@ test "a signed report says exactly what it always has" {
     expect scenes.sign_as(shop.writer, 2).status() == 201
 
     report = scenes.report(shop.writer, 2)
-    var body = report.body
-    for time in [
+    dates = [
       "revision.created_at",
       "signature.signed_at",
       "lines.0.evidence.submitted_at",
       "lines.2.evidence.submitted_at",
-    ] {
-      body = body.replace(report.text_at(time), "(time)")
-    }
+    ]
 
-    expect body == signed_report.lines().map(line => line.trim()).join("")
+    expect undated(report.body, report, dates) == unfolded(signed_report)
   })
 }
 
-// ## Failures
-
-const listed_failures: Str = embed "listed-failures.json"
+const listed_failures: Str = embed "fixtures/listed-failures.json"
 
 test "a line lists each failure that counts for it, with its dispositions" {
   scenes.with_plated_part(shop => {
@@ -126,28 +133,25 @@ test "a line lists each failure that counts for it, with its dispositions" {
     _ = send(shop.inspector, 1, [scenes.verdict("1", "failed")], sample: 2)
 
     report = scenes.report(shop.writer, 1)
-    var listed = report.json_at("lines.0.failures")
-    for time in [
-      "0.submitted_at",
-      "0.dispositions.0.decided_at",
-      "0.dispositions.1.decided_at",
-      "1.submitted_at",
-    ] {
-      listed = listed.replace(report.text_at("lines.0.failures.{time}"), "(time)")
-    }
+    dates = [
+      "lines.0.failures.0.submitted_at",
+      "lines.0.failures.0.dispositions.0.decided_at",
+      "lines.0.failures.0.dispositions.1.decided_at",
+      "lines.0.failures.1.submitted_at",
+    ]
 
-    expect listed == listed_failures.lines().map(line => line.trim()).join("")
+    expect undated(report.json_at("lines.0.failures"), report, dates) == unfolded(listed_failures)
     expect not report.json_at("lines.1").contains("failures")
   })
 }
 
-// The build from before dispositions gave this for those rows.
-const old_report: Str = embed "old-report.json"
+// That build gave this for `scenes.signed_before_dispositions`.
+const report_before_dispositions: Str = embed "fixtures/signed-before-dispositions.json"
 
 test "a report that was signed before there were dispositions reads as it did" {
-  scenes.with_old_rows([scenes.signed_before_dispositions], () => {
+  scenes.with_rows_from(:before_dispositions, scenes.signed_before_dispositions, () => {
     (engineer, plater) = (scenes.sign_in("Eve", 1), scenes.sign_in("Plater", 4))
-    signed = old_report.lines().map(line => line.trim()).join("")
+    signed = unfolded(report_before_dispositions)
     expect scenes.report(engineer, 1).body == signed
     expect open_lines(engineer, 1) == "" and open_lines(plater, 1) == ""
 
@@ -160,15 +164,14 @@ test "a report that was signed before there were dispositions reads as it did" {
   })
 }
 
-// The older build gave this for the rows below, with U+200B for "(blank)".
-const scrapped_report: Str = embed "scrapped-report.json"
+// That build gave this for `scenes.signed_before_drafts`, with U+200B for "(blank)".
+const report_before_drafts: Str = embed "fixtures/signed-before-drafts.json"
 
 test "a report that was signed for a scrapped sample reads as it did, and the next one is open" {
-  scenes.with_scrapped_sample_signed(() => {
+  scenes.with_rows_from(:before_drafts, scenes.signed_before_drafts, () => {
     (engineer, inspector) = (scenes.sign_in("Eve", 1), scenes.sign_in("Ivy", 2))
     writer = scenes.sign_in("Blank", 3)
-    signed =
-      scrapped_report.lines().map(line => line.trim()).join("").replace("(blank)", "\u{200b}")
+    signed = unfolded(report_before_drafts).replace("(blank)", "\u{200b}")
     expect scenes.report(writer, 1).body == signed and open_lines(writer, 1) == ""
 
     expect revise(engineer, 2, scenes.bores_plan()).status() == 201

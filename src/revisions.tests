@@ -244,7 +244,7 @@ test "a failure that races a change to its line stops that, unless it arrives to
 
 // Such a report can't take a disposition.
 test "a failure that's not on a report from before dispositions doesn't stop its next revision" {
-  scenes.with_old_rows([scenes.signed_before_dispositions], () => {
+  scenes.with_rows_from(:before_dispositions, scenes.signed_before_dispositions, () => {
     retooled = scenes.plated_plan.replace("T-1", "T-2")
     expect revise(scenes.sign_in("Eve", 1), 2, retooled).status() == 201
   })

@@ -21,36 +21,25 @@ pub fn fake_keys() -> FakeKeys {
 
 pub fn with_server(scene: fn()) { test_db.run(main.main, database.Migrations.steps, scene) }
 
-// Starts the server on rows that were saved before there were dispositions.
-pub fn with_old_rows(inserts: [Sql], scene: fn()) {
-  test_db.run(main.main, database.Migrations.steps[..old_steps], inserts: inserts, scene)
+// Each is named for what it didn't have yet, and had run this many of the migrations. The build
+// from before drafts also signed for scrapped samples, and took any name, part's number or serial.
+pub table OlderBuild     | migrations: Int {
+  before_dispositions    | 52
+  before_corrected_names | 62
+  before_drafts          | 69
 }
 
-const old_steps = 52  // how many migrations there were then
+// Starts the server on rows that an older build saved.
+pub fn with_rows_from(build: OlderBuild, rows: Sql, scene: fn()) {
+  test_db.run(main.main, database.Migrations.steps[..build.migrations], inserts: [rows], scene)
+}
 
 // Line 1 got 10.4 and then 10, and revision 1 was signed.
-pub const signed_before_dispositions: Sql = embed "old-rows.sql"
+pub const signed_before_dispositions: Sql = embed "fixtures/signed-before-dispositions.sql"
 
-// Starts it on rows from before a signature kept its names.
-pub fn with_rows_before_names(inserts: [Sql], scene: fn()) {
-  test_db.run(main.main, database.Migrations.steps[..steps_before_names], inserts: inserts, scene)
-}
-
-const steps_before_names = 62
-
-// Likewise, on rows from when a scrapped sample could close its line. Line 1 got 10.4 on SN-1,
-// `scrap`, 10 on SN-2 and 10 on SN-1. A writer named U+200B signed, and the part's number is "---".
-pub fn with_scrapped_sample_signed(scene: fn()) {
-  test_db.run(
-    main.main,
-    database.Migrations.steps[..steps_when_scrapped],
-    inserts: [scrapped_rows],
-    scene,
-  )
-}
-
-const scrapped_rows: Sql = embed "scrapped-rows.sql"
-const steps_when_scrapped = 69
+// Line 1 got 10.4 on SN-1, `scrap`, 10 on SN-2 and 10 on SN-1. A writer named U+200B signed, and
+// the part's number is "---".
+pub const signed_before_drafts: Sql = embed "fixtures/signed-before-drafts.sql"
 
 fn with_token(name: Str, token: Str) -> TestClient {
   as_user(name).with_header("authorization", "Bearer {token}")
@@ -78,16 +67,16 @@ pub fn rename(account: Int, name: Str, client: TestClient = admin()) -> Reply {
 }
 
 // Lines 1 and 2 are milled in the shop, and line 3 is anodized by the plater, whose account is 4.
-pub const bracket_plan: Str = embed "bracket-plan.json"
+pub const bracket_plan: Str = embed "fixtures/bracket-plan.json"
 
 // Lines 1 and 2 are bored, and no line names operation 20, a heat treatment.
-pub const bushing_plan: Str = embed "bushing-plan.json"
+pub const bushing_plan: Str = embed "fixtures/bushing-plan.json"
 
 // Line 1 is a bore of 10 mm, give or take 0.1, and line 2 is an attribute of the plater's.
-pub const plated_plan: Str = embed "plated-plan.json"
+pub const plated_plan: Str = embed "fixtures/plated-plan.json"
 
 // This has that bore alone.
-pub const bore_plan: Str = embed "bore-plan.json"
+pub const bore_plan: Str = embed "fixtures/bore-plan.json"
 
 // Each of its lines is such a bore, described as "Bore 1" and so on.
 pub fn bores_plan(numbers: [Int] = [1, 2]) -> Text {

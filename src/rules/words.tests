@@ -33,7 +33,7 @@ test "a name, a part's number and a serial can't look blank, or break a line" {
 }
 
 test "those that were stored before that rule can still be read and found" {
-  scenes.with_scrapped_sample_signed(() => {
+  scenes.with_rows_from(:before_drafts, scenes.signed_before_drafts, () => {
     writer = scenes.sign_in("Blank", 3)
     for listed in [admin().get("/accounts"), writer.get("/people")] {
       expect listed.text_at("items.2.name") == "\u{200b}"
