@@ -2,7 +2,7 @@ import keys
 import sql
 import tasks
 import server/scenarios { anonymous }
-import ./scenes { Shop, admin, bore_of, bore_plan, hire, rename, report, sign_as, with_server }
+import ./scenes { Shop, admin, send_bore, bores_plan, hire, rename, report, sign_as, with_server }
 
 with scenarios
 with Keys, keys.KeyChecks = scenes.fake_keys()
@@ -56,12 +56,12 @@ const inspector = 2
 const writer = 3
 const processor = 4
 
-fn with_misspelled_names(plan: Str, scene: fn(Shop)) {
+fn with_misspelled_names(plan: Str = bores_plan([1]), scene: fn(Shop)) {
   with_server(() => scene(scenes.open_shop(plan, ["Eev", "Ivy Chn", "Wlat", "Acme Platng"])))
 }
 
 test "a corrected name is listed, and its account is otherwise as it was" {
-  with_misspelled_names(bore_plan, shop => {
+  with_misspelled_names(shop => {
     before = admin().get("/accounts").body
     for _ in 0..2 {
       reply = rename(inspector, "Ivy Chen")
@@ -76,9 +76,9 @@ test "a corrected name is listed, and its account is otherwise as it was" {
 }
 
 test "a correction reaches the work that's already on a report, and changes nothing else" {
-  with_misspelled_names(bore_plan, shop => {
-    _ = scenes.decide(shop.engineer, 1, bore_of(shop.inspector, 1, "10.4"), "rework")
-    _ = bore_of(shop.inspector, 1, "10")
+  with_misspelled_names(shop => {
+    _ = scenes.decide(shop.engineer, 1, send_bore(shop.inspector, 1, "10.4"), "rework")
+    _ = send_bore(shop.inspector, 1, "10")
     before = report(shop.writer, 1).body
     _ = rename(inspector, "Ivy Chen")
     _ = rename(engineer, "Eve")
@@ -93,8 +93,8 @@ test "a correction reaches the work that's already on a report, and changes noth
 }
 
 test "a report is signed with everyone's latest name" {
-  with_misspelled_names(bore_plan, shop => {
-    _ = bore_of(shop.inspector, 1, "10")
+  with_misspelled_names(shop => {
+    _ = send_bore(shop.inspector, 1, "10")
     for name in ["Ivy Chen", "Ivy Chen-Müller"] { _ = rename(inspector, name) }
     _ = rename(writer, "Walt")
     expect sign_as(shop.writer, 1).status() == 201
@@ -106,7 +106,7 @@ test "a report is signed with everyone's latest name" {
 }
 
 test "only the administrator corrects a name, and it has a new account's limits" {
-  with_misspelled_names(bore_plan, shop => {
+  with_misspelled_names(shop => {
     before = admin().get("/accounts").body
     for name in ["", "   ", "ü".repeat(201)] {
       refused = rename(engineer, name)
@@ -127,9 +127,9 @@ test "only the administrator corrects a name, and it has a new account's limits"
 }
 
 test "a processor's new name reopens nothing, and doesn't let them back in" {
-  plan = bore_plan.replace(`"Wichita"`, `"Wichita","processor_id":4`)
+  plan = bores_plan([1]).replace(`"Wichita"`, `"Wichita","processor_id":4`)
   with_misspelled_names(plan, shop => {
-    _ = bore_of(shop.plater, 1, "10")
+    _ = send_bore(shop.plater, 1, "10")
     _ = rename(processor, "Acme Plating")
     expect shop.plater.get("/people").json_at("items")
       == `[{"id":4,"name":"Acme Plating","roles":["processor"]}]`
@@ -144,9 +144,9 @@ test "a processor's new name reopens nothing, and doesn't let them back in" {
 }
 
 test "sharing a name doesn't change who may sign" {
-  with_misspelled_names(bore_plan, shop => {
+  with_misspelled_names(shop => {
     ann = hire("Ann", [:engineer, :inspector, :writer])
-    _ = bore_of(ann, 1, "10")
+    _ = send_bore(ann, 1, "10")
     expect rename(5, "Wlat").status() == 200
     refused = sign_as(ann, 1)
     expect refused.status() == 403 and refused.text_at("code") == "own_measurement"
@@ -155,16 +155,16 @@ test "sharing a name doesn't change who may sign" {
 }
 
 test "a signed report keeps its names, and the next revision's has the corrected ones" {
-  with_misspelled_names(bore_plan, shop => {
-    _ = scenes.decide(shop.engineer, 1, bore_of(shop.inspector, 1, "10.4"), "rework")
-    _ = bore_of(shop.inspector, 1, "10")
+  with_misspelled_names(shop => {
+    _ = scenes.decide(shop.engineer, 1, send_bore(shop.inspector, 1, "10.4"), "rework")
+    _ = send_bore(shop.inspector, 1, "10")
     expect sign_as(shop.writer, 1).status() == 201
     first = report(shop.writer, 1).body
     for (account, name) in [(engineer, "Eve"), (inspector, "Ivy Chen"), (writer, "Walt")] {
       expect rename(account, name).status() == 200
     }
 
-    _ = scenes.revise(shop.engineer, 2, bore_plan)
+    _ = scenes.revise(shop.engineer, 2, bores_plan([1]))
     expect sign_as(shop.writer, 2).status() == 201
     for account in [engineer, inspector, writer] { _ = rename(account, "Other") }
 
@@ -193,9 +193,9 @@ test "a report that was signed before names could be corrected keeps them too" {
 }
 
 test "one part's signature doesn't fix the names on another's report" {
-  with_misspelled_names(bore_plan, shop => {
+  with_misspelled_names(shop => {
     _ = shop.engineer.post("/parts", `{"number":"BR-2","name":"Bracket"}`)
-    _ = scenes.revise(shop.engineer, 1, bore_plan, part: 2)
+    _ = scenes.revise(shop.engineer, 1, bores_plan([1]), part: 2)
     for part in [1, 2] {
       _ = scenes.send(shop.inspector, 1, [scenes.bore("10")], part)
     }
@@ -209,9 +209,9 @@ test "one part's signature doesn't fix the names on another's report" {
 }
 
 test "a correction that races a signature is on all of its report or none, for good" {
-  with_misspelled_names(bore_plan, shop => {
-    _ = scenes.decide(shop.engineer, 1, bore_of(shop.inspector, 1, "10.4"), "rework")
-    _ = bore_of(shop.inspector, 1, "10")
+  with_misspelled_names(shop => {
+    _ = scenes.decide(shop.engineer, 1, send_bore(shop.inspector, 1, "10.4"), "rework")
+    _ = send_bore(shop.inspector, 1, "10")
     (signed, corrected) = simulate(
       only: [],
       () => tasks.all(
@@ -230,8 +230,8 @@ test "a correction that races a signature is on all of its report or none, for g
 }
 
 test "a correction that's made while a signature waits for its part is on the report" {
-  with_misspelled_names(bore_plan, shop => {
-    _ = bore_of(shop.inspector, 1, "10")
+  with_misspelled_names(shop => {
+    _ = send_bore(shop.inspector, 1, "10")
     reply = scenes.hold_up(() => sign_as(shop.writer, 1), () => { _ = rename(writer, "Walt") })
     expect reply.status() == 201
     expect report(shop.writer, 1).text_at("signature.signed_by_name") == "Walt"

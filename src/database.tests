@@ -232,13 +232,13 @@ fn refusal_of_disposition(submission_id: Int, decided_by: Int) -> Text {
 test "the database keeps each disposition, and refuses a measurer's own, or one after signing" {
   (engineer, inspector) = (1, 2)
   scenes.with_plated_part(shop => {
-    failure = scenes.bore_of(shop.inspector, 1, "10.4")
+    failure = scenes.send_bore(shop.inspector, 1, "10.4")
     expect scenes.decide(shop.engineer, 1, failure, "rework").status() == 201
     expect refusal_of("update disposition set decision = 'error'").contains("disposition_is_final")
     expect refusal_of("delete from disposition").contains("disposition_is_kept")
     expect refusal_of_disposition(failure, inspector).contains("disposition_is_for_others_results")
 
-    _ = scenes.bore_of(shop.inspector, 1, "10")
+    _ = scenes.send_bore(shop.inspector, 1, "10")
     expect sign_as(shop.writer, 1).status() == 201
     expect refusal_of_disposition(failure, engineer).contains("nothing_decided_after_signing")
   })
@@ -248,8 +248,8 @@ test "the database refuses a signature for a failure that's undecided, or is the
   (engineer, writer, ian) = (1, 3, 5)
   rule = "signed_failures_have_others_dispositions"
   scenes.with_plated_part(shop => {
-    failure = scenes.bore_of(scenes.hire("Ian", [:inspector]), 1, "10.4")
-    _ = scenes.bore_of(shop.inspector, 1, "10")
+    failure = scenes.send_bore(scenes.hire("Ian", [:inspector]), 1, "10.4")
+    _ = scenes.send_bore(shop.inspector, 1, "10")
     expect refusal_of_signature(1, writer).contains(rule)
 
     for decider in [shop.engineer, scenes.hire("Ed", [:engineer])] {

@@ -3,8 +3,8 @@ import tasks
 import server/scenarios
 import server/test_db
 import ./scenes {
-  Shop, bore, bore_of, burrs, decide, hire, open_lines, plated_plan, report, revise, send, sign_as,
-  with_plated_part,
+  Shop, bore, send_bore, burrs, decide, hire, open_lines, plated_plan, report, revise, send,
+  sign_as, with_plated_part,
 }
 
 with scenarios
@@ -47,7 +47,7 @@ test "a disposition names failures of one submission, each once, or nothing is s
 
 test "every field of a disposition is required, and its texts have the usual limits" {
   with_plated_part(shop => {
-    id = bore_of(shop.inspector, 1, "10.4")
+    id = send_bore(shop.inspector, 1, "10.4")
     path = "/parts/1/revisions/1/dispositions"
     fields: List<Text> = [
       `"submission_id":` + "{id}",
@@ -75,7 +75,7 @@ test "every field of a disposition is required, and its texts have the usual lim
 test "a disposition is refused for its revision, then its lines, and then its maker" {
   with_plated_part(shop => {
     ann = hire("Ann", [:engineer, :inspector])
-    own = bore_of(ann, 1, "10.4")
+    own = send_bore(ann, 1, "10.4")
     expect refusal(decide(ann, 1, own, "error")) == "403 own_measurement"
     expect refusal(decide(ann, 1, own, "error", ["2"])) == "400 invalid_disposition requirements[0]"
 
@@ -85,7 +85,7 @@ test "a disposition is refused for its revision, then its lines, and then its ma
     _ = revise(shop.engineer, 3, plated_plan.replace("T-1", "T-2"))
     expect refusal(decide(ann, 3, own, "error")) == "400 invalid_disposition requirements[0]"
 
-    _ = bore_of(shop.inspector, 3, "10")
+    _ = send_bore(shop.inspector, 3, "10")
     expect sign_as(shop.writer, 3).status() == 201
     expect refusal(decide(ann, 2, own, "error", ["2"])) == "409 superseded"
     expect refusal(decide(ann, 3, own, "error", ["2"])) == "409 signed"
@@ -94,7 +94,7 @@ test "a disposition is refused for its revision, then its lines, and then its ma
 
 test "a retry doesn't decide twice, even if a reply is lost" {
   with_plated_part(shop => {
-    id = bore_of(shop.inspector, 1, "10.4")
+    id = send_bore(shop.inspector, 1, "10.4")
     eve = shop.engineer.with_header("idempotency-key", "k")
     _ = simulate(only: [:lost_reply], () => decide(eve, 1, id, "scrap"))
     expect decide(eve, 1, id, "scrap").status() == 201 and saved() == 1
@@ -122,8 +122,8 @@ fn Shop.decide(self, revision: Int, submission_id: Int, decision: Str) {
 
 test "rework takes as many values again, from the same sample" {
   with_plated_part(shop => {
-    failure = bore_of(shop.inspector, 1, "10 10 10.4 10")
-    single = bore_of(shop.inspector, 1, "10")
+    failure = send_bore(shop.inspector, 1, "10 10 10.4 10")
+    single = send_bore(shop.inspector, 1, "10")
     expect open_lines(shop.writer, 1) == "1 unresolved" and shop.line(1) == "unresolved false"
     draft = report(shop.writer, 1)
     expect draft.int_at("lines.0.evidence.submission_id") == single
@@ -133,9 +133,9 @@ test "rework takes as many values again, from the same sample" {
 
     shop.decide(1, failure, "rework")
     expect shop.line(1) == "unresolved false"
-    _ = bore_of(shop.inspector, 1, "10 10 10 10", sample: 2)
+    _ = send_bore(shop.inspector, 1, "10 10 10 10", sample: 2)
     expect shop.line(1) == "unresolved false"
-    _ = bore_of(shop.inspector, 1, "10 10 10 10")
+    _ = send_bore(shop.inspector, 1, "10 10 10 10")
     expect sign_as(shop.writer, 1).status() == 201 and shop.line(1) == "covered true"
 
     signed = report(shop.writer, 1)
@@ -148,46 +148,46 @@ test "rework takes as many values again, from the same sample" {
 
 test "scrap takes another sample, and an error takes any pass" {
   with_plated_part(shop => {
-    shop.decide(1, bore_of(shop.inspector, 1, "10.4"), "scrap")
+    shop.decide(1, send_bore(shop.inspector, 1, "10.4"), "scrap")
     expect shop.line(1) == "nonconforming false"
-    _ = bore_of(shop.inspector, 1, "10")
+    _ = send_bore(shop.inspector, 1, "10")
     expect shop.line(1) == "unresolved false"
-    _ = bore_of(shop.inspector, 1, "10", sample: 2)
+    _ = send_bore(shop.inspector, 1, "10", sample: 2)
     expect shop.line(1) == "covered true"
 
-    typo = bore_of(shop.inspector, 1, "104 10", sample: 2)
+    typo = send_bore(shop.inspector, 1, "104 10", sample: 2)
     expect shop.line(1) == "nonconforming true false"
     shop.decide(1, typo, "error")
     expect shop.line(1) == "nonconforming true false"
-    _ = bore_of(shop.inspector, 1, "10", sample: 3)
+    _ = send_bore(shop.inspector, 1, "10", sample: 3)
     expect shop.line(1) == "covered true true"
   })
 }
 
 test "a line stays open while its evidence is from a sample that was scrapped for it" {
   scenes.with_bores([1, 2], shop => {
-    shop.decide(1, bore_of(shop.inspector, 1, "10.4"), "scrap")
-    _ = bore_of(shop.inspector, 1, "10", sample: 2)
+    shop.decide(1, send_bore(shop.inspector, 1, "10.4"), "scrap")
+    _ = send_bore(shop.inspector, 1, "10", sample: 2)
     expect shop.line(1) == "covered true" and open_lines(shop.writer, 1) == ""
 
-    scrapped = bore_of(shop.inspector, 1, "10")
+    scrapped = send_bore(shop.inspector, 1, "10")
     expect shop.line(1) == "unresolved true" and open_lines(shop.writer, 1) == "1 unresolved"
     expect report(shop.writer, 1).int_at("lines.0.evidence.submission_id") == scrapped
     expect refusal(sign_as(shop.writer, 1)) == "409 uncovered"
 
-    waived = bore_of(shop.inspector, 1, "10.15")
+    waived = send_bore(shop.inspector, 1, "10.15")
     expect shop.line(1) == "nonconforming true false"
     shop.decide(1, waived, "waiver")
     expect shop.line(1) == "unresolved true true"
-    _ = bore_of(shop.inspector, 1, "10", sample: 2)
+    _ = send_bore(shop.inspector, 1, "10", sample: 2)
     expect shop.line(1) == "waived true true" and sign_as(shop.writer, 1).status() == 201
   })
 }
 
 test "a waiver closes a line in its own revision, and in no later one" {
   with_plated_part(shop => {
-    shop.decide(1, bore_of(shop.inspector, 1, "10.4"), "rework")
-    accepted = bore_of(shop.inspector, 1, "10.15")
+    shop.decide(1, send_bore(shop.inspector, 1, "10.4"), "rework")
+    accepted = send_bore(shop.inspector, 1, "10.15")
     shop.decide(1, accepted, "waiver")
     expect shop.line(1) == "waived true true" and open_lines(shop.writer, 1) == ""
     expect sign_as(shop.writer, 1).status() == 201
@@ -202,7 +202,7 @@ test "a waiver closes a line in its own revision, and in no later one" {
 
     _ = revise(shop.engineer, 3, plated_plan)
     expect shop.line(3) == "nonconforming true false"
-    _ = bore_of(shop.inspector, 3, "10", sample: 9)
+    _ = send_bore(shop.inspector, 3, "10", sample: 9)
     expect shop.line(3) == "covered true true"
     expect report(shop.writer, 1).body == signed.body
   })
@@ -210,9 +210,9 @@ test "a waiver closes a line in its own revision, and in no later one" {
 
 test "a late failure is decided in the latest revision, until its line changes" {
   with_plated_part(shop => {
-    _ = bore_of(shop.inspector, 1, "10")
+    _ = send_bore(shop.inspector, 1, "10")
     _ = revise(shop.engineer, 2, plated_plan)
-    late = bore_of(shop.inspector, 1, "10.4")
+    late = send_bore(shop.inspector, 1, "10.4")
     expect refusal(decide(shop.engineer, 1, late, "waiver")) == "409 superseded"
     shop.decide(2, late, "waiver")
     expect shop.line(2) == "waived true" and shop.line(1) == "nonconforming false"
@@ -226,7 +226,7 @@ test "a late failure is decided in the latest revision, until its line changes" 
     expect shop.line(3) == "outdated"
     expect refusal(decide(shop.engineer, 3, late, "rework"))
       == "400 invalid_disposition requirements[0]"
-    _ = bore_of(shop.inspector, 3, "10")
+    _ = send_bore(shop.inspector, 3, "10")
     expect shop.line(3) == "covered"
   })
 }
@@ -257,7 +257,7 @@ test "a processor's pass leaves their line unresolved, and that's all that they 
 
 test "when a waiver's withdrawal races a signature, exactly one is saved" {
   with_plated_part(shop => {
-    failure = bore_of(shop.inspector, 1, "10.4")
+    failure = send_bore(shop.inspector, 1, "10.4")
     shop.decide(1, failure, "waiver")
     (withdrawal, signature) = simulate(
       only: [],

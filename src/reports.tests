@@ -31,7 +31,7 @@ test "lines close as results come in, and the report cites each" {
 test "a failure reopens a line that had passed, until it's settled" {
   with_shop(shop => {
     _ = send(shop.inspector, 1, all_good())
-    failure = scenes.bore_of(shop.inspector, 1, "25.46")
+    failure = scenes.send_bore(shop.inspector, 1, "25.46")
     expect open_lines(shop.writer, 1) == "1 nonconforming"
 
     _ = revise(shop.engineer, 2, bracket_plan)
@@ -79,7 +79,7 @@ test "limits and readings keep all of their digits in the database" {
       ("1234567890.073456789", "covered"),
       ("1234567890.073456788", "nonconforming"),
     ] {
-      id = scenes.bore_of(shop.inspector, 2, value)
+      id = scenes.send_bore(shop.inspector, 2, value)
       if status != "covered" { _ = scenes.decide(shop.engineer, 2, id, "rework") }
       report = scenes.report(shop.writer, 2)
       expect report.text_at("lines.0.status") == status
@@ -127,9 +127,9 @@ const listed_failures: Str = embed "fixtures/listed-failures.json"
 
 test "a line lists each failure that counts for it, with its dispositions" {
   scenes.with_plated_part(shop => {
-    first = scenes.bore_of(shop.inspector, 1, "10 10.4")
+    first = scenes.send_bore(shop.inspector, 1, "10 10.4")
     for decision in ["scrap", "rework"] { _ = scenes.decide(shop.engineer, 1, first, decision) }
-    _ = scenes.bore_of(shop.inspector, 1, "10 10")
+    _ = scenes.send_bore(shop.inspector, 1, "10 10")
     _ = send(shop.inspector, 1, [scenes.verdict("1", "failed")], sample: 2)
 
     report = scenes.report(shop.writer, 1)
@@ -176,7 +176,7 @@ test "a report that was signed for a scrapped sample reads as it did, and the ne
 
     expect revise(engineer, 2, scenes.bores_plan()).status() == 201
     expect open_lines(writer, 2) == "1 unresolved"
-    _ = scenes.bore_of(inspector, 2, "10", sample: 2)
+    _ = scenes.send_bore(inspector, 2, "10", sample: 2)
     expect scenes.sign_as(writer, 2).status() == 201
     expect scenes.report(writer, 1).body == signed
   })

@@ -3,8 +3,7 @@ import tasks
 import server/scenarios
 import server/test_db
 import ./scenes {
-  bore_of, bores_plan, bracket_plan, bushing_plan, decide, open_lines, revise, with_bores,
-  with_bushing, with_shop,
+  send_bore, bores_plan, bracket_plan, decide, edited, open_lines, revise, with_bores, with_shop,
 }
 
 with scenarios
@@ -101,21 +100,28 @@ test "a plan can be sent again after its processor has been shut out" {
 
 // ## Operations that no requirement names
 
-fn bushing(change: fn(edit Plan)) -> Text {
-  var plan = json.decode<Plan>(bushing_plan)
-  change(edit plan)
-  json.encode(plan)
+// Both lines are bored, and neither names operation 20.
+fn treated_plan() -> Text {
+  edited(bores_plan(), plan => plan.operations.push(Operation {
+    code: "20",
+    process: "Heat treat",
+    tool: "Oven 1",
+    factory: "Wichita",
+    processor_id: none,
+  }))
 }
 
+fn treated(change: fn(edit Plan)) -> Text { edited(treated_plan(), change) }
+
 test "a heat treatment can't move to another factory without a line to check" {
-  with_bushing(shop => {
-    refused = revise(shop.engineer, 2, bushing(plan => plan.operations[1].factory = "Tulsa"))
+  with_shop(treated_plan(), shop => {
+    refused = revise(shop.engineer, 2, treated(plan => plan.operations[1].factory = "Tulsa"))
     expect refused.status() == 400 and refused.text_at("code") == "unchecked_operation"
     expect refused.text_at("field") == "plan.operations[1]"
     expect refused.text_at("error").contains("Give it a requirement")
     expect shop.engineer.get("/parts/1").int_at("latest_revision") == 1
 
-    checked = bushing(plan => {
+    checked = treated(plan => {
       plan.operations[1].factory = "Tulsa"
       plan.requirements.push(Requirement {
         number: "3",
@@ -132,25 +138,25 @@ test "a heat treatment can't move to another factory without a line to check" {
 }
 
 test "an operation can't be added without a line, but can be listed elsewhere or dropped" {
-  with_bushing(shop => {
-    added = bushing(plan => plan.operations.push(Operation { ..plan.operations[1], code: "30" }))
+  with_shop(treated_plan(), shop => {
+    added = treated(plan => plan.operations.push(Operation { ..plan.operations[1], code: "30" }))
     refused = revise(shop.engineer, 2, added)
     expect refused.status() == 400 and refused.text_at("code") == "unchecked_operation"
     expect refused.text_at("field") == "plan.operations[2]"
 
-    reordered = revise(shop.engineer, 2, bushing(plan => plan.operations.reverse()))
+    reordered = revise(shop.engineer, 2, treated(plan => plan.operations.reverse()))
     expect reordered.status() == 201 and reordered.json_at("recheck") == "[]"
-    dropped = revise(shop.engineer, 3, bushing(plan => plan.operations.truncate(1)))
+    dropped = revise(shop.engineer, 3, treated(plan => plan.operations.truncate(1)))
     expect dropped.status() == 201 and dropped.json_at("recheck") == "[]"
 
     // Only the last revision is compared, so putting it back adds it.
-    expect revise(shop.engineer, 4, bushing_plan).text_at("code") == "unchecked_operation"
+    expect revise(shop.engineer, 4, treated_plan()).text_at("code") == "unchecked_operation"
   })
 }
 
 test "a plan's other flaws are refused before an unchecked operation" {
-  with_bushing(shop => {
-    moved = bushing_plan.replace("Oven 1", "Oven 2")
+  with_shop(treated_plan(), shop => {
+    moved = treated_plan().replace("Oven 1", "Oven 2")
     expect revise(shop.engineer, 3, moved).text_at("code") == "not_next_revision"
     for (right, wrong, field) in [
       (`"code":"20"`, `"code":"10"`, "plan.operations[1].code"),
@@ -172,8 +178,8 @@ fn is_undecided(reply: scenarios.Reply) -> Bool {
 
 test "a line can't be changed or dropped until its failure has a disposition" {
   with_bores([1, 2], shop => {
-    failure = bore_of(shop.inspector, 1, "10 10 10.4 10")
-    _ = bore_of(shop.inspector, 1, "10")
+    failure = send_bore(shop.inspector, 1, "10 10 10.4 10")
+    _ = send_bore(shop.inspector, 1, "10")
     for plan in [
       bores_plan().replace("Bore 1", "Bore 1."),
       bores_plan([2]),
@@ -184,9 +190,8 @@ test "a line can't be changed or dropped until its failure has a disposition" {
       expect refused.text_at("error").starts_with("Requirement 1 failed in submission {failure},")
     }
 
-    var unchecked = json.decode<Plan>(bores_plan([2]))
-    unchecked.operations.push(Operation { ..unchecked.operations[0], code: "20" })
-    expect revise(shop.engineer, 2, json.encode(unchecked)).text_at("code") == "unchecked_operation"
+    unchecked = treated(plan => { _ = plan.requirements.remove(0) })
+    expect revise(shop.engineer, 2, unchecked).text_at("code") == "unchecked_operation"
     expect shop.engineer.get("/parts/1").int_at("latest_revision") == 1
 
     second = bores_plan().replace("Bore 2", "Bore 2.")
@@ -202,7 +207,7 @@ test "a line can't be changed or dropped until its failure has a disposition" {
     expect third.text_at("lines.0.status") == "outdated" and not third.contains("failures")
 
     // This one doesn't count for revision 3.
-    _ = bore_of(shop.inspector, 1, "10.4")
+    _ = send_bore(shop.inspector, 1, "10.4")
     expect revise(shop.engineer, 4, second.replace("T-1", "T-3")).status() == 201
   })
 }
@@ -232,7 +237,7 @@ test "a failure that races a change to its line stops that, unless it arrives to
     (_, revised) = simulate(
       only: [],
       () => tasks.all(
-        () => bore_of(shop.inspector, 1, "10.4"),
+        () => send_bore(shop.inspector, 1, "10.4"),
         () => revise(shop.engineer, 2, bores_plan([2])),
       ),
     )

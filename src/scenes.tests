@@ -69,22 +69,23 @@ pub fn rename(account: Int, name: Str, client: TestClient = admin()) -> Reply {
 // Lines 1 and 2 are milled in the shop, and line 3 is anodized by the plater, whose account is 4.
 pub const bracket_plan: Str = embed "fixtures/bracket-plan.json"
 
-// Lines 1 and 2 are bored, and no line names operation 20, a heat treatment.
-pub const bushing_plan: Str = embed "fixtures/bushing-plan.json"
-
 // Line 1 is a bore of 10 mm, give or take 0.1, and line 2 is an attribute of the plater's.
 pub const plated_plan: Str = embed "fixtures/plated-plan.json"
 
-// This has that bore alone.
-pub const bore_plan: Str = embed "fixtures/bore-plan.json"
-
-// Each of its lines is such a bore, described as "Bore 1" and so on.
+// Each of its lines is such a bore, described as "Bore 1" and so on, and the plater has no work.
 pub fn bores_plan(numbers: [Int] = [1, 2]) -> Text {
-  var plan = json.decode<Plan>(bore_plan)
-  first = plan.requirements[0]
-  plan.requirements =
-    numbers.map(n => Requirement { ..first, number: "{n}", description: "Bore {n}" })
-  json.encode(plan)
+  edited(plated_plan, plan => {
+    first = copy plan.requirements[0]
+    plan.operations.truncate(1)
+    plan.requirements =
+      numbers.map(n => Requirement { ..first, number: "{n}", description: "Bore {n}" })
+  })
+}
+
+pub fn edited(plan: Str, change: fn(edit Plan)) -> Text {
+  var decoded = json.decode<Plan>(plan)
+  change(edit decoded)
+  json.encode(decoded)
 }
 
 pub data Shop {
@@ -111,13 +112,13 @@ pub fn open_shop(
   shop
 }
 
-pub fn with_shop(scene: fn(Shop)) { with_server(() => scene(open_shop())) }
-pub fn with_bushing(scene: fn(Shop)) { with_server(() => scene(open_shop(bushing_plan))) }
+pub fn with_shop(plan: Str = bracket_plan, scene: fn(Shop)) {
+  with_server(() => scene(open_shop(plan)))
+}
 
 // Line 2 has already passed, on SN-1.
 pub fn with_plated_part(scene: fn(Shop)) {
-  with_server(() => {
-    shop = open_shop(plated_plan)
+  with_shop(plated_plan, shop => {
     expect send(shop.plater, 1, [burrs("passed")]).status() == 201
     scene(shop)
   })
@@ -125,8 +126,7 @@ pub fn with_plated_part(scene: fn(Shop)) {
 
 // Likewise, but every line is a bore.
 pub fn with_bores(numbers: [Int], scene: fn(Shop)) {
-  with_server(() => {
-    shop = open_shop(bores_plan(numbers))
+  with_shop(bores_plan(numbers), shop => {
     expect send(shop.inspector, 1, [bore("10", line: "2")]).status() == 201
     scene(shop)
   })
@@ -182,7 +182,7 @@ pub fn send(
 }
 
 // Submits line 1, and returns the submission's id.
-pub fn bore_of(client: TestClient, revision: Int, mm: Str, sample: Int = 1) -> Int {
+pub fn send_bore(client: TestClient, revision: Int, mm: Str, sample: Int = 1) -> Int {
   send(client, revision, [bore(mm)], sample: sample).int_at("id")
 }
 
@@ -246,7 +246,7 @@ pub table Record     | account: Int | role: Role {
 
 // Covers revision 1's lines. Submission 1 is a failure of line 1, and is settled.
 pub fn Shop.cover(self, inspector: TestClient) {
-  expect decide(@engineer, 1, bore_of(inspector, 1, "26"), "rework").status() == 201
+  expect decide(@engineer, 1, send_bore(inspector, 1, "26"), "rework").status() == 201
   expect send(inspector, 1, all_good()).status() == 201
 }
 

@@ -50,10 +50,10 @@ test "nobody signs a report that lists a failure or a disposition of their own" 
   scenes.with_plated_part(shop => {
     ann = hire("Ann", [:engineer, :inspector, :writer])
     bob = hire("Bob", [:engineer, :inspector, :writer])
-    failure = scenes.bore_of(ann, 1, "10.4")
+    failure = scenes.send_bore(ann, 1, "10.4")
     expect scenes.decide(ann, 1, failure, "rework").text_at("code") == "own_measurement"
     expect scenes.decide(bob, 1, failure, "rework").status() == 201
-    _ = scenes.bore_of(shop.inspector, 1, "10")
+    _ = scenes.send_bore(shop.inspector, 1, "10")
     for (signer, code) in [(ann, "own_measurement"), (bob, "own_disposition")] {
       refused = sign_as(signer, 1)
       expect refused.status() == 403 and refused.text_at("code") == code
@@ -76,13 +76,12 @@ test "nobody signs a report that lists a failure or a disposition of their own" 
 
 // Only Ann's pass answers the inspector's failure, and a shorter one has replaced it as evidence.
 fn with_anns_answer(decision: Str, scene: fn(scenes.Shop, TestClient)) {
-  scenes.with_server(() => {
-    shop = scenes.open_shop(scenes.bore_plan)
+  with_shop(scenes.bores_plan([1]), shop => {
     ann = hire("Ann", [:engineer, :inspector, :writer])
-    failure = scenes.bore_of(shop.inspector, 1, "10 10 10.4 10")
+    failure = scenes.send_bore(shop.inspector, 1, "10 10 10.4 10")
     expect scenes.decide(shop.engineer, 1, failure, decision).status() == 201
-    _ = scenes.bore_of(ann, 1, "10 10 10 10")
-    last = scenes.bore_of(shop.inspector, 1, "10")
+    _ = scenes.send_bore(ann, 1, "10 10 10 10")
+    last = scenes.send_bore(shop.inspector, 1, "10")
     expect report(ann, 1).int_at("lines.0.evidence.submission_id") == last
     scene(shop, ann)
   })
@@ -94,14 +93,14 @@ test "nobody signs for a failure that only their own pass answers" {
     refused = sign_as(ann, 1)
     expect refused.status() == 403 and refused.text_at("code") == "own_measurement"
 
-    _ = scenes.bore_of(shop.inspector, 1, "10 10 10 10")
+    _ = scenes.send_bore(shop.inspector, 1, "10 10 10 10")
     expect sign_as(ann, 1).status() == 201
   })
 }
 
 test "one's own answer is refused after an open line, and before one's own disposition" {
   with_anns_answer("rework", (shop, ann) => {
-    failure = scenes.bore_of(shop.inspector, 1, "10.4")
+    failure = scenes.send_bore(shop.inspector, 1, "10.4")
     expect sign_as(ann, 1).text_at("code") == "uncovered"
     expect scenes.decide(ann, 1, failure, "waiver").status() == 201
     expect sign_as(ann, 1).text_at("code") == "own_measurement"
@@ -112,7 +111,7 @@ test "one's own answer is refused after an open line, and before one's own dispo
 test "a waiver makes one's own answer needless, but only in its revision" {
   with_anns_answer("waiver", (shop, ann) => {
     expect sign_as(ann, 1).status() == 201
-    _ = revise(shop.engineer, 2, scenes.bore_plan)
+    _ = revise(shop.engineer, 2, scenes.bores_plan([1]))
     expect sign_as(ann, 2).text_at("code") == "own_measurement"
   })
 }
@@ -258,9 +257,9 @@ test "a draft can be signed until its part has another submission or disposition
   scenes.with_bores([1, 2], shop => {
     _ = shop.engineer.post("/parts", `{"number":"BR-2","name":"Bushing"}`)
     _ = revise(shop.engineer, 1, scenes.bores_plan(), part: 2)
-    _ = scenes.bore_of(shop.inspector, 1, "10")
+    _ = scenes.send_bore(shop.inspector, 1, "10")
     covered = report(shop.writer, 1).text_at("draft")
-    failure = scenes.bore_of(shop.inspector, 1, "15")
+    failure = scenes.send_bore(shop.inspector, 1, "15")
     expect has_changed(sign_as(shop.writer, 1, covered))
 
     failed = report(shop.writer, 1).text_at("draft")
@@ -320,7 +319,7 @@ test "a draft that's read while a result is being saved can be signed just if it
     (saved, shown) = simulate(
       only: [],
       () => tasks.all(
-        () => scenes.bore_of(shop.inspector, 1, "25.41"),
+        () => scenes.send_bore(shop.inspector, 1, "25.41"),
         () => report(shop.writer, 1),
       ),
     )

@@ -2,8 +2,8 @@ import keys
 import tasks
 import server/scenarios
 import ./scenes {
-  Shop, bore, bracket_plan, burrs, bushing_plan, coating, open_lines, report, revise, send, sign_as,
-  verdict, with_bushing, with_shop,
+  Shop, bore, bracket_plan, burrs, plated_plan, coating, open_lines, report, revise, send, sign_as,
+  verdict, with_shop,
 }
 
 with scenarios
@@ -42,7 +42,7 @@ test "one result that can't be judged refuses the whole submission" {
 }
 
 test "a go/no-go gauge can fail a dimension, but can't pass one" {
-  with_bushing(shop => {
+  with_shop(plated_plan, shop => {
     expect send(shop.inspector, 1, [bore("10"), burrs("passed")]).status() == 201
     no_go = send(shop.inspector, 1, [verdict("1", "failed")])
     expect no_go.status() == 201 and no_go.json_at("nonconforming") == `["1"]`
@@ -109,8 +109,8 @@ fn pass_revision_2(shop: Shop, plan: Str) -> Int {
 }
 
 test "a late failure reopens a line that's unchanged, until it's settled" {
-  with_bushing(shop => {
-    _ = pass_revision_2(shop, bushing_plan)
+  with_shop(plated_plan, shop => {
+    _ = pass_revision_2(shop, plated_plan)
     late = send(shop.inspector, 1, [bore("10.4")])
     expect late.status() == 201 and late.json_at("nonconforming") == `["1"]`
     for revision in [1, 2] {
@@ -136,8 +136,8 @@ test "a late failure reopens a line that's unchanged, until it's settled" {
 }
 
 test "a late failure has no effect on a line that has changed since" {
-  with_bushing(shop => {
-    own = pass_revision_2(shop, bushing_plan.replace("T-1", "T-2"))
+  with_shop(plated_plan, shop => {
+    own = pass_revision_2(shop, plated_plan.replace("T-1", "T-2"))
     expect send(shop.inspector, 1, [bore("10.4")]).status() == 201
     expect report(shop.writer, 1).text_at("lines.0.status") == "nonconforming"
 
@@ -176,16 +176,16 @@ test "a submission that has a failure is saved without its overtaken passes" {
 }
 
 test "a late failure counts for its own revision and the later ones, but no earlier one" {
-  with_bushing(shop => {
+  with_shop(plated_plan, shop => {
     for revision in [2, 3] {
-      expect revise(shop.engineer, revision, bushing_plan).status() == 201
+      expect revise(shop.engineer, revision, plated_plan).status() == 201
     }
 
     expect send(shop.inspector, 1, [bore("10"), burrs("passed")]).status() == 201
     expect send(shop.inspector, 3, [bore("10")]).status() == 201
     expect send(shop.inspector, 2, [verdict("1", "failed")]).status() == 201
 
-    expect revise(shop.engineer, 4, bushing_plan).status() == 201
+    expect revise(shop.engineer, 4, plated_plan).status() == 201
     expect open_lines(shop.writer, 1) == ""
     for revision in 2..=4 {
       expect open_lines(shop.writer, revision) == "1 nonconforming"
@@ -194,8 +194,8 @@ test "a late failure counts for its own revision and the later ones, but no earl
 }
 
 test "when a late failure races a later revision's signature, exactly one is saved" {
-  with_bushing(shop => {
-    _ = pass_revision_2(shop, bushing_plan)
+  with_shop(plated_plan, shop => {
+    _ = pass_revision_2(shop, plated_plan)
     (failure, signature) = simulate(
       only: [],
       () => tasks.all(() => send(shop.inspector, 1, [bore("10.4")]), () => sign_as(shop.writer, 2)),
