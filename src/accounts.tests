@@ -2,7 +2,9 @@ import keys
 import sql
 import tasks
 import server/scenarios { anonymous }
-import ./scenes { Shop, admin, send_bore, bores_plan, hire, rename, report, sign_as, with_server }
+import ./scenes {
+  Shop, admin, bores_plan, hire, outcome, rename, report, send_bore, sign_as, with_server,
+}
 
 with scenarios
 with Keys, keys.KeyChecks = scenes.fake_keys()
@@ -148,8 +150,7 @@ test "sharing a name doesn't change who may sign" {
     ann = hire("Ann", [:engineer, :inspector, :writer])
     _ = send_bore(ann, 1, "10")
     expect rename(5, "Wlat").status() == 200
-    refused = sign_as(ann, 1)
-    expect refused.status() == 403 and refused.text_at("code") == "own_measurement"
+    expect outcome(sign_as(ann, 1)) == "403 own_measurement"
     expect sign_as(shop.writer, 1).status() == 201
   })
 }

@@ -3,17 +3,12 @@ import tasks
 import server/scenarios
 import server/test_db
 import ./scenes {
-  Shop, bore, send_bore, burrs, decide, hire, open_lines, plated_plan, report, revise, send,
-  sign_as, with_plated_part,
+  Shop, bore, burrs, decide, hire, open_lines, outcome, plated_plan, report, revise, send,
+  send_bore, sign_as, with_plated_part,
 }
 
 with scenarios
 with Keys, keys.KeyChecks = scenes.fake_keys()
-
-fn refusal(reply: scenarios.Reply) -> Text {
-  field = if reply.status() == 400 { " {reply.text_at("field")}" } else { "" }
-  "{reply.status()} {reply.text_at("code")}{field}"
-}
 
 fn saved() -> Int { test_db.rows("select id from disposition").size }
 
@@ -21,7 +16,7 @@ test "a disposition names failures of one submission, each once, or nothing is s
   with_plated_part(shop => {
     mixed = send(shop.inspector, 1, [bore("10.4"), burrs("passed")]).int_at("id")
     for second in ["2", "1", "9"] {
-      expect refusal(decide(shop.engineer, 1, mixed, "rework", ["1", second]))
+      expect outcome(decide(shop.engineer, 1, mixed, "rework", ["1", second]))
         == "400 invalid_disposition requirements[1]"
     }
 
@@ -29,7 +24,7 @@ test "a disposition names failures of one submission, each once, or nothing is s
     _ = revise(shop.engineer, 1, plated_plan, part: 2)
     elsewhere = send(shop.inspector, 1, [bore("10.4")], part: 2).int_at("id")
     for submission in [elsewhere, 99, -1] {
-      expect refusal(decide(shop.engineer, 1, submission, "rework"))
+      expect outcome(decide(shop.engineer, 1, submission, "rework"))
         == "400 invalid_disposition requirements[0]"
     }
 
@@ -37,7 +32,7 @@ test "a disposition names failures of one submission, each once, or nothing is s
     expect decide(shop.engineer, 1, mixed, "ignore").status() == 400
     expect decide(shop.engineer, 2, mixed, "rework").status() == 404
     for client in [shop.inspector, shop.writer, shop.plater] {
-      expect refusal(decide(client, 1, mixed, "rework")) == "403 wrong_role"
+      expect outcome(decide(client, 1, mixed, "rework")) == "403 wrong_role"
     }
 
     expect saved() == 0
@@ -76,19 +71,19 @@ test "a disposition is refused for its revision, then its lines, and then its ma
   with_plated_part(shop => {
     ann = hire("Ann", [:engineer, :inspector])
     own = send_bore(ann, 1, "10.4")
-    expect refusal(decide(ann, 1, own, "error")) == "403 own_measurement"
-    expect refusal(decide(ann, 1, own, "error", ["2"])) == "400 invalid_disposition requirements[0]"
+    expect outcome(decide(ann, 1, own, "error")) == "403 own_measurement"
+    expect outcome(decide(ann, 1, own, "error", ["2"])) == "400 invalid_disposition requirements[0]"
 
     // The failure still counts in revision 2, but not in revision 3.
     _ = revise(shop.engineer, 2, plated_plan)
     expect decide(shop.engineer, 2, own, "error").status() == 201
     _ = revise(shop.engineer, 3, plated_plan.replace("T-1", "T-2"))
-    expect refusal(decide(ann, 3, own, "error")) == "400 invalid_disposition requirements[0]"
+    expect outcome(decide(ann, 3, own, "error")) == "400 invalid_disposition requirements[0]"
 
     _ = send_bore(shop.inspector, 3, "10")
     expect sign_as(shop.writer, 3).status() == 201
-    expect refusal(decide(ann, 2, own, "error", ["2"])) == "409 superseded"
-    expect refusal(decide(ann, 3, own, "error", ["2"])) == "409 signed"
+    expect outcome(decide(ann, 2, own, "error", ["2"])) == "409 superseded"
+    expect outcome(decide(ann, 3, own, "error", ["2"])) == "409 signed"
   })
 }
 
@@ -129,7 +124,7 @@ test "rework takes as many values again, from the same sample" {
     expect draft.int_at("lines.0.evidence.submission_id") == single
     expect draft.int_at("lines.0.failures.0.submission_id") == failure
     expect draft.json_at("lines.0.failures.0.dispositions") == "[]"
-    expect refusal(sign_as(shop.writer, 1)) == "409 uncovered"
+    expect outcome(sign_as(shop.writer, 1)) == "409 uncovered"
 
     shop.decide(1, failure, "rework")
     expect shop.line(1) == "unresolved false"
@@ -142,7 +137,7 @@ test "rework takes as many values again, from the same sample" {
     expect signed.text_at("lines.0.failures.0.dispositions.0.decision") == "rework"
     expect not signed.contains("waived_lines")
       and not signed.json_at("lines.1").contains("failures")
-    expect refusal(decide(shop.engineer, 1, failure, "rework")) == "409 signed"
+    expect outcome(decide(shop.engineer, 1, failure, "rework")) == "409 signed"
   })
 }
 
@@ -173,7 +168,7 @@ test "a line stays open while its evidence is from a sample that was scrapped fo
     scrapped = send_bore(shop.inspector, 1, "10")
     expect shop.line(1) == "unresolved true" and open_lines(shop.writer, 1) == "1 unresolved"
     expect report(shop.writer, 1).int_at("lines.0.evidence.submission_id") == scrapped
-    expect refusal(sign_as(shop.writer, 1)) == "409 uncovered"
+    expect outcome(sign_as(shop.writer, 1)) == "409 uncovered"
 
     waived = send_bore(shop.inspector, 1, "10.15")
     expect shop.line(1) == "nonconforming true false"
@@ -213,7 +208,7 @@ test "a late failure is decided in the latest revision, until its line changes" 
     _ = send_bore(shop.inspector, 1, "10")
     _ = revise(shop.engineer, 2, plated_plan)
     late = send_bore(shop.inspector, 1, "10.4")
-    expect refusal(decide(shop.engineer, 1, late, "waiver")) == "409 superseded"
+    expect outcome(decide(shop.engineer, 1, late, "waiver")) == "409 superseded"
     shop.decide(2, late, "waiver")
     expect shop.line(2) == "waived true" and shop.line(1) == "nonconforming false"
     expect report(shop.writer, 1).json_at("lines.0.failures.0.dispositions") == "[]"
@@ -224,7 +219,7 @@ test "a late failure is decided in the latest revision, until its line changes" 
 
     _ = revise(shop.engineer, 3, plated_plan.replace("T-1", "T-2"))
     expect shop.line(3) == "outdated"
-    expect refusal(decide(shop.engineer, 3, late, "rework"))
+    expect outcome(decide(shop.engineer, 3, late, "rework"))
       == "400 invalid_disposition requirements[0]"
     _ = send_bore(shop.inspector, 3, "10")
     expect shop.line(3) == "covered"
@@ -268,9 +263,9 @@ test "when a waiver's withdrawal races a signature, exactly one is saved" {
     )
 
     if signature.status() == 201 {
-      expect refusal(withdrawal) == "409 signed" and shop.line(1) == "waived true"
+      expect outcome(withdrawal) == "409 signed" and shop.line(1) == "waived true"
     } else {
-      expect withdrawal.status() == 201 and refusal(signature) == "409 uncovered"
+      expect withdrawal.status() == 201 and outcome(signature) == "409 uncovered"
     }
   })
 }

@@ -2,7 +2,7 @@
 // it. The model keeps every drawing and every result, and searches all of them for each answer.
 import json
 import server/scenarios { Reply, TestClient }
-import ./scenes { Shop, hire, open_lines, report, revise, send, sign_as, with_server }
+import ./scenes { Shop, hire, open_lines, outcome, report, revise, send, sign_as, with_server }
 
 with scenarios
 with Keys, KeyChecks = scenes.fake_keys()
@@ -403,7 +403,7 @@ fn Model.act(edit self, action: Action) {
     :read_draft(lag) => @read_draft(max(@latest() - lag, 1))
     :sign(worker) => @sign(worker)
     :sign_superseded => expect outcome(sign_as(@shop.writer, @latest() - 1))
-      == if @latest() == 1 { "404" } else { "superseded" }
+      == if @latest() == 1 { "404" } else { "409 superseded" }
     :shut_out_or_readmit(worker) => if worker.is_outside { @shut_out_or_readmit(worker) }
     :rename(worker, alias) => {
       account = worker?.account else 1
@@ -423,10 +423,6 @@ fn Model.shut_out_or_readmit(edit self, worker: Worker) {
   }
 }
 
-fn outcome(reply: Reply) -> Text {
-  if reply.status() is 201 | 404 { "{reply.status()}" } else { reply.text_at("code") }
-}
-
 fn Model.change(edit self, edits: [Edit]) {
   before = @drawing(@latest())
   var after = copy before
@@ -437,13 +433,12 @@ fn Model.change(edit self, edits: [Edit]) {
   undecided = @undecided(@latest())
   at_risk = undecided.filter(mark => after.work(mark.feature) != before.work(mark.feature))
   if not @may_follow(before, after) {
-    expect outcome(reply) == "invalid_plan"
+    expect outcome(reply).starts_with("400 invalid_plan ")
   } else if changed.first_where(stage => not after.names(stage)) is some(unchecked) {
     at = after.stages.find(unchecked) else panic("it's one of the stages")
-    expect outcome(reply) == "unchecked_operation"
-      and reply.text_at("field") == "plan.operations[{at}]"
+    expect outcome(reply) == "400 unchecked_operation plan.operations[{at}]"
   } else if not at_risk.is_empty() {
-    expect outcome(reply) == "undecided_failure"
+    expect outcome(reply) == "409 undecided_failure"
     expect at_risk.any(mark => {
       named = "Requirement {mark.feature.number} failed in submission {mark.submission},"
       reply.text_at("error").starts_with(named)
@@ -489,25 +484,22 @@ fn Model.measure(
     found is :good and @marks.any(mark => mark.feature == feature and mark.revision > revision)
   })
 
-  expected = if @shut_out.has(by) {
-    "wrong_role"
+  allowed = @drawing(revision).features_for(by)
+  expected: Text = if @shut_out.has(by) {
+    "403 wrong_role"
   } else if not @can_reach_part(by) {
     "404"
   } else if @is_closed(revision) {
-    "signed"
-  } else if not findings.all(each => @drawing(revision).features_for(by).has(each.0)) {
-    "invalid_result"
-  } else if failing.is_empty() and not overtaken.is_empty() {
-    "overtaken"
+    "409 signed"
+  } else if findings.find_where(each => not allowed.has(each.0)) is some(at) {
+    "400 invalid_result results[{at}].requirement"
+  } else if failing.is_empty() and findings.find_where(each => overtaken.has(each)) is some(at) {
+    "409 overtaken results[{at}].requirement"
   } else {
     "201"
   }
 
   expect outcome(reply) == expected
-  if expected == "overtaken" and findings.find(overtaken[0]) is some(at) {
-    expect reply.text_at("field") == "results[{at}].requirement"
-  }
-
   if reply.status() != 201 { return }
   expect reply.json_at("nonconforming") == numbers(failing)
   expect if overtaken.is_empty() {
@@ -531,25 +523,21 @@ fn Model.decide(edit self, by: Worker?, revision: Int, named: [Mark], choice: Ch
   reply =
     scenes.decide(client, revision, submission, choice.name, features.map(each => each.number))
   invalid = named.find_where(mark => not @failures(mark.feature, revision).has(mark))
-  expected = if by?.is_outside == true {
-    "wrong_role"
+  expected: Text = if by?.is_outside == true {
+    "403 wrong_role"
   } else if revision < @latest() {
-    "superseded"
+    "409 superseded"
   } else if @is_closed(revision) {
-    "signed"
-  } else if invalid is not none {
-    "invalid_disposition"
+    "409 signed"
+  } else if invalid is some(at) {
+    "400 invalid_disposition requirements[{at}]"
   } else if by == named[0].by {
-    "own_measurement"
+    "403 own_measurement"
   } else {
     "201"
   }
 
   expect outcome(reply) == expected
-  if expected == "invalid_disposition" and invalid is some(at) {
-    expect reply.text_at("field") == "requirements[{at}]"
-  }
-
   if reply.status() != 201 { return }
   @rulings.push(Ruling { id: reply.int_at("id"), revision, submission, features, choice, by })
 }
@@ -566,19 +554,19 @@ fn Model.sign(edit self, worker: Worker) {
   reply = sign_as(client, revision, draft?.text)
   listed = @drawing(revision).features.flat_map(feature => @failures(feature, revision))
   expected = if worker.is_outside {
-    "wrong_role"
+    "403 wrong_role"
   } else if @is_closed(revision) {
-    "signed"
+    "409 signed"
   } else if draft is some(seen)
       and (seen.revision, seen.marks, seen.rulings) != (revision, @marks, @rulings) {
-    "changed"
+    "409 changed"
   } else if not @open(worker, revision).is_empty() {
-    "uncovered"
+    "409 uncovered"
   } else if @drawing(revision).features.any(feature => @cited(feature, revision)?.by == worker)
       or listed.any(mark => mark.by == worker or not @is_settled(mark, revision, without: worker)) {
-    "own_measurement"
+    "403 own_measurement"
   } else if listed.any(mark => @rulings_on(mark, revision).any(ruling => ruling.by == worker)) {
-    "own_disposition"
+    "403 own_disposition"
   } else {
     "201"
   }

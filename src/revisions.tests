@@ -3,7 +3,8 @@ import tasks
 import server/scenarios
 import server/test_db
 import ./scenes {
-  send_bore, bores_plan, bracket_plan, decide, edited, open_lines, revise, with_bores, with_shop,
+  bores_plan, bracket_plan, decide, edited, open_lines, outcome, revise, send_bore, with_bores,
+  with_shop,
 }
 
 with scenarios
@@ -116,8 +117,7 @@ fn treated(change: fn(edit Plan)) -> Text { edited(treated_plan(), change) }
 test "a heat treatment can't move to another factory without a line to check" {
   with_shop(treated_plan(), shop => {
     refused = revise(shop.engineer, 2, treated(plan => plan.operations[1].factory = "Tulsa"))
-    expect refused.status() == 400 and refused.text_at("code") == "unchecked_operation"
-    expect refused.text_at("field") == "plan.operations[1]"
+    expect outcome(refused) == "400 unchecked_operation plan.operations[1]"
     expect refused.text_at("error").contains("Give it a requirement")
     expect shop.engineer.get("/parts/1").int_at("latest_revision") == 1
 
@@ -140,9 +140,7 @@ test "a heat treatment can't move to another factory without a line to check" {
 test "an operation can't be added without a line, but can be listed elsewhere or dropped" {
   with_shop(treated_plan(), shop => {
     added = treated(plan => plan.operations.push(Operation { ..plan.operations[1], code: "30" }))
-    refused = revise(shop.engineer, 2, added)
-    expect refused.status() == 400 and refused.text_at("code") == "unchecked_operation"
-    expect refused.text_at("field") == "plan.operations[2]"
+    expect outcome(revise(shop.engineer, 2, added)) == "400 unchecked_operation plan.operations[2]"
 
     reordered = revise(shop.engineer, 2, treated(plan => plan.operations.reverse()))
     expect reordered.status() == 201 and reordered.json_at("recheck") == "[]"
@@ -165,16 +163,12 @@ test "a plan's other flaws are refused before an unchecked operation" {
       (`"Oven 2"`, `"Oven 2","processor_id":1`, "plan.operations[1].processor_id"),
     ] {
       reply = revise(shop.engineer, 2, moved.replace(right, wrong))
-      expect reply.text_at("code") == "invalid_plan" and reply.text_at("field") == field
+      expect outcome(reply) == "400 invalid_plan {field}"
     }
   })
 }
 
 // ## Failures that have no disposition
-
-fn is_undecided(reply: scenarios.Reply) -> Bool {
-  reply.status() == 409 and reply.text_at("code") == "undecided_failure"
-}
 
 test "a line can't be changed or dropped until its failure has a disposition" {
   with_bores([1, 2], shop => {
@@ -186,7 +180,7 @@ test "a line can't be changed or dropped until its failure has a disposition" {
       bores_plan().replace("T-1", "T-2"),
     ] {
       refused = revise(shop.engineer, 2, plan)
-      expect is_undecided(refused)
+      expect outcome(refused) == "409 undecided_failure"
       expect refused.text_at("error").starts_with("Requirement 1 failed in submission {failure},")
     }
 
@@ -197,7 +191,8 @@ test "a line can't be changed or dropped until its failure has a disposition" {
     second = bores_plan().replace("Bore 2", "Bore 2.")
     expect revise(shop.engineer, 2, second).status() == 201
     expect open_lines(shop.writer, 2) == "1 unresolved, 2 outdated"
-    expect is_undecided(revise(shop.engineer, 3, second.replace("T-1", "T-2")))
+    expect outcome(revise(shop.engineer, 3, second.replace("T-1", "T-2")))
+      == "409 undecided_failure"
 
     // It doesn't have to be settled.
     expect decide(shop.engineer, 2, failure, "scrap").status() == 201
@@ -243,7 +238,11 @@ test "a failure that races a change to its line stops that, unless it arrives to
     )
 
     is_late = test_db.rows("select 1 from result where is_late_failure").size == 1
-    expect if is_late { revised.status() == 201 } else { is_undecided(revised) }
+    expect if is_late {
+      revised.status() == 201
+    } else {
+      outcome(revised) == "409 undecided_failure"
+    }
   })
 }
 

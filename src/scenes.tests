@@ -205,6 +205,20 @@ pub fn decide(
 
 pub fn all_good() -> List<Text> { [bore("25.4"), burrs("passed"), coating("20")] }
 
+// Returns the reply's status, and a refusal's code and field if it has them, as in "201",
+// "409 signed" or "400 invalid_result results[0].reading".
+pub fn outcome(reply: Reply) -> Text {
+  var words: List<Text> = ["{reply.status()}"]
+  if reply.status() >= 400 {
+    refusal = json.parse(reply.body)
+    for name in ["code", "field"] {
+      if refusal.at(name).opt_text() is some(word) { words.push(word) }
+    }
+  }
+
+  words.join(" ")
+}
+
 // Returns a text such as "1 outdated, 3 unmeasured".
 pub fn open_lines(client: TestClient, revision: Int) -> Text {
   reply = client.get("/parts/1/revisions/{revision}/open")

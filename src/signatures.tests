@@ -4,7 +4,8 @@ import tasks
 import server/scenarios { TestClient, kill, start }
 import server/test_db
 import ./scenes {
-  all_good, bore, bracket_plan, burrs, coating, hire, report, revise, send, sign_as, with_shop,
+  all_good, bore, bracket_plan, burrs, coating, hire, outcome, report, revise, send, sign_as,
+  with_shop,
 }
 
 with scenarios
@@ -55,8 +56,7 @@ test "nobody signs a report that lists a failure or a disposition of their own" 
     expect scenes.decide(bob, 1, failure, "rework").status() == 201
     _ = scenes.send_bore(shop.inspector, 1, "10")
     for (signer, code) in [(ann, "own_measurement"), (bob, "own_disposition")] {
-      refused = sign_as(signer, 1)
-      expect refused.status() == 403 and refused.text_at("code") == code
+      expect outcome(sign_as(signer, 1)) == "403 {code}"
     }
 
     expect sign_as(shop.writer, 1).status() == 201
@@ -90,8 +90,7 @@ fn with_anns_answer(decision: Str, scene: fn(scenes.Shop, TestClient)) {
 test "nobody signs for a failure that only their own pass answers" {
   with_anns_answer("rework", (shop, ann) => {
     expect report(ann, 1).text_at("lines.0.status") == "covered"
-    refused = sign_as(ann, 1)
-    expect refused.status() == 403 and refused.text_at("code") == "own_measurement"
+    expect outcome(sign_as(ann, 1)) == "403 own_measurement"
 
     _ = scenes.send_bore(shop.inspector, 1, "10 10 10 10")
     expect sign_as(ann, 1).status() == 201
@@ -249,10 +248,6 @@ test "a signature's body is checked as any other is" {
   })
 }
 
-fn has_changed(reply: scenarios.Reply) -> Bool {
-  reply.status() == 409 and reply.text_at("code") == "changed"
-}
-
 test "a draft can be signed until its part has another submission or disposition" {
   scenes.with_bores([1, 2], shop => {
     _ = shop.engineer.post("/parts", `{"number":"BR-2","name":"Bushing"}`)
@@ -260,14 +255,14 @@ test "a draft can be signed until its part has another submission or disposition
     _ = scenes.send_bore(shop.inspector, 1, "10")
     covered = report(shop.writer, 1).text_at("draft")
     failure = scenes.send_bore(shop.inspector, 1, "15")
-    expect has_changed(sign_as(shop.writer, 1, covered))
+    expect outcome(sign_as(shop.writer, 1, covered)) == "409 changed"
 
     failed = report(shop.writer, 1).text_at("draft")
     expect sign_as(shop.writer, 1, failed).text_at("code") == "uncovered"
     expect scenes.decide(shop.engineer, 1, failure, "waiver").status() == 201
     elsewhere = shop.writer.get("/parts/2/revisions/1/report").text_at("draft")
     for draft in [covered, failed, "x", "", elsewhere] {
-      expect has_changed(sign_as(shop.writer, 1, draft))
+      expect outcome(sign_as(shop.writer, 1, draft)) == "409 changed"
     }
 
     waived = report(shop.writer, 1).text_at("draft")
@@ -285,10 +280,11 @@ test "a draft is for one part and revision, even if another has just the same re
     _ = shop.engineer.post("/parts", `{"number":"BR-2","name":"Bracket"}`)
     _ = revise(shop.engineer, 1, bracket_plan, part: 2)
     elsewhere = shop.writer.get("/parts/2/revisions/1/report").text_at("draft")
-    expect has_changed(sign_as(shop.writer, 1, elsewhere))
+    expect outcome(sign_as(shop.writer, 1, elsewhere)) == "409 changed"
 
     _ = revise(shop.engineer, 2, bracket_plan)
-    expect has_changed(sign_as(shop.writer, 2, report(shop.writer, 1).text_at("draft")))
+    expect outcome(sign_as(shop.writer, 2, report(shop.writer, 1).text_at("draft")))
+      == "409 changed"
     expect sign_as(shop.writer, 1, elsewhere).text_at("code") == "superseded"
   })
 }
@@ -308,7 +304,7 @@ test "when a result races the signature of a draft, exactly one is saved" {
     if signature.status() == 201 {
       expect result.text_at("code") == "signed"
     } else {
-      expect result.status() == 201 and has_changed(signature)
+      expect result.status() == 201 and outcome(signature) == "409 changed"
     }
   })
 }
@@ -326,6 +322,6 @@ test "a draft that's read while a result is being saved can be signed just if it
 
     signature = sign_as(shop.writer, 1, shown.text_at("draft"))
     is_shown = shown.int_at("lines.0.evidence.submission_id") == saved
-    expect if is_shown { signature.status() == 201 } else { has_changed(signature) }
+    expect if is_shown { signature.status() == 201 } else { outcome(signature) == "409 changed" }
   })
 }

@@ -2,8 +2,8 @@ import keys
 import tasks
 import server/scenarios
 import ./scenes {
-  Shop, bore, bracket_plan, burrs, plated_plan, coating, open_lines, report, revise, send, sign_as,
-  verdict, with_shop,
+  Shop, bore, bracket_plan, burrs, coating, open_lines, outcome, plated_plan, report, revise, send,
+  sign_as, verdict, with_shop,
 }
 
 with scenarios
@@ -46,11 +46,10 @@ test "a go/no-go gauge can fail a dimension, but can't pass one" {
     expect send(shop.inspector, 1, [bore("10"), burrs("passed")]).status() == 201
     no_go = send(shop.inspector, 1, [verdict("1", "failed")])
     expect no_go.status() == 201 and no_go.json_at("nonconforming") == `["1"]`
-    refused = sign_as(shop.writer, 1)
-    expect refused.status() == 409 and refused.text_at("code") == "uncovered"
+    expect outcome(sign_as(shop.writer, 1)) == "409 uncovered"
 
     go = send(shop.inspector, 1, [verdict("1", "passed")])
-    expect go.status() == 400 and go.text_at("code") == "invalid_result"
+    expect outcome(go) == "400 invalid_result results[0].reading"
     expect send(shop.inspector, 1, [bore("10.1")]).status() == 201
     expect scenes.decide(shop.engineer, 1, no_go.int_at("id"), "rework").status() == 201
     expect sign_as(shop.writer, 1).status() == 201
@@ -64,7 +63,7 @@ test "a late pass is taken, unless its requirement has one for a later revision"
     expect send(shop.inspector, 1, [coating("20")]).status() == 201
 
     late = send(shop.inspector, 1, [bore("25.4"), burrs("passed")])
-    expect late.text_at("code") == "overtaken" and late.text_at("field") == "results[1].requirement"
+    expect outcome(late) == "409 overtaken results[1].requirement"
   })
 }
 
@@ -120,18 +119,16 @@ test "a late failure reopens a line that's unchanged, until it's settled" {
       expect shown.json_at("lines.0.is_carried_forward") == "{revision == 2}"
     }
 
-    unsigned = sign_as(shop.writer, 2)
-    expect unsigned.status() == 409 and unsigned.text_at("code") == "uncovered"
+    expect outcome(sign_as(shop.writer, 2)) == "409 uncovered"
 
     overtaken = send(shop.inspector, 1, [bore("10")])
-    expect overtaken.status() == 409 and overtaken.text_at("code") == "overtaken"
+    expect outcome(overtaken) == "409 overtaken results[0].requirement"
     expect send(shop.inspector, 2, [bore("10")]).status() == 201
     expect scenes.decide(shop.engineer, 2, late.int_at("id"), "scrap").status() == 201
     expect sign_as(shop.writer, 2).status() == 201
     expect report(shop.writer, 1).text_at("lines.0.status") == "nonconforming"
 
-    closed = send(shop.inspector, 1, [bore("10.4")])
-    expect closed.status() == 409 and closed.text_at("code") == "signed"
+    expect outcome(send(shop.inspector, 1, [bore("10.4")])) == "409 signed"
   })
 }
 
@@ -165,10 +162,9 @@ test "a submission that has a failure is saved without its overtaken passes" {
 
     // One that has no failure is refused whole, and so is one that can't be judged.
     refused = send(shop.inspector, 1, [third, first])
-    expect refused.status() == 409 and refused.text_at("code") == "overtaken"
-    expect refused.text_at("field") == "results[1].requirement"
+    expect outcome(refused) == "409 overtaken results[1].requirement"
     unsuited = send(shop.inspector, 1, [first, second, verdict("3", "passed")])
-    expect unsuited.status() == 400 and unsuited.text_at("code") == "invalid_result"
+    expect outcome(unsuited) == "400 invalid_result results[2].reading"
     expect shop.writer.get("/parts/1/submissions").int_at("items.size") == 3
 
     expect send(shop.inspector, 1, [bore("10.4")]).body == `{"id":4,"nonconforming":["1"]}`
