@@ -3,7 +3,8 @@ import sql
 import tasks
 import server/scenarios { anonymous }
 import ./scenes {
-  Shop, admin, bores_plan, hire, outcome, rename, report, send_bore, sign_as, with_server,
+  Shop, admin, bores_plan, engineer_id, hire, inspector_id, newcomer_id, outcome, plater_id, rename,
+  report, send_bore, sign_as, with_server, writer_id,
 }
 
 with scenarios
@@ -53,11 +54,6 @@ test "a processor doesn't see who else has an account" {
 
 // ## Correcting a name
 
-const engineer = 1
-const inspector = 2
-const writer = 3
-const processor = 4
-
 fn with_misspelled_names(plan: Str = bores_plan([1]), scene: fn(Shop)) {
   with_server(() => scene(scenes.open_shop(plan, ["Eev", "Ivy Chn", "Wlat", "Acme Platng"])))
 }
@@ -66,7 +62,7 @@ test "a corrected name is listed, and its account is otherwise as it was" {
   with_misspelled_names(shop => {
     before = admin().get("/accounts").body
     for _ in 0..2 {
-      reply = rename(inspector, "Ivy Chen")
+      reply = rename(inspector_id, "Ivy Chen")
       expect reply.status() == 200
       expect reply.body == `{"id":2,"name":"Ivy Chen","roles":["inspector"]}`
     }
@@ -82,8 +78,8 @@ test "a correction reaches the work that's already on a report, and changes noth
     _ = scenes.decide(shop.engineer, 1, send_bore(shop.inspector, 1, "10.4"), "rework")
     _ = send_bore(shop.inspector, 1, "10")
     before = report(shop.writer, 1).body
-    _ = rename(inspector, "Ivy Chen")
-    _ = rename(engineer, "Eve")
+    _ = rename(inspector_id, "Ivy Chen")
+    _ = rename(engineer_id, "Eve")
 
     after = report(shop.writer, 1)
     expect after.text_at("lines.0.evidence.measured_by_name") == "Ivy Chen"
@@ -97,8 +93,8 @@ test "a correction reaches the work that's already on a report, and changes noth
 test "a report is signed with everyone's latest name" {
   with_misspelled_names(shop => {
     _ = send_bore(shop.inspector, 1, "10")
-    for name in ["Ivy Chen", "Ivy Chen-Müller"] { _ = rename(inspector, name) }
-    _ = rename(writer, "Walt")
+    for name in ["Ivy Chen", "Ivy Chen-Müller"] { _ = rename(inspector_id, name) }
+    _ = rename(writer_id, "Walt")
     expect sign_as(shop.writer, 1).status() == 201
 
     signed = report(shop.writer, 1)
@@ -111,20 +107,20 @@ test "only the administrator corrects a name, and it has a new account's limits"
   with_misspelled_names(shop => {
     before = admin().get("/accounts").body
     for name in ["", "   ", "ü".repeat(201)] {
-      refused = rename(engineer, name)
+      refused = rename(engineer_id, name)
       expect refused.status() == 400 and refused.text_at("field") == "name"
     }
 
     expect rename(99, "Eve").status() == 404
-    expect rename(engineer, "Eve", anonymous()).status() == 401
+    expect rename(engineer_id, "Eve", anonymous()).status() == 401
     for client in [shop.engineer, shop.inspector, shop.writer, shop.plater] {
-      for account in [engineer, inspector, writer, processor] {
+      for account in [engineer_id, inspector_id, writer_id, plater_id] {
         expect rename(account, "Eve", client).status() == 403
       }
     }
 
     expect admin().get("/accounts").body == before
-    expect rename(engineer, "ü".repeat(200)).status() == 200
+    expect rename(engineer_id, "ü".repeat(200)).status() == 200
   })
 }
 
@@ -132,14 +128,14 @@ test "a processor's new name reopens nothing, and doesn't let them back in" {
   plan = bores_plan([1]).replace(`"Wichita"`, `"Wichita","processor_id":4`)
   with_misspelled_names(plan, shop => {
     _ = send_bore(shop.plater, 1, "10")
-    _ = rename(processor, "Acme Plating")
+    _ = rename(plater_id, "Acme Plating")
     expect shop.plater.get("/people").json_at("items")
       == `[{"id":4,"name":"Acme Plating","roles":["processor"]}]`
     expect scenes.revise(shop.engineer, 2, plan).int_at("recheck.size") == 0
     expect report(shop.writer, 2).text_at("lines.0.status") == "covered"
 
-    scenes.set_roles(processor, [])
-    reply = rename(processor, "Acme Plating Ltd")
+    scenes.set_roles(plater_id, [])
+    reply = rename(plater_id, "Acme Plating Ltd")
     expect reply.status() == 200 and reply.json_at("roles") == "[]"
     expect shop.plater.get("/people").status() == 403
   })
@@ -149,7 +145,7 @@ test "sharing a name doesn't change who may sign" {
   with_misspelled_names(shop => {
     ann = hire("Ann", [:engineer, :inspector, :writer])
     _ = send_bore(ann, 1, "10")
-    expect rename(5, "Wlat").status() == 200
+    expect rename(newcomer_id, "Wlat").status() == 200
     expect outcome(sign_as(ann, 1)) == "403 own_measurement"
     expect sign_as(shop.writer, 1).status() == 201
   })
@@ -161,13 +157,13 @@ test "a signed report keeps its names, and the next revision's has the corrected
     _ = send_bore(shop.inspector, 1, "10")
     expect sign_as(shop.writer, 1).status() == 201
     first = report(shop.writer, 1).body
-    for (account, name) in [(engineer, "Eve"), (inspector, "Ivy Chen"), (writer, "Walt")] {
+    for (account, name) in [(engineer_id, "Eve"), (inspector_id, "Ivy Chen"), (writer_id, "Walt")] {
       expect rename(account, name).status() == 200
     }
 
     _ = scenes.revise(shop.engineer, 2, bores_plan([1]))
     expect sign_as(shop.writer, 2).status() == 201
-    for account in [engineer, inspector, writer] { _ = rename(account, "Other") }
+    for account in [engineer_id, inspector_id, writer_id] { _ = rename(account, "Other") }
 
     second = report(shop.writer, 2)
     expect second.text_at("lines.0.evidence.measured_by_name") == "Ivy Chen"
@@ -183,8 +179,10 @@ const signed_before_corrected_names: Sql = embed "fixtures/signed-before-correct
 
 test "a report that was signed before names could be corrected keeps them too" {
   scenes.with_rows_from(:before_corrected_names, signed_before_corrected_names, () => {
-    reader = scenes.sign_in("Eev", engineer)
-    for account in [engineer, inspector, writer] { expect rename(account, "Other").status() == 200 }
+    reader = scenes.sign_in("Eev", engineer_id)
+    for account in [engineer_id, inspector_id, writer_id] {
+      expect rename(account, "Other").status() == 200
+    }
 
     signed = report(reader, 1)
     expect signed.text_at("lines.0.evidence.measured_by_name") == "Ivy Chn"
@@ -195,16 +193,15 @@ test "a report that was signed before names could be corrected keeps them too" {
 
 test "one part's signature doesn't fix the names on another's report" {
   with_misspelled_names(shop => {
-    _ = shop.engineer.post("/parts", `{"number":"BR-2","name":"Bracket"}`)
-    _ = scenes.revise(shop.engineer, 1, bores_plan([1]), part: 2)
+    shop.add_part(2, bores_plan([1]))
     for part in [1, 2] {
       _ = scenes.send(shop.inspector, 1, [scenes.bore("10")], part)
     }
 
     expect sign_as(shop.writer, 1).status() == 201
-    _ = rename(inspector, "Ivy Chen")
+    _ = rename(inspector_id, "Ivy Chen")
 
-    draft = shop.writer.get("/parts/2/revisions/1/report")
+    draft = report(shop.writer, 1, part: 2)
     expect draft.text_at("lines.0.evidence.measured_by_name") == "Ivy Chen"
   })
 }
@@ -220,7 +217,7 @@ test "a correction that races a signature is on all of its report or none, for g
           expect sign_as(shop.writer, 1).status() == 201
           report(shop.writer, 1)
         },
-        () => rename(inspector, "Ivy Chen"),
+        () => rename(inspector_id, "Ivy Chen"),
       ),
     )
 
@@ -233,7 +230,7 @@ test "a correction that races a signature is on all of its report or none, for g
 test "a correction that's made while a signature waits for its part is on the report" {
   with_misspelled_names(shop => {
     _ = send_bore(shop.inspector, 1, "10")
-    reply = scenes.hold_up(() => sign_as(shop.writer, 1), () => { _ = rename(writer, "Walt") })
+    reply = scenes.hold_up(() => sign_as(shop.writer, 1), () => { _ = rename(writer_id, "Walt") })
     expect reply.status() == 201
     expect report(shop.writer, 1).text_at("signature.signed_by_name") == "Walt"
   })

@@ -5,8 +5,8 @@ import server/scenarios
 import server/test_db
 import ./rules/criteria { Criterion, Reading }
 import ./scenes {
-  all_good, bore, bracket_plan, burrs, coating, refusal_of, report, revise, send, sign_as,
-  with_shop,
+  all_good, bore, bracket_plan, burrs, coating, engineer_id, inspector_id, newcomer_id, plater_id,
+  refusal_of, report, revise, send, sign_as, with_shop, writer_id,
 }
 
 with scenarios
@@ -85,9 +85,7 @@ test "the names on a signed report can't be changed, even by replacing their row
       .contains("part_is_kept")
 
     // People can still leave.
-    for id in [2, 3] {
-      expect scenes.admin().put("/accounts/{id}/roles", `{"roles":[]}`).status() == 200
-    }
+    for account in [inspector_id, writer_id] { scenes.set_roles(account, []) }
 
     expect report(shop.engineer, 1).body == signed
   })
@@ -178,47 +176,44 @@ fn refusal_of_signature(
 }
 
 test "the database refuses a signature that lacks a name, and keeps those that it comes with" {
-  (engineer, inspector, writer, plater) = (1, 2, 3, 4)
   with_shop(shop => {
     shop.cover(shop.inspector)
-    for account in [engineer, inspector, writer] {
-      expect refusal_of_signature(1, writer, unnamed: account)
+    for account in [engineer_id, inspector_id, writer_id] {
+      expect refusal_of_signature(1, writer_id, unnamed: account)
         .contains("signature_comes_with_names")
     }
 
-    expect refusal_of_signature(1, writer, unnamed: plater) == "none"
+    expect refusal_of_signature(1, writer_id, unnamed: plater_id) == "none"
     expect refusal_of("update signed_name set name = 'Other'").contains("signed_name_is_final")
     expect refusal_of("delete from signed_name").contains("signed_name_is_kept")
   })
 }
 
 test "the database refuses a signature for a line that has no result, or has the signer's" {
-  (inspector, writer, plater) = (2, 3, 4)
   rule = "signed_lines_have_others_results"
   with_shop(shop => {
     _ = send(shop.inspector, 1, [bore("25.4"), burrs("passed")])
-    expect refusal_of_signature(1, writer).contains(rule)
+    expect refusal_of_signature(1, writer_id).contains(rule)
 
     _ = send(shop.plater, 1, [coating("20")])
     _ = revise(shop.engineer, 2, bracket_plan.replace("Tulsa", "Dallas"))
-    expect refusal_of_signature(1, writer).contains("signed_revision_is_the_latest")
-    expect refusal_of_signature(2, writer).contains(rule)
+    expect refusal_of_signature(1, writer_id).contains("signed_revision_is_the_latest")
+    expect refusal_of_signature(2, writer_id).contains(rule)
 
     _ = send(shop.plater, 2, [coating("20")])
-    expect refusal_of_signature(2, each(inspector, plater)).contains(rule)
-    expect refusal_of_signature(2, writer) == "none"
+    expect refusal_of_signature(2, each(inspector_id, plater_id)).contains(rule)
+    expect refusal_of_signature(2, writer_id) == "none"
   })
 }
 
 test "the database judges a signature by the results that count, whatever has arrived since" {
-  (inspector, other) = (2, 5)
   with_shop(shop => {
     _ = revise(shop.engineer, 2, bracket_plan.replace("T-1", "T-2"))
     _ = send(shop.inspector, 2, [bore("25.4"), burrs("passed")])
     _ = send(shop.plater, 2, [coating("20")])
     expect send(scenes.hire("Ian", [:inspector]), 1, [bore("26"), burrs("failed")]).status() == 201
-    expect refusal_of_signature(2, inspector).contains("signed_lines_have_others_results")
-    expect refusal_of_signature(2, other) == "none"
+    expect refusal_of_signature(2, inspector_id).contains("signed_lines_have_others_results")
+    expect refusal_of_signature(2, newcomer_id) == "none"
   })
 }
 
@@ -230,38 +225,39 @@ fn refusal_of_disposition(submission_id: Int, decided_by: Int) -> Text {
 }
 
 test "the database keeps each disposition, and refuses a measurer's own, or one after signing" {
-  (engineer, inspector) = (1, 2)
   scenes.with_plated_part(shop => {
     failure = scenes.send_bore(shop.inspector, 1, "10.4")
     expect scenes.decide(shop.engineer, 1, failure, "rework").status() == 201
     expect refusal_of("update disposition set decision = 'error'").contains("disposition_is_final")
     expect refusal_of("delete from disposition").contains("disposition_is_kept")
-    expect refusal_of_disposition(failure, inspector).contains("disposition_is_for_others_results")
+    expect refusal_of_disposition(failure, inspector_id)
+      .contains("disposition_is_for_others_results")
 
     _ = scenes.send_bore(shop.inspector, 1, "10")
     expect sign_as(shop.writer, 1).status() == 201
-    expect refusal_of_disposition(failure, engineer).contains("nothing_decided_after_signing")
+    expect refusal_of_disposition(failure, engineer_id).contains("nothing_decided_after_signing")
   })
 }
 
 test "the database refuses a signature for a failure that's undecided, or is the signer's" {
-  (engineer, writer, ian) = (1, 3, 5)
   rule = "signed_failures_have_others_dispositions"
   scenes.with_plated_part(shop => {
     failure = scenes.send_bore(scenes.hire("Ian", [:inspector]), 1, "10.4")
     _ = scenes.send_bore(shop.inspector, 1, "10")
-    expect refusal_of_signature(1, writer).contains(rule)
+    expect refusal_of_signature(1, writer_id).contains(rule)
 
     for decider in [shop.engineer, scenes.hire("Ed", [:engineer])] {
       expect scenes.decide(decider, 1, failure, "rework").status() == 201
     }
 
-    for signer in [engineer, ian] { expect refusal_of_signature(1, signer).contains(rule) }
+    for signer in [engineer_id, newcomer_id] {
+      expect refusal_of_signature(1, signer).contains(rule)
+    }
 
     // Nor may a new signature leave the failures off its report, as an older build's would.
-    expect refusal_of_signature(1, writer, lists_failures: false).contains(rule)
+    expect refusal_of_signature(1, writer_id, lists_failures: false).contains(rule)
     expect refusal_of("insert into signature values (1, 1, 3)").contains("lists_failures")
-    expect refusal_of_signature(1, writer) == "none"
+    expect refusal_of_signature(1, writer_id) == "none"
   })
 }
 

@@ -20,8 +20,7 @@ test "a disposition names failures of one submission, each once, or nothing is s
         == "400 invalid_disposition requirements[1]"
     }
 
-    _ = shop.engineer.post("/parts", `{"number":"BR-2","name":"Bushing"}`)
-    _ = revise(shop.engineer, 1, plated_plan, part: 2)
+    shop.add_part(2, plated_plan)
     elsewhere = send(shop.inspector, 1, [bore("10.4")], part: 2).int_at("id")
     for submission in [elsewhere, 99, -1] {
       expect outcome(decide(shop.engineer, 1, submission, "rework"))

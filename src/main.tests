@@ -406,7 +406,7 @@ fn Model.act(edit self, action: Action) {
       == if @latest() == 1 { "404" } else { "409 superseded" }
     :shut_out_or_readmit(worker) => if worker.is_outside { @shut_out_or_readmit(worker) }
     :rename(worker, alias) => {
-      account = worker?.account else 1
+      account = worker?.account else scenes.engineer_id
       expect scenes.rename(account, alias.spelled).status() == 200
       @names[account - 1] = alias.spelled
     }

@@ -62,8 +62,7 @@ test "a new tool reopens its operation's lines, and the rest carry forward" {
 
 test "one part's results don't cover another's lines" {
   with_shop(shop => {
-    _ = shop.engineer.post("/parts", `{"number":"BR-2","name":"Bracket"}`)
-    _ = revise(shop.engineer, 1, bracket_plan, part: 2)
+    shop.add_part(2, bracket_plan)
     id = send(shop.inspector, 1, all_good(), part: 2).int_at("id")
     expect open_lines(shop.writer, 1) == "1 unmeasured, 2 unmeasured, 3 unmeasured"
     expect shop.writer.get("/parts/1/submissions/{id}").status() == 404
@@ -150,7 +149,8 @@ const report_before_dispositions: Str = embed "fixtures/signed-before-dispositio
 
 test "a report that was signed before there were dispositions reads as it did" {
   scenes.with_rows_from(:before_dispositions, scenes.signed_before_dispositions, () => {
-    (engineer, plater) = (scenes.sign_in("Eve", 1), scenes.sign_in("Plater", 4))
+    (engineer, plater) =
+      (scenes.sign_in("Eve", scenes.engineer_id), scenes.sign_in("Plater", scenes.plater_id))
     signed = unfolded(report_before_dispositions)
     expect scenes.report(engineer, 1).body == signed
     expect open_lines(engineer, 1) == "" and open_lines(plater, 1) == ""
@@ -169,8 +169,9 @@ const report_before_drafts: Str = embed "fixtures/signed-before-drafts.json"
 
 test "a report that was signed for a scrapped sample reads as it did, and the next one is open" {
   scenes.with_rows_from(:before_drafts, scenes.signed_before_drafts, () => {
-    (engineer, inspector) = (scenes.sign_in("Eve", 1), scenes.sign_in("Ivy", 2))
-    writer = scenes.sign_in("Blank", 3)
+    (engineer, inspector) =
+      (scenes.sign_in("Eve", scenes.engineer_id), scenes.sign_in("Ivy", scenes.inspector_id))
+    writer = scenes.sign_in("Blank", scenes.writer_id)
     signed = unfolded(report_before_drafts).replace("(blank)", "\u{200b}")
     expect scenes.report(writer, 1).body == signed and open_lines(writer, 1) == ""
 

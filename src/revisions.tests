@@ -88,7 +88,7 @@ test "a new issue of the drawing, with a number spelled differently, reopens not
 test "a plan can be sent again after its processor has been shut out" {
   with_shop(shop => {
     _ = scenes.send(shop.plater, 1, [scenes.coating("20")])
-    scenes.set_roles(4, [])
+    scenes.set_roles(scenes.plater_id, [])
     reply = revise(shop.engineer, 2, bracket_plan.replace("T-1", "T-2"))
     expect reply.status() == 201 and reply.json_at("unchanged") == `["3"]`
     expect scenes.open_lines(shop.writer, 2) == "1 unmeasured, 2 unmeasured"
@@ -209,8 +209,7 @@ test "a line can't be changed or dropped until its failure has a disposition" {
 
 test "each failure needs a disposition of its own, and another part's don't matter" {
   with_bores([1, 2], shop => {
-    _ = shop.engineer.post("/parts", `{"number":"BR-2","name":"Bushing"}`)
-    _ = revise(shop.engineer, 1, bores_plan(), part: 2)
+    shop.add_part(2, bores_plan())
     both = [scenes.bore("10.4"), scenes.bore("10.4", line: "2")]
     expect scenes.send(shop.inspector, 1, both, part: 2).status() == 201
 
@@ -250,6 +249,6 @@ test "a failure that races a change to its line stops that, unless it arrives to
 test "a failure that's not on a report from before dispositions doesn't stop its next revision" {
   scenes.with_rows_from(:before_dispositions, scenes.signed_before_dispositions, () => {
     retooled = scenes.plated_plan.replace("T-1", "T-2")
-    expect revise(scenes.sign_in("Eve", 1), 2, retooled).status() == 201
+    expect revise(scenes.sign_in("Eve", scenes.engineer_id), 2, retooled).status() == 201
   })
 }

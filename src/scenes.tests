@@ -95,6 +95,13 @@ pub data Shop {
   plater: TestClient,
 }
 
+// The shop's accounts, and that of the first person whom a scene hires after them.
+pub const engineer_id = 1
+pub const inspector_id = 2
+pub const writer_id = 3
+pub const plater_id = 4
+pub const newcomer_id = 5
+
 // Starts with one person in each role, and part 1 at revision 1, which has this plan.
 pub fn open_shop(
   plan: Str = bracket_plan,
@@ -107,9 +114,16 @@ pub fn open_shop(
     plater: hire(names[3], [:processor]),
   }
 
-  expect shop.engineer.post("/parts", `{"number":"BR-1","name":"Bracket"}`).status() == 201
-  expect revise(shop.engineer, 1, plan).status() == 201
+  shop.add_part(1, plan)
   shop
+}
+
+// Adds the next part, with this plan as its revision 1.
+pub fn Shop.add_part(self, part: Int, plan: Str) {
+  body = json.object().put("number", "BR-{part}").put("name", "Bracket").finish()
+  added = @engineer.post("/parts", body)
+  expect added.status() == 201 and added.int_at("id") == part
+  expect revise(@engineer, 1, plan, part).status() == 201
 }
 
 pub fn with_shop(plan: Str = bracket_plan, scene: fn(Shop)) {
@@ -231,8 +245,8 @@ pub fn open_lines(client: TestClient, revision: Int) -> Text {
   lines.join(", ")
 }
 
-pub fn report(client: TestClient, revision: Int) -> Reply {
-  client.get("/parts/1/revisions/{revision}/report")
+pub fn report(client: TestClient, revision: Int, part: Int = 1) -> Reply {
+  client.get("/parts/{part}/revisions/{revision}/report")
 }
 
 pub fn sign_as(client: TestClient, revision: Int, draft: Str? = none) -> Reply {
@@ -251,11 +265,11 @@ pub fn refusal_of(statement: Sql) -> Text {
 
 // Each kind of record that a part has, and who in the shop saves it.
 pub table Record     | account: Int | role: Role {
-  revision           | 1            | :engineer
-  submission         | 2            | :inspector
-  signature          | 3            | :writer
-  outside_submission | 4            | :processor
-  disposition        | 1            | :engineer
+  revision           | engineer_id  | :engineer
+  submission         | inspector_id | :inspector
+  signature          | writer_id    | :writer
+  outside_submission | plater_id    | :processor
+  disposition        | engineer_id  | :engineer
 }
 
 // Covers revision 1's lines. Submission 1 is a failure of line 1, and is settled.

@@ -39,7 +39,7 @@ test "nobody signs for their own measurement, even one that's carried forward" {
     expect sign_as(both, 1).text_at("code") == "own_measurement"
 
     _ = revise(shop.engineer, 2, bracket_plan)
-    expect scenes.admin().put("/accounts/5/roles", `{"roles":["writer"]}`).status() == 200
+    scenes.set_roles(scenes.newcomer_id, [:writer])
     expect sign_as(both, 2).text_at("code") == "own_measurement"
 
     _ = send(shop.inspector, 2, [burrs("passed")])
@@ -198,7 +198,8 @@ test "a signature that races a new revision is refused, or is for the latest one
 test "a writer who's shut out while their signature waits for the part doesn't sign" {
   with_shop(shop => {
     _ = send(shop.inspector, 1, all_good())
-    reply = scenes.hold_up(() => sign_as(shop.writer, 1), () => scenes.set_roles(3, []))
+    reply =
+      scenes.hold_up(() => sign_as(shop.writer, 1), () => scenes.set_roles(scenes.writer_id, []))
     expect reply.status() == 403
     expect not report(shop.engineer, 1).contains("signature")
   })
@@ -211,7 +212,7 @@ test "a token that's replaced while its request is arriving doesn't sign" {
       () => shop.writer.with_slow_body(1s).post("/parts/1/revisions/1/signature", `{}`),
       () => {
         _ = tasks.sleep(500ms)
-        expect scenes.admin().post("/accounts/3/token", "").status() == 201
+        expect scenes.admin().post("/accounts/{scenes.writer_id}/token", "").status() == 201
       },
     )
     expect reply.status() == 401
@@ -250,8 +251,7 @@ test "a signature's body is checked as any other is" {
 
 test "a draft can be signed until its part has another submission or disposition" {
   scenes.with_bores([1, 2], shop => {
-    _ = shop.engineer.post("/parts", `{"number":"BR-2","name":"Bushing"}`)
-    _ = revise(shop.engineer, 1, scenes.bores_plan(), part: 2)
+    shop.add_part(2, scenes.bores_plan())
     _ = scenes.send_bore(shop.inspector, 1, "10")
     covered = report(shop.writer, 1).text_at("draft")
     failure = scenes.send_bore(shop.inspector, 1, "15")
@@ -260,13 +260,13 @@ test "a draft can be signed until its part has another submission or disposition
     failed = report(shop.writer, 1).text_at("draft")
     expect sign_as(shop.writer, 1, failed).text_at("code") == "uncovered"
     expect scenes.decide(shop.engineer, 1, failure, "waiver").status() == 201
-    elsewhere = shop.writer.get("/parts/2/revisions/1/report").text_at("draft")
+    elsewhere = report(shop.writer, 1, part: 2).text_at("draft")
     for draft in [covered, failed, "x", "", elsewhere] {
       expect outcome(sign_as(shop.writer, 1, draft)) == "409 changed"
     }
 
     waived = report(shop.writer, 1).text_at("draft")
-    expect scenes.rename(2, "Ivy Chen").status() == 200
+    expect scenes.rename(scenes.inspector_id, "Ivy Chen").status() == 200
     other = send(shop.inspector, 1, [bore("15")], part: 2).int_at("id")
     expect scenes.decide(shop.engineer, 1, other, "scrap", part: 2).status() == 201
     expect sign_as(shop.writer, 1, waived).status() == 201
@@ -277,9 +277,8 @@ test "a draft can be signed until its part has another submission or disposition
 
 test "a draft is for one part and revision, even if another has just the same records" {
   with_shop(shop => {
-    _ = shop.engineer.post("/parts", `{"number":"BR-2","name":"Bracket"}`)
-    _ = revise(shop.engineer, 1, bracket_plan, part: 2)
-    elsewhere = shop.writer.get("/parts/2/revisions/1/report").text_at("draft")
+    shop.add_part(2, bracket_plan)
+    elsewhere = report(shop.writer, 1, part: 2).text_at("draft")
     expect outcome(sign_as(shop.writer, 1, elsewhere)) == "409 changed"
 
     _ = revise(shop.engineer, 2, bracket_plan)

@@ -15,7 +15,7 @@ test "a submission is kept, failures and all" {
     expect receipt.status() == 201 and receipt.json_at("nonconforming") == `["1"]`
 
     kept = shop.writer.get("/parts/1/submissions/{receipt.int_at("id")}")
-    expect kept.int_at("submission.measured_by") == 2
+    expect kept.int_at("submission.measured_by") == scenes.inspector_id
     expect kept.text_at("results.1.reading.values.0") == "25.450000001"
     for client in [shop.engineer, shop.writer] {
       expect send(client, 1, [burrs("passed")]).status() == 403

@@ -12,7 +12,7 @@ fn Shop.try_everywhere(self, text: Str, is_taken: Bool) {
   sheet = "\{\"serial\":{quoted},\"reference\":\"-\",\"results\":[{scenes.burrs("passed")}]}"
   for (field, reply) in [
     ("name", admin().post("/accounts", "\{\"name\":{quoted},\"roles\":[]}")),
-    ("name", scenes.rename(3, text)),
+    ("name", scenes.rename(scenes.writer_id, text)),
     ("number", @engineer.post("/parts", "\{\"number\":{quoted},\"name\":\"-\"}")),
     ("serial", @inspector.post("/parts/1/revisions/1/submissions", sheet)),
   ] {
@@ -34,7 +34,7 @@ test "a name, a part's number and a serial can't look blank, or break a line" {
 
 test "those that were stored before that rule can still be read and found" {
   scenes.with_rows_from(:before_drafts, scenes.signed_before_drafts, () => {
-    writer = scenes.sign_in("Blank", 3)
+    writer = scenes.sign_in("Blank", scenes.writer_id)
     for listed in [admin().get("/accounts"), writer.get("/people")] {
       expect listed.text_at("items.2.name") == "\u{200b}"
     }
@@ -44,8 +44,8 @@ test "those that were stored before that rule can still be read and found" {
     }
 
     expect writer.get("/parts/1/submissions/1").text_at("submission.serial") == "---"
-    scenes.set_roles(3, [])
-    expect scenes.rename(3, "Walt").status() == 200
+    scenes.set_roles(scenes.writer_id, [])
+    expect scenes.rename(scenes.writer_id, "Walt").status() == 200
   })
 }
 
