@@ -1,4 +1,5 @@
 import keys
+import sql
 import tasks
 import server/scenarios
 import server/test_db
@@ -175,6 +176,46 @@ test "a line stays open while its evidence is from a sample that was scrapped fo
     expect shop.line(1) == "unresolved true true"
     _ = send_bore(shop.inspector, 1, "10", sample: 2)
     expect shop.line(1) == "waived true true" and sign_as(shop.writer, 1).status() == 201
+  })
+}
+
+test "a sample that's scrapped again in a later revision leaves the signed report as it was" {
+  plan = scenes.bores_plan([1])
+  scenes.with_shop(plan, shop => {
+    failure = send_bore(shop.inspector, 1, "10.4")
+    shop.decide(1, failure, "scrap")
+    for sample in [2, 1] { _ = send_bore(shop.inspector, 1, "10", sample) }
+    expect shop.line(1) == "unresolved true"
+    shop.decide(1, failure, "rework")
+    expect shop.line(1) == "covered true" and sign_as(shop.writer, 1).status() == 201
+
+    expect revise(shop.engineer, 2, plan).status() == 201
+    shop.decide(2, failure, "scrap")
+    expect shop.line(2) == "unresolved true" and shop.line(1) == "covered true"
+  })
+}
+
+// Line 1 got 10.4 on the serial "---", and the report isn't signed.
+const failed_before_drafts: Sql = embed "fixtures/failed-before-drafts.sql"
+
+test "a stored serial that's now refused can't be sent again, so rework can't settle its failure" {
+  scenes.with_rows_from(:before_drafts, failed_before_drafts, () => {
+    engineer = scenes.sign_in("Eve", scenes.engineer_id)
+    inspector = scenes.sign_in("Ivy", scenes.inspector_id)
+    writer = scenes.sign_in("Walt", scenes.writer_id)
+    sheet = `{"serial":"---","reference":"IR-2","results":[` + bore("10") + "]}"
+    refused = inspector.post("/parts/1/revisions/1/submissions", sheet)
+    expect refused.status() == 400 and refused.text_at("field") == "serial"
+
+    expect decide(engineer, 1, 1, "rework").status() == 201
+    _ = send_bore(inspector, 1, "10")
+    expect open_lines(writer, 1) == "1 unresolved"
+
+    expect decide(engineer, 1, 1, "error").status() == 201
+    shown = report(writer, 1)
+    expect shown.text_at("lines.0.status") == "covered"
+    expect shown.text_at("lines.0.failures.0.serial") == "---"
+    expect sign_as(writer, 1).status() == 201
   })
 }
 

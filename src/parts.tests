@@ -1,3 +1,4 @@
+import json
 import keys
 import server/scenarios
 import ./scenes { hire, with_server }
@@ -25,5 +26,24 @@ test "two parts can't share a number, however it's typed" {
     expect eve.post("/parts", `{"number":"BR-1","name":"Bracket"}`).status() == 201
     expect eve.post("/parts", `{"number":"br-1","name":"Brace"}`).text_at("code") == "number_taken"
     expect eve.post("/parts", `{"number":"BR-1 ","name":"Brace"}`).status() == 400
+  })
+}
+
+test "parts are listed a hundred at a time, in the order that they were added" {
+  with_server(() => {
+    eve = hire("Eve", [:engineer])
+    numbers = List.filled_by(101, at => "P-{101 - at}")
+    for number in numbers {
+      body = json.object().put("number", number).put("name", "Pin").finish()
+      expect eve.post("/parts", body).status() == 201
+    }
+
+    first = eve.get("/parts")
+    expect first.int_at("items.size") == 100
+    for at in 0..100 { expect first.text_at("items.{at}.number") == numbers[at] }
+
+    last = eve.get("/parts?after={first.text_at("next")}")
+    expect last.int_at("items.size") == 1 and last.text_at("items.0.number") == numbers[100]
+    expect not last.body.contains("next")
   })
 }

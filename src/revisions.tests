@@ -56,6 +56,34 @@ test "a flawed plan is refused, with the field that's wrong" {
   })
 }
 
+test "a plan has at most 5,000 requirements and 500 operations" {
+  with_shop(bores_plan([1]), shop => {
+    for (requirements, operations, field) in [
+      (5001, 1, "plan.requirements"),
+      (501, 501, "plan.operations"),
+    ] {
+      refused = revise(shop.engineer, 2, plan_of_size(requirements, operations))
+      expect refused.status() == 400 and refused.text_at("field") == field
+    }
+  })
+}
+
+// This has a Plan's form, without its limits.
+data AnyPlan is Json { operations: List<Operation>, requirements: List<Requirement> }
+
+// The lines name the operations in turn.
+fn plan_of_size(requirements: Int, operations: Int) -> Text {
+  first = json.decode<Plan>(bores_plan([1]))
+  json.encode(AnyPlan {
+    operations: List.filled_by(operations, n => Operation { ..first.operations[0], code: "{n}" }),
+    requirements: List.filled_by(requirements, n => Requirement {
+      ..first.requirements[0],
+      number: "{n}",
+      operation: "{n % operations}",
+    }),
+  })
+}
+
 test "when two engineers revise at once, one is told to look again" {
   with_shop(shop => {
     engineers = [shop.engineer, scenes.hire("Ed", [:engineer])]
@@ -152,6 +180,26 @@ test "an operation can't be added without a line, but can be listed elsewhere or
   })
 }
 
+test "an operation that has moved needs no result, if the next revision drops its only line" {
+  with_shop(treated(plan => plan.requirements[1].operation = "20"), shop => {
+    both = [scenes.bore("10"), scenes.bore("10", line: "2")]
+    expect scenes.send(shop.inspector, 1, both).status() == 201
+    moved = treated(plan => {
+      plan.requirements[1].operation = "20"
+      plan.operations[1].factory = "Tulsa"
+    })
+
+    dropped = edited(moved, plan => plan.requirements.truncate(1))
+    expect outcome(revise(shop.engineer, 2, dropped))
+      == "400 unchecked_operation plan.operations[1]"
+    expect revise(shop.engineer, 2, moved).status() == 201
+    reply = revise(shop.engineer, 3, dropped)
+    expect reply.status() == 201
+    expect reply.json_at("recheck") == "[]" and reply.json_at("removed") == `["2"]`
+    expect scenes.sign_as(shop.writer, 3).status() == 201
+  })
+}
+
 test "a plan's other flaws are refused before an unchecked operation" {
   with_shop(treated_plan(), shop => {
     moved = treated_plan().replace("Oven 1", "Oven 2")
@@ -204,6 +252,16 @@ test "a line can't be changed or dropped until its failure has a disposition" {
     // This one doesn't count for revision 3.
     _ = send_bore(shop.inspector, 1, "10.4")
     expect revise(shop.engineer, 4, second.replace("T-1", "T-3")).status() == 201
+  })
+}
+
+test "the refusal quotes a requirement's number that isn't a plain word" {
+  with_shop(edited(bores_plan([1]), plan => plan.requirements[0].number = "Note 4"), shop => {
+    expect scenes.send(shop.inspector, 1, [scenes.bore("10.4", line: "Note 4")]).int_at("id") == 1
+    refused = revise(shop.engineer, 2, bores_plan([1]))
+    expect outcome(refused) == "409 undecided_failure"
+    expect refused.text_at("error")
+      == `Requirement "Note 4" failed in submission 1, and can't be changed or dropped until that has a disposition.`
   })
 }
 

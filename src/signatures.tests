@@ -275,6 +275,36 @@ test "a draft can be signed until its part has another submission or disposition
   })
 }
 
+test "a repeated request and a refused one leave the draft as it was" {
+  with_shop(scenes.bores_plan([1]), shop => {
+    ivy = shop.inspector.with_header("idempotency-key", "k")
+    first = send(ivy, 1, [bore("10")])
+    draft = report(shop.writer, 1).text_at("draft")
+    again = send(ivy, 1, [bore("10")])
+    expect again.status() == 201 and again.body == first.body
+
+    expect outcome(send(shop.inspector, 1, [scenes.verdict("1", "passed")]))
+      == "400 invalid_result results[0].reading"
+    expect outcome(scenes.decide(shop.engineer, 1, first.int_at("id"), "error"))
+      == "400 invalid_disposition requirements[0]"
+    expect sign_as(shop.writer, 1, draft).status() == 201
+  })
+}
+
+test "a late failure changes the draft, even if it counts for none of that report's lines" {
+  plan = scenes.bores_plan([1])
+  with_shop(plan, shop => {
+    _ = revise(shop.engineer, 2, plan.replace("T-1", "T-2"))
+    _ = scenes.send_bore(shop.inspector, 2, "10")
+    before = report(shop.writer, 2)
+    expect send(shop.inspector, 1, [bore("10.4")]).status() == 201
+    after = report(shop.writer, 2)
+    expect after.json_at("lines") == before.json_at("lines")
+    expect outcome(sign_as(shop.writer, 2, before.text_at("draft"))) == "409 changed"
+    expect sign_as(shop.writer, 2, after.text_at("draft")).status() == 201
+  })
+}
+
 test "a draft is for one part and revision, even if another has just the same records" {
   with_shop(shop => {
     shop.add_part(2, bracket_plan)

@@ -41,6 +41,14 @@ test "one result that can't be judged refuses the whole submission" {
   })
 }
 
+test "a reading has at most 200 values" {
+  with_shop(scenes.bores_plan([1]), shop => {
+    expect send(shop.inspector, 1, [bore("10 ".repeat(200))]).status() == 201
+    refused = send(shop.inspector, 1, [bore("10 ".repeat(201))])
+    expect refused.status() == 400 and refused.text_at("field") == "results[0].reading.values"
+  })
+}
+
 test "a go/no-go gauge can fail a dimension, but can't pass one" {
   with_shop(plated_plan, shop => {
     expect send(shop.inspector, 1, [bore("10"), burrs("passed")]).status() == 201
