@@ -11,6 +11,7 @@ import server/http { SignedIn, Staff }
 import server/row_ids { Id }
 import server/tables
 import server/verbs
+import ./rules/rulebooks { Rulebook }
 
 // ## Callers
 
@@ -391,19 +392,15 @@ pub fn LockedPart.signatures(self) -> sql.Writable<Signatures, sql.Everyone> {
   Signatures.rows().restrict_to("part_id = {@part.id} and signed_by = {@holder}")
 }
 
-pub fn VisiblePart.is_signed(self, edit tx: Tx, revision: Int) -> Bool {
-  tx.one<Int>(
-    "select revision from {Signatures.rows()} where part_id = {@id} and revision = {revision}"
-  ) is not none
-}
+// Returns the rules that this revision's report is read under.
+pub fn VisiblePart.rulebook(self, edit tx: Tx, revision: Int) -> Rulebook {
+  claim if succeeds {
+    any Tx.one<Bool>(_, _) returned found { result == rulebooks.for_report(found) }
+  }
 
-// Whether the revision's report was signed before reports listed their failures.
-pub fn VisiblePart.was_signed_without_failures(self, edit tx: Tx, revision: Int) -> Bool {
-  tx.one<Int>("""
-    select revision from {Signatures.rows()}
-    where part_id = {@id} and revision = {revision} and not lists_failures
-    """)
-    is not none
+  rulebooks.for_report(tx.one<Bool>("""
+    select lists_failures from {Signatures.rows()} where part_id = {@id} and revision = {revision}
+    """))
 }
 
 // A signature closes its revision, and the earlier ones too, since their results carry into it.

@@ -10,31 +10,42 @@ import ./revisions
 import ./rules/arrivals { is_overtaken }
 import ./rules/coverage { Entry, Evidence, OpenLine }
 import ./rules/criteria { Reading }
+import ./rules/rulebooks { Rulebook }
 import ./rules/settling { Disposition, Failure, History, Pass }
 import ./rules/words { Code }
 import ./submissions { Submission }
 
 // Returns all of the revision's lines, each with its latest result and its failures.
-pub fn load_entries(edit tx: Tx, part: VisiblePart, revision: Int) -> List<Entry> {
+pub fn load_entries(
+  edit tx: Tx,
+  part: VisiblePart,
+  revision: Int,
+  rulebook: Rulebook,
+) -> List<Entry> {
   proved require part.is_whole()
   claim if succeeds {
-    any revisions.load_lines(_, seen, loaded) returned lines {
-      seen == part and loaded == revision and result.map(entry => entry.line) == lines.values()
-    }
+    load_visible_entries(_, part, revision, rulebook) returned result
+      and any revisions.load_lines(_, seen, loaded) returned lines {
+        seen == part and loaded == revision and result.map(entry => entry.line) == lines.values()
+      }
   }
 
-  load_visible_entries(edit tx, part, revision)
+  load_visible_entries(edit tx, part, revision, rulebook)
 }
 
 // Returns the revision's open lines that the caller may see.
 pub fn load_open_lines(edit tx: Tx, part: VisiblePart, revision: Int) -> List<OpenLine> {
   claim if succeeds {
-    any load_visible_entries(_, seen, loaded) returned entries {
-      seen == part and loaded == revision and result == coverage.open_lines(entries)
+    any load_visible_entries(_, seen, loaded, rulebook) returned entries {
+      VisiblePart.rulebook(part, _, revision) returned rulebook
+        and seen == part
+        and loaded == revision
+        and result == coverage.open_lines(entries, rulebook)
     }
   }
 
-  coverage.open_lines(load_visible_entries(edit tx, part, revision))
+  rulebook = part.rulebook(edit tx, revision)
+  coverage.open_lines(load_visible_entries(edit tx, part, revision, rulebook), rulebook)
 }
 
 // Returns a text that stands for the revision's report as it is now. Submissions and dispositions
@@ -88,13 +99,19 @@ fn load_newest(edit tx: Tx, part: VisiblePart) -> Map<Text, Int> {
   Map.of(rows, each => (each.requirement, each.revision))
 }
 
-fn load_visible_entries(edit tx: Tx, part: VisiblePart, revision: Int) -> List<Entry> {
+fn load_visible_entries(
+  edit tx: Tx,
+  part: VisiblePart,
+  revision: Int,
+  rulebook: Rulebook,
+) -> List<Entry> {
   claim if succeeds {
     any revisions.load_lines(_, of_lines, for_lines) returned lines {
       any load_latest(_, of_latest, for_latest) returned latest {
-        any load_histories(_, of_histories, for_histories) returned histories {
+        any load_histories(_, of_histories, for_histories, under) returned histories {
           of_lines == part == of_latest == of_histories
             and for_lines == revision == for_latest == for_histories
+            and under == rulebook
             and result == coverage.pair_up(revision, lines, latest, histories)
         }
       }
@@ -103,7 +120,7 @@ fn load_visible_entries(edit tx: Tx, part: VisiblePart, revision: Int) -> List<E
 
   part.check_has(revision)
   latest = load_latest(edit tx, part, revision)
-  histories = load_histories(edit tx, part, revision)
+  histories = load_histories(edit tx, part, revision, rulebook)
   coverage.pair_up(revision, revisions.load_lines(edit tx, part, revision), latest, histories)
 }
 
@@ -179,7 +196,7 @@ pub data Undecided is Row { requirement: Text, submission_id: Int }
 pub fn load_undecided(edit tx: Tx, part: VisiblePart) -> List<Undecided> {
   proved require part.is_whole()
 
-  if part.was_signed_without_failures(edit tx, part.latest_revision) { return [] }
+  if not part.rulebook(edit tx, part.latest_revision).lists_failures { return [] }
   tx.all<Undecided>("""
     select requirement, min(submission_id) as submission_id
     from (
@@ -195,7 +212,12 @@ pub fn load_undecided(edit tx: Tx, part: VisiblePart) -> List<Undecided> {
 }
 
 // Returns the history of each line that a failure counts for.
-fn load_histories(edit tx: Tx, part: VisiblePart, revision: Int) -> Map<Text, History> {
+fn load_histories(
+  edit tx: Tx,
+  part: VisiblePart,
+  revision: Int,
+  rulebook: Rulebook,
+) -> Map<Text, History> {
   // A waiver is judged by the revision that was asked for.
   claim if succeeds {
     every _, history in result { history.revision == revision }
@@ -203,13 +225,12 @@ fn load_histories(edit tx: Tx, part: VisiblePart, revision: Int) -> Map<Text, Hi
 
   // Failures are only passed over for a report that was signed without them, and none is dropped.
   claim if succeeds {
-    VisiblePart.was_signed_without_failures(part, _, revision) returned true
-      or any load_failures(_, seen, loaded) returned rows {
-        seen == part and loaded == revision and every row in rows { has_failure(result, row) }
-      }
+    not rulebook.lists_failures or any load_failures(_, seen, loaded) returned rows {
+      seen == part and loaded == revision and every row in rows { has_failure(result, row) }
+    }
   }
 
-  if part.was_signed_without_failures(edit tx, revision) { return Map() }
+  if not rulebook.lists_failures { return Map() }
   failures = load_failures(edit tx, part, revision)
   if failures.is_empty() { return Map() }
 
@@ -220,7 +241,7 @@ fn load_histories(edit tx: Tx, part: VisiblePart, revision: Int) -> Map<Text, Hi
   }))
 
   passes = load_passes(edit tx, part, revision, numbers.keys())
-  to_histories(revision, part.is_signed(edit tx, revision), failures, decided, passes)
+  to_histories(revision, failures, decided, passes)
 }
 
 // Dispositions, by their failures' submissions and requirements.
@@ -228,7 +249,6 @@ type Decided = Map<(Int, Text), List<Frozen<Disposition>>>
 
 fn to_histories(
   revision: Int,
-  is_signed: Bool,
   rows: [EvidenceRow],
   decided: Decided,
   passes: Map<Text, List<Pass>>,
@@ -243,7 +263,6 @@ fn to_histories(
     number = row.requirement
     edit history = histories.get_or_insert_by(number, () => History {
       revision,
-      is_signed,
       passes: passes.get(number) else [],
     })
 

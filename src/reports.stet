@@ -6,11 +6,12 @@ import server/db { Tx }
 import server/http
 import server/row
 import server/verbs { Verbs }
-import ./access { Employee, Person }
+import ./access { Employee, Person, VisiblePart }
 import ./evidence
 import ./revisions { Revision }
 import ./rules/coverage { Entry, Evidence, OpenLine, Status }
 import ./rules/plans { Operation, Requirement }
+import ./rules/rulebooks { Rulebook }
 import ./rules/settling { Disposition }
 
 pub fn add_routes(edit router: http.Router<access.Login>) {
@@ -71,17 +72,20 @@ Report is Json { omits_defaults = true }
 
 fn show_report(employee: Employee, edit tx: Tx, id: Int, revision: Int) -> Report {
   claim if succeeds {
-    any evidence.load_entries(_, part, loaded) returned entries {
+    any evidence.load_entries(_, part, loaded, rulebook) returned entries {
       part.id == id
         and loaded == revision
-        and result.lines == entries.map(entry => report_line(entry, revision))
-        and result.open_lines == entries.count(entry => not coverage.is_closed(entry))
-        and result.waived_lines == entries.count(entry => entry.status() is :waived)
+        and VisiblePart.rulebook(part, _, revision) returned rulebook
+        and result.lines == entries.map(entry => report_line(entry, revision, rulebook))
+        and result.open_lines == entries.count(entry => not coverage.is_closed(entry, rulebook))
+        and result.waived_lines == entries.count(entry => entry.status(rulebook) is :waived)
     }
   }
 
   part = access.find_part(edit tx, employee.person, id)
-  lines = evidence.load_entries(edit tx, part, revision).map(entry => report_line(entry, revision))
+  rulebook = part.rulebook(edit tx, revision)
+  lines = evidence.load_entries(edit tx, part, revision, rulebook)
+    .map(entry => report_line(entry, revision, rulebook))
   signature = tx.one<NamedSignature>("""
     select signature.*, signed_name.name as signed_by_name
     from {part.signatures()} join {part.signed_names()} using (revision)
@@ -101,9 +105,10 @@ fn show_report(employee: Employee, edit tx: Tx, id: Int, revision: Int) -> Repor
   }
 }
 
-fn report_line(entry: Entry, revision: Int) -> ReportLine {
+fn report_line(entry: Entry, revision: Int, rulebook: Rulebook) -> ReportLine {
   claim result.requirement == entry.line.requirement and result.operation == entry.line.operation
-  claim result.status == entry.status() and result.status.is_open() == not coverage.is_closed(entry)
+  claim result.status == entry.status(rulebook)
+    and result.status.is_open() == not coverage.is_closed(entry, rulebook)
 
   // A result from before the line's last change is never shown as its evidence.
   claim if result.evidence is some(cited) { cited.revision >= entry.line.changed_in }
@@ -122,7 +127,7 @@ fn report_line(entry: Entry, revision: Int) -> ReportLine {
       and listed.is_settled == settling.settles(entry.history, failure)
   }
 
-  status = entry.status()
+  status = entry.status(rulebook)
   shown = if status is :outdated { none } else { entry.latest }
   ReportLine {
     status,

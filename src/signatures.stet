@@ -33,8 +33,11 @@ fn sign(
     access.lock_part(_, writer.person, id) returned locked
       and signed == revision == locked.part.latest_revision
       and approval.signer == writer.person.id
-      and any evidence.load_entries(_, part, loaded) returned entries {
-        part == locked.part and loaded == signed and approval.entries == entries
+      and any evidence.load_entries(_, part, loaded, rulebook) returned entries {
+        part == locked.part
+          and loaded == signed
+          and rulebook is :current
+          and approval.entries == entries
       }
   }
 
@@ -45,7 +48,7 @@ fn sign(
 
   // No result can be saved between the loading and the signature.
   claim before evidence.load_draft(_, _, _) { access.lock_part(_, _, id) returned _ }
-  claim before evidence.load_entries(_, _, _) { access.lock_part(_, _, id) returned _ }
+  claim before evidence.load_entries(_, _, _, _) { access.lock_part(_, _, id) returned _ }
 
   locked = access.lock_part(edit tx, writer.person, id)
   locked.check_latest(revision)
@@ -54,7 +57,7 @@ fn sign(
     fail error.conflict("That isn't this report's current draft. Read it again.", code: "changed")
   }
 
-  entries = evidence.load_entries(edit tx, locked.part, revision)
+  entries = evidence.load_entries(edit tx, locked.part, revision, :current)
   approval = coverage.approve(entries, writer.person.id) catch refusal { fail explain(refusal) }
   Created(save(edit tx, locked, revision, approval))
 }

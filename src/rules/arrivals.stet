@@ -4,6 +4,7 @@
 import ./coverage { Entry, Evidence, last_is_waived }
 import ./criteria { conforms }
 import ./plans { Line }
+import ./rulebooks { Rulebook }
 
 // Whether a pass is too late. `newest` is the newest revision that its requirement has a result
 // for.
@@ -46,12 +47,17 @@ pub proof fn results_stay_in_order(saved: [Saved], newest: Int?, new: Saved) {
 }
 
 // Of the results that count for a line, the last to arrive decides, whatever else has arrived.
-pub proof fn the_last_that_counts_decides(saved: [Saved], entry: Entry, revision: Int) {
+pub proof fn the_last_that_counts_decides(
+  saved: [Saved],
+  entry: Entry,
+  revision: Int,
+  rulebook: Rulebook,
+) {
   require is_in_order(saved), entry.latest == loaded(saved, entry.line, revision)
   claim if saved.last_where(each => counts(each, entry.line, revision)) is some(last) {
     entry.latest == last.evidence
   } else {
-    entry.status() is :unmeasured | :outdated
+    entry.status(rulebook) is :unmeasured | :outdated
   }
 }
 
@@ -63,6 +69,7 @@ pub proof fn no_pass_hides_a_later_failure(
   failed_at: Int,
   entry: Entry,
   revision: Int,
+  rulebook: Rulebook,
 ) {
   require is_in_order(saved), 0 <= failed_at < saved.size
   require entry.latest == loaded(saved, entry.line, revision)
@@ -71,7 +78,7 @@ pub proof fn no_pass_hides_a_later_failure(
     if each.is_late_failure and counts(each, entry.line, revision) { not passes(each, entry.line) }
   }
 
-  claim entry.status() is :nonconforming
+  claim entry.status(rulebook) is :nonconforming
     or last_is_waived(entry)
     or any at in failed_at + 1..saved.size {
       saved[failed_at].evidence.revision <= saved[at].evidence.revision <= revision

@@ -1,6 +1,7 @@
 // Which of a report's lines are covered, and who may sign it.
 import ./criteria { Reading, conforms }
 import ./plans { Change, Line, Lines, Operation, Requirement }
+import ./rulebooks { Rulebook }
 import ./settling { History, is_waived_in, settles, settles_without, stands }
 
 // One requirement's result, and the submission that it came in.
@@ -43,13 +44,14 @@ pub type Status = covered | waived | unmeasured | outdated | nonconforming | unr
 
 pub fn Status.is_open(self) -> Bool { self is not :covered | :waived }
 
-pub fn Entry.status(self) -> Status {
-  claim result.is_open() == not is_closed(self)
+pub fn Entry.status(self, rulebook: Rulebook) -> Status {
+  claim result.is_open() == not is_closed(self, rulebook)
   claim (result is :unmeasured) == (@latest is none)
   claim (result is :outdated) == (@latest is some(found) and found.revision < @line.changed_in)
   claim (result is :nonconforming) == (has_result(self) and not last_is_acceptable(self))
   claim (result is :waived)
-    == (is_closed(self) and any each in @history.failures { is_waived_in(each, @history.revision) })
+    == (is_closed(self, rulebook)
+      and any each in @history.failures { is_waived_in(each, @history.revision) })
 
   // No waiver, old or new, lets a line be called covered while its last result is a failure.
   claim if result is :covered {
@@ -69,9 +71,10 @@ pub fn Entry.status(self) -> Status {
   }
 
   if not @history.failures.all(failure => @history.is_settled(failure)) { return :unresolved }
+  if rulebook.bars_scrapped_samples and @history.has_scrapped(evidence.serial) {
+    return :unresolved
+  }
 
-  // Older builds signed for scrapped samples, and a signed report never changes.
-  if @history.has_scrapped(evidence.serial) and not @history.is_signed { return :unresolved }
   if @history.failures.any(failure => @history.is_waived(failure)) { :waived } else { :covered }
 }
 
@@ -84,13 +87,13 @@ pub data OpenLine {
   changes: List<Change>,
 }
 
-pub fn open_lines(entries: [Entry]) -> List<OpenLine> {
+pub fn open_lines(entries: [Entry], rulebook: Rulebook) -> List<OpenLine> {
   claim result.map(open => (open.requirement, open.status))
     == entries
-      .filter(entry => not is_closed(entry))
-      .map(entry => (entry.line.requirement, entry.status()))
+      .filter(entry => not is_closed(entry, rulebook))
+      .map(entry => (entry.line.requirement, entry.status(rulebook)))
 
-  entries.filter_map(entry => open_line(entry.line, entry.status()))
+  entries.filter_map(entry => open_line(entry.line, entry.status(rulebook)))
 }
 
 fn open_line(line: Line, status: Status) -> OpenLine? {
@@ -102,7 +105,7 @@ fn open_line(line: Line, status: Status) -> OpenLine? {
 // Permission for one person to sign for these entries. A signature is only saved from one of these.
 pub type Approval { pub readonly signer: Int, pub readonly entries: List<Entry> }
   claim not @entries.is_empty()
-  claim every entry in @entries { is_closed(entry) }
+  claim every entry in @entries { is_closed(entry, :current) }
   claim every entry in @entries { not was_measured_by(entry, @signer) }
   claim every entry in @entries { not was_decided_by(entry, @signer) }
   claim every entry in @entries { not was_answered_only_by(entry, @signer) }
@@ -132,17 +135,16 @@ pub type Approval { pub readonly signer: Int, pub readonly entries: List<Entry> 
 pub type Refusal = uncovered | own_measurement | own_answer | own_disposition
 
 pub fn approve(take entries: List<Entry>, signer: Int) -> Approval {
-  require entries.all(entry => not entry.history.is_signed)
   claim if succeeds { result.signer == signer and result.entries == old entries }
 
   // It's the open lines that stop a signature, so nobody is refused without being shown why.
   claim (fails Refusal.uncovered)
-    == ((old entries).is_empty() or not open_lines(old entries).is_empty())
+    == ((old entries).is_empty() or not open_lines(old entries, :current).is_empty())
 
   // A complete report is never held up if it rests on nothing that its signer measured or decided.
   claim if fails {
     (old entries).is_empty() or any entry in old entries {
-      not is_closed(entry)
+      not is_closed(entry, :current)
         or was_measured_by(entry, signer)
         or was_answered_only_by(entry, signer)
         or was_decided_by(entry, signer)
@@ -164,7 +166,9 @@ pub fn approve(take entries: List<Entry>, signer: Int) -> Approval {
     }
   }
 
-  if entries.is_empty() or entries.any(entry => entry.status().is_open()) { fail Refusal.uncovered }
+  if entries.is_empty() or entries.any(entry => entry.status(:current).is_open()) {
+    fail Refusal.uncovered
+  }
 
   if entries.any(entry => entry.cites_measurement_of(signer)) { fail Refusal.own_measurement }
   if entries.any(entry => entry.history.needs_passes_of(signer)) { fail Refusal.own_answer }
@@ -181,11 +185,11 @@ fn Entry.lists_disposition_of(self, person: Int) -> Bool {
   @history.failures.any(failure => failure.dispositions.any(each => each.decided_by == person))
 }
 
-pub spec fn is_closed(entry: Entry) -> Bool {
+pub spec fn is_closed(entry: Entry, rulebook: Rulebook) -> Bool {
   has_result(entry)
     and last_is_acceptable(entry)
     and every failure in entry.history.failures { settles(entry.history, failure) }
-    and (entry.history.is_signed or not cites_scrapped_sample(entry))
+    and not (rulebook.bars_scrapped_samples and cites_scrapped_sample(entry))
 }
 
 spec fn has_result(entry: Entry) -> Bool {
@@ -226,15 +230,15 @@ spec fn was_decided_by(entry: Entry, person: Int) -> Bool {
 }
 
 // The open lines give away nothing about anyone's results but each line's status.
-pub proof fn open_lines_show_only_statuses(first: [Entry], second: [Entry]) {
+pub proof fn open_lines_show_only_statuses(first: [Entry], second: [Entry], rulebook: Rulebook) {
   require first.size == second.size
   require every at in 0..first.size {
-    first[at].line == second[at].line and first[at].status() == second[at].status()
+    first[at].line == second[at].line and first[at].status(rulebook) == second[at].status(rulebook)
   }
 
-  claim open_lines(first) == open_lines(second)
+  claim open_lines(first, rulebook) == open_lines(second, rulebook)
 
   if first.size > 0 {
-    open_lines_show_only_statuses(first[..first.size - 1], second[..first.size - 1])
+    open_lines_show_only_statuses(first[..first.size - 1], second[..first.size - 1], rulebook)
   }
 }

@@ -37,10 +37,10 @@ fn found(reading: Reading, revision: Int = 2, measured_by: Int = inspector) -> E
 }
 
 test "a line is covered by a pass from its last change or later" {
-  expect entry(none).status() == :unmeasured
-  expect found(each(Reading.passed, Reading.failed), revision: 1).status() == :outdated
-  expect found(:failed, revision: each(2, 3)).status() == :nonconforming
-  expect found(:passed, revision: each(2, 3)).status() == :covered
+  expect entry(none).status(:current) == :unmeasured
+  expect found(each(Reading.passed, Reading.failed), revision: 1).status(:current) == :outdated
+  expect found(:failed, revision: each(2, 3)).status(:current) == :nonconforming
+  expect found(:passed, revision: each(2, 3)).status(:current) == :covered
 }
 
 test "one open line stops a signature" {

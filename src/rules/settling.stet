@@ -25,12 +25,7 @@ pub data Pass is Row { submission_id: Int, serial: Text, value_count: Int, measu
 
 // The failures that count for a line in this revision, oldest first. If any has a disposition,
 // `passes` has the passes that count. Submissions' ids are in the order that they arrived.
-pub data History {
-  revision: Int,
-  is_signed: Bool = false,  // whether the failures are on a signed report
-  failures: List<Failure> = [],
-  passes: List<Pass> = [],
-}
+pub data History { revision: Int, failures: List<Failure> = [], passes: List<Pass> = [] }
 
 pub fn History.has_scrapped(self, serial: Str) -> Bool {
   @failures.any(failure => failure.decision() == :scrap and failure.evidence.serial == serial)
