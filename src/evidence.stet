@@ -124,13 +124,14 @@ fn load_visible_entries(
   coverage.pair_up(revision, revisions.load_lines(edit tx, part, revision), latest, histories)
 }
 
-data EvidenceRow is Row {
+data ResultRow is Row {
   requirement: Text,
+  submission_id: Int,
   reading: json.AsText<Reading>,
   gauge: Text?,
-  submission: Submission,
-  measured_by_name: Text,
 }
+
+data EvidenceRow is Row { stored: ResultRow, submission: Submission, measured_by_name: Text }
 
 // Returns each requirement's last result to arrive, of those for this revision and earlier ones.
 // It passes over a late failure if the line has changed since. rules/arrivals proves that what's
@@ -138,41 +139,32 @@ data EvidenceRow is Row {
 fn load_latest(edit tx: Tx, part: VisiblePart, revision: Int) -> Map<Text, Evidence> {
   claim if succeeds {
     any Tx.all<EvidenceRow>(_, _) returned found {
-      (every row in found { result.has(row.requirement) }) and every number, cited in result {
-        any row in found { row.requirement == number and row.evidence() == cited }
-      }
+      (every row in found { result.has(row.stored.requirement) })
+        and every number, cited in result {
+          any row in found { row.stored.requirement == number and row.evidence() == cited }
+        }
     }
   }
 
   // A submission gets its id under the part's lock, so the highest is the last to be saved.
-  //
-  // This has to take a few lookups for each line, whatever Postgres's statistics say. Each `limit`
-  // fixes the order of the joins, and `between` leaves the primary key as the only index that has
-  // the results in order. With `=`, it may go through all of them by their submissions.
-  rows = tx.all<EvidenceRow>("""
-    select latest.requirement, latest.reading, latest.gauge, cited.*
-    from {part.requirements()}
+  latest: sql.Rows<ResultRow> = """
+    select result.* from {lines_in(part, revision)} line
     cross join lateral (
       select * from {part.everyones_results()}
-      where result.requirement between requirement.number and requirement.number
-        and result.revision <= {revision}
-        and (result.revision >= requirement.changed_in or not result.is_late_failure)
-      order by result.requirement desc, result.submission_id desc limit 1) latest
-    cross join lateral (
-      select submission.*, person.name as measured_by_name
-      from {part.everyones_submissions()}
-      join {part.people(revision)} person on person.id = submission.measured_by
-      where submission.id = latest.submission_id limit 1) cited
-    where requirement.revision = {revision}
-    """)
+      where {is_for_line} and (
+        {counts_for_line(revision)}
+        or (result.revision <= {revision} and not result.is_late_failure))
+      order by result.requirement desc, result.submission_id desc limit 1) result
+    """
 
-  Map.of(rows, each => (each.requirement, each.evidence()))
+  rows = tx.all<EvidenceRow>("select * from {as_evidence(part, revision, latest)} evidence")
+  Map.of(rows, each => (each.stored.requirement, each.evidence()))
 }
 
 fn EvidenceRow.evidence(self) -> Evidence {
   // A signature turns on what was found, by whom, and for which revision.
   claim (result.reading, result.measured_by, result.revision)
-    == (@reading.value, @submission.measured_by, @submission.revision)
+    == (@stored.reading.value, @submission.measured_by, @submission.revision)
 
   Evidence {
     submission_id: @submission.id,
@@ -182,8 +174,8 @@ fn EvidenceRow.evidence(self) -> Evidence {
     measured_by: @submission.measured_by,
     measured_by_name: @measured_by_name,
     submitted_at: @submission.submitted_at,
-    reading: @reading.value,
-    gauge: @gauge,
+    reading: @stored.reading.value,
+    gauge: @stored.gauge,
   }
 }
 
@@ -196,15 +188,12 @@ pub data Undecided is Row { requirement: Text, submission_id: Int }
 pub fn load_undecided(edit tx: Tx, part: VisiblePart) -> List<Undecided> {
   proved require part.is_whole()
 
-  if not part.rulebook(edit tx, part.latest_revision).lists_failures { return [] }
+  rulebook = part.rulebook(edit tx, part.latest_revision)
   tx.all<Undecided>("""
     select requirement, min(submission_id) as submission_id
     from (
-      select result.requirement, result.submission_id from {part.everyones_results()}
-      where result.is_failure and result.revision >= (
-        select changed_in from {part.requirements()}
-        where requirement.revision = {part.latest_revision}
-          and requirement.number = result.requirement)
+      select requirement, submission_id
+      from {visible_failures(part, part.latest_revision, rulebook)} failure
       except
       select unnest(requirements), submission_id from {part.everyones_dispositions()}) undecided
     group by requirement order by submission_id, requirement
@@ -223,21 +212,25 @@ fn load_histories(
     every _, history in result { history.revision == revision }
   }
 
-  // Failures are only passed over for a report that was signed without them, and none is dropped.
+  // None of the failures that the report lists is dropped.
   claim if succeeds {
-    not rulebook.lists_failures or any load_failures(_, seen, loaded) returned rows {
-      seen == part and loaded == revision and every row in rows { has_failure(result, row) }
+    any load_failures(_, seen, loaded, under) returned rows {
+      (seen, loaded, under) == (part, revision, rulebook)
+        and every row in rows { has_failure(result, row) }
     }
   }
 
-  if not rulebook.lists_failures { return Map() }
-  failures = load_failures(edit tx, part, revision)
+  failures = load_failures(edit tx, part, revision, rulebook)
   if failures.is_empty() { return Map() }
 
   // No pass can settle a failure that has no disposition.
   decided = load_dispositions(edit tx, part, revision)
   numbers = Set.of(failures.filter_map(row => {
-    if decided.has((row.submission.id, row.requirement)) { some(row.requirement) } else { none }
+    if decided.has((row.submission.id, row.stored.requirement)) {
+      some(row.stored.requirement)
+    } else {
+      none
+    }
   }))
 
   passes = load_passes(edit tx, part, revision, numbers.keys())
@@ -260,7 +253,7 @@ fn to_histories(
   for at, row in rows {
     invariant every done in rows[..at] { has_failure(histories, done) }
 
-    number = row.requirement
+    number = row.stored.requirement
     edit history = histories.get_or_insert_by(number, () => History {
       revision,
       passes: passes.get(number) else [],
@@ -274,30 +267,27 @@ fn to_histories(
 }
 
 spec fn has_failure(histories: Map<Text, History>, row: EvidenceRow) -> Bool {
-  histories.get(row.requirement) is some(history) and any failure in history.failures {
+  histories.get(row.stored.requirement) is some(history) and any failure in history.failures {
     found = failure.evidence
     (found.submission_id, found.serial, found.measured_by, found.reading)
-      == (row.submission.id, row.submission.serial, row.submission.measured_by, row.reading.value)
+      == (
+        row.submission.id,
+        row.submission.serial,
+        row.submission.measured_by,
+        row.stored.reading.value,
+      )
   }
 }
 
-// Returns the failures that count for the revision's lines, oldest first. As in `load_latest`, each
-// `limit` fixes the order of the joins.
-fn load_failures(edit tx: Tx, part: VisiblePart, revision: Int) -> List<EvidenceRow> {
-  tx.all<EvidenceRow>("""
-    select result.requirement, result.reading, result.gauge, cited.*
-    from {part.everyones_results()}
-    cross join lateral (
-      select changed_in from {part.requirements()}
-      where requirement.revision = {revision} and requirement.number = result.requirement limit 1) line
-    cross join lateral (
-      select submission.*, person.name as measured_by_name
-      from {part.everyones_submissions()}
-      join {part.people(revision)} person on person.id = submission.measured_by
-      where submission.id = result.submission_id limit 1) cited
-    where result.is_failure and result.revision between line.changed_in and {revision}
-    order by result.submission_id
-    """)
+// Returns the failures that the revision's report lists, oldest first.
+fn load_failures(
+  edit tx: Tx,
+  part: VisiblePart,
+  revision: Int,
+  rulebook: Rulebook,
+) -> List<EvidenceRow> {
+  failures = as_evidence(part, revision, visible_failures(part, revision, rulebook))
+  tx.all<EvidenceRow>("select * from {failures} failure order by failure.submission_id")
 }
 
 data DispositionRow is Row {
@@ -329,7 +319,7 @@ fn load_dispositions(edit tx: Tx, part: VisiblePart, revision: Int) -> Decided {
 
 data PassRow is Row { requirement: Text, pass: Pass }
 
-// Returns the passes that count for these lines. `between` and `order by` do as in `load_latest`.
+// Returns the passes that count for these lines.
 fn load_passes(
   edit tx: Tx,
   part: VisiblePart,
@@ -341,12 +331,11 @@ fn load_passes(
       coalesce(jsonb_array_length(pass.reading->'values'), 0) as value_count
     from unnest({numbers}::text[]) wanted (number)
     cross join lateral (
-      select changed_in from {part.requirements()}
-      where requirement.revision = {revision} and requirement.number = wanted.number limit 1) line
+      select * from {lines_in(part, revision)} line
+      where line.number = wanted.number limit 1) line
     cross join lateral (
       select * from {part.everyones_results()}
-      where result.requirement between wanted.number and wanted.number
-        and result.revision between line.changed_in and {revision} and not result.is_failure
+      where {is_for_line} and {counts_for_line(revision)} and not result.is_failure
       order by result.requirement, result.submission_id) pass
     cross join lateral (
       select serial, measured_by from {part.everyones_submissions()}
@@ -357,4 +346,56 @@ fn load_passes(
   for row in rows { passes.get_or_insert(row.requirement, []).push(row.pass) }
 
   passes
+}
+
+// ## What the statements share
+//
+// A report has to take a few lookups for each line, whatever Postgres's statistics say. Two tricks
+// see to that, so run slow/run after changing any statement that uses these.
+// - Each lookup is a lateral subquery with a `limit` or an `order by`, which fixes the joins'
+//   order.
+// - A line's results are picked by `is_for_line`, and ordered by requirement and then submission.
+//   Its `between` leaves the primary key as the only index that has them in that order. With `=`,
+//   Postgres may go through all of the part's results by their submissions.
+
+const is_for_line: Sql = "result.requirement between line.number and line.number"
+
+type Counting {}
+
+// Whether `result` counts for `line`, which is its requirement's in this revision.
+fn counts_for_line(revision: Int) -> sql.Fragment<Counting> {
+  "result.revision between line.changed_in and {revision}"
+}
+
+data LineRow is Row { number: Text, changed_in: Int }
+
+fn lines_in(part: VisiblePart, revision: Int) -> sql.Rows<LineRow> {
+  "select number, changed_in from {part.requirements()} where revision = {revision}"
+}
+
+// The failures that the revision's report lists, on the lines that the caller may see.
+fn visible_failures(part: VisiblePart, revision: Int, rulebook: Rulebook) -> sql.Rows<ResultRow> {
+  """
+    select result.* from {part.everyones_results()}
+    cross join lateral (
+      select changed_in from {lines_in(part, revision)} line
+      where line.number = result.requirement limit 1) line
+    where {rulebook.lists_failures} and result.is_failure and {counts_for_line(revision)}
+    """
+}
+
+// Joins each result to its submission, and to its measurer's name on this revision's report.
+fn as_evidence(
+  part: VisiblePart,
+  revision: Int,
+  results: sql.Rows<ResultRow>,
+) -> sql.Rows<EvidenceRow> {
+  """
+    select result.*, cited.* from {results} result
+    cross join lateral (
+      select submission.*, person.name as measured_by_name
+      from {part.everyones_submissions()}
+      join {part.people(revision)} person on person.id = submission.measured_by
+      where submission.id = result.submission_id limit 1) cited
+    """
 }
