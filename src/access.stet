@@ -368,6 +368,12 @@ pub Dispositions is row_ids.Table {
   fn column() -> row_ids.Column { Dispositions.whole().ids_in("id") }
 }
 
+pub fn VisiblePart.dispositions(self) -> sql.Rows<Dispositions> {
+  proved require @is_whole()
+
+  @everyones_dispositions()
+}
+
 // As with everyone's results, only src/evidence may use these.
 pub fn VisiblePart.everyones_dispositions(self) -> sql.Rows<Dispositions> {
   Dispositions.rows().where("part_id = {@id}").read_only()

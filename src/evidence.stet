@@ -4,7 +4,6 @@
 import json
 import sql { Row }
 import server/db { Tx }
-import server/row
 import ./access { LockedPart, VisiblePart }
 import ./revisions
 import ./rules/arrivals { is_overtaken }
@@ -48,57 +47,6 @@ pub fn load_open_lines(edit tx: Tx, part: VisiblePart, revision: Int) -> List<Op
   coverage.open_lines(load_visible_entries(edit tx, part, revision, rulebook), rulebook)
 }
 
-// Returns a text that stands for the revision's report as it is now. Submissions and dispositions
-// are never changed or deleted, so it's enough to count them.
-pub fn load_draft(edit tx: Tx, part: VisiblePart, revision: Int) -> Text {
-  proved require part.is_whole()
-
-  records = row.required(tx.one<Int>("""
-    select (select count(*) from {part.everyones_submissions()})
-      + (select count(*) from {part.everyones_dispositions()})
-    """))
-  "{part.id}-{revision}-{records}"
-}
-
-// Returns those of these requirements that have a result for a later revision.
-pub fn find_overtaken(
-  edit tx: Tx,
-  locked: LockedPart,
-  revision: Int,
-  numbers: [Code],
-) -> List<Code> {
-  claim if succeeds and revision == locked.part.latest_revision { result.is_empty() }
-  claim if succeeds and revision != locked.part.latest_revision {
-    any load_newest(_, part) returned newest {
-      part == locked.part
-        and result == numbers.filter(number => is_overtaken(revision, newest.get(number)))
-    }
-  }
-
-  if revision == locked.part.latest_revision { return [] }
-  newest = load_newest(edit tx, locked.part)
-  numbers.filter(number => is_overtaken(revision, newest.get(number)))
-}
-
-data NewestRow is Row { requirement: Text, revision: Int }
-
-// Returns the newest revision that each requirement has a result for.
-fn load_newest(edit tx: Tx, part: VisiblePart) -> Map<Text, Int> {
-  claim if succeeds {
-    any Tx.all<NewestRow>(_, _) returned found {
-      (every row in found { result.has(row.requirement) }) and every number, newest in result {
-        any row in found { row.requirement == number and row.revision == newest }
-      }
-    }
-  }
-
-  rows = tx.all<NewestRow>("""
-    select requirement, max(revision) as revision from {part.everyones_results()}
-    group by requirement
-    """)
-  Map.of(rows, each => (each.requirement, each.revision))
-}
-
 fn load_visible_entries(
   edit tx: Tx,
   part: VisiblePart,
@@ -124,7 +72,7 @@ fn load_visible_entries(
   coverage.pair_up(revision, revisions.load_lines(edit tx, part, revision), latest, histories)
 }
 
-data ResultRow is Row {
+pub data ResultRow is Row {
   requirement: Text,
   submission_id: Int,
   reading: json.AsText<Reading>,
@@ -180,25 +128,6 @@ fn EvidenceRow.evidence(self) -> Evidence {
 }
 
 // ## Failures
-
-pub data Undecided is Row { requirement: Text, submission_id: Int }
-
-// Returns each line's first failure that the latest revision's report lists with no disposition. It
-// loads no readings, so a part can be revised however large its report is.
-pub fn load_undecided(edit tx: Tx, part: VisiblePart) -> List<Undecided> {
-  proved require part.is_whole()
-
-  rulebook = part.rulebook(edit tx, part.latest_revision)
-  tx.all<Undecided>("""
-    select requirement, min(submission_id) as submission_id
-    from (
-      select requirement, submission_id
-      from {visible_failures(part, part.latest_revision, rulebook)} failure
-      except
-      select unnest(requirements), submission_id from {part.everyones_dispositions()}) undecided
-    group by requirement order by submission_id, requirement
-    """)
-}
 
 // Returns the history of each line that a failure counts for.
 fn load_histories(
@@ -348,6 +277,47 @@ fn load_passes(
   passes
 }
 
+// ## Passes that come too late
+
+// Returns those of these requirements that have a result for a later revision.
+pub fn find_overtaken(
+  edit tx: Tx,
+  locked: LockedPart,
+  revision: Int,
+  numbers: [Code],
+) -> List<Code> {
+  claim if succeeds and revision == locked.part.latest_revision { result.is_empty() }
+  claim if succeeds and revision != locked.part.latest_revision {
+    any load_newest(_, part) returned newest {
+      part == locked.part
+        and result == numbers.filter(number => is_overtaken(revision, newest.get(number)))
+    }
+  }
+
+  if revision == locked.part.latest_revision { return [] }
+  newest = load_newest(edit tx, locked.part)
+  numbers.filter(number => is_overtaken(revision, newest.get(number)))
+}
+
+data NewestRow is Row { requirement: Text, revision: Int }
+
+// Returns the newest revision that each requirement has a result for.
+fn load_newest(edit tx: Tx, part: VisiblePart) -> Map<Text, Int> {
+  claim if succeeds {
+    any Tx.all<NewestRow>(_, _) returned found {
+      (every row in found { result.has(row.requirement) }) and every number, newest in result {
+        any row in found { row.requirement == number and row.revision == newest }
+      }
+    }
+  }
+
+  rows = tx.all<NewestRow>("""
+    select requirement, max(revision) as revision from {part.everyones_results()}
+    group by requirement
+    """)
+  Map.of(rows, each => (each.requirement, each.revision))
+}
+
 // ## What the statements share
 //
 // A report has to take a few lookups for each line, whatever Postgres's statistics say. Two tricks
@@ -373,7 +343,18 @@ fn lines_in(part: VisiblePart, revision: Int) -> sql.Rows<LineRow> {
   "select number, changed_in from {part.requirements()} where revision = {revision}"
 }
 
-// The failures that the revision's report lists, on the lines that the caller may see.
+// The failures that the revision's report lists.
+pub fn listed_failures(
+  part: VisiblePart,
+  revision: Int,
+  rulebook: Rulebook,
+) -> sql.Rows<ResultRow> {
+  proved require part.is_whole()
+
+  visible_failures(part, revision, rulebook)
+}
+
+// Likewise, for the lines that the caller may see.
 fn visible_failures(part: VisiblePart, revision: Int, rulebook: Rulebook) -> sql.Rows<ResultRow> {
   """
     select result.* from {part.everyones_results()}

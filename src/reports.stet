@@ -13,6 +13,7 @@ import ./rules/coverage { Entry, Evidence, OpenLine, Status }
 import ./rules/plans { Operation, Requirement }
 import ./rules/rulebooks { Rulebook }
 import ./rules/settling { Disposition }
+import ./signatures
 
 pub fn add_routes(edit router: http.Router<access.Login>) {
   router.with(revisions.reads_every_failure, group => {
@@ -51,7 +52,6 @@ data ReportLine {
 
 ReportLine is Json { omits_defaults = true }
 
-pub data Signature is Json, Row { signed_by: Int, signed_at: Moment }
 data NamedSignature is Json, Row { signed_by: Int, signed_by_name: Text, signed_at: Moment }
 
 // This leaves out the part's latest revision, which may change after the report is signed.
@@ -97,7 +97,7 @@ fn show_report(employee: Employee, edit tx: Tx, id: Int, revision: Int) -> Repor
     revision: row.required(
       tx.one<Revision>("select * from {part.revisions()} where revision = {revision}")
     ),
-    draft: if signature is none { evidence.load_draft(edit tx, part, revision) } else { none },
+    draft: if signature is none { signatures.load_draft(edit tx, part, revision) } else { none },
     signature,
     open_lines: lines.count(line => line.status.is_open()),
     waived_lines: lines.count(line => line.status is :waived),

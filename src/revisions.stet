@@ -9,7 +9,7 @@ import server/owned
 import server/row_ids { Id }
 import server/verbs { Verbs }
 import ./access { Employee, Engineer, LockedPart, Parts, VisiblePart }
-import ./evidence { Undecided }
+import ./evidence
 import ./rules/criteria { Criterion }
 import ./rules/plans { Change, Flaw, Line, Lines, Operation, Plan, Requirement }
 import ./rules/words { Code, Name, Prose }
@@ -68,7 +68,7 @@ fn add_revision(engineer: Engineer, edit tx: Tx, id: Int, new: NewRevision) -> C
 
   // Each line that has an undecided failure is kept just as it was, so that it still lists it.
   claim before save(_, locked, _, lines) {
-    any evidence.load_undecided(_, part) returned undecided {
+    any load_undecided(_, part) returned undecided {
       part == locked.part and any load_lines(_, _, _) returned previous {
         every failure in undecided { plans.is_kept(previous, lines, failure.requirement) }
       }
@@ -98,7 +98,7 @@ fn add_revision(engineer: Engineer, edit tx: Tx, id: Int, new: NewRevision) -> C
   lines = plans.revise(previous, new.plan, new.revision) catch flaw { fail flaw_error(flaw) }
   if latest > 0 and plans.find_unchecked(standing, new.plan) is some(at) { fail unchecked(at) }
   proof plans.naming_a_change_reopens_a_line(standing, previous, new.plan, lines, new.revision)
-  check_keeps_undecided(evidence.load_undecided(edit tx, locked.part), lines, latest)
+  check_keeps_undecided(load_undecided(edit tx, locked.part), lines, latest)
   save(edit tx, locked, new, lines)
   Created(impact(id, new.revision, previous, lines))
 }
@@ -142,6 +142,25 @@ fn unchecked(at: Int) -> error.Error {
   )
 
   error.with_field(refusal, "plan.operations[{at}]")
+}
+
+data Undecided is Row { requirement: Text, submission_id: Int }
+
+// Returns each line's first failure that the latest revision's report lists with no disposition. It
+// loads no readings, so a part can be revised however large its report is.
+fn load_undecided(edit tx: Tx, part: VisiblePart) -> List<Undecided> {
+  proved require part.is_whole()
+
+  rulebook = part.rulebook(edit tx, part.latest_revision)
+  tx.all<Undecided>("""
+    select requirement, min(submission_id) as submission_id
+    from (
+      select requirement, submission_id
+      from {evidence.listed_failures(part, part.latest_revision, rulebook)} failure
+      except
+      select unnest(requirements), submission_id from {part.dispositions()}) undecided
+    group by requirement order by submission_id, requirement
+    """)
 }
 
 // A failure leaves the report when its line changes, so an engineer has to decide on it first.

@@ -1,13 +1,13 @@
 // Signing makes a revision's report final.
 import error
 import json { Json }
+import sql { Row }
 import server/db { Tx }
 import server/http { Created }
 import server/row
 import server/verbs { Verbs }
-import ./access { LockedPart, Writer }
+import ./access { LockedPart, VisiblePart, Writer }
 import ./evidence
-import ./reports { Signature }
 import ./revisions
 import ./rules/coverage { Approval, Refusal }
 
@@ -20,6 +20,8 @@ pub fn add_routes(edit router: http.Router<access.Login>) {
 // A null is refused, or a client that had lost its draft would sign whatever stands.
 data NewSignature { draft: Text? }
 NewSignature is Json { null_is_none = false }
+
+data Signature is Json, Row { signed_by: Int, signed_at: Moment }
 
 fn sign(
   writer: Writer,
@@ -43,23 +45,35 @@ fn sign(
 
   // A draft that the caller names is this part's and revision's, as it stands.
   claim before save(_, locked, _, _) {
-    if new.draft is some(draft) { evidence.load_draft(_, locked.part, revision) returned draft }
+    if new.draft is some(draft) { load_draft(_, locked.part, revision) returned draft }
   }
 
   // No result can be saved between the loading and the signature.
-  claim before evidence.load_draft(_, _, _) { access.lock_part(_, _, id) returned _ }
+  claim before load_draft(_, _, _) { access.lock_part(_, _, id) returned _ }
   claim before evidence.load_entries(_, _, _, _) { access.lock_part(_, _, id) returned _ }
 
   locked = access.lock_part(edit tx, writer.person, id)
   locked.check_latest(revision)
   locked.check_unsigned(edit tx, revision)
-  if new.draft is some(draft) and draft != evidence.load_draft(edit tx, locked.part, revision) {
+  if new.draft is some(draft) and draft != load_draft(edit tx, locked.part, revision) {
     fail error.conflict("That isn't this report's current draft. Read it again.", code: "changed")
   }
 
   entries = evidence.load_entries(edit tx, locked.part, revision, :current)
   approval = coverage.approve(entries, writer.person.id) catch refusal { fail explain(refusal) }
   Created(save(edit tx, locked, revision, approval))
+}
+
+// Returns a text that stands for the revision's report as it is now. Submissions and dispositions
+// are never changed or deleted, so it's enough to count them.
+pub fn load_draft(edit tx: Tx, part: VisiblePart, revision: Int) -> Text {
+  proved require part.is_whole()
+
+  records = row.required(tx.one<Int>("""
+    select (select count(*) from {part.submissions()})
+      + (select count(*) from {part.dispositions()})
+    """))
+  "{part.id}-{revision}-{records}"
 }
 
 fn explain(refusal: Refusal) -> error.Error {
