@@ -8,14 +8,15 @@ import server/row
 import server/row_ids { Id }
 import server/verbs { Verbs }
 import ./access { Dispositions, Engineer, LockedPart, VisiblePart }
-import ./revisions
+import ./plan_rows
+import ./route_limits
 import ./rules/plans { Lines }
 import ./rules/settling { Decision }
 import ./rules/words { Code, Name, Prose }
 import ./submissions { Submission }
 
 pub fn add_routes(edit router: http.Router<access.Login>) {
-  router.with(revisions.whole_drawing, group => {
+  router.with(route_limits.whole_drawing, group => {
     group.change("POST /parts/:id/revisions/:revision/dispositions", add_disposition)
   })
 }
@@ -53,7 +54,7 @@ fn add_disposition(
   claim before save(_, locked, _, _) {
     any Tx.find<Submission>(_, _, _) returned some(submission) {
       any load_failed(_, of_failed, failed_in) returned failed {
-        any revisions.load_lines(_, of_lines, loaded) returned lines {
+        any plan_rows.load_lines(_, of_lines, loaded) returned lines {
           of_failed == locked.part == of_lines
             and (failed_in, loaded) == (submission.id, revision)
             and submission.measured_by != engineer.person.id
@@ -74,7 +75,7 @@ fn add_disposition(
     new.requirements,
     submission,
     load_failed(edit tx, locked.part, submission.id),
-    revisions.load_lines(edit tx, locked.part, revision),
+    plan_rows.load_lines(edit tx, locked.part, revision),
   )
 
   if submission.measured_by == locked.holder {

@@ -5,7 +5,7 @@ import json
 import sql { Row }
 import server/db { Tx }
 import ./access { LockedPart, VisiblePart }
-import ./revisions
+import ./plan_rows
 import ./rules/arrivals { is_overtaken }
 import ./rules/coverage { Entry, Evidence, OpenLine }
 import ./rules/criteria { Reading }
@@ -24,7 +24,7 @@ pub fn load_entries(
   proved require part.is_whole()
   claim if succeeds {
     load_visible_entries(_, part, revision, rulebook) returned result
-      and any revisions.load_lines(_, seen, loaded) returned lines {
+      and any plan_rows.load_lines(_, seen, loaded) returned lines {
         seen == part and loaded == revision and result.map(entry => entry.line) == lines.values()
       }
   }
@@ -54,7 +54,7 @@ fn load_visible_entries(
   rulebook: Rulebook,
 ) -> List<Entry> {
   claim if succeeds {
-    any revisions.load_lines(_, of_lines, for_lines) returned lines {
+    any plan_rows.load_lines(_, of_lines, for_lines) returned lines {
       any load_latest(_, of_latest, for_latest) returned latest {
         any load_histories(_, of_histories, for_histories, under) returned histories {
           of_lines == part == of_latest == of_histories
@@ -69,7 +69,7 @@ fn load_visible_entries(
   part.check_has(revision)
   latest = load_latest(edit tx, part, revision)
   histories = load_histories(edit tx, part, revision, rulebook)
-  coverage.pair_up(revision, revisions.load_lines(edit tx, part, revision), latest, histories)
+  coverage.pair_up(revision, plan_rows.load_lines(edit tx, part, revision), latest, histories)
 }
 
 pub data ResultRow is Row {

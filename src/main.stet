@@ -17,13 +17,14 @@ import ./reports
 import ./submissions
 import ./revisions
 import ./parts
+import ./plan_rows
 
 // A route that's added later can't get round the claims on these.
-claim never uses revisions.save except [revisions.add_revision]
-claim never uses access.LockedPart.row except [revisions.save]
-claim never uses access.LockedPart.revisions except [revisions.save]
-claim never uses access.LockedPart.operations except [revisions.save]
-claim never uses access.LockedPart.requirements except [revisions.save]
+claim never uses plan_rows.save except [revisions.add_revision]
+claim never uses access.LockedPart.row except [plan_rows.save]
+claim never uses access.LockedPart.revisions except [plan_rows.save]
+claim never uses access.LockedPart.operations except [plan_rows.save]
+claim never uses access.LockedPart.requirements except [plan_rows.save]
 claim never uses submissions.save except [submissions.submit]
 claim never uses access.LockedPart.submissions except [submissions.save]
 claim never uses access.LockedPart.results except [submissions.save]

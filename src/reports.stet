@@ -9,6 +9,7 @@ import server/verbs { Verbs }
 import ./access { Employee, Person, VisiblePart }
 import ./evidence
 import ./revisions { Revision }
+import ./route_limits
 import ./rules/coverage { Entry, Evidence, OpenLine, Status }
 import ./rules/plans { Operation, Requirement }
 import ./rules/rulebooks { Rulebook }
@@ -16,7 +17,7 @@ import ./rules/settling { Disposition }
 import ./signatures
 
 pub fn add_routes(edit router: http.Router<access.Login>) {
-  router.with(revisions.reads_every_failure, group => {
+  router.with(route_limits.reads_every_failure, group => {
     group.query("GET /parts/:id/revisions/:revision/open", list_open)
     group.query("GET /parts/:id/revisions/:revision/report", show_report)
   })

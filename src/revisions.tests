@@ -2,6 +2,7 @@ import keys
 import tasks
 import server/scenarios
 import server/test_db
+import ./rules/plans { Requirement }
 import ./scenes {
   bores_plan, bracket_plan, decide, edited, open_lines, outcome, revise, send_bore, with_bores,
   with_shop,

@@ -8,11 +8,11 @@ import server/row
 import server/verbs { Verbs }
 import ./access { LockedPart, VisiblePart, Writer }
 import ./evidence
-import ./revisions
+import ./route_limits
 import ./rules/coverage { Approval, Refusal }
 
 pub fn add_routes(edit router: http.Router<access.Login>) {
-  router.with(revisions.reads_every_failure, group => {
+  router.with(route_limits.reads_every_failure, group => {
     group.change("POST /parts/:id/revisions/:revision/signature", sign)
   })
 }

@@ -11,18 +11,19 @@ import server/row_ids { Id }
 import server/verbs { Verbs }
 import ./access { LockedPart, Measurer, Person, Submissions, VisiblePart }
 import ./evidence
-import ./revisions
+import ./plan_rows
+import ./route_limits
 import ./rules/criteria { Reading, conforms }
 import ./rules/plans { Lines }
 import ./rules/words { Code, LegibleCode, Name }
 
 pub fn add_routes(edit router: http.Router<access.Login>) {
-  router.with(revisions.whole_drawing, group => {
+  router.with(route_limits.whole_drawing, group => {
     group.change("POST /parts/:id/revisions/:revision/submissions", submit)
   })
 
   router.query("GET /parts/:id/submissions", list_submissions)
-  router.with(revisions.reads_whole_drawing, group => {
+  router.with(route_limits.reads_whole_drawing, group => {
     group.query("GET /parts/:id/submissions/:submission_id", show_submission)
   })
 }
@@ -53,7 +54,7 @@ fn submit(
 
   // Each result is for a line that was loaded for the caller, and is judged by that line.
   claim before save(_, locked, _, _, failing) {
-    any revisions.load_lines(_, part, loaded) returned lines {
+    any plan_rows.load_lines(_, part, loaded) returned lines {
       part == locked.part
         and loaded == revision
         and can_judge_all(new.results, lines)
@@ -72,7 +73,7 @@ fn submit(
 
   // That's asked of every pass, and of no failure.
   claim before evidence.find_overtaken(_, _, _, numbers) {
-    any revisions.load_lines(_, _, _) returned lines { numbers == passes(new.results, lines) }
+    any plan_rows.load_lines(_, _, _) returned lines { numbers == passes(new.results, lines) }
   }
 
   // A processor can't ask that about anyone else's lines.
@@ -80,18 +81,18 @@ fn submit(
 
   // No failure is lost with an overtaken pass, by being either left out or refused.
   claim before save(_, _, _, saved, _) {
-    any revisions.load_lines(_, _, _) returned lines {
+    any plan_rows.load_lines(_, _, _) returned lines {
       every each in new.results { meets_its_line(each, lines) or saved.results.has(each) }
     }
   }
 
   claim before too_late(_, _) {
-    any revisions.load_lines(_, _, _) returned lines { failures(new.results, lines).is_empty() }
+    any plan_rows.load_lines(_, _, _) returned lines { failures(new.results, lines).is_empty() }
   }
 
   // A receipt means that it was saved, and lists the results that fail, and those left out.
   claim if succeeds {
-    save(_, _, _, _, _) returned _ and any revisions.load_lines(_, _, _) returned lines {
+    save(_, _, _, _, _) returned _ and any plan_rows.load_lines(_, _, _) returned lines {
       result.value.nonconforming == failures(new.results, lines)
         and any evidence.find_overtaken(_, _, _, _) returned found {
           result.value.overtaken == found
@@ -102,7 +103,7 @@ fn submit(
   locked = access.lock_part(edit tx, measurer.person, id)
   locked.part.check_has(revision)
   locked.check_unsigned(edit tx, revision)
-  lines = revisions.load_lines(edit tx, locked.part, revision)
+  lines = plan_rows.load_lines(edit tx, locked.part, revision)
   (conforming, nonconforming) = judge(new.results, lines)
 
   // A pass may arrive after the part has been revised, but not after its requirement has a result
