@@ -10,7 +10,7 @@ import server/verbs { Verbs }
 import ./access { Dispositions, Engineer, LockedPart, VisiblePart }
 import ./plan_rows
 import ./route_limits
-import ./rules/plans { Lines }
+import ./rules/deciding { Flaw }
 import ./rules/settling { Decision }
 import ./rules/words { Code, Name, Prose }
 import ./submissions { Submission }
@@ -53,12 +53,12 @@ fn add_disposition(
   // It's about someone else's failures, each of which counts for its line.
   claim before save(_, locked, _, _) {
     any Tx.find<Submission>(_, _, _) returned some(submission) {
-      any load_failed(_, of_failed, failed_in) returned failed {
+      any load_failures(_, of_failures, failed_in) returned failures {
         any plan_rows.load_lines(_, of_lines, loaded) returned lines {
-          of_failed == locked.part == of_lines
+          of_failures == locked.part == of_lines
             and (failed_in, loaded) == (submission.id, revision)
             and submission.measured_by != engineer.person.id
-            and are_failures(new.requirements, submission, failed, lines)
+            and deciding.are_failures(new.requirements, submission.revision, failures, lines)
         }
       }
     }
@@ -69,14 +69,13 @@ fn add_disposition(
   locked = access.lock_part(edit tx, engineer.person, id)
   locked.check_latest(revision)
   locked.check_unsigned(edit tx, revision)
-  submission =
-    tx.find<Submission>(locked.part.submissions(), new.submission_id) else fail no_failure(0)
-  check_failures(
-    new.requirements,
-    submission,
-    load_failed(edit tx, locked.part, submission.id),
-    plan_rows.load_lines(edit tx, locked.part, revision),
-  )
+  submission = tx.find<Submission>(locked.part.submissions(), new.submission_id)
+    else fail flaw_error(:no_failure(0))
+  failures = load_failures(edit tx, locked.part, submission.id)
+  lines = plan_rows.load_lines(edit tx, locked.part, revision)
+  deciding.check_failures(new.requirements, submission.revision, failures, lines) catch flaw {
+    fail flaw_error(flaw)
+  }
 
   if submission.measured_by == locked.holder {
     fail error.forbidden("That submission is yours.", code: "own_measurement")
@@ -86,7 +85,7 @@ fn add_disposition(
 }
 
 // Returns the requirements that the submission fails.
-fn load_failed(edit tx: Tx, part: VisiblePart, submission_id: Int) -> Set<Text> {
+fn load_failures(edit tx: Tx, part: VisiblePart, submission_id: Int) -> Set<Text> {
   Set.of(
     tx.all<Text>(
       "select requirement from {part.results()} where submission_id = {submission_id} and is_failure"
@@ -94,36 +93,11 @@ fn load_failed(edit tx: Tx, part: VisiblePart, submission_id: Int) -> Set<Text> 
   )
 }
 
-// Refuses the first number that's repeated, or has no failure in `failed` that counts for its line.
-fn check_failures(numbers: [Code], submission: Submission, failed: Set<Text>, lines: Lines) {
-  claim succeeds == are_failures(numbers, submission, failed, lines)
-
-  var seen = Set<Text>()
-  for at, number in numbers {
-    if not seen.add(number) { fail invalid(at, "That requirement is listed twice.") }
-    line = lines.get(number) else fail no_failure(at)
-    if not failed.has(number) or not line.accepts_results_from(submission.revision) {
-      fail no_failure(at)
-    }
+fn flaw_error(flaw: Flaw) -> error.Error {
+  match flaw {
+    :repeated(at) => invalid(at, "That requirement is listed twice.")
+    :no_failure(at) => invalid(at, "That submission has no failure that counts for that line.")
   }
-}
-
-spec fn are_failures(
-  numbers: [Code],
-  submission: Submission,
-  failed: Set<Text>,
-  lines: Lines,
-) -> Bool {
-  every at, number in numbers {
-    failed.has(number)
-      and lines.get(number) is some(line)
-      and line.changed_in <= submission.revision
-      and every earlier in 0..at { numbers[earlier] != number }
-  }
-}
-
-fn no_failure(at: Int) -> error.Error {
-  invalid(at, "That submission has no failure that counts for that line.")
 }
 
 fn invalid(at: Int, take reason: error.Sentence) -> error.Error {

@@ -1,6 +1,7 @@
 // A part's revisions. Each is a whole plan, and never changes, so a new drawing, tool or factory
 // takes a new revision.
 import error
+import format
 import json { Json }
 import sql { Row }
 import server/db { Page, Tx }
@@ -12,7 +13,8 @@ import ./access { Employee, Engineer, Parts, VisiblePart }
 import ./evidence
 import ./plan_rows { NewRevision, load_lines, load_operations, save }
 import ./route_limits
-import ./rules/plans { Change, Flaw, Lines, Operation, Plan }
+import ./rules/plans { Flaw, Lines, Operation, Plan }
+import ./rules/revising { Impact, Undecided }
 
 pub fn add_routes(edit router: http.Router<access.Login>) {
   router.with(route_limits.whole_drawing, group => {
@@ -26,7 +28,7 @@ pub fn add_routes(edit router: http.Router<access.Login>) {
   })
 }
 
-fn add_revision(engineer: Engineer, edit tx: Tx, id: Int, new: NewRevision) -> Created<Impact> {
+fn add_revision(engineer: Engineer, edit tx: Tx, id: Int, new: NewRevision) -> Created<Changes> {
   // What's saved is the part's next revision, and its lines follow the latest one's. That's what
   // the lemmas in rules/plans assume of each revision.
   claim before save(_, locked, saved, lines) {
@@ -69,7 +71,7 @@ fn add_revision(engineer: Engineer, edit tx: Tx, id: Int, new: NewRevision) -> C
   claim if succeeds {
     any save(_, _, _, lines) returned _ {
       any load_lines(_, _, _) returned previous {
-        result.value == impact(id, new.revision, previous, lines)
+        result.value == changes(id, new.revision, previous, lines)
       }
     }
   }
@@ -88,9 +90,10 @@ fn add_revision(engineer: Engineer, edit tx: Tx, id: Int, new: NewRevision) -> C
   lines = plans.revise(previous, new.plan, new.revision) catch flaw { fail flaw_error(flaw) }
   if latest > 0 and plans.find_unchecked(standing, new.plan) is some(at) { fail unchecked(at) }
   proof plans.naming_a_change_reopens_a_line(standing, previous, new.plan, lines, new.revision)
-  check_keeps_undecided(load_undecided(edit tx, locked.part), lines, latest)
+  undecided = load_undecided(edit tx, locked.part)
+  if revising.find_lost(undecided, lines, latest) is some(lost) { fail undecided_error(lost) }
   save(edit tx, locked, new, lines)
-  Created(impact(id, new.revision, previous, lines))
+  Created(changes(id, new.revision, previous, lines))
 }
 
 // An operation that's as it was in the last revision may still name a processor who has been shut
@@ -134,8 +137,6 @@ fn unchecked(at: Int) -> error.Error {
   error.with_field(refusal, "plan.operations[{at}]")
 }
 
-data Undecided is Row { requirement: Text, submission_id: Int }
-
 // Returns each line's first failure that the latest revision's report lists with no disposition. It
 // loads no readings, so a part can be revised however large its report is.
 fn load_undecided(edit tx: Tx, part: VisiblePart) -> List<Undecided> {
@@ -153,23 +154,12 @@ fn load_undecided(edit tx: Tx, part: VisiblePart) -> List<Undecided> {
     """)
 }
 
-// A failure leaves the report when its line changes, so an engineer has to decide on it first.
-fn check_keeps_undecided(undecided: [Undecided], lines: Lines, latest: Int) {
-  claim succeeds == every failure in undecided {
-    lines.get(failure.requirement) is some(line) and line.changed_in <= latest
-  }
-
-  for failure in undecided {
-    if lines.get(failure.requirement) is some(line) and line.accepts_results_from(latest) {
-      continue
-    }
-
-    // The number is an engineer's text. It's quoted and escaped unless it's a plain word.
-    reason = error.any_text(
-      "Requirement {failure.requirement} failed in submission {failure.submission_id}, and can't be changed or dropped until that has a disposition."
-    )
-    fail error.conflict(reason, code: "undecided_failure")
-  }
+fn undecided_error(failure: Undecided) -> error.Error {
+  // The number is an engineer's text. It's quoted and escaped unless it's a plain word.
+  reason = error.any_text(
+    "Requirement {failure.requirement} failed in submission {failure.submission_id}, and can't be changed or dropped until that has a disposition."
+  )
+  error.conflict(reason, code: "undecided_failure")
 }
 
 pub data Revision is Json, Row {
@@ -202,60 +192,25 @@ fn show_plan(employee: Employee, edit tx: Tx, id: Int, revision: Int) -> Plan {
 
 // ## What a revision forces the supplier to check again
 
-data Recheck { requirement: Text, changes: List<Change> }
+data Changes is Json { part_id: Id<Parts>, revision: Int, impact: format.Flat<Impact> }
+Changes is row_ids.Searchable { skip impact }
 
-data Impact is Json {
-  part_id: Id<Parts>,
-  revision: Int,
-  recheck: List<Recheck> = [],
-  unchanged: List<Text> = [],
-  removed: List<Text>,
+fn changes(part_id: Int, revision: Int, previous: Lines, lines: Lines) -> Changes {
+  claim (result.part_id.value, result.revision) == (part_id, revision)
+  claim result.impact.value == revising.impact(revision, previous, lines)
+
+  impact = format.Flat(revising.impact(revision, previous, lines))
+  Changes { part_id: Id(part_id), revision, impact }
 }
 
-Impact is row_ids.Searchable { skip recheck }
-
-fn impact(part_id: Int, revision: Int, previous: Lines, lines: Lines) -> Impact {
-  claim every number: Text {
-    result.removed.has(number) == (previous.has(number) and not lines.has(number))
-  }
-
-  // Each line is listed once, and it's unchanged just if the last revision's results count for it.
-  claim result.recheck.size + result.unchanged.size == lines.size
-  claim every number, line in lines {
-    result.unchanged.has(number) == (line.changed_in < revision)
-      and result.recheck.has(Recheck { requirement: number, changes: line.changes })
-        == (line.changed_in >= revision)
-  }
-
-  // Nobody is told to skip work that has changed, or to repeat work that hasn't.
-  claim if plans.follows(previous, lines, revision)
-      and every _, line in previous { line.changed_in < revision } {
-    every number: Text {
-      result.unchanged.has(number) == plans.is_kept(previous, lines, number)
-    }
-  }
-
-  removed = previous.keys().filter(number => not lines.has(number))
-  var found = Impact { part_id: Id(part_id), revision, removed }
-  for number, line in lines {
-    if line.accepts_results_from(revision - 1) {
-      found.unchanged.push(number)
-    } else {
-      found.recheck.push(Recheck { requirement: number, changes: line.changes })
-    }
-  }
-
-  found
-}
-
-fn show_changes(employee: Employee, edit tx: Tx, id: Int, revision: Int) -> Impact {
+fn show_changes(employee: Employee, edit tx: Tx, id: Int, revision: Int) -> Changes {
   claim if succeeds {
     any load_lines(_, part, loaded) returned lines {
       any load_lines(_, same, before) returned previous {
         part.id == id
           and same == part
           and (before, loaded) == (revision - 1, revision)
-          and result == impact(id, revision, previous, lines)
+          and result == changes(id, revision, previous, lines)
       }
     }
   }
@@ -263,5 +218,5 @@ fn show_changes(employee: Employee, edit tx: Tx, id: Int, revision: Int) -> Impa
   part = access.find_part(edit tx, employee.person, id)
   part.check_has(revision)
   previous = load_lines(edit tx, part, revision - 1)
-  impact(id, revision, previous, load_lines(edit tx, part, revision))
+  changes(id, revision, previous, load_lines(edit tx, part, revision))
 }
