@@ -13,8 +13,9 @@ import ./access { LockedPart, Measurer, Person, Submissions, VisiblePart }
 import ./evidence
 import ./plan_rows
 import ./route_limits
-import ./rules/criteria { Reading, conforms }
-import ./rules/plans { Lines }
+import ./rules/criteria { Reading }
+import ./rules/judging { Flaw, Result, can_judge_all, failures_in, passes_in }
+import ./rules/plans
 import ./rules/words { Code, LegibleCode, Name }
 
 pub fn add_routes(edit router: http.Router<access.Login>) {
@@ -28,7 +29,6 @@ pub fn add_routes(edit router: http.Router<access.Login>) {
   })
 }
 
-data Result { requirement: Code, reading: Reading, gauge: Name? }
 type Results = List<Result> where 1 <= it.size <= plans.max_requirements
 
 // `serial` is the sample's, and `reference` is the number of the submitter's own report.
@@ -43,7 +43,7 @@ fn submit(
   revision: Int,
   new: NewSubmission,
 ) -> Created<Receipt> {
-  // What was sent is saved in the caller's name, and only for a revision that's still open.
+  // It's saved in the caller's name, and only for a revision that's still open.
   claim before save(_, locked, saved_for, saved, _) {
     access.lock_part(_, measurer.person, id) returned locked
       and locked.holder == measurer.person.id
@@ -52,132 +52,60 @@ fn submit(
       and LockedPart.check_unsigned(locked, _, revision) returned _
   }
 
-  // Each result is for a line that was loaded for the caller, and is judged by that line.
-  claim before save(_, locked, _, _, failing) {
+  // Just its passes can be overtaken, and a processor can't ask that about anyone else's lines.
+  claim before evidence.find_overtaken(_, locked, asked, numbers) {
     any plan_rows.load_lines(_, part, loaded) returned lines {
       part == locked.part
-        and loaded == revision
+        and loaded == asked == revision
         and can_judge_all(new.results, lines)
-        and failing == failures(new.results, lines)
+        and numbers == passes_in(new.results, lines)
     }
   }
 
-  // Its results are all saved, but for those that are overtaken.
-  claim before save(_, locked, _, saved, _) {
-    any evidence.find_overtaken(_, part, asked, _) returned overtaken {
-      part == locked
-        and asked == revision
-        and saved.results == new.results.filter(each => not overtaken.has(each.requirement))
+  // A submission that has a failure is never refused as overtaken.
+  claim before overtaken_error(_) {
+    any plan_rows.load_lines(_, _, _) returned lines { failures_in(new.results, lines).is_empty() }
+  }
+
+  // Its results are marked as their lines judge them, and only overtaken passes are left out.
+  claim before save(_, locked, _, saved, failures) {
+    any plan_rows.load_lines(_, part, loaded) returned lines {
+      any evidence.find_overtaken(_, held, _, _) returned overtaken {
+        (held, part, loaded) == (locked, locked.part, revision)
+          and failures == failures_in(new.results, lines)
+          and judging.keeps_all_but(saved.results, new.results, overtaken, lines)
+      }
     }
   }
 
-  // That's asked of every pass, and of no failure.
-  claim before evidence.find_overtaken(_, _, _, numbers) {
-    any plan_rows.load_lines(_, _, _) returned lines { numbers == passes(new.results, lines) }
-  }
-
-  // A processor can't ask that about anyone else's lines.
-  claim before evidence.find_overtaken(_, _, _, _) { judge(new.results, _) returned _ }
-
-  // No failure is lost with an overtaken pass, by being either left out or refused.
-  claim before save(_, _, _, saved, _) {
-    any plan_rows.load_lines(_, _, _) returned lines {
-      every each in new.results { meets_its_line(each, lines) or saved.results.has(each) }
-    }
-  }
-
-  claim before too_late(_, _) {
-    any plan_rows.load_lines(_, _, _) returned lines { failures(new.results, lines).is_empty() }
-  }
-
-  // A receipt means that it was saved, and lists the results that fail, and those left out.
+  // A receipt means that it was saved, and lists its failures and what was left out.
   claim if succeeds {
-    save(_, _, _, _, _) returned _ and any plan_rows.load_lines(_, _, _) returned lines {
-      result.value.nonconforming == failures(new.results, lines)
-        and any evidence.find_overtaken(_, _, _, _) returned found {
-          result.value.overtaken == found
-        }
-    }
+    save(_, _, _, _, result.value.nonconforming) returned _
+      and evidence.find_overtaken(_, _, _, _) returned result.value.overtaken
   }
 
   locked = access.lock_part(edit tx, measurer.person, id)
   locked.part.check_has(revision)
   locked.check_unsigned(edit tx, revision)
   lines = plan_rows.load_lines(edit tx, locked.part, revision)
-  (conforming, nonconforming) = judge(new.results, lines)
-
-  // A pass may arrive after the part has been revised, but not after its requirement has a result
-  // for a later revision, which it could hide. A failure is never too late, whatever it comes with.
-  overtaken = evidence.find_overtaken(edit tx, locked, revision, conforming)
-  if nonconforming.is_empty() and overtaken.first() is some(number) {
-    fail too_late(new.results, number)
+  verdicts = judging.judge(new.results, lines) catch flaw { fail flaw_error(flaw) }
+  overtaken = evidence.find_overtaken(edit tx, locked, revision, verdicts.passes)
+  results = judging.results_to_save(new.results, verdicts, overtaken) catch first {
+    fail overtaken_error(first.at)
   }
 
-  proof only_passes_are_named(new.results, lines, overtaken)
-  saved = save(edit tx, locked, revision, new.without(overtaken), nonconforming)
-  Created(Receipt { id: saved, nonconforming, overtaken })
+  proof judging.only_passes_are_named(new.results, lines, overtaken)
+  saved = save(edit tx, locked, revision, NewSubmission { ..new, results }, verdicts.failures)
+  Created(Receipt { id: saved, nonconforming: verdicts.failures, overtaken })
 }
 
-// Returns the requirements that the results pass, and those that they fail. It refuses a result
-// that can't be judged.
-fn judge(results: [Result], lines: Lines) -> (List<Code>, List<Text>) {
-  claim succeeds == can_judge_all(results, lines)
-  claim if succeeds {
-    result.0 == passes(results, lines) and result.1 == failures(results, lines)
-  }
-
-  var seen = Set<Text>(), conforming = List<Code>(), nonconforming = List<Text>()
-  for at, each in results {
-    invariant conforming == passes(results[..at], lines)
-    invariant nonconforming == failures(results[..at], lines)
-
-    line = lines.get(each.requirement)
-      else fail invalid(at, "requirement", "This revision has no such requirement for you.")
-    if not seen.add(each.requirement) {
-      fail invalid(at, "requirement", "Two results are for that requirement.")
-    }
-
-    criterion = line.requirement.criterion
-    if not criterion.can_judge(each.reading) {
-      fail invalid(at, "reading", "The reading's kind or unit doesn't suit the requirement.")
-    }
-
-    if criterion.is_met_by(each.reading) {
-      conforming.push(each.requirement)
-    } else {
-      nonconforming.push(each.requirement)
-    }
-  }
-
-  (conforming, nonconforming)
-}
-
-spec fn can_judge_all(results: [Result], lines: Lines) -> Bool {
-  every at, each in results {
-    lines.get(each.requirement) is some(line)
-      and line.requirement.criterion.can_judge(each.reading)
-      and every earlier in 0..at { results[earlier].requirement != each.requirement }
-  }
-}
-
-spec fn failures(results: [Result], lines: Lines) -> [Code] {
-  results.filter(each => not meets_its_line(each, lines)).map(each => each.requirement)
-}
-
-spec fn passes(results: [Result], lines: Lines) -> [Code] {
-  results.filter(each => meets_its_line(each, lines)).map(each => each.requirement)
-}
-
-spec fn meets_its_line(each: Result, lines: Lines) -> Bool {
-  lines.get(each.requirement) is some(line) and conforms(each.reading, line.requirement.criterion)
-}
-
-// No failure shares its requirement with a pass.
-proof fn only_passes_are_named(results: [Result], lines: Lines, numbers: [Code]) {
-  require can_judge_all(results, lines)
-  require every number in numbers { passes(results, lines).has(number) }
-  claim every each in results {
-    if numbers.has(each.requirement) { meets_its_line(each, lines) }
+fn flaw_error(flaw: Flaw) -> error.Error {
+  match flaw {
+    :unknown_requirement(at) =>
+      invalid(at, "requirement", "This revision has no such requirement for you.")
+    :repeated_requirement(at) => invalid(at, "requirement", "Two results are for that requirement.")
+    :unsuited_reading(at) =>
+      invalid(at, "reading", "The reading's kind or unit doesn't suit the requirement.")
   }
 }
 
@@ -185,18 +113,9 @@ fn invalid(at: Int, field: Str, take reason: error.Sentence) -> error.Error {
   error.with_field(error.bad_request(reason, code: "invalid_result"), "results[{at}].{field}")
 }
 
-fn too_late(results: [Result], overtaken: Code) -> error.Error {
-  at = results.find_where(each => each.requirement == overtaken)
-    else panic("each pass is one of the results")
+fn overtaken_error(at: Int) -> error.Error {
   refusal = error.conflict("That requirement has a result for a later revision.", code: "overtaken")
   error.with_field(refusal, "results[{at}].requirement")
-}
-
-fn NewSubmission.without(self, numbers: [Code]) -> NewSubmission {
-  claim result.results == @results.filter(each => not numbers.has(each.requirement))
-
-  left_out = Set.of(numbers)
-  NewSubmission { ..self, results: @results.filter(each => not left_out.has(each.requirement)) }
 }
 
 data ResultRow is Row {
@@ -216,11 +135,11 @@ fn save(
   locked: LockedPart,
   revision: Int,
   new: NewSubmission,
-  failing: [Text],
+  failures: [Text],
 ) -> Id<Submissions> {
   claim if succeeds {
     any Tx.insert_all<access.Results, sql.Everyone, ResultRow>(_, _, saved) returned _ {
-      saved == to_rows(locked.part, revision, result.value, new.results, failing)
+      saved == to_rows(locked.part, revision, result.value, new.results, failures)
     }
   }
 
@@ -232,7 +151,7 @@ fn save(
 
   _ = tx.insert_all(
     locked.results(),
-    to_rows(locked.part, revision, submission_id, new.results, failing),
+    to_rows(locked.part, revision, submission_id, new.results, failures),
   )
   Id(submission_id)
 }
@@ -242,20 +161,20 @@ fn to_rows(
   revision: Int,
   submission_id: Int,
   results: [Result],
-  failing: [Text],
+  failures: [Text],
 ) -> List<ResultRow> {
   claim result.map(each => each.result()) == results
   claim every each in result {
     (each.part_id, each.revision, each.submission_id) == (part.id, revision, submission_id)
-      and each.is_failure == failing.has(each.requirement)
+      and each.is_failure == failures.has(each.requirement)
       and each.is_late_failure == (revision < part.latest_revision and each.is_failure)
   }
 
-  failed = Set.of(failing)
+  failure_set = Set.of(failures)
   var rows = List<ResultRow>()
   for position, each in results {
     Result { requirement, reading, gauge } = each
-    is_failure = failed.has(requirement)
+    is_failure = failure_set.has(requirement)
     rows.push(ResultRow {
       part_id: part.id,
       revision,
