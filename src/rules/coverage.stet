@@ -62,14 +62,9 @@ pub fn Entry.status(self, rulebook: Rulebook) -> Status {
   if not @line.accepts_results_from(evidence.revision) { return :outdated }
 
   // Nothing has arrived that could answer the last result, so only a waiver can settle that one.
-  is_waived = @history.failures.any(failure => {
-    failure.evidence.submission_id == evidence.submission_id and @history.is_waived(failure)
-  })
-
-  if not (is_waived or @line.requirement.criterion.is_met_by(evidence.reading)) {
-    return :nonconforming
-  }
-
+  is_acceptable = @history.has_waiver_for(evidence.submission_id)
+    or @line.requirement.criterion.is_met_by(evidence.reading)
+  if not is_acceptable { return :nonconforming }
   if not @history.failures.all(failure => @history.is_settled(failure)) { return :unresolved }
   if rulebook.bars_scrapped_samples and @history.has_scrapped(evidence.serial) {
     return :unresolved

@@ -27,16 +27,27 @@ pub data Pass is Row { submission_id: Int, serial: Text, value_count: Int, measu
 // `passes` has the passes that count. Submissions' ids are in the order that they arrived.
 pub data History { revision: Int, failures: List<Failure> = [], passes: List<Pass> = [] }
 
+// A later result that may settle a failure. It's either a pass, or a failure that stands waived.
+data Answer { submission_id: Int, serial: Str, value_count: Int }
+
 pub fn History.has_scrapped(self, serial: Str) -> Bool {
-  @failures.any(failure => failure.decision() == :scrap and failure.evidence.serial == serial)
+  @failures.any(
+    failure => failure.standing()?.decision == :scrap and failure.evidence.serial == serial
+  )
 }
 
+// Whether the failure stands waived in this very revision, so that it needs no answer.
 pub fn History.is_waived(self, failure: Failure) -> Bool {
   claim result == is_waived_in(failure, @revision)
 
-  failure.dispositions.last() is some(standing)
+  failure.standing() is some(standing)
     and standing.decision is :waiver
     and standing.revision == @revision
+}
+
+// Whether this submission's result is a failure that's waived in this revision.
+pub fn History.has_waiver_for(self, submission_id: Int) -> Bool {
+  @failures.any(failure => failure.evidence.submission_id == submission_id and @is_waived(failure))
 }
 
 pub fn History.is_settled(self, failure: Failure) -> Bool {
@@ -60,37 +71,41 @@ pub fn History.needs_passes_of(self, person: Int) -> Bool {
 }
 
 fn History.is_settled_by(self, passes: [Pass], failure: Failure) -> Bool {
-  decision = failure.decision() else return false
+  decision = failure.standing()?.decision else return false
   @is_waived(failure)
-    or passes.any(pass => {
-      failure.is_answered(decision, pass.submission_id, pass.serial, pass.value_count)
-    })
-    or @failures.any(other => {
-      found = other.evidence
-      other.decision() == :waiver
-        and failure.is_answered(decision, found.submission_id, found.serial, other.value_count())
-    })
+    or passes.any(pass => failure.is_answered(decision, pass.as_answer()))
+    or @failures.any(
+      other => other.as_answer() is some(answer) and failure.is_answered(decision, answer)
+    )
 }
 
-fn Failure.decision(self) -> Decision? { @dispositions.last()?.decision }
+// Of a failure's dispositions, the last stands.
+fn Failure.standing(self) -> read Frozen<Disposition>? { @dispositions.last() }
 
 fn Failure.value_count(self) -> Int {
   if @evidence.reading is :measured(found) { found.values.size } else { 0 }
 }
 
-// Whether an acceptable result with this submission, serial and number of values answers it.
-fn Failure.is_answered(
-  self,
-  decision: Decision,
-  submission_id: Int,
-  serial: Str,
-  value_count: Int,
-) -> Bool {
-  if submission_id <= @evidence.submission_id { return false }
-  is_as_thorough = value_count >= @value_count()
+fn Pass.as_answer(self) -> Answer {
+  Answer { submission_id: @submission_id, serial: @serial, value_count: @value_count }
+}
+
+// A waiver from any revision makes a failure as good as a pass, for answering an earlier one.
+fn Failure.as_answer(self) -> Answer? {
+  if @standing()?.decision != :waiver { return none }
+  Answer {
+    submission_id: @evidence.submission_id,
+    serial: @evidence.serial,
+    value_count: @value_count(),
+  }
+}
+
+fn Failure.is_answered(self, decision: Decision, answer: Answer) -> Bool {
+  if answer.submission_id <= @evidence.submission_id { return false }
+  is_as_thorough = answer.value_count >= @value_count()
   match decision {
-    :rework => is_as_thorough and serial == @evidence.serial
-    :scrap => is_as_thorough and serial != @evidence.serial
+    :rework => is_as_thorough and answer.serial == @evidence.serial
+    :scrap => is_as_thorough and answer.serial != @evidence.serial
     :error => true
     :waiver => is_as_thorough
   }
