@@ -72,14 +72,14 @@ fn load_visible_entries(
   coverage.pair_up(revision, plan_rows.load_lines(edit tx, part, revision), latest, histories)
 }
 
-pub data ResultRow is Row {
+data EvidenceRow is Row {
   requirement: Text,
   submission_id: Int,
   reading: json.AsText<Reading>,
   gauge: Text?,
+  submission: Submission,
+  measured_by_name: Text,
 }
-
-data EvidenceRow is Row { stored: ResultRow, submission: Submission, measured_by_name: Text }
 
 // Returns each requirement's last result to arrive, of those for this revision and earlier ones.
 // It passes over a late failure if the line has changed since. rules/arrivals proves that what's
@@ -87,10 +87,9 @@ data EvidenceRow is Row { stored: ResultRow, submission: Submission, measured_by
 fn load_latest(edit tx: Tx, part: VisiblePart, revision: Int) -> Map<Text, Evidence> {
   claim if succeeds {
     any Tx.all<EvidenceRow>(_, _) returned found {
-      (every row in found { result.has(row.stored.requirement) })
-        and every number, cited in result {
-          any row in found { row.stored.requirement == number and row.evidence() == cited }
-        }
+      (every row in found { result.has(row.requirement) }) and every number, cited in result {
+        any row in found { row.requirement == number and row.evidence() == cited }
+      }
     }
   }
 
@@ -106,13 +105,13 @@ fn load_latest(edit tx: Tx, part: VisiblePart, revision: Int) -> Map<Text, Evide
     """
 
   rows = tx.all<EvidenceRow>("select * from {as_evidence(part, revision, latest)} evidence")
-  Map.of(rows, each => (each.stored.requirement, each.evidence()))
+  Map.of(rows, each => (each.requirement, each.evidence()))
 }
 
 fn EvidenceRow.evidence(self) -> Evidence {
   // A signature turns on what was found, by whom, and for which revision.
   claim (result.reading, result.measured_by, result.revision)
-    == (@stored.reading.value, @submission.measured_by, @submission.revision)
+    == (@reading.value, @submission.measured_by, @submission.revision)
 
   Evidence {
     submission_id: @submission.id,
@@ -122,8 +121,8 @@ fn EvidenceRow.evidence(self) -> Evidence {
     measured_by: @submission.measured_by,
     measured_by_name: @measured_by_name,
     submitted_at: @submission.submitted_at,
-    reading: @stored.reading.value,
-    gauge: @stored.gauge,
+    reading: @reading.value,
+    gauge: @gauge,
   }
 }
 
@@ -155,11 +154,7 @@ fn load_histories(
   // No pass can settle a failure that has no disposition.
   decided = load_dispositions(edit tx, part, revision)
   numbers = Set.of(failures.filter_map(row => {
-    if decided.has((row.submission.id, row.stored.requirement)) {
-      some(row.stored.requirement)
-    } else {
-      none
-    }
+    if decided.has((row.submission_id, row.requirement)) { some(row.requirement) } else { none }
   }))
 
   passes = load_passes(edit tx, part, revision, numbers.keys())
@@ -182,13 +177,13 @@ fn to_histories(
   for at, row in rows {
     invariant every done in rows[..at] { has_failure(histories, done) }
 
-    number = row.stored.requirement
+    number = row.requirement
     edit history = histories.get_or_insert_by(number, () => History {
       revision,
       passes: passes.get(number) else [],
     })
 
-    dispositions = decided.get((row.submission.id, number)) else []
+    dispositions = decided.get((row.submission_id, number)) else []
     history.failures.push(Failure { evidence: row.evidence(), dispositions })
   }
 
@@ -196,15 +191,10 @@ fn to_histories(
 }
 
 spec fn has_failure(histories: Map<Text, History>, row: EvidenceRow) -> Bool {
-  histories.get(row.stored.requirement) is some(history) and any failure in history.failures {
+  histories.get(row.requirement) is some(history) and any failure in history.failures {
     found = failure.evidence
     (found.submission_id, found.serial, found.measured_by, found.reading)
-      == (
-        row.submission.id,
-        row.submission.serial,
-        row.submission.measured_by,
-        row.stored.reading.value,
-      )
+      == (row.submission.id, row.submission.serial, row.submission.measured_by, row.reading.value)
   }
 }
 
@@ -322,8 +312,8 @@ fn load_newest(edit tx: Tx, part: VisiblePart) -> Map<Text, Int> {
 //
 // A report has to take a few lookups for each line, whatever Postgres's statistics say. Two tricks
 // see to that, so run slow/run after changing any statement that uses these.
-// - Each lookup is a lateral subquery with a `limit` or an `order by`, which fixes the joins'
-//   order.
+// - Each lookup is a lateral subquery with a `limit` or an `order by`, which fixes the order of
+//   the joins.
 // - A line's results are picked by `is_for_line`, and ordered by requirement and then submission.
 //   Its `between` leaves the primary key as the only index that has them in that order. With `=`,
 //   Postgres may go through all of the part's results by their submissions.
@@ -341,6 +331,13 @@ data LineRow is Row { number: Text, changed_in: Int }
 
 fn lines_in(part: VisiblePart, revision: Int) -> sql.Rows<LineRow> {
   "select number, changed_in from {part.requirements()} where revision = {revision}"
+}
+
+pub data ResultRow is Row {
+  requirement: Text,
+  submission_id: Int,
+  reading: json.AsText<Reading>,
+  gauge: Text?,
 }
 
 // The failures that the revision's report lists.
