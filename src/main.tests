@@ -344,12 +344,42 @@ fn Model.open(self, worker: Worker, revision: Int) -> List<Feature> {
 type Lag = Int where 0 <= it <= 3
 type Edits = List<Edit> where it.size <= 2
 
+type Findings = List<Finding> where it.size <= 2
+
+// What one person submits at once. `next` is for the lines after `feature`, going round the first
+// three, so a sheet never repeats one.
+data Sheet {
+  by: Worker,
+  lag: Lag,
+  feature: Feature,
+  found: Finding,
+  next: Findings,
+  sample: Sample,
+}
+
+fn Sheet.findings(self) -> List<(Feature, Finding)> {
+  var findings: List<(Feature, Finding)> = [(@feature, @found)]
+  for at, found in @next {
+    findings.push((Feature.all[(Int(@feature) + 1 + at) % 3], found))
+  }
+
+  findings
+}
+
+fn measure(
+  by: Worker,
+  lag: Lag,
+  feature: Feature,
+  found: Finding,
+  next: Findings = [],
+  sample: Sample = Sample {},
+) -> Action {
+  :submit(Sheet { by, lag, feature, found, next, sample })
+}
+
 type Action =
   | change(Edits)
-  | measure(by: Worker, lag: Lag, feature: Feature, found: Finding)
-  | measure_both(by: Worker, lag: Lag, bore: Finding, burrs: Finding)
-  | measure_three(by: Worker, lag: Lag, found: [Finding; 3])
-  | measure_bore(by: Worker, lag: Lag, found: Finding, sample: Sample)
+  | submit(Sheet)
   | pass_open_lines(by: Worker, lag: Lag)
   | decide(by: Worker?, lag: Lag, submissions_since: Lag, choice: Choice)
   | decide_unsettled(Choice)
@@ -359,22 +389,12 @@ type Action =
   | shut_out_or_readmit(Worker)
   | rename(Worker?, Alias)  // As in a Ruling, none is the shop's engineer.
 
+fn Model.revision_at(self, lag: Lag) -> Int { max(@latest() - lag, 1) }
+
 fn Model.act(edit self, action: Action) {
   match action {
     :change(edits) => @change(edits)
-    :measure(by, lag, feature, found) => @measure(by, max(@latest() - lag, 1), [(feature, found)])
-    :measure_both(by, lag, bore, burrs) =>
-      @measure(by, max(@latest() - lag, 1), [(:bore, bore), (:burrs, burrs)])
-    :measure_three(by, lag, found) => {
-      findings: List<(Feature, Finding)> = [
-        (:coating, found[0]),
-        (:bore, found[1]),
-        (:burrs, found[2]),
-      ]
-      @measure(by, max(@latest() - lag, 1), findings)
-    }
-    :measure_bore(by, lag, found, sample) =>
-      @measure(by, max(@latest() - lag, 1), [(:bore, found)], sample)
+    :submit(sheet) => @measure(sheet.by, @revision_at(sheet.lag), sheet.findings(), sheet.sample)
     :decide(by, lag, since, choice) => {
       var ids = @marks.map(mark => mark.submission)
       ids.dedup()
@@ -386,7 +406,7 @@ fn Model.act(edit self, action: Action) {
         results.filter(mark => not mark.passes)
       }
 
-      @decide(by, max(@latest() - lag, 1), named, choice)
+      @decide(by, @revision_at(lag), named, choice)
     }
     :decide_unsettled(choice) => for feature in copy @drawing(@latest()).features {
       for mark in @failures(feature, @latest()) {
@@ -394,13 +414,13 @@ fn Model.act(edit self, action: Action) {
       }
     }
     :pass_open_lines(by, lag) => {
-      revision = max(@latest() - lag, 1)
+      revision = @revision_at(lag)
       open = @open(by, revision)
       if not open.is_empty() {
         @measure(by, revision, open.map(each => (each, Finding.good)))
       }
     }
-    :read_draft(lag) => @read_draft(max(@latest() - lag, 1))
+    :read_draft(lag) => @read_draft(@revision_at(lag))
     :sign(worker) => @sign(worker)
     :sign_superseded => expect outcome(sign_as(@shop.writer, @latest() - 1))
       == if @latest() == 1 { "404" } else { "409 superseded" }
@@ -688,13 +708,20 @@ fn compare(actions: [Action]) {
 
 // ## Histories
 
-type Actions = List<Action> where it.size <= 14
+// A sheet is just one kind of action in ten, and should be about a third of a history. So a turn
+// submits one if both of its coins are heads.
+data Turn { coins: [Bool; 2], sheet: Sheet, other: Action }
+type Turns = List<Turn> where it.size <= 14
 
-test "the server agrees with the model" (actions: Actions) {
+fn Turn.action(self) -> Action {
+  if @coins[0] and @coins[1] { :submit(@sheet) } else { @other }
+}
+
+test "the server agrees with the model" (turns: Turns) {
   set_time_limit(5m)
 
   // It starts with every line covered, so that a few actions can reach a signature.
-  compare([Action.pass_open_lines(:ann, 0)] + actions)
+  compare([Action.pass_open_lines(:ann, 0)] + turns.map(turn => turn.action()))
 }
 
 data Arrival { is_by_ann: Bool, lag: Lag, bore: Finding, burrs: Finding }
@@ -704,14 +731,14 @@ type Arrivals = List<Arrival> where it.size <= 6
 // any of three revisions, and line 2 in none.
 test "results for four revisions arrive in any order" (rewords: [Bool; 3], arrivals: Arrivals) {
   set_time_limit(5m)
-  var actions: List<Action> = [:measure(:plater, 0, :coating, :good)]
+  var actions: List<Action> = [measure(:plater, 0, :coating, :good)]
   for is_reworded in rewords {
     actions.push(if is_reworded { :change([:reword(:bore)]) } else { :change([]) })
   }
 
   for each in arrivals {
     by: Worker = if each.is_by_ann { :ann } else { :bo }
-    actions.push(:measure_both(by, each.lag, each.bore, each.burrs))
+    actions.push(measure(by, each.lag, :bore, each.bore, next: [each.burrs]))
   }
 
   compare(actions + settle_and_sign())
@@ -724,10 +751,11 @@ test "a late sheet follows passes of any of its lines" (
   set_time_limit(5m)
   var actions: List<Action> = [:change([])]
   for at, feature in first_drawing().features {
-    if has_passed[at] { actions.push(:measure(:ann, 0, feature, :good)) }
+    if has_passed[at] { actions.push(measure(:ann, 0, feature, :good)) }
   }
 
-  compare(actions + [Action.measure_three(:ann, 1, sheet), :sign(:bo)])
+  late = measure(:ann, 1, :coating, sheet[0], next: sheet[1..])
+  compare(actions + [late, :sign(:bo)])
 }
 
 fn settle_and_sign() -> List<Action> {
@@ -740,7 +768,7 @@ test "the plan is edited after each failure, decided or not" (setbacks: [Setback
   set_time_limit(5m)
   var actions: List<Action> = [:change([:add_or_drop(:color)])]
   for each in setbacks {
-    actions.push(:measure(:ann, if each.is_late { 1 } else { 0 }, each.feature, :bad))
+    actions.push(measure(:ann, if each.is_late { 1 } else { 0 }, each.feature, :bad))
     if each.choice is some(choice) { actions.push(:decide(none, 0, 0, choice)) }
     actions.push(:change(each.edits))
   }
@@ -759,7 +787,9 @@ test "failures and their dispositions pile up on one line" (rounds: Rounds) {
   var actions: List<Action> = [:pass_open_lines(:ann, 0)]
   for each in rounds {
     if each.is_revised { actions.push(:change([])) }
-    actions.push(:measure_bore(:ann, if each.is_late { 1 } else { 0 }, each.found, each.sample))
+    actions.push(
+      measure(:ann, if each.is_late { 1 } else { 0 }, :bore, each.found, sample: each.sample)
+    )
     for (since, choice) in each.decisions { actions.push(:decide(none, 0, since, choice)) }
   }
 
@@ -778,39 +808,42 @@ test "whoever rechecked a failure tries to sign" (
   set_time_limit(5m)
   var actions: List<Action> = [
     :pass_open_lines(:bo, 0),
-    :measure_bore(:bo, 0, :bad, Sample { places: 2 }),
+    measure(:bo, 0, :bore, :bad, sample: Sample { places: 2 }),
     :decide(none, 0, 0, choice),
   ]
 
   for each in rechecks {
     if each.is_revised { actions.push(:change([])) }
-    actions.push(:measure_bore(if each.is_by_ann { :ann } else { :bo }, 0, :good, each.sample))
+    actions.push(
+      measure(if each.is_by_ann { :ann } else { :bo }, 0, :bore, :good, sample: each.sample)
+    )
   }
 
-  compare(actions + [Action.measure_bore(:bo, 0, :good, last), :sign(:ann)])
+  compare(actions + [measure(:bo, 0, :bore, :good, sample: last), :sign(:ann)])
 }
 
-test "anything may happen between reading a draft and signing it" (meanwhile: [Action; 2]) {
+test "anything may happen between reading a draft and signing it" (meanwhile: [Turn; 2]) {
   set_time_limit(5m)
   start: List<Action> = [
     :pass_open_lines(:ann, 0),
     :change([]),
-    :measure(:ann, 0, :bore, :bad),
+    measure(:ann, 0, :bore, :bad),
     :decide_unsettled(:waiver),
     :read_draft(0),
   ]
 
-  compare(start + meanwhile + [Action.decide_unsettled(:waiver), :sign(:bo)])
+  actions = start + meanwhile.map(turn => turn.action())
+  compare(actions + [Action.decide_unsettled(:waiver), :sign(:bo)])
 }
 
 test "a late failure doesn't decide a changed line's status, or who may sign for it" {
   compare([
     :pass_open_lines(:plater, 0),
     :change([:retool(:milling)]),
-    :measure(:ann, 1, :burrs, :bad),
-    :measure(:ann, 1, :burrs, :good),
+    measure(:ann, 1, :burrs, :bad),
+    measure(:ann, 1, :burrs, :good),
     :pass_open_lines(:ann, 0),
-    :measure_both(:bo, 1, :bad, :no_go),
+    measure(:bo, 1, :bore, :bad, next: [:no_go]),
     :decide(:ann, 0, 0, :waiver),
     :sign(:ann),
     :sign(:bo),
@@ -819,10 +852,10 @@ test "a late failure doesn't decide a changed line's status, or who may sign for
 
 test "whoever found or decided a failure can't sign until its line changes" {
   compare([
-    :measure(:plater, 0, :coating, :bad),
+    measure(:plater, 0, :coating, :bad),
     :decide(:ann, 0, 0, :scrap),
     :decide(none, 0, 0, :waiver),
-    :measure(:bo, 0, :bore, :no_go),
+    measure(:bo, 0, :bore, :no_go),
     :decide(:bo, 0, 0, :error),
     :decide(none, 0, 0, :error),
     :change([:move(:burrs, :anodizing), :move(:bore, :anodizing)]),
@@ -834,7 +867,7 @@ test "whoever found or decided a failure can't sign until its line changes" {
 
 test "people swap names before and after a signature" {
   compare([
-    :measure(:plater, 0, :coating, :bad),
+    measure(:plater, 0, :coating, :bad),
     :decide(none, 0, 0, :rework),
     :pass_open_lines(:ann, 0),
     :change([]),
@@ -856,10 +889,10 @@ test "a requirement is added, dropped, restored and moved" {
     :pass_open_lines(:ann, 0),
     :change([:add_or_drop(:color), :add_or_drop(:burrs)]),
     :sign(:bo),
-    :measure(:bo, 0, :burrs, :good),
-    :measure(:bo, 0, :color, :good),
+    measure(:bo, 0, :burrs, :good),
+    measure(:bo, 0, :color, :good),
     :change([:add_or_drop(:burrs), :reorder]),
-    :measure(:ann, 2, :burrs, :good),
+    measure(:ann, 2, :burrs, :good),
     :sign(:ann),
     :pass_open_lines(:ann, 0),
     :sign(:bo),
@@ -867,7 +900,7 @@ test "a requirement is added, dropped, restored and moved" {
     :pass_open_lines(:plater, 0),
     :sign_superseded,
     :sign(:bo),
-    :measure(:ann, 3, :coating, :bad),
+    measure(:ann, 3, :coating, :bad),
   ])
 }
 
@@ -901,12 +934,12 @@ test "results arrive several revisions late" {
     :change([:retool(:milling)]),
     :change([:retool(:milling), :loosen(:bore)]),
     :pass_open_lines(:ann, 3),
-    :measure(:plater, 2, :coating, :bad),
-    :measure(:plater, 3, :coating, :good),
-    :measure(:bo, 1, :bore, :good),
-    :measure(:bo, 2, :bore, :bad),
+    measure(:plater, 2, :coating, :bad),
+    measure(:plater, 3, :coating, :good),
+    measure(:bo, 1, :bore, :good),
+    measure(:bo, 2, :bore, :bad),
     :pass_open_lines(:ann, 0),
-    :measure(:ann, 1, :coating, :bad),
+    measure(:ann, 1, :coating, :bad),
     :sign(:bo),
   ])
 }
@@ -914,7 +947,7 @@ test "results arrive several revisions late" {
 test "every kind of line is failed without a value" {
   compare([
     :pass_open_lines(:ann, 0),
-    :measure(:ann, 0, each(Feature.bore, Feature.burrs, Feature.coating), :no_go),
+    measure(:ann, 0, each(Feature.bore, Feature.burrs, Feature.coating), :no_go),
     :sign(:bo),
     :pass_open_lines(:ann, 0),
     :sign(:bo),
@@ -926,19 +959,19 @@ test "every kind of line is failed without a value" {
 test "work passes from one processor to another" {
   compare([
     :change([:add_or_drop(:color), :assign(:painting, :painter)]),
-    :measure(:painter, 0, :coating, :good),
-    :measure(:painter, 1, :coating, :good),
+    measure(:painter, 0, :coating, :good),
+    measure(:painter, 1, :coating, :good),
     :pass_open_lines(:painter, 0),
     :pass_open_lines(:plater, 1),
     :change([:move(:coating, :painting)]),
-    :measure(:plater, 0, :coating, :good),
-    :measure(:plater, 1, :coating, :bad),
+    measure(:plater, 0, :coating, :good),
+    measure(:plater, 1, :coating, :bad),
     :pass_open_lines(:painter, 0),
-    :measure(:plater, 1, :coating, :good),
+    measure(:plater, 1, :coating, :good),
     :sign(:painter),
     :change([:assign(:anodizing, :ann), :relocate(:painting)]),
     :change([:add_or_drop_stage(:anodizing), :relocate(:painting)]),
-    :measure(:plater, 3, :coating, :good),
+    measure(:plater, 3, :coating, :good),
     :change([:assign(:milling, :plater)]),
   ])
 }
@@ -952,7 +985,7 @@ test "work goes on while processors are shut out" {
     :change([:retool(:anodizing)]),
     :change([:assign(:painting, :plater)]),
     :change([:assign(:anodizing, :painter)]),
-    :measure(:plater, 0, :coating, :bad),
+    measure(:plater, 0, :coating, :bad),
     :pass_open_lines(:ann, 0),
     :sign(:bo),
     :shut_out_or_readmit(:plater),
