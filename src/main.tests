@@ -114,6 +114,10 @@ fn Drawing.setup(self, stage: Stage) -> Setup? {
   if @stages.has(stage) { @setups[Int(stage)] } else { none }
 }
 
+fn Drawing.changed_stages(self, before: Drawing) -> List<Stage> {
+  @stages.filter(stage => @setup(stage) != before.setup(stage))
+}
+
 fn Drawing.names(self, stage: Stage) -> Bool {
   @features.any(feature => @callouts[Int(feature)].stage == stage)
 }
@@ -223,24 +227,23 @@ table Alias | spelled: Str {
   other     | "Other"
 }
 
-// An unsigned report's `draft`, and all that the part had when it was read.
-data Draft { text: Text, revision: Int, marks: List<Mark>, rulings: List<Ruling> }
+// All that the part had when a report of this revision was read.
+data Seen { revision: Int, marks: List<Mark>, rulings: List<Ruling> }
 
 data Model {
-  shop: Shop,
-  workers: List<TestClient>,
   drawings: List<Drawing>,
   names: List<Text> = ["Eve", "Ivy", "Walt", "Plater", "Ann", "Bo", "Painter"],  // by account
   marks: List<Mark> = [],  // in the order that they were saved
   rulings: List<Ruling> = [],  // likewise
-  signed: List<(Int, Text)> = [],  // each signed revision, and its report at the time
+  signed: List<Int> = [],  // revisions
   shut_out: List<Worker> = [],  // the processors who have no role at the moment
-  draft: Draft? = none,  // the one that the next signature names
 }
 
 fn Model.latest(self) -> Int { @drawings.size }
 fn Model.drawing(self, revision: Int) -> Drawing { @drawings[revision - 1] }
-fn Model.is_closed(self, revision: Int) -> Bool { @signed.any(each => each.0 >= revision) }
+fn Model.is_closed(self, revision: Int) -> Bool { @signed.any(each => each >= revision) }
+
+fn Model.seen(self, revision: Int) -> Seen { Seen { revision, marks: @marks, rulings: @rulings } }
 
 fn Model.can_reach_part(self, worker: Worker) -> Bool {
   not worker.is_outside or Stage.all.any(stage => @drawing(@latest()).gives_to(stage, worker))
@@ -290,10 +293,13 @@ fn Model.rulings_on(self, mark: Mark, revision: Int) -> List<Ruling> {
   })
 }
 
-// The failures that the revision's report lists with no disposition.
+// The failures that the revision's report lists.
+fn Model.listed(self, revision: Int) -> List<Mark> {
+  @drawing(revision).features.flat_map(feature => @failures(feature, revision))
+}
+
 fn Model.undecided(self, revision: Int) -> List<Mark> {
-  listed = @drawing(revision).features.flat_map(feature => @failures(feature, revision))
-  listed.filter(mark => @rulings_on(mark, revision).is_empty())
+  @listed(revision).filter(mark => @rulings_on(mark, revision).is_empty())
 }
 
 fn Model.is_waived(self, mark: Mark, revision: Int) -> Bool {
@@ -336,6 +342,91 @@ fn Model.open(self, worker: Worker, revision: Int) -> List<Feature> {
   @drawing(revision)
     .features_for(worker)
     .filter(each => @status(each, revision) is not "covered" | "waived")
+}
+
+// ## What each request should get, as `scenes.outcome` words it
+
+// The undecided failures that this drawing would take off the report, as the next revision.
+fn Model.at_risk(self, after: Drawing) -> List<Mark> {
+  before = @drawing(@latest())
+  @undecided(@latest()).filter(mark => after.work(mark.feature) != before.work(mark.feature))
+}
+
+// It's for a drawing that may follow the latest one.
+fn Model.revising(self, after: Drawing) -> Text {
+  changed = after.changed_stages(@drawing(@latest()))
+  if changed.first_where(stage => not after.names(stage)) is some(unchecked) {
+    at = after.stages.find(unchecked) else panic("it's one of the stages")
+    "400 unchecked_operation plan.operations[{at}]"
+  } else if not @at_risk(after).is_empty() {
+    "409 undecided_failure"
+  } else {
+    "201"
+  }
+}
+
+fn Model.overtaken(self, revision: Int, findings: [(Feature, Finding)]) -> List<Feature> {
+  findings
+    .filter(each => each.1 is :good)
+    .map(each => each.0)
+    .filter(feature => @marks.any(mark => mark.feature == feature and mark.revision > revision))
+}
+
+fn Model.submitting(self, by: Worker, revision: Int, findings: [(Feature, Finding)]) -> Text {
+  (allowed, overtaken) = (@drawing(revision).features_for(by), @overtaken(revision, findings))
+  if @shut_out.has(by) {
+    "403 wrong_role"
+  } else if not @can_reach_part(by) {
+    "404"
+  } else if @is_closed(revision) {
+    "409 signed"
+  } else if findings.find_where(each => not allowed.has(each.0)) is some(at) {
+    "400 invalid_result results[{at}].requirement"
+  } else if findings.all(each => each.1 is :good)
+      and findings.find_where(each => overtaken.has(each.0)) is some(at) {
+    "409 overtaken results[{at}].requirement"
+  } else {
+    "201"
+  }
+}
+
+// `named` are some of one submission's results.
+fn Model.deciding(self, by: Worker?, revision: Int, named: [Mark]) -> Text {
+  if by?.is_outside == true {
+    "403 wrong_role"
+  } else if revision < @latest() {
+    "409 superseded"
+  } else if @is_closed(revision) {
+    "409 signed"
+  } else if named.find_where(mark => not @failures(mark.feature, revision).has(mark)) is some(at) {
+    "400 invalid_disposition requirements[{at}]"
+  } else if by == named[0].by {
+    "403 own_measurement"
+  } else {
+    "201"
+  }
+}
+
+// It's for the latest revision. `draft` is what the signer read, if they name a draft.
+fn Model.signing(self, by: Worker, draft: Seen?) -> Text {
+  revision = @latest()
+  listed = @listed(revision)
+  if by.is_outside {
+    "403 wrong_role"
+  } else if @is_closed(revision) {
+    "409 signed"
+  } else if draft is some(seen) and seen != @seen(revision) {
+    "409 changed"
+  } else if not @open(by, revision).is_empty() {
+    "409 uncovered"
+  } else if @drawing(revision).features.any(feature => @cited(feature, revision)?.by == by)
+      or listed.any(mark => mark.by == by or not @is_settled(mark, revision, without: by)) {
+    "403 own_measurement"
+  } else if listed.any(mark => @rulings_on(mark, revision).any(ruling => ruling.by == by)) {
+    "403 own_disposition"
+  } else {
+    "201"
+  }
 }
 
 // ## Actions, which are taken in both
@@ -389,17 +480,28 @@ type Action =
   | shut_out_or_readmit(Worker)
   | rename(Worker?, Alias)  // As in a Ruling, none is the shop's engineer.
 
-fn Model.revision_at(self, lag: Lag) -> Int { max(@latest() - lag, 1) }
+// An unsigned report's `draft`.
+data Draft { text: Text, seen: Seen }
 
-fn Model.act(edit self, action: Action) {
+data Driver {
+  shop: Shop,
+  workers: List<TestClient>,
+  model: Model,
+  signed_reports: Map<Int, Text> = Map(),  // by revision, as they read when they were signed
+  draft: Draft? = none,                    // the one that the next signature names
+}
+
+fn Driver.revision_at(self, lag: Lag) -> Int { max(@model.latest() - lag, 1) }
+
+fn Driver.act(edit self, action: Action) {
   match action {
     :change(edits) => @change(edits)
-    :submit(sheet) => @measure(sheet.by, @revision_at(sheet.lag), sheet.findings(), sheet.sample)
+    :submit(sheet) => @submit(sheet.by, @revision_at(sheet.lag), sheet.findings(), sheet.sample)
     :decide(by, lag, since, choice) => {
-      var ids = @marks.map(mark => mark.submission)
+      var ids = @model.marks.map(mark => mark.submission)
       ids.dedup()
       submission = ids.get(ids.size - 1 - since) else return
-      results = @marks.filter(mark => mark.submission == submission)
+      results = @model.marks.filter(mark => mark.submission == submission)
       named = if results.all(mark => mark.passes) {
         results
       } else {
@@ -408,89 +510,90 @@ fn Model.act(edit self, action: Action) {
 
       @decide(by, @revision_at(lag), named, choice)
     }
-    :decide_unsettled(choice) => for feature in copy @drawing(@latest()).features {
-      for mark in @failures(feature, @latest()) {
-        if not @is_settled(mark, @latest()) { @decide(none, @latest(), [mark], choice) }
+    :decide_unsettled(choice) => for feature in copy @model.drawing(@model.latest()).features {
+      for mark in @model.failures(feature, @model.latest()) {
+        if not @model.is_settled(mark, @model.latest()) {
+          @decide(none, @model.latest(), [mark], choice)
+        }
       }
     }
     :pass_open_lines(by, lag) => {
       revision = @revision_at(lag)
-      open = @open(by, revision)
+      open = @model.open(by, revision)
       if not open.is_empty() {
-        @measure(by, revision, open.map(each => (each, Finding.good)))
+        @submit(by, revision, open.map(each => (each, Finding.good)))
       }
     }
     :read_draft(lag) => @read_draft(@revision_at(lag))
     :sign(worker) => @sign(worker)
-    :sign_superseded => expect outcome(sign_as(@shop.writer, @latest() - 1))
-      == if @latest() == 1 { "404" } else { "409 superseded" }
+    :sign_superseded => expect outcome(sign_as(@shop.writer, @model.latest() - 1))
+      == if @model.latest() == 1 { "404" } else { "409 superseded" }
     :shut_out_or_readmit(worker) => if worker.is_outside { @shut_out_or_readmit(worker) }
     :rename(worker, alias) => {
       account = worker?.account else scenes.engineer_id
       expect scenes.rename(account, alias.spelled).status() == 200
-      @names[account - 1] = alias.spelled
+      @model.names[account - 1] = alias.spelled
     }
   }
 }
 
-fn Model.shut_out_or_readmit(edit self, worker: Worker) {
-  if @shut_out.has(worker) {
-    @shut_out.retain(each => each != worker)
+fn Driver.shut_out_or_readmit(edit self, worker: Worker) {
+  if @model.shut_out.has(worker) {
+    @model.shut_out.retain(each => each != worker)
     scenes.set_roles(worker.account, [:processor])
   } else {
-    @shut_out.push(worker)
+    @model.shut_out.push(worker)
     scenes.set_roles(worker.account, [])
   }
 }
 
-fn Model.change(edit self, edits: [Edit]) {
-  before = @drawing(@latest())
+fn Driver.change(edit self, edits: [Edit]) {
+  before = copy @model.drawing(@model.latest())
   var after = copy before
   for made in edits { after.apply(made) }
 
-  reply = revise(@shop.engineer, @latest() + 1, after.plan())
-  changed = after.stages.filter(stage => after.setup(stage) != before.setup(stage))
-  undecided = @undecided(@latest())
-  at_risk = undecided.filter(mark => after.work(mark.feature) != before.work(mark.feature))
-  if not @may_follow(before, after) {
+  reply = revise(@shop.engineer, @model.latest() + 1, after.plan())
+  if @model.may_follow(before, after) {
+    expect outcome(reply) == @model.revising(after)
+  } else {
     expect outcome(reply).starts_with("400 invalid_plan ")
-  } else if changed.first_where(stage => not after.names(stage)) is some(unchecked) {
-    at = after.stages.find(unchecked) else panic("it's one of the stages")
-    expect outcome(reply) == "400 unchecked_operation plan.operations[{at}]"
-  } else if not at_risk.is_empty() {
-    expect outcome(reply) == "409 undecided_failure"
-    expect at_risk.any(mark => {
+  }
+
+  if reply.status() == 409 {
+    expect @model.at_risk(after).any(mark => {
       named = "Requirement {mark.feature.number} failed in submission {mark.submission},"
       reply.text_at("error").starts_with(named)
     })
-  } else {
-    expect outcome(reply) == "201"
   }
 
   if reply.status() != 201 { return }
-  @drawings.push(after)
 
   // No failure leaves the report before an engineer has decided on it.
-  expect undecided.all(mark => @undecided(@latest()).has(mark))
+  undecided = @model.undecided(@model.latest())
+  @model.drawings.push(after)
+  expect undecided.all(mark => @model.undecided(@model.latest()).has(mark))
 
+  check_changes(reply, before, after)
+  expect @shop.writer.get("/parts/1/revisions/{@model.latest()}/changes").body == reply.body
+}
+
+fn check_changes(shown: Reply, before: Drawing, after: Drawing) {
   unchanged = after.features.filter(feature => before.work(feature) == after.work(feature))
   recheck = after.features.filter(feature => not unchanged.has(feature))
-  expect reply.json_at("unchanged") == numbers(unchanged)
-  expect reply.json_at("removed") == numbers(before.features.filter(f => not after.features.has(f)))
-  expect reply.int_at("recheck.size") == recheck.size
+  expect shown.json_at("unchanged") == numbers(unchanged)
+  expect shown.json_at("removed") == numbers(before.features.filter(f => not after.features.has(f)))
+  expect shown.int_at("recheck.size") == recheck.size
   for at, feature in recheck {
-    expect reply.text_at("recheck.{at}.requirement") == feature.number
+    expect shown.text_at("recheck.{at}.requirement") == feature.number
   }
 
   // No change to an operation goes unchecked.
-  for stage in changed {
+  for stage in after.changed_stages(before) {
     expect recheck.any(feature => after.callouts[Int(feature)].stage == stage)
   }
-
-  expect @shop.writer.get("/parts/1/revisions/{@latest()}/changes").body == reply.body
 }
 
-fn Model.measure(
+fn Driver.submit(
   edit self,
   by: Worker,
   revision: Int,
@@ -499,99 +602,50 @@ fn Model.measure(
 ) {
   results = findings.map(((feature, found)) => result(feature, found, sample.places))
   reply = send(@workers[Int(by)], revision, results, sample: sample.serial)
-  failing = findings.filter(each => each.1 is not :good).map(each => each.0)
-  overtaken = findings.filter(((feature, found)) => {
-    found is :good and @marks.any(mark => mark.feature == feature and mark.revision > revision)
-  })
-
-  allowed = @drawing(revision).features_for(by)
-  expected: Text = if @shut_out.has(by) {
-    "403 wrong_role"
-  } else if not @can_reach_part(by) {
-    "404"
-  } else if @is_closed(revision) {
-    "409 signed"
-  } else if findings.find_where(each => not allowed.has(each.0)) is some(at) {
-    "400 invalid_result results[{at}].requirement"
-  } else if failing.is_empty() and findings.find_where(each => overtaken.has(each)) is some(at) {
-    "409 overtaken results[{at}].requirement"
-  } else {
-    "201"
-  }
-
-  expect outcome(reply) == expected
+  expect outcome(reply) == @model.submitting(by, revision, findings)
   if reply.status() != 201 { return }
+
+  failing = findings.filter(each => each.1 is not :good).map(each => each.0)
+  overtaken = @model.overtaken(revision, findings)
   expect reply.json_at("nonconforming") == numbers(failing)
   expect if overtaken.is_empty() {
     not reply.contains("overtaken")
   } else {
-    reply.json_at("overtaken") == numbers(overtaken.map(each => each.0))
+    reply.json_at("overtaken") == numbers(overtaken)
   }
 
-  (submission, is_late) = (reply.int_at("id"), revision < @latest())
-  for (feature, found) in findings.filter(each => not overtaken.has(each)) {
+  (submission, is_late) = (reply.int_at("id"), revision < @model.latest())
+  for (feature, found) in findings.filter(each => not overtaken.has(each.0)) {
     (passes, serial) = (found is :good, sample.serial)
     values = if feature is :bore | :coating and found is not :no_go { sample.places } else { 0 }
-    @marks.push(Mark { submission, revision, feature, by, passes, is_late, serial, values })
+    @model.marks.push(Mark { submission, revision, feature, by, passes, is_late, serial, values })
   }
 }
 
 // `named` are some of one submission's results.
-fn Model.decide(edit self, by: Worker?, revision: Int, named: [Mark], choice: Choice) {
+fn Driver.decide(edit self, by: Worker?, revision: Int, named: [Mark], choice: Choice) {
   client = if by is some(worker) { @workers[Int(worker)] } else { @shop.engineer }
   (submission, features) = (named[0].submission, named.map(mark => mark.feature))
   reply =
     scenes.decide(client, revision, submission, choice.name, features.map(each => each.number))
-  invalid = named.find_where(mark => not @failures(mark.feature, revision).has(mark))
-  expected: Text = if by?.is_outside == true {
-    "403 wrong_role"
-  } else if revision < @latest() {
-    "409 superseded"
-  } else if @is_closed(revision) {
-    "409 signed"
-  } else if invalid is some(at) {
-    "400 invalid_disposition requirements[{at}]"
-  } else if by == named[0].by {
-    "403 own_measurement"
-  } else {
-    "201"
-  }
-
-  expect outcome(reply) == expected
+  expect outcome(reply) == @model.deciding(by, revision, named)
   if reply.status() != 201 { return }
-  @rulings.push(Ruling { id: reply.int_at("id"), revision, submission, features, choice, by })
+  @model.rulings.push(Ruling { id: reply.int_at("id"), revision, submission, features, choice, by })
 }
 
-fn Model.read_draft(edit self, revision: Int) {
-  if @signed.any(each => each.0 == revision) { return }
-  text = report(@shop.writer, revision).text_at("draft")
-  @draft = Draft { text, revision, marks: @marks, rulings: @rulings }
-}
-
-fn Model.sign(edit self, worker: Worker) {
-  draft = @draft.take()
-  (client, revision) = (@workers[Int(worker)], @latest())
-  reply = sign_as(client, revision, draft?.text)
-  listed = @drawing(revision).features.flat_map(feature => @failures(feature, revision))
-  expected = if worker.is_outside {
-    "403 wrong_role"
-  } else if @is_closed(revision) {
-    "409 signed"
-  } else if draft is some(seen)
-      and (seen.revision, seen.marks, seen.rulings) != (revision, @marks, @rulings) {
-    "409 changed"
-  } else if not @open(worker, revision).is_empty() {
-    "409 uncovered"
-  } else if @drawing(revision).features.any(feature => @cited(feature, revision)?.by == worker)
-      or listed.any(mark => mark.by == worker or not @is_settled(mark, revision, without: worker)) {
-    "403 own_measurement"
-  } else if listed.any(mark => @rulings_on(mark, revision).any(ruling => ruling.by == worker)) {
-    "403 own_disposition"
-  } else {
-    "201"
+fn Driver.read_draft(edit self, revision: Int) {
+  if @model.signed.has(revision) { return }
+  @draft = Draft {
+    text: report(@shop.writer, revision).text_at("draft"),
+    seen: @model.seen(revision),
   }
+}
 
-  expect outcome(reply) == expected
+fn Driver.sign(edit self, worker: Worker) {
+  draft = @draft.take()
+  (client, revision) = (@workers[Int(worker)], @model.latest())
+  reply = sign_as(client, revision, draft?.text)
+  expect outcome(reply) == @model.signing(worker, draft?.seen)
   if reply.status() != 201 { return }
   expect reply.int_at("signed_by") == worker.account
 
@@ -599,41 +653,38 @@ fn Model.sign(edit self, worker: Worker) {
   shown = report(client, revision)
   @check_name(shown, "signature.signed_by", revision)
   @check_lines(shown, revision)
-  @signed.push((revision, shown.body))
+  @model.signed.push(revision)
+  @signed_reports[revision] = shown.body
 }
 
 // ## What everyone is shown
 
 // Until a report is signed, it has today's names. After that, it's compared with what it was.
-fn Model.check_name(self, shown: Reply, path: Str, revision: Int) {
-  if @signed.any(each => each.0 == revision) { return }
-  expect shown.text_at("{path}_name") == @names[shown.int_at(path) - 1]
+fn Driver.check_name(self, shown: Reply, path: Str, revision: Int) {
+  if @model.signed.has(revision) { return }
+  expect shown.text_at("{path}_name") == @model.names[shown.int_at(path) - 1]
 }
 
-fn Model.check_report(self, revision: Int) {
+fn Driver.check_report(self, revision: Int) {
   shown = report(@shop.writer, revision)
   @check_lines(shown, revision)
-  signed = @signed.first_where(each => each.0 == revision)
+  signed = @signed_reports.get(revision)
   expect shown.contains("draft") == (signed is none)
-  expect if signed is some((_, body)) {
-    shown.body == body
-  } else {
-    not shown.contains("signature")
-  }
+  expect if signed is some(body) { shown.body == body } else { not shown.contains("signature") }
 }
 
-fn Model.check_lines(self, shown: Reply, revision: Int) {
-  features = @drawing(revision).features
+fn Driver.check_lines(self, shown: Reply, revision: Int) {
+  features = @model.drawing(revision).features
   expect shown.int_at("lines.size") == features.size
-  expect shown.int_at("open_lines") == @open(:ann, revision).size
-  waived = features.count(feature => @status(feature, revision) == "waived")
+  expect shown.int_at("open_lines") == @model.open(:ann, revision).size
+  waived = features.count(feature => @model.status(feature, revision) == "waived")
   expect shown.contains("waived_lines") == (waived > 0)
   if waived > 0 { expect shown.int_at("waived_lines") == waived }
   for at, feature in features {
     @check_failures(shown, "lines.{at}", feature, revision)
     expect shown.text_at("lines.{at}.requirement.number") == feature.number
-    expect shown.text_at("lines.{at}.status") == @status(feature, revision)
-    cited = @cited(feature, revision)
+    expect shown.text_at("lines.{at}.status") == @model.status(feature, revision)
+    cited = @model.cited(feature, revision)
     is_carried = cited is some(mark) and mark.revision < revision
     expect shown.json_at("lines.{at}.is_carried_forward") == "{is_carried}"
     expect shown.json_at("lines.{at}").contains("evidence") == (cited is not none)
@@ -645,15 +696,15 @@ fn Model.check_lines(self, shown: Reply, revision: Int) {
   }
 }
 
-fn Model.check_failures(self, shown: Reply, line: Str, feature: Feature, revision: Int) {
-  failures = @failures(feature, revision)
+fn Driver.check_failures(self, shown: Reply, line: Str, feature: Feature, revision: Int) {
+  failures = @model.failures(feature, revision)
   expect shown.json_at(line).contains("failures") == not failures.is_empty()
   if not failures.is_empty() { expect shown.int_at("{line}.failures.size") == failures.size }
   for at, mark in failures {
-    (listed, rulings) = ("{line}.failures.{at}", @rulings_on(mark, revision))
+    (listed, rulings) = ("{line}.failures.{at}", @model.rulings_on(mark, revision))
     expect shown.int_at("{listed}.submission_id") == mark.submission
     @check_name(shown, "{listed}.measured_by", revision)
-    expect shown.json_at("{listed}.is_settled") == "{@is_settled(mark, revision)}"
+    expect shown.json_at("{listed}.is_settled") == "{@model.is_settled(mark, revision)}"
     expect shown.int_at("{listed}.dispositions.size") == rulings.size
     for n, ruling in rulings {
       expect shown.int_at("{listed}.dispositions.{n}.id") == ruling.id
@@ -662,22 +713,24 @@ fn Model.check_failures(self, shown: Reply, line: Str, feature: Feature, revisio
   }
 }
 
-fn Model.check_open(self, worker: Worker, revision: Int) {
+fn Driver.check_open(self, worker: Worker, revision: Int) {
   client = @workers[Int(worker)]
-  if @shut_out.has(worker) {
+  if @model.shut_out.has(worker) {
     expect client.get("/parts/1/revisions/{revision}/open").status() == 403
-  } else if @can_reach_part(worker) {
-    open = @open(worker, revision).map(each => "{each.number} {@status(each, revision)}")
+  } else if @model.can_reach_part(worker) {
+    open =
+      @model.open(worker, revision).map(each => "{each.number} {@model.status(each, revision)}")
     expect open_lines(client, revision) == open.join(", ")
   } else {
     expect client.get("/parts/1/revisions/{revision}/open").status() == 404
   }
 }
 
-fn Model.check_submissions(self, worker: Worker) {
-  if @shut_out.has(worker) or not @can_reach_part(worker) { return }
-  var ids =
-    @marks.filter(mark => not worker.is_outside or mark.by == worker).map(mark => mark.submission)
+fn Driver.check_submissions(self, worker: Worker) {
+  if @model.shut_out.has(worker) or not @model.can_reach_part(worker) { return }
+  var ids = @model.marks
+    .filter(mark => not worker.is_outside or mark.by == worker)
+    .map(mark => mark.submission)
   ids.dedup()
   listed = @workers[Int(worker)].get("/parts/1/submissions")
   expect listed.int_at("items.size") == ids.size
@@ -690,19 +743,19 @@ fn compare(actions: [Action]) {
     ann = hire("Ann", [:engineer, :inspector, :writer])
     bo = hire("Bo", [:engineer, :inspector, :writer])
     workers: List<TestClient> = [ann, bo, shop.plater, hire("Painter", [:processor])]
-    var model = Model { shop, workers, drawings: [first_drawing()] }
+    var driver = Driver { shop, workers, model: Model { drawings: [first_drawing()] } }
     for action in actions {
-      model.act(action)
-      model.check_report(model.latest())
-      model.check_open(:ann, model.latest())
+      driver.act(action)
+      driver.check_report(driver.model.latest())
+      driver.check_open(:ann, driver.model.latest())
     }
 
-    for revision in 1..=model.latest() {
-      model.check_report(revision)
-      for worker in [Worker.ann, :plater, :painter] { model.check_open(worker, revision) }
+    for revision in 1..=driver.model.latest() {
+      driver.check_report(revision)
+      for worker in [Worker.ann, :plater, :painter] { driver.check_open(worker, revision) }
     }
 
-    for worker in Worker.all { model.check_submissions(worker) }
+    for worker in Worker.all { driver.check_submissions(worker) }
   })
 }
 
