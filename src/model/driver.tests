@@ -10,7 +10,6 @@ import ./model { Choice, Mark, Model, Ruling, Seen }
 // How many revisions before the latest one an action is for.
 pub type Lag = Int where 0 <= it <= 3
 type Edits = List<Edit> where it.size <= 2
-
 type Findings = List<Finding> where it.size <= 2
 
 // What one person submits at once. `next` is for the lines after `feature`, going round the first
@@ -82,44 +81,20 @@ fn Driver.act(edit self, action: Action) {
   match action {
     :change(edits) => @change(edits)
     :submit(sheet) => @submit(sheet.by, @revision_at(sheet.lag), sheet.findings(), sheet.sample)
-    :decide(by, lag, since, choice) => {
-      var ids = @model.marks.map(mark => mark.submission)
-      ids.dedup()
-      submission = ids.get(ids.size - 1 - since) else return
-      results = @model.marks.filter(mark => mark.submission == submission)
-      named = if results.all(mark => mark.passes) {
-        results
-      } else {
-        results.filter(mark => not mark.passes)
-      }
-
-      @decide(by, @revision_at(lag), named, choice)
-    }
-    :decide_unsettled(choice) => for feature in copy @model.drawing(@model.latest()).features {
-      for mark in @model.failures(feature, @model.latest()) {
-        if not @model.is_settled(mark, @model.latest()) {
-          @decide(none, @model.latest(), [mark], choice)
-        }
-      }
-    }
-    :pass_open_lines(by, lag) => {
-      revision = @revision_at(lag)
-      open = @model.open(by, revision)
-      if not open.is_empty() {
-        @submit(by, revision, open.map(each => (each, Finding.good)))
-      }
-    }
+    :pass_open_lines(by, lag) => @pass_open_lines(by, @revision_at(lag))
+    :decide(by, lag, since, choice) => @decide_recent(by, @revision_at(lag), since, choice)
+    :decide_unsettled(choice) => @decide_unsettled(choice)
     :read_draft(lag) => @read_draft(@revision_at(lag))
     :sign(worker) => @sign(worker)
-    :sign_superseded => expect outcome(sign_as(@shop.writer, @model.latest() - 1))
-      == if @model.latest() == 1 { "404" } else { "409 superseded" }
+    :sign_superseded => @sign_superseded()
     :shut_out_or_readmit(worker) => if worker.is_outside { @shut_out_or_readmit(worker) }
-    :rename(worker, alias) => {
-      account = worker?.account else scenes.engineer_id
-      expect scenes.rename(account, alias.spelled).status() == 200
-      @model.names[account - 1] = alias.spelled
-    }
+    :rename(worker, alias) => @rename(worker?.account else scenes.engineer_id, alias)
   }
+}
+
+fn Driver.rename(edit self, account: Int, alias: Alias) {
+  expect scenes.rename(account, alias.spelled).status() == 200
+  @model.names[account - 1] = alias.spelled
 }
 
 fn Driver.shut_out_or_readmit(edit self, worker: Worker) {
@@ -209,6 +184,13 @@ fn Driver.submit(
   }
 }
 
+fn Driver.pass_open_lines(edit self, by: Worker, revision: Int) {
+  open = @model.open(by, revision)
+  if not open.is_empty() {
+    @submit(by, revision, open.map(each => (each, Finding.good)))
+  }
+}
+
 // `named` are some of one submission's results.
 fn Driver.decide(edit self, by: Worker?, revision: Int, named: [Mark], choice: Choice) {
   client = if by is some(worker) { @workers[Int(worker)] } else { @shop.engineer }
@@ -218,6 +200,23 @@ fn Driver.decide(edit self, by: Worker?, revision: Int, named: [Mark], choice: C
   expect outcome(reply) == @model.deciding(by, revision, named)
   if reply.status() != 201 { return }
   @model.rulings.push(Ruling { id: reply.int_at("id"), revision, submission, features, choice, by })
+}
+
+// Names a submission's failures, or its passes if it has none. `since` others have come after it.
+fn Driver.decide_recent(edit self, by: Worker?, revision: Int, since: Int, choice: Choice) {
+  var ids = @model.marks.map(mark => mark.submission)
+  ids.dedup()
+  submission = ids.get(ids.size - 1 - since) else return
+  results = @model.marks.filter(mark => mark.submission == submission)
+  failures = results.filter(mark => not mark.passes)
+  @decide(by, revision, if failures.is_empty() { results } else { failures }, choice)
+}
+
+fn Driver.decide_unsettled(edit self, choice: Choice) {
+  revision = @model.latest()
+  for mark in @model.listed(revision) {
+    if not @model.is_settled(mark, revision) { @decide(none, revision, [mark], choice) }
+  }
 }
 
 fn Driver.read_draft(edit self, revision: Int) {
@@ -242,6 +241,12 @@ pub fn Driver.sign(edit self, worker: Worker) {
   @check_lines(shown, revision)
   @model.signed.push(revision)
   @signed_reports[revision] = shown.body
+}
+
+fn Driver.sign_superseded(self) {
+  earlier = @model.latest() - 1
+  expect outcome(sign_as(@shop.writer, earlier))
+    == if earlier == 0 { "404" } else { "409 superseded" }
 }
 
 // ## What everyone is shown

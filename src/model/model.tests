@@ -95,7 +95,7 @@ pub fn Model.rulings_on(self, mark: Mark, revision: Int) -> List<Ruling> {
 }
 
 // The failures that the revision's report lists.
-fn Model.listed(self, revision: Int) -> List<Mark> {
+pub fn Model.listed(self, revision: Int) -> List<Mark> {
   @drawing(revision).features.flat_map(feature => @failures(feature, revision))
 }
 
