@@ -14,8 +14,8 @@ REQUIREMENTS = 5000
 
 
 @contextlib.contextmanager
-def running(ports):
-    """Runs a copy on each port, and yields the tokens of an engineer, an inspector and a writer."""
+def started(ports):
+    """Runs a copy on each port."""
     servers = [
         subprocess.Popen(
             [os.environ["PROGRAM"]], env={**os.environ, "ADMIN_TOKEN": ADMIN, "PORT": str(port)}
@@ -25,12 +25,19 @@ def running(ports):
     try:
         for port in ports:
             wait_until_up(port)
-        yield [hire(role) for role in ("engineer", "inspector", "writer")]
+        yield
     finally:
         for server in servers:
             server.terminate()
         for server in servers:
             server.wait()
+
+
+@contextlib.contextmanager
+def running(ports):
+    """Likewise, and yields the tokens of an engineer, an inspector and a writer."""
+    with started(ports):
+        yield [hire(role) for role in ("engineer", "inspector", "writer")]
 
 
 def call(token, path, body=None, port=PORTS[0], method=None):
