@@ -302,7 +302,7 @@ pub Migrations is db.Schema {
       "alter table signature alter signed_at set default clock_timestamp()",
     ),
 
-    // This is the earlier rule, in the form that `evidence.load_latest` explains.
+    // This is the earlier rule, in the form that the last section of src/evidence.stet explains.
     db_rules.on_insert(
       "signed_lines_have_others_results_2",
       "signature",

@@ -1,5 +1,5 @@
 // A service for first part inspection reports. Any number of copies can share the database.
-// NOTES.md lists the rules that must always hold, and README.md says what checks each of them.
+// NOTES.md lists the rules that must always hold, and README.md says how much of them is proved.
 
 import cores
 import keys
